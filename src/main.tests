@@ -1,0 +1,34 @@
+// These tests run the real main on a simulated machine.
+import server/scenarios { CommandResult, run_command, start_command }
+
+const austin: Str = embed "../examples/austin.json"
+
+fn with_tool(scene: fn()) {
+  scenarios.run(main, autostart: false, files: [("in.json", austin)], scene)
+}
+
+test "a scenario is read from a file or from standard input" with scenarios {
+  with_tool(() => {
+    expect run_command("in.json") == CommandResult { stdout: "10000 houses\n" }
+    expect run_command("", input: austin) == CommandResult { stdout: "10000 houses\n" }
+  })
+}
+
+test "each kind of mistake has its exit code" with scenarios {
+  with_tool(() => {
+    expect run_command("", input: "\{}")
+      == CommandResult { exit_code: 1, stderr: "rebound: \"weather\": is needed\n" }
+    expect run_command("x")
+      == CommandResult { exit_code: 2, stderr: "rebound: \"x\": no such file or folder\n" }
+    expect run_command("--fast").exit_code == 2
+    expect run_command("--help").stdout.contains("usage")
+  })
+}
+
+test "a reader that goes away ends the tool with 141" with scenarios {
+  with_tool(() => {
+    process = start_command("in.json")
+    process.close_output()
+    expect process.wait_for_exit(1m) == 141
+  })
+}

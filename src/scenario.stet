@@ -1,0 +1,80 @@
+// What a forecaster supplies: the weather, the mix of houses and the program's limits. Every number
+// is checked here, as it's read. Temperatures are in degrees Fahrenheit, and heat is in watts.
+import json { Json }
+import ./day { Time }
+
+pub const max_unit_watts = 50_000
+
+// A later release could push its rebound past midnight, where the day's peak wouldn't count it.
+pub const last_release = 23 * 60
+
+pub type Outdoor = F64 where -60.0 <= it <= 160.0, "must be -60 to 160"
+pub type Indoor = F64 where 50.0 <= it <= 110.0, "must be 50 to 110"
+pub type Degrees = F64 where 0.0 <= it <= 20.0, "must be 0 to 20"
+pub type Sunshine = F64 where 0.0 <= it <= 1500.0, "must be 0 to 1500"
+pub type Percent = F64 where 0.0 <= it <= 100.0, "must be 0 to 100"
+pub type Variation = F64 where 0.0 <= it <= 50.0, "must be 0 to 50"
+pub type Amount = F64 where 0.0 <= it <= 1_000_000.0, "must be 0 to 1000000"
+pub type Capacity = F64 where 1.0 <= it <= 1_000_000.0, "must be 1 to 1000000"
+pub type HouseCount = Int where 1 <= it <= 10_000_000
+pub type UnitWatts = Int where 1 <= it <= max_unit_watts
+pub type RestMinutes = Int where 0 <= it <= 30
+pub type AgreedMinutes = Int where 0 <= it <= day.minutes_per_day
+pub type StepMinutes = Int where 1 <= it <= day.minutes_per_day
+
+// Each list has a value for every hour, from 00:00 to 23:00.
+pub data WeatherDay { outdoor_f: [Outdoor; 24], sun_w_per_m2: [Sunshine; 24] }
+
+pub data HouseType {
+  name: Text,
+  count: HouseCount,
+  unit_watts: UnitWatts,  // The electricity that the unit draws while it runs.
+  cooling_w: Amount,      // The heat that it takes out of the air meanwhile.
+  rest_minutes: RestMinutes = 5,
+  thermostat_f: Indoor,
+  thermostat_spread_f: Degrees = 2.0,  // How far a house's setting may be from that, either way.
+  deadband_f: Degrees = 1.5,
+  air_wh_per_f: Capacity,
+  wall_wh_per_f: Capacity,
+  air_outdoor_w_per_f: Amount,
+  air_wall_w_per_f: Amount,
+  wall_outdoor_w_per_f: Amount,
+  indoor_heat_w: Amount,
+  sunlit_m2: Amount,
+  variation_percent: Variation = 15.0,  // How far a house's building may be from these figures.
+  agreed_minutes: AgreedMinutes,
+  opt_out_percent: Percent,  // The chance in an hour that's held one degree above the setting.
+}
+  where is_steady(air_wh_per_f, air_outdoor_w_per_f + air_wall_w_per_f),
+    "air_wh_per_f is too small to simulate a minute at a time",
+    is_steady(wall_wh_per_f, air_wall_w_per_f + wall_outdoor_w_per_f),
+    "wall_wh_per_f is too small to simulate a minute at a time"
+
+// A step of one minute overshoots if it's longer than the time constant. Variation can make that a
+// third as long as the type's, so the type's has to be three minutes or more.
+fn is_steady(wh_per_f: F64, w_per_f: F64) -> Bool { 60.0 * wh_per_f >= 3.0 * w_per_f }
+
+pub data Program {
+  raise_f: Degrees,
+  max_indoor_f: Indoor,
+  earliest_raise: Time,
+  latest_release: Time,
+  step_minutes: StepMinutes = 5,  // The time between the releases that are tried.
+  smallest_group: HouseCount,
+}
+  where earliest_raise.minute < latest_release.minute,
+    "earliest_raise must be before latest_release",
+    latest_release.minute <= last_release,
+    "latest_release must be 23:00 or earlier, so that the rebound falls within the day"
+
+pub type WeatherDays = List<WeatherDay> where it.size > 0, "needs at least one day"
+pub type HouseTypes = List<HouseType> where it.size > 0, "needs at least one type of house"
+
+pub data Scenario { weather: WeatherDays, houses: HouseTypes, program: Program }
+
+pub Scenario is Json
+
+// Refuses a field that it doesn't know, so that a misspelled limit isn't silently left out.
+pub fn parse(text: [u8]) -> Scenario { json.decode_strict<Scenario>(text) }
+
+pub fn Scenario.house_count(self) -> Int { @houses.sum(kind => kind.count) }
