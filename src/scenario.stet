@@ -43,7 +43,7 @@ pub data HouseType {
   sunlit_m2: Amount,
   variation_percent: Variation = 15.0,  // How far a house's building may be from these figures.
   agreed_minutes: AgreedMinutes,
-  opt_out_percent: Percent,  // The chance in an hour that's held one degree above the setting.
+  opt_out_percent: Percent,  // The chance of opting out, in an hour of being a degree too warm.
 }
   where is_steady(air_wh_per_f, air_outdoor_w_per_f + air_wall_w_per_f),
     "air_wh_per_f is too small to simulate a minute at a time",
