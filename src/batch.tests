@@ -1,0 +1,79 @@
+import random
+
+fn between(edit rng: random.Rng, low: F64, high: F64) -> F32 {
+  F32(low + (high - low) * rng.float())
+}
+
+// Every field has its own value, so that two rows can't be swapped unnoticed.
+fn any_house(edit rng: random.Rng) -> House {
+  House {
+    building: Building {
+      air_from_outdoor: between(edit rng, 0.0, 0.02),
+      air_from_wall: between(edit rng, 0.0, 0.1),
+      wall_from_air: between(edit rng, 0.0, 0.02),
+      wall_from_outdoor: between(edit rng, 0.0, 0.01),
+      indoor_heat: between(edit rng, 0.0, 0.3),
+      sun_heat: between(edit rng, 0.0, 0.001),
+      cooling: between(edit rng, 0.5, 2.0),
+    },
+    watts: Watts(rng.between(1, max_unit_watts)),
+    rest_minutes: Minutes(rng.below(8)),
+    own: Thermostat { off_at: between(edit rng, 73.0, 75.0), on_at: between(edit rng, 75.0, 77.0) },
+    raised: Thermostat {
+      off_at: between(edit rng, 77.0, 79.0),
+      on_at: between(edit rng, 79.0, 81.0),
+    },
+    comfort_limit: between(edit rng, 78.0, 82.0),
+    agreed_minutes: Minutes(rng.below(40)),
+  }
+}
+
+fn any_state(edit rng: random.Rng) -> State {
+  State {
+    air: between(edit rng, 73.0, 78.0),
+    wall: between(edit rng, 73.0, 78.0),
+    is_running: rng.chance(0.5),
+    patience: between(edit rng, 0.0, 60.0),
+  }
+}
+
+type HouseCount = Int where 0 <= it <= lanes
+
+test "each lane follows its own house, and empty ones add nothing" (seed: u32, count: HouseCount) {
+  var rng = random.new(seed), batch = Batch.empty()
+  houses = List.filled_by(count, _ => any_house(edit rng))
+  var states = List.filled_by(count, _ => any_state(edit rng))
+  for lane, home in houses { batch.put(lane, home, states[lane]) }
+
+  for is_asked in [false, true, false, true] {
+    minutes = List.filled_by(15, _ => Weather {
+      outdoor: between(edit rng, 90.0, 110.0),
+      sun: between(edit rng, 0.0, 900.0),
+    })
+
+    var load = List.filled(minutes.size, 7)
+    batch.run(minutes, is_asked, edit load)
+    for at, weather in minutes {
+      var expected = 7
+      for lane, home in houses {
+        states[lane] = house.step(home, states[lane], weather, is_asked)
+        if states[lane].is_running { expected += home.watts }
+      }
+
+      expect load[at] == expected
+    }
+
+    expect List.filled_by(count, lane => batch.state(lane)) == states
+  }
+}
+
+test "a full batch of the largest units adds up exactly" {
+  var rng = random.new(1), batch = Batch.empty(), load = [0]
+  home = House { ..any_house(edit rng), watts: max_unit_watts }
+  for lane in 0..lanes {
+    batch.put(lane, home, State { air: 99.0, wall: 99.0, patience: 1.0 })
+  }
+
+  batch.run([Weather { outdoor: 100.0, sun: 0.0 }], false, edit load)
+  expect load == [3_200_000]
+}
