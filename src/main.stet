@@ -1,17 +1,20 @@
-// rebound [SCENARIO]
+// rebound [--seed N] [SCENARIO]
 //
 // Reads a scenario from the named file, or from standard input if there's none.
 import cli
 import io
 import system
+import ./fleet { Fleet }
+import ./report
 import ./scenario
 
 // Plans a staggered release of air conditioners that avoids a second peak.
 data Options {
   file: cli.File?,  // the weather, houses and program limits, as JSON (default: standard input)
+  seed: u32 = 1,    // draw another set of houses and occupants
 }
 
-Options is cli.Cli { file as "SCENARIO" }
+Options is cli.Cli { file as "SCENARIO", seed as "--seed N" }
 
 // The ways that a run can fail. Each one holds the message for the user.
 type Failure = invalid_scenario(Text) | read_failed(Text) | write_failed(Text)
@@ -21,7 +24,7 @@ fn read_input(file: cli.File?) -> List<u8> { io.reader_or_stdin(file?.path()).re
 fn run(options: Options) {
   input = read_input(options.file) catch e { fail Failure.read_failed("{e}") }
   given = scenario.parse(input) catch e { fail Failure.invalid_scenario("{e}") }
-  output = "{given.house_count()} houses\n"
+  output = report.csv(Fleet(given, options.seed).usual_load())
   io.with_stdout(printer => printer(output)) catch e {
     fail Failure.write_failed("the output is incomplete: {e.text()}")
   }

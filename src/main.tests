@@ -1,16 +1,16 @@
 // These tests run the real main on a simulated machine.
 import server/scenarios { CommandResult, run_command, start_command }
-
-const austin: Str = embed "../examples/austin.json"
+import ./samples
 
 fn with_tool(scene: fn()) {
-  scenarios.run(main, autostart: false, files: [("in.json", austin)], scene)
+  scenarios.run(main, autostart: false, files: [("in.json", samples.street_json())], scene)
 }
 
 test "a scenario is read from a file or from standard input" with scenarios {
   with_tool(() => {
-    expect run_command("in.json") == CommandResult { stdout: "10000 houses\n" }
-    expect run_command("", input: austin) == CommandResult { stdout: "10000 houses\n" }
+    from_file = run_command("in.json")
+    expect from_file.exit_code == 0 and from_file.stdout.lines().size == 1 + 24 * 60
+    expect run_command("", input: samples.street_json()) == from_file
   })
 }
 

@@ -4,6 +4,7 @@ import json { Json }
 import ./day { Time }
 
 pub const max_unit_watts = 50_000
+pub const max_houses_of_a_type = 10_000_000
 
 // A later release could push its rebound past midnight, where the day's peak wouldn't count it.
 pub const last_release = 23 * 60
@@ -16,7 +17,7 @@ pub type Percent = F64 where 0.0 <= it <= 100.0, "must be 0 to 100"
 pub type Variation = F64 where 0.0 <= it <= 50.0, "must be 0 to 50"
 pub type Amount = F64 where 0.0 <= it <= 1_000_000.0, "must be 0 to 1000000"
 pub type Capacity = F64 where 1.0 <= it <= 1_000_000.0, "must be 1 to 1000000"
-pub type HouseCount = Int where 1 <= it <= 10_000_000
+pub type HouseCount = Int where 1 <= it <= max_houses_of_a_type
 pub type UnitWatts = Int where 1 <= it <= max_unit_watts
 pub type RestMinutes = Int where 0 <= it <= 30
 pub type AgreedMinutes = Int where 0 <= it <= day.minutes_per_day
@@ -66,6 +67,9 @@ pub data Program {
     "earliest_raise must be before latest_release",
     latest_release.minute <= last_release,
     "latest_release must be 23:00 or earlier, so that the rebound falls within the day"
+
+// Returns how far to raise a thermostat that usually starts its unit at `on_at`.
+pub fn Program.raise_from(self, on_at: F64) -> F64 { (@max_indoor_f - on_at).clamp(0.0, @raise_f) }
 
 pub type WeatherDays = List<WeatherDay> where it.size > 0, "needs at least one day"
 pub type HouseTypes = List<HouseType> where it.size > 0, "needs at least one type of house"

@@ -15,13 +15,13 @@ expect_exit() {
 }
 
 expect_text() {
-  grep -qF -- "$2" "$1" || { echo "expected '$2' in $1, but got: $(cat "$1")"; exit 1; }
+  grep -qE -- "$2" "$1" || { echo "expected '$2' in $1, but got: $(cat "$1")"; exit 1; }
 }
 
 example="$(dirname "$0")/../examples/austin.json"
 
 expect_exit 0 "$PROGRAM" "$example"
-expect_text out '10000 houses'
+expect_text out '^16:00,2[0-9]*$'
 
 echo '{}' > empty.json
 expect_exit 1 "$PROGRAM" empty.json

@@ -1,0 +1,64 @@
+// All of a scenario's houses. They aren't stored: a batch is drawn again whenever it's needed, so
+// memory doesn't grow with their number.
+import parallel
+import random
+import ./batch { Batch, lanes }
+import ./group { Group }
+import ./house { House, State }
+import ./load { Load }
+import ./population
+import ./scenario { Scenario }
+import ./weather
+
+pub type Fleet {
+  pub readonly scenario: Scenario,
+  seed: u32,
+  earlier_days: List<weather.Day>,
+  pub readonly today: weather.Day,
+}
+
+// The last day of the weather is the one that's planned. The first is run an extra time before the
+// others, so that the temperatures that the houses start with have been forgotten.
+pub fn Fleet.new(take given: Scenario, seed: u32) -> Fleet {
+  days = given.weather
+  last = days.size - 1
+  var earlier_days: List<weather.Day> = [weather.by_minute(days[0], days[0])]
+  for at in 0..last { earlier_days.push(weather.by_minute(days[at], days[at + 1])) }
+  today = weather.by_minute(days[last], none)
+  Fleet { scenario: given, seed, earlier_days, today }
+}
+
+// Each house has its own random numbers, so it's the same whichever group it's in.
+pub fn Fleet.draw(self, kind: Size, number: Size) -> (House, State) {
+  var rng = random.stream(@seed, kind * scenario.max_houses_of_a_type + number)
+  population.draw(@scenario.houses[kind], @scenario.program, edit rng)
+}
+
+// Passes on a group's houses a batch at a time, as they are when the planned day begins.
+pub fn Fleet.each_batch(self, members: Group, handle: fn(edit Batch)) {
+  var unused = load.zero()
+  for start in 0..members.size by lanes {
+    var houses = Batch.empty()
+    for lane in 0..min(lanes, members.size - start) {
+      (home, state) = @draw(members.kind, members.first + start + lane)
+      houses.put(lane, home, state)
+    }
+
+    for minutes in @earlier_days { houses.run(minutes, false, edit unused) }
+    handle(edit houses)
+  }
+}
+
+// The day's load if no house is controlled.
+pub fn Fleet.usual_load(self) -> Load {
+  groups = group.divide(@scenario.houses, @scenario.program.smallest_group)
+  parts = parallel.map(groups, members => {
+    var part = load.zero()
+    @each_batch(members, (edit houses) => houses.run(@today, false, edit part))
+    part
+  })
+
+  var total = load.zero()
+  for part in parts { load.add(edit total, part) }
+  total
+}

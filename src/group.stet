@@ -1,0 +1,18 @@
+// Groups of houses that are raised and released together.
+import ./scenario { HouseCount, HouseType }
+
+// A run of houses of one type, so they've all agreed to the same minutes. `kind` is the type's
+// place in the scenario, and `first` counts from 0 within the type.
+pub data Group { kind: Size, first: Size, size: HouseCount }
+
+// Divides each type of house into groups of `size`. A type's last group has what's left over.
+pub fn divide(kinds: [HouseType], size: HouseCount) -> List<Group> {
+  var groups = List<Group>()
+  for kind, house_type in kinds {
+    for first in 0..house_type.count by size {
+      groups.push(Group { kind, first, size: min(size, house_type.count - first) })
+    }
+  }
+
+  groups
+}

@@ -1,0 +1,59 @@
+// Draws the houses of a type, so that no two are quite alike and their units don't cycle in step.
+import random
+import ./house { Building, House, Minutes, State, Thermostat, Watts }
+import ./scenario { HouseType, Program }
+
+// Returns a house, and its state as the simulation begins.
+pub fn draw(kind: HouseType, program: Program, edit rng: random.Rng) -> (House, State) {
+  setting = kind.thermostat_f + kind.thermostat_spread_f * plus_or_minus(edit rng)
+  off_at = setting - kind.deadband_f / 2.0
+  on_at = setting + kind.deadband_f / 2.0
+  raise = program.raise_from(on_at)
+  home = House {
+    building: draw_building(kind, edit rng),
+    watts: Watts(kind.unit_watts),
+    rest_minutes: Minutes(kind.rest_minutes),
+    own: Thermostat { off_at: F32(off_at), on_at: F32(on_at) },
+    raised: Thermostat { off_at: F32(off_at + raise), on_at: F32(on_at + raise) },
+    comfort_limit: F32(program.max_indoor_f),
+    agreed_minutes: Minutes(kind.agreed_minutes),
+  }
+
+  state = State {
+    air: F32(off_at + kind.deadband_f * rng.float()),
+    wall: F32(setting),
+    patience: draw_patience(kind.opt_out_percent, edit rng),
+  }
+
+  (home, state)
+}
+
+fn plus_or_minus(edit rng: random.Rng) -> F64 { 2.0 * rng.float() - 1.0 }
+
+fn draw_building(kind: HouseType, edit rng: random.Rng) -> Building {
+  variation = kind.variation_percent / 100.0
+  leakiness = 1.0 + variation * plus_or_minus(edit rng)
+  gains = 1.0 + variation * plus_or_minus(edit rng)
+
+  // These are in watt-minutes for each degree.
+  air = 60.0 * kind.air_wh_per_f * (1.0 + variation * plus_or_minus(edit rng))
+  wall = 60.0 * kind.wall_wh_per_f * (1.0 + variation * plus_or_minus(edit rng))
+  Building {
+    air_from_outdoor: F32(leakiness * kind.air_outdoor_w_per_f / air),
+    air_from_wall: F32(kind.air_wall_w_per_f / air),
+    wall_from_air: F32(kind.air_wall_w_per_f / wall),
+    wall_from_outdoor: F32(leakiness * kind.wall_outdoor_w_per_f / wall),
+    indoor_heat: F32(gains * kind.indoor_heat_w / air),
+    sun_heat: F32(gains * kind.sunlit_m2 / air),
+    cooling: F32(kind.cooling_w / air),
+  }
+}
+
+// A steady chance of opting out for each degree-minute is the same as an exponentially distributed
+// patience. Drawing that once keeps random numbers out of the lanes, and gives every schedule the
+// same occupants.
+fn draw_patience(opt_out_percent: scenario.Percent, edit rng: random.Rng) -> F32 {
+  luck = -(1.0 - rng.float()).ln()
+  per_degree_minute = -(1.0 - opt_out_percent / 100.0).ln() / 60.0
+  if per_degree_minute > 0.0 { F32(luck / per_degree_minute) } else { F32.infinity() }
+}
