@@ -1,11 +1,10 @@
 // All of a scenario's houses. They aren't stored: a batch is drawn again whenever it's needed, so
 // memory doesn't grow with their number.
-import parallel
 import random
 import ./batch { Batch, lanes }
 import ./group { Group }
 import ./house { House, State }
-import ./load { Load }
+import ./load
 import ./population
 import ./scenario { Scenario }
 import ./weather
@@ -47,18 +46,4 @@ pub fn Fleet.each_batch(self, members: Group, handle: fn(edit Batch)) {
     for minutes in @earlier_days { houses.run(minutes, false, edit unused) }
     handle(edit houses)
   }
-}
-
-// The day's load if no house is controlled.
-pub fn Fleet.usual_load(self) -> Load {
-  groups = group.divide(@scenario.houses, @scenario.program.smallest_group)
-  parts = parallel.map(groups, members => {
-    var part = load.zero()
-    @each_batch(members, (edit houses) => houses.run(@today, false, edit part))
-    part
-  })
-
-  var total = load.zero()
-  for part in parts { load.add(edit total, part) }
-  total
 }

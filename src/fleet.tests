@@ -1,4 +1,11 @@
 import ./samples
+import ./schedule
+import ./simulation
+
+fn Fleet.usual_load(self) -> List<Int> {
+  groups = group.divide(@scenario.houses, @scenario.program.smallest_group)
+  simulation.run(self, groups.map(members => schedule.leave_alone(members))).load
+}
 
 fn ranches(count: Int, smallest_group: Int, seed: u32) -> Fleet {
   var given = samples.street()

@@ -1,16 +1,21 @@
 // Groups of houses that are raised and released together.
-import ./scenario { HouseCount, HouseType }
+import ./scenario { AgreedMinutes, HouseCount, HouseType }
 
 // A run of houses of one type, so they've all agreed to the same minutes. `kind` is the type's
 // place in the scenario, and `first` counts from 0 within the type.
-pub data Group { kind: Size, first: Size, size: HouseCount }
+pub data Group { kind: Size, first: Size, size: HouseCount, agreed_minutes: AgreedMinutes }
 
 // Divides each type of house into groups of `size`. A type's last group has what's left over.
 pub fn divide(kinds: [HouseType], size: HouseCount) -> List<Group> {
   var groups = List<Group>()
   for kind, house_type in kinds {
     for first in 0..house_type.count by size {
-      groups.push(Group { kind, first, size: min(size, house_type.count - first) })
+      groups.push(Group {
+        kind,
+        first,
+        size: min(size, house_type.count - first),
+        agreed_minutes: house_type.agreed_minutes,
+      })
     }
   }
 

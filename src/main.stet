@@ -5,8 +5,11 @@ import cli
 import io
 import system
 import ./fleet { Fleet }
+import ./group
 import ./report
 import ./scenario
+import ./schedule
+import ./simulation
 
 // Plans a staggered release of air conditioners that avoids a second peak.
 data Options {
@@ -24,7 +27,9 @@ fn read_input(file: cli.File?) -> List<u8> { io.reader_or_stdin(file?.path()).re
 fn run(options: Options) {
   input = read_input(options.file) catch e { fail Failure.read_failed("{e}") }
   given = scenario.parse(input) catch e { fail Failure.invalid_scenario("{e}") }
-  output = report.csv(Fleet(given, options.seed).usual_load())
+  groups = group.divide(given.houses, given.program.smallest_group)
+  orders = groups.map(members => schedule.leave_alone(members))
+  output = report.csv(simulation.run(Fleet(given, options.seed), orders).load)
   io.with_stdout(printer => printer(output)) catch e {
     fail Failure.write_failed("the output is incomplete: {e.text()}")
   }

@@ -1,0 +1,40 @@
+// What the utility tells its groups. A schedule is a list of orders, with one for each group.
+import ./day { Minute }
+import ./group { Group }
+import ./scenario { Program }
+
+// The group's thermostats are raised from the start of one minute until the start of the other.
+pub type Order {
+  pub readonly group: Group,
+  pub readonly raise_at: Minute,
+  pub readonly release_at: Minute,
+}
+  // No order asks for more minutes than its houses agreed to.
+  claim 0 <= @release_at - @raise_at <= @group.agreed_minutes
+
+pub Order is Equal
+
+pub fn leave_alone(members: Group) -> Order { Order { group: members, raise_at: 0, release_at: 0 } }
+
+// Raises the group as early as its agreement and the program's window allow.
+pub fn hold_until(members: Group, program: Program, release_at: Minute) -> Order {
+  require program.earliest_raise.minute <= release_at <= program.latest_release.minute
+  claim result.group == members and result.release_at == release_at
+  claim result.raise_at >= program.earliest_raise.minute
+
+  raise_at = max(release_at - members.agreed_minutes, program.earliest_raise.minute)
+  Order { group: members, raise_at, release_at }
+}
+
+pub fn Order.minutes(self) -> Int { @release_at - @raise_at }
+
+// The release times to try, in order. They're counted back from the latest, which is always tried.
+pub fn release_times(program: Program) -> List<Minute> {
+  var times = List<Minute>(), at: Int = program.latest_release.minute
+  while at > program.earliest_raise.minute {
+    times.push(at)
+    at -= program.step_minutes
+  }
+
+  times.reversed()
+}

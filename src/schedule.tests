@@ -1,0 +1,16 @@
+import ./samples
+
+test "a group is raised for its agreed minutes, or else from when the window opens" {
+  members = Group { kind: 0, first: 0, size: 4, agreed_minutes: 120 }
+  program = samples.street().program
+  expect hold_until(members, program, 18 * 60).raise_at == 16 * 60
+  expect hold_until(members, program, 14 * 60).raise_at == 13 * 60
+  expect hold_until(Group { ..members, agreed_minutes: 0 }, program, 14 * 60).minutes() == 0
+}
+
+test "release times are counted back from the latest" {
+  program = samples.street().program
+  expect release_times(Program { ..program, step_minutes: 200 }) == [860, 1060, 1260]
+  expect release_times(Program { ..program, step_minutes: 240 }) == [1020, 1260]
+  expect release_times(Program { ..program, step_minutes: 1440 }) == [1260]
+}
