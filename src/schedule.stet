@@ -38,3 +38,9 @@ pub fn release_times(program: Program) -> List<Minute> {
 
   times.reversed()
 }
+
+// Every order that's tried for a group: first to leave it alone, and then each release in turn.
+pub fn possible_orders(members: Group, program: Program) -> List<Order> {
+  holds = release_times(program).map(at => hold_until(members, program, at))
+  [leave_alone(members)] + holds
+}

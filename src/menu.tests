@@ -1,0 +1,34 @@
+import ./samples
+import ./simulation
+
+fn expect_simulated_loads(houses: Fleet, menus: [Menu]) {
+  for offered in menus {
+    for choice in offered.choices {
+      expect choice.order.group == offered.group
+      expect choice.load == simulation.run(houses, [choice.order]).load
+    }
+  }
+}
+
+test "each choice has the load that its order gets when it's simulated from midnight" {
+  var given = samples.street()
+  given.houses = [
+    scenario.HouseType { ..samples.ranch(), count: 66, agreed_minutes: each(0, 150, 1440) },
+  ]
+  given.program.smallest_group = 66
+  given.program.step_minutes = 100
+  houses = Fleet(given, 1)
+  menus = simulate_all(houses)
+  expect menus.map(offered => offered.choices.size) == [6]
+  expect_simulated_loads(houses, menus)
+}
+
+test "so does each choice for a merged group" {
+  var given = samples.street()
+  given.houses[0].count = 7
+  given.program.step_minutes = 240
+  houses = Fleet(given, 1)
+  menus = merge(simulate_all(houses), given, 4)
+  expect menus.map(offered => offered.group.size) == [4, 3, 4, 2]
+  expect_simulated_loads(houses, menus)
+}
