@@ -1,9 +1,18 @@
 // Groups of houses that are raised and released together.
-import ./scenario { AgreedMinutes, HouseCount, HouseType }
+import ./scenario { AgreedMinutes, HouseCount, HouseType, UnitWatts }
 
 // A run of houses of one type, so they've all agreed to the same minutes. `kind` is the type's
 // place in the scenario, and `first` counts from 0 within the type.
-pub data Group { kind: Size, first: Size, size: HouseCount, agreed_minutes: AgreedMinutes }
+pub data Group {
+  kind: Size,
+  first: Size,
+  size: HouseCount,
+  unit_watts: UnitWatts,
+  agreed_minutes: AgreedMinutes,
+}
+
+// The group's load when every unit is running.
+pub fn Group.full_watts(self) -> Int { @size * @unit_watts }
 
 // Divides each type of house into groups of `size`. A type's last group has what's left over.
 pub fn divide(kinds: [HouseType], size: HouseCount) -> List<Group> {
@@ -14,6 +23,7 @@ pub fn divide(kinds: [HouseType], size: HouseCount) -> List<Group> {
         kind,
         first,
         size: min(size, house_type.count - first),
+        unit_watts: house_type.unit_watts,
         agreed_minutes: house_type.agreed_minutes,
       })
     }

@@ -11,3 +11,21 @@ pub fn add(edit total: [Int], part: [Int]) {
 
   for at, watts in part { total[at] += watts }
 }
+
+pub fn subtract(edit total: [Int], part: [Int]) {
+  require total.size == part.size
+
+  for at, watts in part { total[at] -= watts }
+}
+
+// The first minute with the day's highest load.
+pub fn peak_minute(curve: Load) -> day.Minute {
+  var highest: day.Minute = 0
+  for minute, watts in curve {
+    if watts > curve[highest] { highest = minute }
+  }
+
+  highest
+}
+
+pub fn peak(curve: Load) -> Int { curve[peak_minute(curve)] }

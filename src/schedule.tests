@@ -1,7 +1,7 @@
 import ./samples
 
 test "a group is raised for its agreed minutes, or else from when the window opens" {
-  members = Group { kind: 0, first: 0, size: 4, agreed_minutes: 120 }
+  members = Group { kind: 0, first: 0, size: 4, unit_watts: 4300, agreed_minutes: 120 }
   program = samples.street().program
   expect hold_until(members, program, 18 * 60).raise_at == 16 * 60
   expect hold_until(members, program, 14 * 60).raise_at == 13 * 60
