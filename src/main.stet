@@ -5,11 +5,9 @@ import cli
 import io
 import system
 import ./fleet { Fleet }
-import ./group
+import ./planner
 import ./report
 import ./scenario
-import ./schedule
-import ./simulation
 
 // Plans a staggered release of air conditioners that avoids a second peak.
 data Options {
@@ -27,9 +25,7 @@ fn read_input(file: cli.File?) -> List<u8> { io.reader_or_stdin(file?.path()).re
 fn run(options: Options) {
   input = read_input(options.file) catch e { fail Failure.read_failed("{e}") }
   given = scenario.parse(input) catch e { fail Failure.invalid_scenario("{e}") }
-  groups = group.divide(given.houses, given.program.smallest_group)
-  orders = groups.map(members => schedule.leave_alone(members))
-  output = report.csv(simulation.run(Fleet(given, options.seed), orders).load)
+  output = report.csv(planner.plan(Fleet(given, options.seed)))
   io.with_stdout(printer => printer(output)) catch e {
     fail Failure.write_failed("the output is incomplete: {e.text()}")
   }

@@ -21,7 +21,7 @@ expect_text() {
 example="$(dirname "$0")/../examples/austin.json"
 
 expect_exit 0 "$PROGRAM" "$example"
-expect_text out '^16:00,2[0-9]*$'
+expect_text out '^16:00,2[0-9]*,[0-9]+,[0-9]+$'
 
 echo '{}' > empty.json
 expect_exit 1 "$PROGRAM" empty.json

@@ -1,0 +1,66 @@
+import ./samples
+import ./scenario { HouseType }
+
+test "group sizes double until one group holds the most common type" {
+  var given = samples.street()
+  expect group_sizes(given) == [2, 4]
+  given.houses[1].count = 9
+  expect group_sizes(given) == [2, 4, 8, 16]
+  given.program.smallest_group = 100
+  expect group_sizes(given) == [100]
+}
+
+test "a staggered plan beats doing nothing, where a release all at once makes things worse" {
+  var given = samples.street()
+  given.houses = [HouseType { ..samples.ranch(), count: 256 }]
+  given.program.smallest_group = 32
+  made = plan(Fleet(given, 1))
+  expect load.peak(made.chosen.load) < load.peak(made.usual)
+  expect load.peak(made.together.load) > load.peak(made.usual)
+  expect Set.of(made.chosen.orders.map(order => order.release_at)).size > 2
+}
+
+test "nobody is held if it can't help" {
+  var given = samples.street()
+  match each(0..4) {
+    0 => given.program.raise_f = 0.0
+    1 => given.program.max_indoor_f = 60.0
+    2 => for edit kind in given.houses { kind.agreed_minutes = 0 }
+    else => for edit kind in given.houses {
+      kind.thermostat_f = 110.0
+      kind.indoor_heat_w = 0.0
+      kind.sunlit_m2 = 0.0
+    }
+  }
+
+  made = plan(Fleet(given, 1))
+  expect made.chosen.house_minutes() == 0 and made.chosen.load == made.usual
+}
+
+type Few = Int where 1 <= it <= 4
+data Kind { count: Few, agreed: scenario.AgreedMinutes, opt_out: scenario.Percent }
+
+test "every plan keeps the rules" (seed: u32, kinds: [Kind; 2], smallest_group: Few) {
+  var given = samples.street()
+  given.program.smallest_group = smallest_group
+  given.program.step_minutes = 120
+  given.houses = kinds.map(kind => HouseType {
+    ..samples.ranch(),
+    count: kind.count,
+    agreed_minutes: kind.agreed,
+    opt_out_percent: kind.opt_out,
+  })
+
+  made = plan(Fleet(given, seed))
+  peak = made.outcome.load.max() else 0
+  expect made.usual.any(watts => watts >= peak) and made.together.load.any(watts => watts >= peak)
+  expect made.tried.all(other => other.load.any(watts => watts >= peak))
+  for at, kind in kinds {
+    orders = made.chosen.orders.filter(order => order.group.kind == at)
+    expect orders.sum(order => order.group.size) == kind.count
+    for order in orders.filter(order => order.minutes() > 0) {
+      expect order.minutes() <= kind.agreed
+      expect 13 * 60 <= order.raise_at and order.release_at <= 21 * 60
+    }
+  }
+}

@@ -1,0 +1,21 @@
+// Decides between schedules.
+import ./load { Load }
+import ./scenario { HouseCount }
+import ./schedule { Order }
+
+// A schedule that was tried, and the load that it gives.
+pub data Candidate { group_size: HouseCount, orders: List<Order>, load: Load }
+
+pub fn Candidate.house_minutes(self) -> Int {
+  @orders.sum(order => order.group.size * order.minutes())
+}
+
+// The lowest peak over the entire day wins. A tie goes to the schedule that asks less of the
+// occupants, and then to the one with fewer groups.
+pub fn best(candidates: [Candidate]) -> Candidate {
+  require candidates.size > 0
+
+  winner =
+    candidates.min_by(tried => (load.peak(tried.load), tried.house_minutes(), tried.orders.size))
+  winner else panic("there's a candidate")
+}
