@@ -37,7 +37,7 @@
   ],
   "program": {
     "raise_f": 4, "max_indoor_f": 82,
-    "earliest_raise": "13:00", "latest_release": "21:00",
+    "earliest_raise": "11:00", "latest_release": "21:00",
     "smallest_group": 250
   }
 }

@@ -1,4 +1,4 @@
-// rebound [--seed N] [SCENARIO]
+// rebound [--csv] [--seed N] [SCENARIO]
 //
 // Reads a scenario from the named file, or from standard input if there's none.
 import cli
@@ -13,6 +13,7 @@ import ./scenario
 data Options {
   file: cli.File?,  // the weather, houses and program limits, as JSON (default: standard input)
   seed: u32 = 1,    // draw another set of houses and occupants
+  csv: Bool,        // print only the load in each minute, as CSV
 }
 
 Options is cli.Cli { file as "SCENARIO", seed as "--seed N" }
@@ -25,7 +26,8 @@ fn read_input(file: cli.File?) -> List<u8> { io.reader_or_stdin(file?.path()).re
 fn run(options: Options) {
   input = read_input(options.file) catch e { fail Failure.read_failed("{e}") }
   given = scenario.parse(input) catch e { fail Failure.invalid_scenario("{e}") }
-  output = report.csv(planner.plan(Fleet(given, options.seed)))
+  plan = planner.plan(Fleet(given, options.seed))
+  output = if options.csv { report.csv(plan) } else { report.text(given, plan) }
   io.with_stdout(printer => printer(output)) catch e {
     fail Failure.write_failed("the output is incomplete: {e.text()}")
   }

@@ -8,9 +8,20 @@ fn with_tool(scene: fn()) {
 
 test "a scenario is read from a file or from standard input" with scenarios {
   with_tool(() => {
-    from_file = run_command("in.json")
+    from_file = run_command("--csv in.json")
     expect from_file.exit_code == 0 and from_file.stdout.lines().size == 1 + 24 * 60
-    expect run_command("", input: samples.street_json()) == from_file
+    expect run_command("--csv", input: samples.street_json()) == from_file
+  })
+}
+
+test "the report's peak is the highest minute of the curve" with scenarios {
+  with_tool(() => {
+    curve = run_command("--csv --seed 7 in.json").stdout
+    watts =
+      curve.lines()[1..].map(row => row.split(',').last()?.to_int() else panic("it's a number"))
+    report = run_command("--seed 7 in.json").stdout
+    expect report.lines()[3].words().get(2) == (watts.max() else 0).with_commas()
+    expect run_command("--csv in.json").stdout != curve
   })
 }
 

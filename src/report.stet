@@ -1,6 +1,137 @@
 // What the command prints.
-import ./day { Time }
+import unicode
+import ./day { Time, minutes_per_day }
+import ./load { Load }
 import ./planner { Plan }
+import ./scenario { Scenario }
+import ./schedule { Order }
+import ./ranking
+
+// The plan, for people.
+pub fn text(given: Scenario, plan: Plan) -> Text {
+  sections = [peaks(given, plan), sizes_tried(given, plan), orders(given, plan), chart(plan)]
+  sections.join("\n")
+}
+
+fn peaks(given: Scenario, plan: Plan) -> Text {
+  usual = load.peak(plan.usual)
+  release = Time { minute: plan.together.orders[0].release_at }
+  rows: List<List<Text>> = [
+    peak_row("No control", plan.usual, usual),
+    peak_row("All released at {release}", plan.together.load, usual),
+    peak_row("This schedule", plan.outcome.load, usual),
+  ]
+
+  var out = "Peak load of {given.house_count().with_commas()} houses over the whole day\n"
+  out.add(unicode.format_table(rows, [:left, :right, :left, :right]))
+  if load.peak_minute(plan.outcome.load) < given.program.earliest_raise.minute {
+    out.add("That peak comes before earliest_raise, so no schedule could be lower.\n")
+  }
+
+  out
+}
+
+fn peak_row(title: Str, curve: Load, usual_peak: Int) -> List<Text> {
+  peak = load.peak(curve)
+  time = Time { minute: load.peak_minute(curve) }
+  [title, "{peak.with_commas()} W", "at {time}", change(usual_peak, peak)]
+}
+
+fn change(from: Int, to: Int) -> Text {
+  if from == to or from == 0 { return "" }
+  percent = 100.0 * F64((to - from).abs()) / F64(from)
+  "{if to > from { "+" } else { "-" }}{percent.to_fixed(1)}%"
+}
+
+fn sizes_tried(given: Scenario, plan: Plan) -> Text {
+  var rows: List<List<Text>> = [["group size", "groups", "schedules", "lowest peak"]]
+  for size in planner.group_sizes(given) {
+    tried = plan.tried.filter(candidate => candidate.group_size == size)
+    best = ranking.best(tried)
+    rows.push([
+      size.with_commas(),
+      best.orders.size.with_commas(),
+      tried.size.with_commas(),
+      "{load.peak(best.load).with_commas()} W",
+    ])
+  }
+
+  "Tried\n" + unicode.format_table(rows, [:right, :right, :right, :right])
+}
+
+fn orders(given: Scenario, plan: Plan) -> Text {
+  held = plan.chosen.orders.filter(order => order.minutes() > 0)
+  if held.is_empty() {
+    return "Schedule\nControl no houses, as nothing that was tried lowers the peak.\n"
+  }
+
+  var rows: List<List<Text>> = [["raise", "release", "minutes", "houses", "type"]]
+  for order in held.sorted_by(order => order.release_at) { rows.push(order_row(given, order)) }
+  asked = held.sum(order => order.group.size)
+  "Schedule, in groups of up to {plan.chosen.group_size.with_commas()}\n"
+    + unicode.format_table(rows, [:left, :left, :right, :right])
+    + "Houses asked: {asked.with_commas()}. Left alone: {(given.house_count() - asked).with_commas()}. "
+    + "Expected to opt out: {plan.outcome.opt_outs.with_commas()}. "
+    + "Longest control: {plan.outcome.longest_control} min.\n"
+}
+
+fn order_row(given: Scenario, order: Order) -> List<Text> {
+  members = order.group
+  [
+    "{Time { minute: order.raise_at }}",
+    "{Time { minute: order.release_at }}",
+    "{order.minutes()}",
+    "{members.first + 1}-{members.first + members.size}",
+    given.houses[members.kind].name,
+  ]
+}
+
+const minutes_per_bar = 30
+const bar_width = 56
+
+// A bar shows the highest minute of its half hour, since an average would hide a short surge.
+fn chart(plan: Plan) -> Text {
+  top = max(load.peak(plan.usual), load.peak(plan.together.load))
+  var rows = List<List<Text>>()
+  for start in 0..minutes_per_day by minutes_per_bar {
+    planned = highest(plan.outcome.load, start)
+    marks = bar(planned, highest(plan.usual, start), highest(plan.together.load, start), top)
+    rows.push(["{Time { minute: start }}", "{planned.with_commas()} W", marks])
+  }
+
+  "Expected load, at the highest minute of each half hour\n"
+    + "(# this schedule, | no control, x all released together)\n"
+    + unicode.format_table(rows, [:left, :right])
+}
+
+fn highest(curve: Load, start: Int) -> Int {
+  curve[start..start + minutes_per_bar].max() else panic("a bar has minutes")
+}
+
+// The marks for comparison are only drawn where they differ from the bar.
+fn bar(planned: Int, usual: Int, together: Int, top: Int) -> Text {
+  (end, usual_end, together_end) = (cells(planned, top), cells(usual, top), cells(together, top))
+  var out = ""
+  for cell in 1..=max(end, max(usual_end, together_end)) {
+    out.add(
+      if cell == usual_end and usual_end != end {
+        "|"
+      } else if cell == together_end and together_end != end {
+        "x"
+      } else if cell <= end {
+        "#"
+      } else {
+        " "
+      }
+    )
+  }
+
+  out
+}
+
+fn cells(watts: Int, top: Int) -> Int {
+  if watts == 0 { 0 } else { (watts * bar_width).ceil_div(top) }
+}
 
 // The load in every minute, for other programs.
 pub fn csv(plan: Plan) -> Text {

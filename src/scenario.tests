@@ -23,8 +23,8 @@ test refusal {
   `"smallest_group"`, `"step_minute": 1, "smallest_group"` => `"program": line 41: step_minute isn't allowed here. Did you mean step_minutes?`
   "280", "2"                    => `"houses[2]": air_wh_per_f is too small to simulate a minute at a time`
   "1500", "2"                   => `"houses[2]": wall_wh_per_f is too small to simulate a minute at a time`
-  "13:00", "1pm"                => `"program.earliest_raise": must be a time from 00:00 to 23:59`
-  "13:00", "21:00"              => `"program": earliest_raise must be before latest_release`
+  "11:00", "1pm"                => `"program.earliest_raise": must be a time from 00:00 to 23:59`
+  "11:00", "21:00"              => `"program": earliest_raise must be before latest_release`
   "21:00", "23:01"              => `"program": latest_release must be 23:00 or earlier, so that the rebound falls within the day`
   "21:00", "23:00"              => "accepted"
 }

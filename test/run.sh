@@ -21,7 +21,11 @@ expect_text() {
 example="$(dirname "$0")/../examples/austin.json"
 
 expect_exit 0 "$PROGRAM" "$example"
-expect_text out '^16:00,2[0-9]*,[0-9]+,[0-9]+$'
+expect_text out '^All released at .* \+[0-9.]+%$'
+expect_text out '^This schedule .* -1[5-9]\.[0-9]%$'
+mv out on_all_cores
+expect_exit 0 env STET_CORES=1 "$PROGRAM" < "$example"
+diff on_all_cores out
 
 echo '{}' > empty.json
 expect_exit 1 "$PROGRAM" empty.json

@@ -1,0 +1,81 @@
+import ./group
+import ./ranking { Candidate }
+import ./samples
+import ./simulation { Outcome }
+
+fn curve(base: Int, minute: Int, peak: Int) -> Load {
+  var watts = List.filled(minutes_per_day, base)
+  watts[minute] = peak
+  watts
+}
+
+// A plan with made-up loads, which holds the street's second and last groups.
+fn sample_plan(given: Scenario) -> Plan {
+  groups = group.divide(given.houses, 2)
+  alone = groups.map(members => schedule.leave_alone(members))
+  var held = copy alone
+  held[1] = schedule.hold_until(groups[1], given.program, 18 * 60)
+  held[4] = schedule.hold_until(groups[4], given.program, 14 * 60)
+  usual = curve(1000, 15 * 60, 4000)
+  chosen = Candidate { group_size: 2, orders: held, load: curve(1000, 15 * 60 + 29, 3000) }
+  together = Candidate {
+    group_size: 4,
+    orders: group.divide(given.houses, 4)
+      .map(members => schedule.hold_until(members, given.program, 16 * 60)),
+    load: curve(1000, 16 * 60 + 1, 56_000),
+  }
+
+  Plan {
+    usual,
+    together,
+    tried: [Candidate { group_size: 2, orders: alone, load: usual }, chosen, together],
+    chosen,
+    outcome: Outcome { load: chosen.load, opt_outs: 1, longest_control: 120 },
+  }
+}
+
+test "the report has the peaks, the sizes tried, the schedule and the curve" {
+  given = samples.street()
+  lines = text(given, sample_plan(given)).lines().map(line => "{line}")
+  expect lines[..16].join("\n") == """
+    Peak load of 10 houses over the whole day
+    No control              4,000 W  at 15:00
+    All released at 16:00  56,000 W  at 16:01  +1300.0%
+    This schedule           3,000 W  at 15:29    -25.0%
+
+    Tried
+    group size  groups  schedules  lowest peak
+             2       5          2      3,000 W
+             4       3          1     56,000 W
+
+    Schedule, in groups of up to 2
+    raise  release  minutes  houses  type
+    13:00  14:00         60     1-2  apartment
+    16:00  18:00        120     3-4  1970s ranch
+    Houses asked: 4. Left alone: 6. Expected to opt out: 1. Longest control: 120 min.
+
+    """
+  expect lines.size == 18 + 48
+  expect lines[18 + 30] == "15:00  3,000 W  x##|"
+  expect lines[18 + 31] == "15:30  1,000 W  #"
+  expect lines[18 + 32] == "16:00  1,000 W  #" + " ".repeat(54) + "x"
+}
+
+test "a day with no load has an empty schedule and an empty chart" {
+  given = samples.street()
+  var plan = sample_plan(given)
+  plan.usual = load.zero()
+  plan.together.load = load.zero()
+  plan.outcome.load = load.zero()
+  plan.chosen = plan.tried[0]
+  report = text(given, plan)
+  expect report.contains("That peak comes before earliest_raise")
+  expect report.contains("Control no houses") and report.ends_with("23:30  0 W\n")
+}
+
+test "the CSV has a row for every minute" {
+  rows = csv(sample_plan(samples.street()))
+  expect rows.lines().size == 1 + minutes_per_day
+  expect rows.starts_with("time,usual_watts,together_watts,planned_watts\n00:00,1000,1000,1000\n")
+  expect rows.contains("\n15:00,4000,1000,1000\n") and rows.contains("\n15:29,1000,1000,3000\n")
+}
