@@ -22,7 +22,7 @@ fn peaks(given: Scenario, plan: Plan) -> Text {
     peak_row("This schedule", plan.outcome.load, usual),
   ]
 
-  var out = "Peak load of {given.house_count().with_commas()} houses over the whole day\n"
+  var out = "Peak load of {given.house_count().with_noun("house", "houses")} over the whole day\n"
   out.add(unicode.format_table(rows, [:left, :right, :left, :right]))
   if load.peak_minute(plan.outcome.load) < given.program.earliest_raise.minute {
     out.add("That peak comes before earliest_raise, so no schedule could be lower.\n")

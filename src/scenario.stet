@@ -75,6 +75,15 @@ pub type WeatherDays = List<WeatherDay> where it.size > 0, "needs at least one d
 pub type HouseTypes = List<HouseType> where it.size > 0, "needs at least one type of house"
 
 pub data Scenario { weather: WeatherDays, houses: HouseTypes, program: Program }
+  where fits_in_memory(houses, program),
+    "there are over 100,000 pairs of a group and a release: raise smallest_group or step_minutes"
+
+// The planner keeps a load curve for each pair, and this many take about 2 GB.
+fn fits_in_memory(houses: [HouseType], program: Program) -> Bool {
+  window = program.latest_release.minute - program.earliest_raise.minute
+  groups = houses.sum(kind => kind.count.ceil_div(program.smallest_group))
+  groups <= 100_000 / (window.ceil_div(program.step_minutes) + 1)
+}
 
 pub Scenario is Json
 

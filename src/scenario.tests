@@ -28,3 +28,8 @@ test refusal {
   "21:00", "23:01"              => `"program": latest_release must be 23:00 or earlier, so that the rebound falls within the day`
   "21:00", "23:00"              => "accepted"
 }
+
+test "a scenario is refused if its load curves wouldn't fit in memory" {
+  expect refusal(`"smallest_group": 250`, `"smallest_group": 13`) == "accepted"
+  expect refusal(`"smallest_group": 250`, `"smallest_group": 12`).contains("over 100,000 pairs")
+}

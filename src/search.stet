@@ -15,6 +15,10 @@ const searches = 4
 // early rounds settle the broad shape, and the later ones trim the spikes that are left.
 const depths = [200, 60, 20, 6]
 
+// With thousands of small groups, a few keep moving for hundreds of passes, and gain almost
+// nothing.
+const max_passes = 10
+
 // A search is shaken this many times, divided by its number of groups. Large groups get stuck more
 // easily, and are quicker to settle again.
 const shakes_times_groups = 300
@@ -74,10 +78,9 @@ fn Draft.settle(edit self, menus: [Menu]) {
   @lower_peak(menus)
 }
 
-// Moves one group at a time to its best choice, until no move helps. Every move lowers the total's
-// `excess`, so this ends.
+// Moves one group at a time to its best choice, until no move helps.
 fn Draft.shave(edit self, menus: [Menu], level: Int) {
-  loop {
+  for _ in 0..max_passes {
     before = copy @picks
     for at, offered in menus {
       @repick(menus, at, others => least_excess(offered, before[at], others, level))
@@ -89,7 +92,7 @@ fn Draft.shave(edit self, menus: [Menu], level: Int) {
 
 // The same, but by the peak itself.
 fn Draft.lower_peak(edit self, menus: [Menu]) {
-  loop {
+  for _ in 0..max_passes {
     before = copy @picks
     for at, offered in menus { @repick(menus, at, others => least_peak(offered, others)) }
     if @picks == before { return }
