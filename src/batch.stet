@@ -1,7 +1,7 @@
 // Houses side by side, one in each SIMD lane. Each field of a house is a row with an item for every
 // lane, and the loop over the lanes runs `house.step` as vector instructions.
 import cpu/simd512
-import ./house { Building, House, Minutes, State, Thermostat, Watts }
+import ./house { Building, Hold, House, Minutes, State, Thermostat, Watts }
 import ./scenario { max_unit_watts }
 import ./weather { Weather }
 
@@ -132,13 +132,14 @@ inline fn Batch.step(edit self, weather: Weather, is_asked: Bool) -> i32 {
   watts
 }
 
-// Runs a minute for each item of `minutes`, and adds its watts to the same item of `load`.
-pub simd fn Batch.run(edit self, minutes: [Weather], is_asked: Bool, edit load: [Int]) {
+// Runs a minute for each item of `minutes`, and adds its watts to the same item of `load`. The
+// hold counts its minutes from the first of these.
+pub simd fn Batch.run(edit self, minutes: [Weather], hold: Hold, edit load: [Int]) {
   require load.size == minutes.size
 
   simd512.enable()
   for at, weather in minutes {
     // With a literal, each copy of the loop leaves out the work that it doesn't need.
-    load[at] += if is_asked { @step(weather, true) } else { @step(weather, false) }
+    load[at] += if hold.covers(at) { @step(weather, true) } else { @step(weather, false) }
   }
 }

@@ -45,18 +45,24 @@ test "each lane follows its own house, and empty ones add nothing" (seed: u32, c
   var states = List.filled_by(count, _ => any_state(edit rng))
   for lane, home in houses { batch.put(lane, home, states[lane]) }
 
-  for is_asked in [false, true, false, true] {
+  for hold in [
+    house.no_hold,
+    Hold { raise_at: 0, release_at: 15 },
+    Hold { raise_at: 3, release_at: 14 },
+    Hold { raise_at: 1, release_at: 15 },
+  ] {
     minutes = List.filled_by(15, _ => Weather {
       outdoor: between(edit rng, 90.0, 110.0),
       sun: between(edit rng, 0.0, 900.0),
     })
 
     var load = List.filled(minutes.size, 7)
-    batch.run(minutes, is_asked, edit load)
+    batch.run(minutes, hold, edit load)
     for at, weather in minutes {
       var expected = 7
       for lane, home in houses {
-        states[lane] = house.step(home, states[lane], weather, is_asked)
+        states[lane] =
+          house.step(home, states[lane], weather, hold.raise_at <= at < hold.release_at)
         if states[lane].is_running { expected += home.watts }
       }
 
@@ -74,6 +80,6 @@ test "a full batch of the largest units adds up exactly" {
     batch.put(lane, home, State { air: 99.0, wall: 99.0, patience: 1.0 })
   }
 
-  batch.run([Weather { outdoor: 100.0, sun: 0.0 }], false, edit load)
+  batch.run([Weather { outdoor: 100.0, sun: 0.0 }], house.no_hold, edit load)
   expect load == [3_200_000]
 }

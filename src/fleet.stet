@@ -4,15 +4,14 @@ import random
 import ./batch { Batch, lanes }
 import ./group { Group }
 import ./house { House, State }
-import ./load
 import ./population
 import ./scenario { Scenario }
-import ./weather
+import ./weather { Weather }
 
 pub type Fleet {
   pub readonly scenario: Scenario,
   seed: u32,
-  earlier_days: List<weather.Day>,
+  lead_up: List<Weather>,  // Every minute before the planned day.
   pub readonly today: weather.Day,
 }
 
@@ -21,10 +20,10 @@ pub type Fleet {
 pub fn Fleet.new(take given: Scenario, seed: u32) -> Fleet {
   days = given.weather
   last = days.size - 1
-  var earlier_days: List<weather.Day> = [weather.by_minute(days[0], days[0])]
-  for at in 0..last { earlier_days.push(weather.by_minute(days[at], days[at + 1])) }
+  var lead_up: List<Weather> = weather.by_minute(days[0], days[0])
+  for at in 0..last { lead_up.append(weather.by_minute(days[at], days[at + 1])) }
   today = weather.by_minute(days[last], none)
-  Fleet { scenario: given, seed, earlier_days, today }
+  Fleet { scenario: given, seed, lead_up, today }
 }
 
 // Each house has its own random numbers, so it's the same whichever group it's in.
@@ -33,17 +32,18 @@ pub fn Fleet.draw(self, kind: Size, number: Size) -> (House, State) {
   population.draw(@scenario.houses[kind], @scenario.program, edit rng)
 }
 
-// Passes on a group's houses a batch at a time, as they are when the planned day begins.
-pub fn Fleet.each_batch(self, members: Group, handle: fn(edit Batch)) {
-  var unused = load.zero()
-  for start in 0..members.size by lanes {
-    var houses = Batch.empty()
-    for lane in 0..min(lanes, members.size - start) {
-      (home, state) = @draw(members.kind, members.first + start + lane)
-      houses.put(lane, home, state)
-    }
+// Returns a group's houses from `start` on, as many as fit, as they are when the planned day
+// begins.
+pub fn Fleet.batch(self, members: Group, start: Size) -> Batch {
+  require start < members.size
 
-    for minutes in @earlier_days { houses.run(minutes, false, edit unused) }
-    handle(edit houses)
+  var houses = Batch.empty()
+  for lane in 0..min(lanes, members.size - start) {
+    (home, state) = @draw(members.kind, members.first + start + lane)
+    houses.put(lane, home, state)
   }
+
+  var unused = List.filled(@lead_up.size, 0)
+  houses.run(@lead_up, house.no_hold, edit unused)
+  houses
 }

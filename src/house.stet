@@ -42,7 +42,15 @@ pub data State {
   has_opted_out: Bool = false,
 }
 
-pub inline fn may_control(house: House, state: State) -> Bool {
+// The utility asks for the raised thermostat from the start of one minute to the start of the
+// other.
+pub data Hold { raise_at: Size, release_at: Size }
+
+pub const no_hold = Hold { raise_at: 0, release_at: 0 }
+
+pub fn Hold.covers(self, minute: Int) -> Bool { @raise_at <= minute < @release_at }
+
+inline fn may_control(house: House, state: State) -> Bool {
   (not state.has_opted_out) & (state.minutes_controlled < house.agreed_minutes)
 }
 

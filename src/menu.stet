@@ -2,8 +2,10 @@
 // don't affect each other, so any schedule's load is the sum of one choice from each menu, and the
 // search never has to simulate a house.
 import parallel
+import ./batch { lanes }
 import ./fleet { Fleet }
 import ./group { Group }
+import ./house { Hold, no_hold }
 import ./load { Load }
 import ./scenario { HouseCount, Scenario }
 import ./schedule { Order }
@@ -29,19 +31,19 @@ pub fn simulate_all(houses: Fleet) -> List<Menu> {
 fn simulate(houses: Fleet, members: Group) -> Menu {
   today = houses.today
   var choices = blank(members, houses.scenario).choices, usual = load.zero()
-  houses.each_batch(members, (edit trunk) => {
-    var now = 0
+  for start in 0..members.size by lanes {
+    var trunk = houses.batch(members, start), now = 0
     for edit choice in choices[1..] {
-      (raise, release) = (choice.order.raise_at, choice.order.release_at)
-      trunk.run(today[now..raise], false, edit usual[now..raise])
+      raise = choice.order.raise_at
+      trunk.run(today[now..raise], no_hold, edit usual[now..raise])
       now = raise
       var branch = copy trunk
-      branch.run(today[raise..release], true, edit choice.load[raise..release])
-      branch.run(today[release..], false, edit choice.load[release..])
+      hold = Hold { raise_at: 0, release_at: choice.order.minutes() }
+      branch.run(today[raise..], hold, edit choice.load[raise..])
     }
 
-    trunk.run(today[now..], false, edit usual[now..])
-  })
+    trunk.run(today[now..], no_hold, edit usual[now..])
+  }
 
   for edit choice in choices[1..] {
     raise = choice.order.raise_at

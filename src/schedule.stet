@@ -1,6 +1,7 @@
 // What the utility tells its groups. A schedule is a list of orders, with one for each group.
 import ./day { Minute }
 import ./group { Group }
+import ./house { Hold }
 import ./scenario { Program }
 
 // The group's thermostats are raised from the start of one minute until the start of the other.
@@ -27,6 +28,8 @@ pub fn hold_until(members: Group, program: Program, release_at: Minute) -> Order
 }
 
 pub fn Order.minutes(self) -> Int { @release_at - @raise_at }
+
+pub fn Order.hold(self) -> Hold { Hold { raise_at: @raise_at, release_at: @release_at } }
 
 // The release times to try, in order. They're counted back from the latest, which is always tried.
 pub fn release_times(program: Program) -> List<Minute> {

@@ -1,10 +1,9 @@
 // Runs one schedule through the planned day, from midnight to midnight.
 import parallel
-import ./batch { Batch, lanes }
+import ./batch { lanes }
 import ./fleet { Fleet }
 import ./load { Load }
 import ./schedule { Order }
-import ./weather
 
 pub data Outcome {
   load: Load,
@@ -25,21 +24,15 @@ pub fn run(houses: Fleet, orders: [Order]) -> Outcome {
 
 fn run_group(houses: Fleet, order: Order) -> Outcome {
   var outcome = Outcome { load: load.zero() }
-  houses.each_batch(order.group, (edit members) => {
-    run_day(edit members, houses.today, order, edit outcome.load)
+  for start in 0..order.group.size by lanes {
+    var members = houses.batch(order.group, start)
+    members.run(houses.today, order.hold(), edit outcome.load)
     for lane in 0..lanes {
       state = members.state(lane)
       if state.has_opted_out { outcome.opt_outs += 1 }
       outcome.longest_control = max(outcome.longest_control, Int(state.minutes_controlled))
     }
-  })
+  }
 
   outcome
-}
-
-fn run_day(edit members: Batch, today: weather.Day, order: Order, edit total: Load) {
-  (raise, release) = (order.raise_at, order.release_at)
-  members.run(today[..raise], false, edit total[..raise])
-  members.run(today[raise..release], true, edit total[raise..release])
-  members.run(today[release..], false, edit total[release..])
 }

@@ -2,6 +2,7 @@ import ./group
 import ./house
 import ./samples
 import ./scenario { HouseType, Scenario }
+import ./weather
 
 // The plain version: one house at a time, with no lanes, batches or threads.
 fn plain_run(houses: Fleet, orders: [Order]) -> Outcome {
