@@ -19,4 +19,4 @@
 4. The schedule that's printed has the lowest peak of those that were tried, over the entire day,
    including the rebound.
 5. My compressor always gets its rest before it starts again.
-6. The program never keeps my air conditioner off while my house is at the comfort limit or above.
+6. While my house is at the comfort limit or above, my own thermostat setting applies.

@@ -95,3 +95,19 @@ pub inline fn step(house: House, state: State, weather: Weather, is_asked: Bool)
     has_opted_out: state.has_opted_out | (is_bothered & (patience <= 0.0)),
   }
 }
+
+// The state after the first `count` of these minutes.
+pub spec fn state_after(
+  house: House,
+  start: State,
+  minutes: [Weather],
+  hold: Hold,
+  count: Int,
+) -> State {
+  decreases count
+
+  if count <= 0 or count > minutes.size { return start }
+  last = count - 1
+  is_asked = hold.raise_at <= last < hold.release_at
+  step(house, state_after(house, start, minutes, hold, last), minutes[last], is_asked)
+}
