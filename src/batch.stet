@@ -1,7 +1,7 @@
 // Houses side by side, one in each SIMD lane. Each field of a house is a row with an item for every
 // lane, and the loop over the lanes runs `house.step` as vector instructions.
 import cpu/simd512
-import ./house { Building, Hold, House, Minutes, State, Thermostat, Watts }
+import ./house { Building, Hold, House, Minutes, State, Thermostat, Watts, state_after }
 import ./scenario { max_unit_watts }
 import ./weather { Weather }
 
@@ -107,9 +107,21 @@ inline fn States.put(edit self, lane: Lane, state: State) {
 // A lane with no house holds zeros, so it draws no power and has agreed to nothing.
 pub type Batch { houses: Houses = Houses {}, states: States = States {} }
 
-pub fn Batch.empty() -> Batch { Batch {} }
+pub fn Batch.empty() -> Batch {
+  claim every lane in 0..lanes { result.house(lane).watts == 0 }
+
+  Batch {}
+}
 
 pub fn Batch.put(edit self, lane: Lane, home: House, state: State) {
+  claim identical(@house(lane), home) and identical(@state(lane), state)
+  claim every other in 0..lanes {
+    if other != lane {
+      identical(@house(other), (old self).house(other))
+        and identical(@state(other), (old self).state(other))
+    }
+  }
+
   @houses.put(lane, home)
   @states.put(lane, state)
 }
@@ -118,11 +130,37 @@ pub fn Batch.house(self, lane: Lane) -> House { @houses.get(lane) }
 
 pub fn Batch.state(self, lane: Lane) -> State { @states.get(lane) }
 
+// What a lane draws in one of the minutes that begin with this batch's state.
+pub spec fn Batch.watts_in(self, lane: Int, minutes: [Weather], hold: Hold, at: Int) -> Int {
+  if 0 <= lane < lanes {
+    house.watts_in(@house(lane), @state(lane), minutes, hold, at)
+  } else {
+    0
+  }
+}
+
+spec fn Batch.watts_now(self, lane: Int) -> Int {
+  if 0 <= lane < lanes and @state(lane).is_running { @house(lane).watts } else { 0 }
+}
+
 // Steps every lane through a minute, and returns the watts of the units that ran in it.
 inline fn Batch.step(edit self, weather: Weather, is_asked: Bool) -> i32 {
+  claim identical(@houses, old @houses)
+  claim every lane in 0..lanes {
+    identical(@state(lane), house.step(@house(lane), (old self).state(lane), weather, is_asked))
+  }
+
+  claim result == range_list(0, lanes).sum(lane => @watts_now(lane))
+
   var watts: i32 = 0
   for lane in 0..lanes {
     invariant 0 <= watts <= lane * max_unit_watts
+    invariant every done in 0..lane {
+      identical(@state(done), house.step(@house(done), (old self).state(done), weather, is_asked))
+    }
+
+    invariant every rest in lane..lanes { identical(@state(rest), (old self).state(rest)) }
+    invariant watts == range_list(0, lane).sum(done => @watts_now(done))
 
     next = house.step(@houses.get(lane), @states.get(lane), weather, is_asked)
     @states.put(lane, next)
@@ -136,9 +174,35 @@ inline fn Batch.step(edit self, weather: Weather, is_asked: Bool) -> i32 {
 // hold counts its minutes from the first of these.
 pub simd fn Batch.run(edit self, minutes: [Weather], hold: Hold, edit load: [Int]) {
   require load.size == minutes.size
+  claim every lane in 0..lanes {
+    identical(@house(lane), (old self).house(lane))
+      and identical(
+        @state(lane),
+        state_after(@house(lane), (old self).state(lane), minutes, hold, minutes.size),
+      )
+  }
+
+  claim every at in 0..minutes.size {
+    load[at]
+      == (old load)[at]
+        + range_list(0, lanes).sum(lane => (old self).watts_in(lane, minutes, hold, at))
+  }
 
   simd512.enable()
   for at, weather in minutes {
+    invariant identical(@houses, old @houses)
+    invariant every lane in 0..lanes {
+      identical(@state(lane), state_after(@house(lane), (old self).state(lane), minutes, hold, at))
+    }
+
+    invariant every done in 0..at {
+      load[done]
+        == (old load)[done]
+          + range_list(0, lanes).sum(lane => (old self).watts_in(lane, minutes, hold, done))
+    }
+
+    invariant every rest in at..load.size { load[rest] == (old load)[rest] }
+
     // With a literal, each copy of the loop leaves out the work that it doesn't need.
     load[at] += if hold.covers(at) { @step(weather, true) } else { @step(weather, false) }
   }

@@ -111,3 +111,9 @@ pub spec fn state_after(
   is_asked = hold.raise_at <= last < hold.release_at
   step(house, state_after(house, start, minutes, hold, last), minutes[last], is_asked)
 }
+
+// What the house draws in the minute `at`: its unit's whole watts if that's running, or else
+// nothing.
+pub spec fn watts_in(house: House, start: State, minutes: [Weather], hold: Hold, at: Int) -> Int {
+  if state_after(house, start, minutes, hold, at + 1).is_running { house.watts } else { 0 }
+}

@@ -1,5 +1,5 @@
 // What the program promises a household, proved for every house, weather and hold. Nothing here is
-// built.
+// built. `Batch.run` claims that each lane follows `state_after`, so these hold for the lanes too.
 import ./house { Hold, House, State, state_after, step }
 import ./weather { Weather }
 
