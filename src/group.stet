@@ -1,11 +1,13 @@
 // Groups of houses that are raised and released together.
 import ./scenario { AgreedMinutes, HouseCount, HouseType, UnitWatts }
 
+pub type HouseNumber = Int where 0 <= it < scenario.max_houses_of_a_type
+
 // A run of houses of one type, so they've all agreed to the same minutes. `kind` is the type's
 // place in the scenario, and `first` counts from 0 within the type.
 pub data Group {
   kind: Size,
-  first: Size,
+  first: HouseNumber,
   size: HouseCount,
   unit_watts: UnitWatts,
   agreed_minutes: AgreedMinutes,

@@ -8,6 +8,7 @@ pub fn zero() -> Load { List.filled(minutes_per_day, 0) }
 
 pub fn add(edit total: [Int], part: [Int]) {
   require total.size == part.size
+  claim every at in 0..total.size { total[at] == (old total)[at] + part[at] }
 
   for at, watts in part { total[at] += watts }
 }

@@ -1,5 +1,4 @@
 import ./group
-import ./house
 import ./samples
 import ./scenario { HouseType, Scenario }
 import ./weather
