@@ -18,6 +18,10 @@ pub fn Group.full_watts(self) -> Int { @size * @unit_watts }
 
 // Divides each type of house into groups of `size`. A type's last group has what's left over.
 pub fn divide(kinds: [HouseType], size: HouseCount) -> List<Group> {
+  claim every group in result {
+    group.kind < kinds.size and group.agreed_minutes == kinds[group.kind].agreed_minutes
+  }
+
   var groups = List<Group>()
   for kind, house_type in kinds {
     for first in 0..house_type.count by size {

@@ -21,12 +21,20 @@ pub fn subtract(edit total: [Int], part: [Int]) {
 
 // The first minute with the day's highest load.
 pub fn peak_minute(curve: Load) -> day.Minute {
+  claim every watts in curve { watts <= curve[result] }
+
   var highest: day.Minute = 0
   for minute, watts in curve {
+    invariant every earlier in 0..minute { curve[earlier] <= curve[highest] }
+
     if watts > curve[highest] { highest = minute }
   }
 
   highest
 }
 
-pub fn peak(curve: Load) -> Int { curve[peak_minute(curve)] }
+pub fn peak(curve: Load) -> Int {
+  claim curve.has(result) and every watts in curve { watts <= result }
+
+  curve[peak_minute(curve)]
+}

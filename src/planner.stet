@@ -1,4 +1,5 @@
 // Tries each group size and its release times, and keeps the schedule with the lowest peak.
+import ./day { minutes_per_day }
 import ./fleet { Fleet }
 import ./load { Load }
 import ./menu { Menu }
@@ -16,6 +17,16 @@ pub data Plan {
 }
 
 pub fn plan(houses: Fleet) -> Plan {
+  claim result.tried.has(result.chosen)
+  claim every other in result.tried { load.peak(result.outcome.load) <= load.peak(other.load) }
+  claim every minute in 0..minutes_per_day {
+    result.outcome.load[minute]
+      == result.chosen.orders.sum(order => simulation.group_watts(houses, order, minute))
+  }
+
+  // The plan never causes a second peak that's higher than the one it was meant to avoid.
+  claim every watts in result.outcome.load { watts <= load.peak(result.usual) }
+
   given = houses.scenario
   var menus = menu.simulate_all(houses), tried = List<Candidate>()
   sizes = group_sizes(given)
@@ -30,7 +41,7 @@ pub fn plan(houses: Fleet) -> Plan {
   if outcome.load != chosen.load { panic("a schedule's load is the sum of its groups' loads") }
 
   largest = sizes[sizes.size - 1]
-  usual = assemble(menus, largest, all_pick(menus, 0)).load
+  usual = tried[0].load  // The first candidate leaves every group alone.
   together = assemble(menus, largest, all_pick(menus, release_after_peak(menus[0], usual)))
   Plan { usual, together, tried, chosen, outcome }
 }

@@ -1,5 +1,6 @@
 import ./samples
 import ./scenario { HouseType }
+import ./schedule
 
 test "group sizes double until one group holds the most common type" {
   var given = samples.street()
@@ -14,7 +15,14 @@ test "a staggered plan beats doing nothing, where a release all at once makes th
   var given = samples.street()
   given.houses = [HouseType { ..samples.ranch(), count: 256 }]
   given.program.smallest_group = 32
-  made = plan(Fleet(given, 1))
+  houses = Fleet(given, 1)
+  made = plan(houses)
+  expect made.usual
+    == simulation.run(
+      houses,
+      made.chosen.orders.map(order => schedule.leave_alone(order.group)),
+    ).load
+  expect made.together.load == simulation.run(houses, made.together.orders).load
   expect load.peak(made.chosen.load) < load.peak(made.usual)
   expect load.peak(made.together.load) > load.peak(made.usual)
   expect Set.of(made.chosen.orders.map(order => order.release_at)).size > 2

@@ -14,6 +14,8 @@ pub fn Candidate.house_minutes(self) -> Int {
 // occupants, and then to the one with fewer groups.
 pub fn best(candidates: [Candidate]) -> Candidate {
   require candidates.size > 0
+  claim candidates.has(result)
+  claim every other in candidates { load.peak(result.load) <= load.peak(other.load) }
 
   winner =
     candidates.min_by(tried => (load.peak(tried.load), tried.house_minutes(), tried.orders.size))
