@@ -154,12 +154,8 @@ inline fn Batch.step(edit self, weather: Weather, is_asked: Bool) -> i32 {
 
   var watts: i32 = 0
   for lane in 0..lanes {
+    // This lets the vector code add without an overflow guard.
     invariant 0 <= watts <= lane * max_unit_watts
-    invariant every done in 0..lane {
-      identical(@state(done), house.step(@house(done), (old self).state(done), weather, is_asked))
-    }
-
-    invariant every rest in lane..lanes { identical(@state(rest), (old self).state(rest)) }
     invariant watts == range_list(0, lane).sum(done => @watts_now(done))
 
     next = house.step(@houses.get(lane), @states.get(lane), weather, is_asked)

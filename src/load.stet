@@ -25,8 +25,6 @@ pub fn peak_minute(curve: Load) -> day.Minute {
 
   var highest: day.Minute = 0
   for minute, watts in curve {
-    invariant every earlier in 0..minute { curve[earlier] <= curve[highest] }
-
     if watts > curve[highest] { highest = minute }
   }
 

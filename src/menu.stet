@@ -20,7 +20,7 @@ fn blank(members: Group, given: Scenario) -> Menu {
   Menu { group: members, choices: orders.map(order => Choice { order, load: load.zero() }) }
 }
 
-// Returns a menu for each of the smallest groups. Nearly all of the program's time is spent here.
+// Returns a menu for each of the smallest groups. A large fleet's time is nearly all spent here.
 pub fn simulate_all(houses: Fleet) -> List<Menu> {
   groups = group.divide(houses.scenario.houses, houses.scenario.program.smallest_group)
   parallel.map(groups, members => simulate(houses, members))

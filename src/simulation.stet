@@ -93,6 +93,7 @@ fn Outcome.count_control(edit self, members: Batch) {
   }
 }
 
+// A batch's first `count` lanes draw what the group's next houses do, and spare lanes draw nothing.
 proof fn lanes_are_the_next_houses(
   houses: Fleet,
   order: Order,
