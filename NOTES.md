@@ -11,6 +11,9 @@
 - **When are thermostats raised?** The spec only has the command choose group sizes and release
   times. A group is raised as long before its release as its houses agreed to, but never before the
   program's window opens. So staggered releases have staggered starts too.
+- **Is the "lowest peak" the lowest of all schedules?** There are too many to try, so it's the lowest
+  of those that a search tries. It's fitted to one draw of the houses, so a real day's peak would
+  probably be a little higher.
 
 ## Rules that must always hold
 1. Once I opt out, the program leaves my thermostat alone.
@@ -20,3 +23,21 @@
    including the rebound.
 5. My compressor always gets its rest before it starts again.
 6. While my house is at the comfort limit or above, my own thermostat setting applies.
+
+## Other rules
+- A group never mixes types of house. Houses are numbered from 1 within their type, and a type's last
+  group has what's left over.
+- A group is raised at most once, and may be left alone. It then isn't listed in the schedule.
+- Of schedules with the same peak, the one that asks for fewer house-minutes wins, and then the one
+  with fewer groups. So if nothing lowers the peak, nobody is controlled.
+- The window has to end by 23:00, so that no schedule can hide its rebound after midnight.
+- "All released at" is only for comparison. It uses the first release time that's at least an hour
+  after the usual peak, or else the latest.
+- Occupants only opt out while they're controlled and warmer than their own thermostat allows.
+- The first day of weather is run an extra time beforehand, to settle the houses. Weather changes
+  evenly from hour to hour, and stays level after the last day's 23:00.
+- The same scenario and seed give the same output, on any number of cores.
+- A scenario is refused if it has an unknown field, a number outside its range in src/scenario.stet,
+  or air or walls with a time constant under three minutes.
+- It's also refused if it has over 100,000 pairs of a smallest group and a release time, counting
+  "left alone" as one, since that many load curves take about 2 GB.
