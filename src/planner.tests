@@ -49,12 +49,14 @@ type Few = Int where 1 <= it <= 4
 data Kind { count: Few, agreed: scenario.AgreedMinutes, opt_out: scenario.Percent }
 
 test "every plan keeps the rules" (seed: u32, kinds: [Kind; 2], smallest_group: Few) {
+  // A handful of units all run at once many times a day, and then no hold can lower the peak.
+  scale = if seed % 4 == 0 { 1 } else { 16 }
   var given = samples.street()
-  given.program.smallest_group = smallest_group
+  given.program.smallest_group = smallest_group * scale
   given.program.step_minutes = 120
   given.houses = kinds.map(kind => HouseType {
     ..samples.ranch(),
-    count: kind.count,
+    count: kind.count * scale,
     agreed_minutes: kind.agreed,
     opt_out_percent: kind.opt_out,
   })
@@ -65,7 +67,7 @@ test "every plan keeps the rules" (seed: u32, kinds: [Kind; 2], smallest_group: 
   expect made.tried.all(other => other.load.any(watts => watts >= peak))
   for at, kind in kinds {
     orders = made.chosen.orders.filter(order => order.group.kind == at)
-    expect orders.sum(order => order.group.size) == kind.count
+    expect orders.sum(order => order.group.size) == kind.count * scale
     for order in orders.filter(order => order.minutes() > 0) {
       expect order.minutes() <= kind.agreed
       expect 13 * 60 <= order.raise_at and order.release_at <= 21 * 60
