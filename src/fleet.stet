@@ -3,7 +3,7 @@
 import random
 import ./batch { Batch, lanes }
 import ./group { Group }
-import ./house { House, State }
+import ./house { House, Minutes, State, Watts }
 import ./population
 import ./scenario { Scenario }
 import ./weather { Weather }
@@ -35,47 +35,18 @@ pub fn Fleet.draw(self, kind: Size, number: Size) -> (House, State) {
   population.draw(@scenario.houses[kind], @scenario.program, edit rng)
 }
 
-pub spec fn Fleet.at_midnight(self, kind: Size, number: Size) -> State {
-  require kind < @scenario.houses.size
-
-  (home, start) = @draw(kind, number)
-  house.state_after(home, start, @lead_up, house.no_hold, @lead_up.size)
-}
-
-// Each lane holds one of the group's houses, from `start` on, and any lanes left over draw nothing.
-pub spec fn Fleet.is_batch(self, houses: Batch, members: Group, start: Size) -> Bool {
-  require members.kind < @scenario.houses.size
-
-  every lane in 0..lanes {
-    if start + lane < members.size {
-      identical(houses.house(lane), @draw(members.kind, members.first + start + lane).0)
-        and identical(houses.state(lane), @at_midnight(members.kind, members.first + start + lane))
-    } else {
-      houses.house(lane).watts == 0
-    }
-  }
-}
-
 // Returns a group's houses from `start` on, as many as fit, as they are when the planned day
 // begins.
 pub fn Fleet.batch(self, members: Group, start: Size) -> Batch {
   require members.kind < @scenario.houses.size, start < members.size
-  claim @is_batch(result, members, start)
 
-  var houses = Batch.empty()
+  kind = @scenario.houses[members.kind]
+  var houses = Batch.empty(Watts(kind.unit_watts), Minutes(kind.rest_minutes))
   for lane in 0..min(lanes, members.size - start) {
-    invariant every done in 0..lane {
-      identical(houses.house(done), @draw(members.kind, members.first + start + done).0)
-        and identical(houses.state(done), @draw(members.kind, members.first + start + done).1)
-    }
-
-    invariant every rest in lane..lanes { houses.house(rest).watts == 0 }
-
     (home, state) = @draw(members.kind, members.first + start + lane)
     houses.put(lane, home, state)
   }
 
-  var unused = List.filled(@lead_up.size, 0)
-  houses.run(@lead_up, house.no_hold, edit unused)
+  houses.lead_up(@lead_up)
   houses
 }

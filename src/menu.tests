@@ -13,9 +13,9 @@ fn expect_simulated_loads(houses: Fleet, menus: [Menu]) {
 test "each choice has the load that its order gets when it's simulated from midnight" {
   var given = samples.street()
   given.houses = [
-    scenario.HouseType { ..samples.ranch(), count: 66, agreed_minutes: each(0, 150, 1440) },
+    scenario.HouseType { ..samples.ranch(), count: lanes + 2, agreed_minutes: each(0, 150, 1440) },
   ]
-  given.program.smallest_group = 66
+  given.program.smallest_group = lanes + 2
   given.program.step_minutes = 100
   houses = Fleet(given, 1)
   menus = simulate_all(houses)

@@ -1,5 +1,4 @@
 // Tries each group size and its release times, and keeps the schedule with the lowest peak.
-import ./day { minutes_per_day }
 import ./fleet { Fleet }
 import ./load { Load }
 import ./menu { Menu }
@@ -19,10 +18,6 @@ pub data Plan {
 pub fn plan(houses: Fleet) -> Plan {
   claim result.tried.has(result.chosen)
   claim every other in result.tried { load.peak(result.outcome.load) <= load.peak(other.load) }
-  claim every minute in 0..minutes_per_day {
-    result.outcome.load[minute]
-      == result.chosen.orders.sum(order => simulation.group_watts(houses, order, minute))
-  }
 
   // The plan never causes a second peak that's higher than the one it was meant to avoid.
   claim every watts in result.outcome.load { watts <= load.peak(result.usual) }

@@ -1,3 +1,4 @@
+import ./plain
 import ./samples
 import ./scenario { HouseType }
 import ./schedule
@@ -22,6 +23,7 @@ test "a staggered plan beats doing nothing, where a release all at once makes th
       houses,
       made.chosen.orders.map(order => schedule.leave_alone(order.group)),
     ).load
+  expect made.outcome == plain.run(houses, made.chosen.orders)
   expect made.together.load == simulation.run(houses, made.together.orders).load
   expect load.peak(made.chosen.load) < load.peak(made.usual)
   expect load.peak(made.together.load) > load.peak(made.usual)
