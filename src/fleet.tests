@@ -27,3 +27,12 @@ test "a hot day before leaves the walls warm" {
   after_cold = Fleet(given, 1).usual_load()
   expect after_heat[..360].sum() > after_cold[..360].sum()
 }
+
+test "a house is the same at midnight whether it was kept or is worked out again" {
+  var given = samples.street()
+  given.houses[0].count = lanes + 30
+  given.houses[0].rest_minutes = each(0, 30)
+  members = group.divide(given.houses, 70)[1]  // It has houses from two of the kept batches.
+  again = Fleet(given, 1, max_kept: each(0, 5)).batch(members, 0)
+  expect Fleet(given, 1).batch(members, 0) == again
+}
