@@ -14,6 +14,7 @@ const vectors = 5
 pub const lanes = vectors * width
 
 pub type Lane = Int where 0 <= it < lanes
+pub type Vector = Int where 0 <= it < vectors
 
 type Row = [F32; lanes]
 
@@ -38,7 +39,7 @@ type Houses {
   keep_running_at: Row = [0.0; lanes],  // Just above `own_off_at`.
   own_on_at: Row = [never_reached; lanes],
   raised_off_at: Row = [0.0; lanes],
-  raised_on_at: Row = [0.0; lanes],
+  raised_on_at: Row = [never_reached; lanes],
   comfort_limit: Row = [0.0; lanes],
   agreed_minutes: [Minutes; lanes] = [0; lanes],
 }
@@ -141,9 +142,9 @@ pub fn Batch.put(edit self, lane: Lane, home: House, state: State) {
   @states.put(lane, state)
 }
 
-pub fn Batch.house(self, lane: Lane) -> House { @houses.get(lane) }
+pub inline fn Batch.house(self, lane: Lane) -> House { @houses.get(lane) }
 
-pub fn Batch.state(self, lane: Lane) -> State { @states.get(lane) }
+pub inline fn Batch.state(self, lane: Lane) -> State { @states.get(lane) }
 
 // What a lane draws in one of the minutes that begin with this batch's state.
 pub spec fn Batch.watts_in(self, lane: Int, minutes: [Weather], hold: Hold, at: Int) -> Int {

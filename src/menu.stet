@@ -3,9 +3,12 @@
 // search never has to simulate a house.
 import parallel
 import ./batch { lanes }
+import ./day { minutes_per_day }
+import ./fan { Fan }
+import ./fast_step { width }
 import ./fleet { Fleet }
 import ./group { Group }
-import ./house { Hold, no_hold }
+import ./house { no_hold }
 import ./load { Load }
 import ./scenario { HouseCount, Scenario }
 import ./schedule { Order }
@@ -26,32 +29,51 @@ pub fn simulate_all(houses: Fleet) -> List<Menu> {
   parallel.map(groups, members => simulate(houses, members))
 }
 
-// Until a group is raised, its day is the usual one. So that is simulated once, and each order
-// branches off from it, which works because later orders never raise the group earlier.
+// A large group is simulated in parts of this many houses, which the cores can share.
+const part_size = 50 * lanes
+
 fn simulate(houses: Fleet, members: Group) -> Menu {
-  today = houses.today
-  var choices = blank(members, houses.scenario).choices, usual = load.zero()
-  for start in 0..members.size by lanes {
-    var trunk = houses.batch(members, start), now = 0
-    for edit choice in choices[1..] {
-      raise = choice.order.raise_at
-      trunk.run(today[now..raise], no_hold, edit usual[now..raise])
-      now = raise
-      var branch = copy trunk
-      hold = Hold { raise_at: 0, release_at: choice.order.minutes() }
-      branch.run(today[raise..], hold, edit choice.load[raise..])
+  var choices = blank(members, houses.scenario).choices
+  for start in 0..members.size by part_size {
+    part = Group {
+      ..members,
+      first: members.first + start,
+      size: min(part_size, members.size - start),
     }
 
-    trunk.run(today[now..], no_hold, edit usual[now..])
+    add_part(houses, part, edit choices)
   }
 
-  for edit choice in choices[1..] {
-    raise = choice.order.raise_at
-    choice.load[..raise].copy_from(usual[..raise])
-  }
-
-  choices[0].load = usual
   Menu { group: members, choices }
+}
+
+// Until a group is raised, its day is the usual one. So that is simulated once, and each order
+// branches off from it, which works because later orders never raise the group earlier.
+fn add_part(houses: Fleet, part: Group, edit choices: [Choice]) {
+  today = houses.today
+  holds = choices[1..].map(choice => choice.order.hold())
+  opening = holds[0].raise_at
+  var branches = Fan(holds, opening, houses.scenario.houses[part.kind].rest_minutes)
+  var usual = load.zero()
+  for start in 0..part.size by lanes {
+    var members = houses.batch(part, start)
+    members.run(today[..opening], no_hold, edit usual[..opening])
+    for vector in 0..min(lanes, part.size - start).ceil_div(width) {
+      branches.add(members, vector, today)
+    }
+  }
+
+  for minute in opening..minutes_per_day {
+    usual[minute] = part.unit_watts * branches.count(0, minute)
+  }
+
+  for branch, edit choice in choices {
+    raise = if branch == 0 { minutes_per_day } else { choice.order.raise_at }
+    load.add(edit choice.load[..raise], usual[..raise])
+    for minute in raise..minutes_per_day {
+      choice.load[minute] += part.unit_watts * branches.count(branch, minute)
+    }
+  }
 }
 
 // Returns the menus for groups of `size`, from those for a size that divides it.
