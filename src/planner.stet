@@ -1,5 +1,7 @@
 // Tries each group size and its release times, and keeps the schedule with the lowest peak.
+import parallel
 import ./fleet { Fleet }
+import ./group
 import ./load { Load }
 import ./menu { Menu }
 import ./ranking { Candidate }
@@ -7,10 +9,14 @@ import ./scenario { HouseCount, Scenario }
 import ./search { Picks }
 import ./simulation { Outcome }
 
+// What came of one group size.
+pub data Tally { group_size: HouseCount, groups: Size, schedules: Size, lowest_peak: Int }
+
 pub data Plan {
   usual: Load,          // With no house controlled.
   together: Candidate,  // With no staggering, for comparison.
   tried: List<Candidate>,
+  tallies: List<Tally>,
   chosen: Candidate,
   outcome: Outcome,
 }
@@ -23,22 +29,31 @@ pub fn plan(houses: Fleet) -> Plan {
   claim every watts in result.outcome.load { watts <= load.peak(result.usual) }
 
   given = houses.scenario
-  var menus = menu.simulate_all(houses), tried = List<Candidate>()
+  var menus = menu.simulate_all(houses), staggered = List<Candidate>()
   sizes = group_sizes(given)
   for size in sizes {
     if size > given.program.smallest_group { menus = menu.merge(menus, given, size) }
-    tried.append(candidates(menus, size))
+    staggered.append(parallel.map(staggered_picks(menus), picks => assemble(menus, size, picks)))
   }
+
+  // Doing nothing and each unstaggered release are always tried, so the plan is never worse than
+  // those. Their loads are the same for any size of group, and the largest would win the tie.
+  largest = sizes[sizes.size - 1]
+  var tried = parallel.filled_by(menus[0].choices.size, pick => {
+    assemble(menus, largest, all_pick(menus, pick))
+  })
+
+  tallies = sizes.map(size => tally(given, size, tried, staggered))
+  tried.append(staggered)
 
   // The chosen schedule is run again from midnight, without the menus' shortcuts.
   chosen = ranking.best(tried)
   outcome = simulation.run(houses, chosen.orders)
   if outcome.load != chosen.load { panic("a schedule's load is the sum of its groups' loads") }
 
-  largest = sizes[sizes.size - 1]
   usual = tried[0].load  // The first candidate leaves every group alone.
-  together = assemble(menus, largest, all_pick(menus, release_after_peak(menus[0], usual)))
-  Plan { usual, together, tried, chosen, outcome }
+  together = tried[release_after_peak(menus[0], usual)]
+  Plan { usual, together, tried, tallies, chosen, outcome }
 }
 
 // Doubles the smallest size until each type of house is a single group.
@@ -53,13 +68,28 @@ pub fn group_sizes(given: Scenario) -> List<HouseCount> {
   sizes
 }
 
-// Doing nothing and each unstaggered release are always tried, so the plan is never worse than
-// those.
-fn candidates(menus: [Menu], size: HouseCount) -> List<Candidate> {
-  var proposals = Set<Picks>()
-  for pick in 0..menus[0].choices.size { proposals.add(all_pick(menus, pick)) }
-  proposals.extend(search.propose(menus))
-  proposals.map(picks => assemble(menus, size, picks))
+// The search's proposals, without repeats, or any that give every group the same release.
+fn staggered_picks(menus: [Menu]) -> List<Picks> {
+  Set.of(search.propose(menus)).keys().filter(picks => picks.any(pick => pick != picks[0]))
+}
+
+fn tally(
+  given: Scenario,
+  size: HouseCount,
+  unstaggered: [Candidate],
+  staggered: [Candidate],
+) -> Tally {
+  var peaks = unstaggered.map(candidate => load.peak(candidate.load))
+  for candidate in staggered {
+    if candidate.group_size == size { peaks.push(load.peak(candidate.load)) }
+  }
+
+  Tally {
+    group_size: size,
+    groups: group.divide(given.houses, size).size,
+    schedules: peaks.size,
+    lowest_peak: peaks.min() else panic("doing nothing is tried"),
+  }
 }
 
 fn all_pick(menus: [Menu], pick: Size) -> Picks { List.filled(menus.size, pick) }

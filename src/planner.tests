@@ -76,3 +76,21 @@ test "every plan keeps the rules" (seed: u32, kinds: [Kind; 2], smallest_group: 
     }
   }
 }
+
+test "each size's tally counts the unstaggered schedules, and the search's other proposals" {
+  var given = samples.street()
+  for edit kind in given.houses { kind.count *= 10 }
+  given.program.smallest_group = 20
+  given.program.step_minutes = 120
+  made = plan(Fleet(given, 1))
+  expect made.tallies.map(tally => tally.group_size) == [20, 40]
+  for tally in made.tallies {
+    given.program.smallest_group = tally.group_size
+    menus = menu.simulate_all(Fleet(given, 1))
+    var proposals = Set.of(search.propose(menus))
+    for pick in 0..5 { proposals.add(all_pick(menus, pick)) }
+    peaks = proposals.map(picks => load.peak(assemble(menus, tally.group_size, picks).load))
+    expect (tally.groups, tally.schedules) == (menus.size, peaks.size)
+    expect tally.lowest_peak == peaks.min()
+  }
+}

@@ -5,11 +5,10 @@ import ./load { Load }
 import ./planner { Plan }
 import ./scenario { Scenario }
 import ./schedule { Order }
-import ./ranking
 
 // The plan, for people.
 pub fn text(given: Scenario, plan: Plan) -> Text {
-  sections = [peaks(given, plan), sizes_tried(given, plan), orders(given, plan), chart(plan)]
+  sections = [peaks(given, plan), sizes_tried(plan), orders(given, plan), chart(plan)]
   sections.join("\n")
 }
 
@@ -43,16 +42,14 @@ fn change(from: Int, to: Int) -> Text {
   "{if to > from { "+" } else { "-" }}{percent.to_fixed(1)}%"
 }
 
-fn sizes_tried(given: Scenario, plan: Plan) -> Text {
+fn sizes_tried(plan: Plan) -> Text {
   var rows: List<List<Text>> = [["group size", "groups", "schedules", "lowest peak"]]
-  for size in planner.group_sizes(given) {
-    tried = plan.tried.filter(candidate => candidate.group_size == size)
-    best = ranking.best(tried)
+  for tally in plan.tallies {
     rows.push([
-      size.with_commas(),
-      best.orders.size.with_commas(),
-      tried.size.with_commas(),
-      "{load.peak(best.load).with_commas()} W",
+      tally.group_size.with_commas(),
+      tally.groups.with_commas(),
+      tally.schedules.with_commas(),
+      "{tally.lowest_peak.with_commas()} W",
     ])
   }
 

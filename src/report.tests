@@ -29,6 +29,10 @@ fn sample_plan(given: Scenario) -> Plan {
     usual,
     together,
     tried: [Candidate { group_size: 2, orders: alone, load: usual }, chosen, together],
+    tallies: [
+      planner.Tally { group_size: 2, groups: 5, schedules: 2, lowest_peak: 3000 },
+      planner.Tally { group_size: 4, groups: 3, schedules: 1, lowest_peak: 56_000 },
+    ],
     chosen,
     outcome: Outcome { load: chosen.load, opt_outs: 1, longest_control: 120 },
   }
