@@ -1,0 +1,52 @@
+import random
+
+fn group_of(size: Int) -> Group {
+  Group { kind: 0, first: 0, size, unit_watts: 50_000, agreed_minutes: 60 }
+}
+
+// Counts for each choice and minute, which are often the most that `size` houses can give.
+fn any_counts(edit rng: random.Rng, size: Int, raises: [Int]) -> List<List<u16>> {
+  var counts = List<List<u16>>()
+  for choice in 0..=raises.size {
+    var row = List.filled_by(minutes_per_day, _ => u16(min(rng.below(2 * size), size)))
+    if choice > 0 {
+      row[..raises[choice - 1]].copy_from(counts[0][..raises[choice - 1]])
+    }
+
+    counts.push(row)
+  }
+
+  counts
+}
+
+test "curves read back as the sum of their parts, at every width" {
+  var rng = random.new(1)
+  raises: List<Int> = each([0], [15, 16, 17, 17, 700], [660, 660, 660, 665, 800, 801, 1380])
+  sizes: List<Int> = each(
+    [1],
+    [200, 55],
+    [255, 1],
+    [1000, 23],
+    [1023, 1],
+    [65_535],
+    [65_535, 1],
+    [65_535, 65_535, 9],
+  )
+  var whole = Curves(group_of(sizes.sum()), raises)
+  var expected = List.filled(raises.size + 1, load.zero())
+  for size in sizes {
+    counts = any_counts(edit rng, size, raises)
+    var part = Curves(group_of(size), raises)
+    part.add_houses(raises, (choice, minute) => counts[choice][minute])
+    whole.add_part(part)
+    for choice, row in counts {
+      load.add(edit expected[choice], row.map(count => 50_000 * Int(count)))
+    }
+  }
+
+  for choice, edit curve in expected {
+    expect whole.load(choice) == curve
+    whole.add_to(edit curve, choice, -1)
+    expect curve == load.zero()
+  }
+}
