@@ -3,14 +3,20 @@
 // raised it has the usual curve, which is the first, so that part of it isn't kept.
 //
 // The day is cut into blocks, and all the choices' counts for a block lie together.
+part shaving
+
+import masks
 import cpu/simd512
 import ./day { minutes_per_day }
-import ./fast_step { width }
+import ./fast_step { Row, larger, width }
 import ./group { Group }
 import ./load { Load }
+import ./scenario { HouseCount, UnitWatts }
 
 // A block has a minute for each lane of a vector.
-pub const blocks = minutes_per_day / width
+const blocks = minutes_per_day / width
+
+type Block = Int where 0 <= it < blocks
 
 // A word for each of a block's minutes, which holds the counts of one or more choices in a row.
 type Pack = [u32; width]
@@ -18,11 +24,13 @@ type PerWord = Int where 1 <= it <= 4
 
 pub type Curves {
   pub readonly choices: Size,
-  unit_watts: i32,
+  houses: HouseCount,
+  unit_watts: UnitWatts,
   per_word: PerWord,
   raised: [u16; blocks],      // The choices that have to be kept in each block, counting the first.
   starts: [u32; blocks + 1],  // Where each block's packs begin.
   packs: List<Pack>,
+  highest: [u32; blocks] = [0; blocks],  // No count in the block is above this.
 }
 
 // Makes curves with no load. `raises` has the minute when each choice after the first is raised.
@@ -39,7 +47,8 @@ pub fn Curves.new(members: Group, raises: [Int]) -> Curves {
 
   Curves {
     choices: raises.size + 1,
-    unit_watts: i32(members.unit_watts),
+    houses: members.size,
+    unit_watts: members.unit_watts,
     per_word,
     raised,
     starts,
@@ -56,7 +65,7 @@ inline fn field_of(choice: Size, per_word: PerWord) -> Field {
   Field { pack: choice / per_word, shift: choice % per_word * bits, mask: u32((1 << bits) - 1) }
 }
 
-inline fn Curves.read(self, block: Int, field: Field) -> Pack {
+inline fn Curves.read(self, block: Block, field: Field) -> Pack {
   pack = @starts[block] + field.pack
   (at, shift) = if pack < @starts[block + 1] {
     (pack, field.shift)
@@ -73,18 +82,21 @@ inline fn Curves.read(self, block: Int, field: Field) -> Pack {
 // Adds some of the group's houses. `count(choice, minute)` is how many of them run, and is asked
 // for choice 0 in place of one that hasn't been raised. No house may be added twice.
 pub inline fn Curves.add_houses(edit self, raises: [Int], count: fn(Size, Int) -> u16) {
-  for choice in 0..@choices.round_up(@per_word) {
-    field = field_of(choice, @per_word)
-    raise = raises.get(choice - 1) else minutes_per_day
-    for block in 0..blocks {
-      pack = @starts[block] + field.pack
-      if pack >= @starts[block + 1] { continue }
-      edit words = @packs[pack]
+  for block in 0..blocks {
+    var highest: u16 = 0
+    for choice in 0..Int(@raised[block]).round_up(@per_word) {
+      field = field_of(choice, @per_word)
+      raise = if 0 < choice < @choices { raises[choice - 1] } else { minutes_per_day }
+      edit words = @packs[@starts[block] + field.pack]
       for k in 0..width {
         minute = block * width + k
-        words[k] += u32(count(if minute < raise { 0 } else { choice }, minute)) << field.shift
+        running = count(if minute < raise { 0 } else { choice }, minute)
+        words[k] += u32(running) << field.shift
+        highest = max(highest, running)
       }
     }
+
+    @highest[block] += highest
   }
 }
 
@@ -93,15 +105,15 @@ pub simd fn Curves.add_part(edit self, part: Curves) {
   require part.raised == @raised
 
   simd512.enable()
-  for choice in 0..@choices.round_up(@per_word) {
-    (to, from) = (field_of(choice, @per_word), field_of(choice, part.per_word))
-    for block in 0..blocks {
-      pack = @starts[block] + to.pack
-      if pack >= @starts[block + 1] { continue }
-      counts = part.read(block, from)
-      edit words = @packs[pack]
-      for k in 0..width { words[k] += counts[k] << to.shift }
+  for block in 0..blocks {
+    for choice in 0..Int(@raised[block]).round_up(@per_word) {
+      counts = part.read(block, field_of(choice, part.per_word))
+      field = field_of(choice, @per_word)
+      edit words = @packs[@starts[block] + field.pack]
+      for k in 0..width { words[k] += counts[k] << field.shift }
     }
+
+    @highest[block] += part.highest[block]
   }
 }
 

@@ -1,4 +1,5 @@
 import random
+import ./plain
 
 fn group_of(size: Int) -> Group {
   Group { kind: 0, first: 0, size, unit_watts: 50_000, agreed_minutes: 60 }
@@ -49,4 +50,29 @@ test "curves read back as the sum of their parts, at every width" {
     whole.add_to(edit curve, choice, -1)
     expect curve == load.zero()
   }
+}
+
+test "a move's total, peak and excess agree with plain sums" (seed: u32, level: u32) {
+  var rng = random.new(seed)
+  (size, raises) = ([7, 1000, 60_000][rng.below(3)], [100, 660, 665, 1300])
+  counts = any_counts(edit rng, size, raises)
+  var offered = Curves(group_of(size), raises), screen = Screen()
+  offered.add_houses(raises, (choice, minute) => counts[choice][minute])
+  others = List.filled_by(minutes_per_day, _ => rng.below(1 << 33))
+  (current, choice) = (rng.below(offered.choices), rng.below(offered.choices))
+  var total: Load = copy others, moved: Load = copy others
+  offered.add_to(edit total, current)
+  offered.add_to(edit moved, choice)
+  costs = List.filled_by(offered.choices, at => plain.excess(others, offered.load(at), level))
+  expect offered.peak_after(total, current, choice) == moved.max()
+  expect offered.excess_after(total, current, choice, level) == costs[choice]
+
+  screen.set(total, level)
+  screen.run(offered, current)
+  for at, cost in costs {
+    if costs.all(other => cost <= other) { expect screen.contenders.has(at) }
+  }
+
+  offered.apply_move(edit total, current, choice)
+  expect total == moved
 }

@@ -13,12 +13,6 @@ pub fn add(edit total: [Int], part: [Int]) {
   for at, watts in part { total[at] += watts }
 }
 
-pub fn subtract(edit total: [Int], part: [Int]) {
-  require total.size == part.size
-
-  for at, watts in part { total[at] -= watts }
-}
-
 // The first minute with the day's highest load.
 pub fn peak_minute(curve: Load) -> day.Minute {
   claim every watts in curve { watts <= curve[result] }

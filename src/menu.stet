@@ -3,24 +3,31 @@
 // search never has to simulate a house.
 import parallel
 import ./batch { lanes }
-import ./day { minutes_per_day }
+import ./curves { Curves }
 import ./fan { Fan }
 import ./fast_step { width }
 import ./fleet { Fleet }
 import ./group { Group }
-import ./house { no_hold }
-import ./load { Load }
-import ./scenario { HouseCount, Scenario }
+import ./house { Hold, no_hold }
+import ./scenario { HouseCount, Program, Scenario }
 import ./schedule { Order }
 
-pub data Choice { order: Order, load: Load }
+// The choices are numbered as in `schedule.possible_order`, so the first leaves the group alone.
+pub data Menu { group: Group, program: Program, curves: Curves }
 
-// The choices are in the order of `schedule.possible_orders`, so the first leaves the group alone.
-pub data Menu { group: Group, choices: List<Choice> } where choices.size > 0
+pub fn Menu.order(self, pick: Size) -> Order { schedule.possible_order(@group, @program, pick) }
 
-fn blank(members: Group, given: Scenario) -> Menu {
-  orders = schedule.possible_orders(members, given.program)
-  Menu { group: members, choices: orders.map(order => Choice { order, load: load.zero() }) }
+// The holds of all the choices but the first.
+fn holds_for(members: Group, program: Program) -> List<Hold> {
+  List.filled_by(schedule.order_count(program) - 1, at => {
+    schedule.possible_order(members, program, at + 1).hold()
+  })
+}
+
+fn raises_of(holds: [Hold]) -> List<Int> { holds.map(hold => hold.raise_at) }
+
+fn blank(members: Group, program: Program) -> Menu {
+  Menu { group: members, program, curves: Curves(members, raises_of(holds_for(members, program))) }
 }
 
 // Returns a menu for each of the smallest groups. A large fleet's time is nearly all spent here.
@@ -29,67 +36,64 @@ pub fn simulate_all(houses: Fleet) -> List<Menu> {
   parallel.map(groups, members => simulate(houses, members))
 }
 
-// A large group is simulated in parts of this many houses, which the cores can share.
-const part_size = 50 * lanes
+// A larger group is split in halves, which the cores can share.
+const max_part = 50 * lanes
 
 fn simulate(houses: Fleet, members: Group) -> Menu {
-  var choices = blank(members, houses.scenario).choices
-  for start in 0..members.size by part_size {
-    part = Group {
-      ..members,
-      first: members.first + start,
-      size: min(part_size, members.size - start),
-    }
+  if members.size <= max_part { return simulate_part(houses, members) }
+  half = (members.size / 2).round_up(lanes)
+  halves = [
+    Group { ..members, size: half },
+    Group { ..members, first: members.first + half, size: members.size - half },
+  ]
 
-    add_part(houses, part, edit choices)
-  }
-
-  Menu { group: members, choices }
+  join(members, parallel.map(halves, part => simulate(houses, part)))
 }
 
 // Until a group is raised, its day is the usual one. So that is simulated once, and each order
 // branches off from it, which works because later orders never raise the group earlier.
-fn add_part(houses: Fleet, part: Group, edit choices: [Choice]) {
-  today = houses.today
-  holds = choices[1..].map(choice => choice.order.hold())
+fn simulate_part(houses: Fleet, members: Group) -> Menu {
+  require members.size <= fan.max_houses
+
+  (today, program) = (houses.today, houses.scenario.program)
+  holds = holds_for(members, program)
   opening = holds[0].raise_at
-  var branches = Fan(holds, opening, houses.scenario.houses[part.kind].rest_minutes)
-  var usual = load.zero()
-  for start in 0..part.size by lanes {
-    var members = houses.batch(part, start)
-    members.run(today[..opening], no_hold, edit usual[..opening])
-    for vector in 0..min(lanes, part.size - start).ceil_div(width) {
-      branches.add(members, vector, today)
+  var branches = Fan(holds, opening, houses.scenario.houses[members.kind].rest_minutes)
+  var morning = List.filled(opening, 0)
+  for start in 0..members.size by lanes {
+    var batch = houses.batch(members, start)
+    batch.run(today[..opening], no_hold, edit morning)
+    for vector in 0..min(lanes, members.size - start).ceil_div(width) {
+      branches.add(batch, vector, today)
     }
   }
 
-  for minute in opening..minutes_per_day {
-    usual[minute] = part.unit_watts * branches.count(0, minute)
-  }
+  running = morning.map(watts => u16(watts / members.unit_watts))
+  var made = blank(members, program)
+  made.curves.add_houses(raises_of(holds), (choice, minute) => {
+    if minute < opening { running[minute] } else { branches.count(choice, minute) }
+  })
 
-  for branch, edit choice in choices {
-    raise = if branch == 0 { minutes_per_day } else { choice.order.raise_at }
-    load.add(edit choice.load[..raise], usual[..raise])
-    for minute in raise..minutes_per_day {
-      choice.load[minute] += part.unit_watts * branches.count(branch, minute)
-    }
-  }
+  made
 }
 
-// Returns the menus for groups of `size`, from those for a size that divides it.
-pub fn merge(smaller: [Menu], given: Scenario, size: HouseCount) -> List<Menu> {
-  var merged = List<Menu>(), next = 0
-  for members in group.divide(given.houses, size) {
-    var choices = blank(members, given).choices, covered = 0
-    while covered < members.size {
-      part = smaller[next]
-      for at, choice in part.choices { load.add(edit choices[at].load, choice.load) }
-      covered += part.group.size
-      next += 1
-    }
+fn join(members: Group, parts: [Menu]) -> Menu {
+  var whole = blank(members, parts[0].program)
+  for part in parts { whole.curves.add_part(part.curves) }
+  whole
+}
 
-    merged.push(Menu { group: members, choices })
+// Returns the menus for groups of `size`, from those for a size that divides it. Each of those is
+// freed as soon as it's been added, so that the two lists are never both in memory.
+pub fn merge(take smaller: List<Menu>, given: Scenario, size: HouseCount) -> List<Menu> {
+  groups = group.divide(given.houses, size)
+  var parts = List<List<Menu>>()
+  for part in take smaller {
+    if part.group.first % size == 0 { parts.push([]) }
+    parts[parts.size - 1].push(part)
   }
 
-  merged
+  parallel.map_parts(edit parts, List.filled_by(parts.size + 1, at => at), (at, edit own) => {
+    join(groups[at], replace(edit own[0], []))
+  })
 }

@@ -3,9 +3,10 @@ import ./simulation
 
 fn expect_simulated_loads(houses: Fleet, menus: [Menu]) {
   for offered in menus {
-    for choice in offered.choices {
-      expect choice.order.group == offered.group
-      expect choice.load == simulation.run(houses, [choice.order]).load
+    for pick in 0..offered.curves.choices {
+      order = offered.order(pick)
+      expect order.group == offered.group
+      expect offered.curves.load(pick) == simulation.run(houses, [order]).load
     }
   }
 }
@@ -19,7 +20,7 @@ test "each choice has the load that its order gets when it's simulated from midn
   given.program.step_minutes = 100
   houses = Fleet(given, 1)
   menus = simulate_all(houses)
-  expect menus.map(offered => offered.choices.size) == [6]
+  expect menus.map(offered => offered.curves.choices) == [6]
   expect_simulated_loads(houses, menus)
 }
 
@@ -31,4 +32,14 @@ test "so does each choice for a merged group" {
   menus = merge(simulate_all(houses), given, 4)
   expect menus.map(offered => offered.group.size) == [4, 3, 4, 2]
   expect_simulated_loads(houses, menus)
+}
+
+test "and for a group that's simulated in parts" {
+  var given = samples.street()
+  given.weather = [given.weather[1]]
+  given.houses = [scenario.HouseType { ..samples.ranch(), count: max_part + 1 }]
+  given.program.smallest_group = max_part + 1
+  given.program.step_minutes = 1440
+  houses = Fleet(given, 1)
+  expect_simulated_loads(houses, simulate_all(houses))
 }

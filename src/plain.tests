@@ -1,6 +1,8 @@
 // Slow and obvious versions of the tuned code, for tests to compare it with.
 import ./fleet { Fleet }
 import ./house
+import ./load { Load }
+import ./menu { Menu }
 import ./schedule { Order }
 import ./simulation { Outcome }
 import ./weather
@@ -29,4 +31,70 @@ pub fn run(houses: Fleet, orders: [Order]) -> Outcome {
   }
 
   outcome
+}
+
+pub fn total_of(menus: [Menu], picks: [Size]) -> Load {
+  var total = load.zero()
+  for at, offered in menus { load.add(edit total, offered.curves.load(picks[at])) }
+  total
+}
+
+// The sum of the squares of the watts above `level`, added up in 16 lanes.
+pub fn excess(others: [Int], own: [Int], level: Int) -> F64 {
+  var sums = [0.0; 16]
+  for minute, watts in own {
+    over = F64(others[minute] + watts - level)
+    if over > 0.0 { sums[minute % 16] += over * over }
+  }
+
+  sums.sum()
+}
+
+// Settles a schedule by working out the cost of every choice, over the whole day.
+pub fn settle(menus: [Menu], take start: List<Size>) -> List<Size> {
+  var picks = start
+  for depth in [200, 60, 20, 6] {
+    peak = load.peak(total_of(menus, picks))
+    level = peak - peak * depth / 1000
+    make_passes(menus, edit picks, (_, loads, others, current) => {
+      costs = loads.map(own => excess(others, own, level))
+      var best = current
+      for at, cost in costs {
+        if cost < costs[best] { best = at }
+      }
+
+      best
+    })
+  }
+
+  make_passes(menus, edit picks, (offered, loads, others, _) => {
+    costs = List.filled_by(loads.size, pick => {
+      var total = copy others
+      load.add(edit total, loads[pick])
+      (load.peak(total), offered.order(pick).minutes())
+    })
+
+    costs.find_min_by(cost => cost) else panic("a menu has a choice")
+  })
+
+  picks
+}
+
+fn make_passes(
+  menus: [Menu],
+  edit picks: List<Size>,
+  choose: fn(Menu, [Load], Load, Size) -> Size,
+) {
+  loads =
+    menus.map(offered => List.filled_by(offered.curves.choices, at => offered.curves.load(at)))
+  for _ in 0..10 {
+    before = copy picks
+    for at, offered in menus {
+      var others = total_of(menus, picks)
+      offered.curves.add_to(edit others, picks[at], -1)
+      picks[at] = choose(offered, loads[at], others, picks[at])
+    }
+
+    if picks == before { return }
+  }
 }

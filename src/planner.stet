@@ -39,7 +39,7 @@ pub fn plan(houses: Fleet) -> Plan {
   // Doing nothing and each unstaggered release are always tried, so the plan is never worse than
   // those. Their loads are the same for any size of group, and the largest would win the tie.
   largest = sizes[sizes.size - 1]
-  var tried = parallel.filled_by(menus[0].choices.size, pick => {
+  var tried = parallel.filled_by(menus[0].curves.choices, pick => {
     assemble(menus, largest, all_pick(menus, pick))
   })
 
@@ -52,7 +52,7 @@ pub fn plan(houses: Fleet) -> Plan {
   if outcome.load != chosen.load { panic("a schedule's load is the sum of its groups' loads") }
 
   usual = tried[0].load  // The first candidate leaves every group alone.
-  together = tried[release_after_peak(menus[0], usual)]
+  together = tried[release_after_peak(tried[..menus[0].curves.choices], usual)]
   Plan { usual, together, tried, tallies, chosen, outcome }
 }
 
@@ -97,17 +97,16 @@ fn all_pick(menus: [Menu], pick: Size) -> Picks { List.filled(menus.size, pick) 
 fn assemble(menus: [Menu], group_size: HouseCount, picks: [Size]) -> Candidate {
   var candidate = Candidate { group_size, orders: [], load: load.zero() }
   for at, offered in menus {
-    choice = offered.choices[picks[at]]
-    candidate.orders.push(choice.order)
-    load.add(edit candidate.load, choice.load)
+    candidate.orders.push(offered.order(picks[at]))
+    offered.curves.add_to(edit candidate.load, picks[at])
   }
 
   candidate
 }
 
 // What a utility does without a plan: it holds through the usual peak, and lets go an hour later.
-fn release_after_peak(offered: Menu, usual: Load) -> Size {
+fn release_after_peak(unstaggered: [Candidate], usual: Load) -> Size {
   wanted = load.peak_minute(usual) + 60
-  offered.choices.find_where(choice => choice.order.release_at >= wanted)
-    else offered.choices.size - 1
+  unstaggered.find_where(candidate => candidate.orders[0].release_at >= wanted)
+    else unstaggered.size - 1
 }

@@ -31,19 +31,18 @@ pub fn Order.minutes(self) -> Int { @release_at - @raise_at }
 
 pub fn Order.hold(self) -> Hold { Hold { raise_at: @raise_at, release_at: @release_at } }
 
-// The release times to try, in order. They're counted back from the latest, which is always tried.
-pub fn release_times(program: Program) -> List<Minute> {
-  var times = List<Minute>(), at: Int = program.latest_release.minute
-  while at > program.earliest_raise.minute {
-    times.push(at)
-    at -= program.step_minutes
-  }
-
-  times.reversed()
+// How many orders are tried for each group.
+pub fn order_count(program: Program) -> Size {
+  window = program.latest_release.minute - program.earliest_raise.minute
+  1 + window.ceil_div(program.step_minutes)
 }
 
-// Every order that's tried for a group: first to leave it alone, and then each release in turn.
-pub fn possible_orders(members: Group, program: Program) -> List<Order> {
-  holds = release_times(program).map(at => hold_until(members, program, at))
-  [leave_alone(members)] + holds
+// The first order that's tried for a group leaves it alone, and the rest have each release in turn.
+// The releases are counted back from the latest, which is always tried.
+pub fn possible_order(members: Group, program: Program, pick: Size) -> Order {
+  require pick < order_count(program)
+
+  if pick == 0 { return leave_alone(members) }
+  steps_back = order_count(program) - 1 - pick
+  hold_until(members, program, program.latest_release.minute - steps_back * program.step_minutes)
 }

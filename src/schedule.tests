@@ -8,6 +8,14 @@ test "a group is raised for its agreed minutes, or else from when the window ope
   expect hold_until(Group { ..members, agreed_minutes: 0 }, program, 14 * 60).minutes() == 0
 }
 
+fn release_times(program: Program) -> List<Minute> {
+  members = Group { kind: 0, first: 0, size: 4, unit_watts: 4300, agreed_minutes: 120 }
+  List.filled_by(
+    order_count(program) - 1,
+    at => possible_order(members, program, at + 1).release_at,
+  )
+}
+
 test "release times are counted back from the latest" {
   program = samples.street().program
   expect release_times(Program { ..program, step_minutes: 200 }) == [860, 1060, 1260]

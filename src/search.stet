@@ -2,6 +2,7 @@
 // group's release at a time. It only proposes, and the ranking module decides.
 import parallel
 import random
+import ./curves { Screen }
 import ./load { Load }
 import ./menu { Menu }
 
@@ -29,14 +30,14 @@ pub fn propose(menus: [Menu]) -> List<Picks> {
 
 // Settles a schedule, and then keeps moving a few groups at random and settling it again.
 fn search(menus: [Menu], number: Int) -> List<Picks> {
-  var rng = random.stream(0, number), best = Draft(menus)
+  var rng = random.stream(0, number), best = Draft(menus), screen = Screen()
   if number > 0 { best.shake(menus, menus.size, edit rng) }
-  best.settle(menus)
+  best.settle(menus, edit screen)
   var proposals: List<Picks> = [best.picks]
   for _ in 0..shakes_times_groups / menus.size {
     var draft = copy best
     draft.shake(menus, 3, edit rng)
-    draft.settle(menus)
+    draft.settle(menus, edit screen)
     proposals.push(draft.picks)
     if load.peak(draft.total) < load.peak(best.total) { best = draft }
   }
@@ -49,120 +50,88 @@ type Draft { picks: Picks, total: Load }
 // A draft begins with every group left alone.
 fn Draft.new(menus: [Menu]) -> Draft {
   var total = load.zero()
-  for offered in menus { load.add(edit total, offered.choices[0].load) }
+  for offered in menus { offered.curves.add_to(edit total, 0) }
   Draft { picks: List.filled(menus.size, 0), total }
 }
 
-// Lets `choose` pick again for one group, given the load of all the others.
-fn Draft.repick(edit self, menus: [Menu], at: Size, choose: fn(Load) -> Size) {
-  choices = menus[at].choices
-  load.subtract(edit @total, choices[@picks[at]].load)
-  @picks[at] = choose(@total)
-  load.add(edit @total, choices[@picks[at]].load)
+fn Draft.move(edit self, menus: [Menu], at: Size, pick: Size) {
+  menus[at].curves.apply_move(edit @total, @picks[at], pick)
+  @picks[at] = pick
 }
 
 fn Draft.shake(edit self, menus: [Menu], moves: Size, edit rng: random.Rng) {
   for _ in 0..moves {
     at = rng.below(menus.size)
-    pick = rng.below(menus[at].choices.size)
-    @repick(menus, at, _ => pick)
+    @move(menus, at, rng.below(menus[at].curves.choices))
   }
 }
 
-fn Draft.settle(edit self, menus: [Menu]) {
+// Shaves the load at each depth, and then goes by the peak itself. There the screen's level is the
+// peak so far, so it leaves the choices that wouldn't raise it.
+fn Draft.settle(edit self, menus: [Menu], edit screen: Screen) {
   for depth in depths {
     peak = load.peak(@total)
-    @shave(menus, peak - peak * depth / 1000)
+    level = peak - peak * depth / 1000
+    @improve(
+      menus,
+      edit screen,
+      _ => level,
+      (offered, total, current, contenders) => {
+        least_excess(offered, total, current, contenders, level)
+      },
+    )
   }
 
-  @lower_peak(menus)
+  @improve(menus, edit screen, total => load.peak(total), least_peak)
 }
 
-// Moves one group at a time to its best choice, until no move helps.
-fn Draft.shave(edit self, menus: [Menu], level: Int) {
+// Moves one group at a time to the contender that `choose` picks, until no move helps.
+fn Draft.improve(
+  edit self,
+  menus: [Menu],
+  edit screen: Screen,
+  level_for: fn(Load) -> Int,
+  choose: fn(Menu, Load, Size, [Size]) -> Size,
+) {
+  screen.set(@total, level_for(@total))
+  var settled = 0  // The groups in a row that are known to have their best choice.
   for _ in 0..max_passes {
-    before = copy @picks
     for at, offered in menus {
-      @repick(menus, at, others => least_excess(offered, before[at], others, level))
+      current = @picks[at]
+      screen.run(offered.curves, current)
+      contenders = screen.contenders
+      pick = if contenders.size == 1 {
+        contenders[0]
+      } else {
+        choose(offered, @total, current, contenders)
+      }
+
+      if pick != current {
+        @move(menus, at, pick)
+        screen.set(@total, level_for(@total))
+        settled = 0
+      }
+
+      settled += 1
+      if settled == menus.size { return }
     }
-
-    if @picks == before { return }
-  }
-}
-
-// The same, but by the peak itself.
-fn Draft.lower_peak(edit self, menus: [Menu]) {
-  for _ in 0..max_passes {
-    before = copy @picks
-    for at, offered in menus { @repick(menus, at, others => least_peak(offered, others)) }
-    if @picks == before { return }
   }
 }
 
 // Of choices with the same peak it takes the shortest, so that nobody is kept warm for nothing.
-fn least_peak(offered: Menu, others: Load) -> Size {
-  (from, to) = busy_minutes(offered, others, load.peak(others))
-  best = offered.choices.find_min_by(choice => {
-    (peak_with(others[from..to], choice.load[from..to]), choice.order.minutes())
+fn least_peak(offered: Menu, total: Load, current: Size, contenders: [Size]) -> Size {
+  best = contenders.min_by(pick => {
+    (offered.curves.peak_after(total, current, pick), offered.order(pick).minutes())
   })
 
-  best else panic("a menu has a choice")
+  best else panic("the current choice is a contender")
 }
 
-fn least_excess(offered: Menu, current: Size, others: Load, level: Int) -> Size {
-  (from, to) = busy_minutes(offered, others, level)
-  costs = offered.choices.map(choice => excess(others[from..to], choice.load[from..to], level))
-  var best = current
-  for at, cost in costs {
-    if cost < costs[best] { best = at }
-  }
+// A tie goes to the current choice, and then to the earliest.
+fn least_excess(offered: Menu, total: Load, current: Size, contenders: [Size], level: Int) -> Size {
+  best = contenders.min_by(pick => {
+    (offered.curves.excess_after(total, current, pick, level), pick != current)
+  })
 
-  best
-}
-
-// The vector loops take this many minutes at a time, which divides the day evenly. They work in
-// floats, which need no overflow guards, and are exact for any sum of watts.
-const stride = 16
-
-// Returns the strides outside which the load can't pass `level`, whatever this group does.
-fn busy_minutes(offered: Menu, others: Load, level: Int) -> (Size, Size) {
-  floor = level - offered.group.full_watts()
-  first = others.find_where(watts => watts > floor) else return (0, 0)
-  last = others.find_last_where(watts => watts > floor) else return (0, 0)
-  (first - first % stride, (last + 1).round_up(stride))
-}
-
-simd fn peak_with(others: [Int], own: [Int]) -> F64 {
-  require others.size == own.size, own.size % stride == 0
-
-  var peaks = [0.0; stride]
-  for start in 0..own.size by stride {
-    for k in 0..stride {
-      watts = F64(others[start + k]) + F64(own[start + k])
-      peaks[k] = if watts > peaks[k] { watts } else { peaks[k] }
-    }
-  }
-
-  var peak = 0.0
-  for watts in peaks {
-    peak = if watts > peak { watts } else { peak }
-  }
-
-  peak
-}
-
-// The sum of the squares of the watts above `level`. Unlike the peak, it rewards a move that lowers
-// one of two equal humps.
-simd fn excess(others: [Int], own: [Int], level: Int) -> F64 {
-  require others.size == own.size, own.size % stride == 0
-
-  var sums = [0.0; stride]
-  for start in 0..own.size by stride {
-    for k in 0..stride {
-      over = F64(others[start + k]) + F64(own[start + k]) - F64(level)
-      sums[k] += if over > 0.0 { over * over } else { 0.0 }
-    }
-  }
-
-  sums.sum()
+  best else panic("the best choice is a contender")
 }

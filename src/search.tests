@@ -1,10 +1,13 @@
 import ./fleet { Fleet }
+import ./group
+import ./plain
 import ./samples
+import ./schedule
 import ./day
 
 fn total_peak(menus: [Menu], picks: [Size]) -> Int {
   var total = load.zero()
-  for at, pick in picks { load.add(edit total, menus[at].choices[pick].load) }
+  for at, pick in picks { menus[at].curves.add_to(edit total, pick) }
   load.peak(total)
 }
 
@@ -20,7 +23,7 @@ fn small_menus(seed: u32) -> List<Menu> {
 
 test "on a small fleet, the search finds the best of all schedules" {
   menus = small_menus(each(1, 2, 3))
-  choices = menus[0].choices.size
+  choices = menus[0].curves.choices
   var lowest = Int.max_value()
   for n in 0..choices.pow(3) {
     lowest =
@@ -33,14 +36,42 @@ test "on a small fleet, the search finds the best of all schedules" {
 
 test "a group is left alone if holding it wouldn't lower the peak" {
   var menus = small_menus(1)
-  for edit choice in menus[0].choices { choice.load[3 * 60] += 1_000_000 }
+  raises = List.filled_by(menus[0].curves.choices - 1, at => menus[0].order(at + 1).raise_at)
+  var spiked = curves.Curves(group.Group { ..menus[0].group, size: 330 }, raises)
+  spiked.add_part(menus[0].curves)
+  spiked.add_houses(raises, (_, minute) => if minute == 3 * 60 { 300 } else { 0 })
+  menus[0].curves = spiked
   expect propose(menus).all(picks => picks == [0, 0, 0])
 }
 
-test "the vector loops agree with plain ones" (pairs: [(u16, u16); 32], level: u16) {
-  others = pairs.map(pair => Int(pair.0))
-  own = pairs.map(pair => Int(pair.1))
-  totals = pairs.map(pair => Int(pair.0) + Int(pair.1))
-  expect peak_with(others, own) == F64(totals.max() else 0)
-  expect excess(others, own, level) == F64(totals.sum(watts => max(watts - level, 0).pow(2)))
+// Menus with made-up curves, which are often equal or differ by a single unit.
+fn any_menus(edit rng: random.Rng) -> List<Menu> {
+  program = samples.street().program
+  (size, unit_watts) = [(3, 1), (1000, 4300), (60_000, 50_000), (70_000, 50_000)][rng.below(4)]
+  List.filled_by(rng.between(1, 3), _ => {
+    members = group.Group { kind: 0, first: 0, size, unit_watts, agreed_minutes: rng.below(3) * 70 }
+    raises = List.filled_by(schedule.order_count(program) - 1, at => {
+      schedule.possible_order(members, program, at + 1).raise_at
+    })
+
+    spread = [1, 2, size / 3][rng.below(3)]
+    hourly = List.filled_by(24 * (raises.size + 1), _ => u16(size * 2 / 3 - rng.below(spread)))
+    var made = curves.Curves(members, raises)
+    made.add_houses(raises, (choice, minute) => {
+      hourly[24 * choice + minute / 60] / if minute < 14 * 60 { 2 } else { 1 }
+    })
+
+    Menu { group: members, program, curves: made }
+  })
+}
+
+test "a draft settles just as it does when every choice is costed exactly" (seed: u32) {
+  var rng = random.new(seed), screen = Screen()
+  menus = any_menus(edit rng)
+  var draft = Draft(menus)
+  draft.shake(menus, 3, edit rng)
+  expected = plain.settle(menus, draft.picks)
+  draft.settle(menus, edit screen)
+  expect draft.picks == expected
+  expect draft.total == plain.total_of(menus, expected)
 }

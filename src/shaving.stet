@@ -1,0 +1,193 @@
+// What moving a group from its current choice to another would do to the total load.
+part of curves
+
+pub simd fn Curves.apply_move(self, edit total: Load, current: Size, choice: Size) {
+  simd512.enable()
+  (from, to) = (field_of(current, @per_word), field_of(choice, @per_word))
+  for block in 0..blocks {
+    watts = @after_move(total, block, from, to)
+    for k in 0..width { total[block * width + k] = watts[k] }
+  }
+}
+
+// The day's highest load after the move.
+pub simd fn Curves.peak_after(self, total: Load, current: Size, choice: Size) -> Int {
+  simd512.enable()
+  (from, to) = (field_of(current, @per_word), field_of(choice, @per_word))
+  var peaks = [0; width]
+  for block in 0..blocks {
+    watts = @after_move(total, block, from, to)
+    for k in 0..width { peaks[k] = max(peaks[k], watts[k]) }
+  }
+
+  peaks.max() else panic("a block has minutes")
+}
+
+// The sum of the squares of the watts above `level` after the move. Unlike the peak, it rewards a
+// move that lowers one of two equal humps. Its rounding, and so its order of adding, breaks ties.
+pub simd fn Curves.excess_after(self, total: Load, current: Size, choice: Size, level: Int) -> F64 {
+  simd512.enable()
+  (from, to) = (field_of(current, @per_word), field_of(choice, @per_word))
+  var sums = [0.0; width]
+  for block in 0..blocks {
+    watts = @after_move(total, block, from, to)
+    for k in 0..width {
+      over = F64(watts[k]) - F64(level)
+      sums[k] += if over > 0.0 { over * over } else { 0.0 }
+    }
+  }
+
+  sums.sum()
+}
+
+inline fn Curves.after_move(
+  self,
+  total: Load,
+  block: Block,
+  from: Field,
+  to: Field,
+) -> [Int; width] {
+  (before, after) = (@read(block, from), @read(block, to))
+  var watts = [0; width]
+  for k in 0..width {
+    watts[k] = total[block * width + k] + @unit_watts * (Int(after[k]) - Int(before[k]))
+  }
+
+  watts
+}
+
+// Estimates the excess of all of a group's choices in single precision, which is many times quicker
+// than `excess_after`, and nearly always leaves only one that could be the best.
+pub type Screen {
+  above: [F32; minutes_per_day] = [0.0; minutes_per_day],  // The total load, less the level.
+  sums: List<F32> = [],                                    // A row of partial sums for each choice.
+  halves: List<F32> = [],
+  pub readonly contenders: List<Size> = [],
+}
+
+pub fn Screen.new() -> Screen { Screen {} }
+
+// This has to be called again whenever the total changes.
+pub simd fn Screen.set(edit self, total: Load, level: Int) {
+  simd512.enable()
+  for minute in 0..minutes_per_day { @above[minute] = F32(total[minute] - level) }
+}
+
+// Leaves `contenders` with every choice that has the least excess, and perhaps others, in order.
+pub simd fn Screen.run(edit self, offered: Curves, current: Size) {
+  simd512.enable()
+  size = offered.choices.round_up(offered.per_word).round_up(width)
+  @sums.grow_to(size * width, 0.0)
+  @halves.grow_to(size * width / 2, 0.0)
+
+  // With a literal, each copy of the loop has its shifts and masks as constants.
+  edit sums = @sums[..size * width]
+  match offered.per_word {
+    1 => offered.sum_squares(@above, current, 1, edit sums)
+    2 => offered.sum_squares(@above, current, 2, edit sums)
+    3 => offered.sum_squares(@above, current, 3, edit sums)
+    else => offered.sum_squares(@above, current, 4, edit sums)
+  }
+
+  add_pairs(sums, edit @halves[..8 * size])
+  add_pairs(@halves[..8 * size], edit sums[..4 * size])
+  add_pairs(sums[..4 * size], edit @halves[..2 * size])
+  add_pairs(@halves[..2 * size], edit sums[..size])
+  sums[offered.choices..size].fill(F32.infinity())
+
+  var least = [F32.infinity(); width]
+  for first in 0..size by width {
+    for k in 0..width {
+      least[k] = if sums[first + k] < least[k] { sums[first + k] } else { least[k] }
+    }
+  }
+
+  var lowest = F32.infinity()
+  for estimate in least {
+    lowest = if estimate < lowest { estimate } else { lowest }
+  }
+
+  limit = offered.doubt_above(lowest)
+  @contenders.clear()
+  for first in 0..size by width {
+    var found: u64 = masks.bitmask_x16(k => sums[first + k] <= limit)
+    while found != 0 {
+      @contenders.push(first + masks.first_set_bit(found))
+      found = masks.clear_first_set_bit(found)
+    }
+  }
+}
+
+// Returns the highest estimate that the best choice could have, if the lowest is `lowest`.
+//
+// Let u be 2^-24, and F the group's full watts. A minute's `over` is rounded three times, so it's
+// off by at most u(3 over + 2F), and its square goes through at most 94 additions. The square root
+// of an estimate is therefore off by at most 50u of itself, plus 2uF times the root of 1,440. Two
+// estimates take twice that, which is 100u and 152uF, and this allows 128u and 256uF.
+fn Curves.doubt_above(self, lowest: F32) -> F32 {
+  root = (F64(lowest).sqrt() + F64(@houses * @unit_watts) / 65_536.0) * (1.0 + 1.0 / 131_072.0)
+  F32(root * root)
+}
+
+inline fn add_pairs(items: [F32], edit sums: [F32]) {
+  require items.size == 2 * sums.size
+
+  for at in 0..sums.size { sums[at] = items[2 * at] + items[2 * at + 1] }
+}
+
+// Gives each choice a row of `sums`, with a lane for each minute of a block.
+inline fn Curves.sum_squares(
+  self,
+  above: [F32; minutes_per_day],
+  current: Size,
+  per_word: PerWord,
+  edit sums: [F32],
+) {
+  watts = F32(@unit_watts)
+  held = field_of(current, per_word)
+  sums[..width].fill(0.0)
+  var started: Size = 1
+  for block in 0..blocks {
+    // Blocks in which no choice could pass the level add nothing.
+    highest = F32(@highest[block])
+    if masks.bitmask_x16(k => watts.mul_add(highest, above[block * width + k]) > 0.0) == 0 {
+      continue
+    }
+
+    counts = @read(block, held)
+    var others = [F32(0); width]
+    for k in 0..width {
+      others[k] = (-watts).mul_add(F32(counts[k]), above[block * width + k])
+    }
+
+    if masks.bitmask_x16(k => watts.mul_add(highest, others[k]) > 0.0) == 0 { continue }
+
+    packs = @packs[@starts[block]..@starts[block + 1]]
+    copy_first_row(edit sums, started, packs.size * per_word)
+    started = packs.size * per_word
+    edit rows = sums[..started * width]
+    for at, words in packs {
+      for j in 0..per_word {
+        // A count is left where it is in its word, and the watts are scaled down to match.
+        field = field_of(j, per_word)
+        scaled = watts / F32(1 << field.shift)
+        first = (at * per_word + j) * width
+        for k in 0..width {
+          over = larger(scaled.mul_add(F32(words[k] & (field.mask << field.shift)), others[k]), 0.0)
+          rows[first + k] = over.mul_add(over, rows[first + k])
+        }
+      }
+    }
+  }
+
+  copy_first_row(edit sums, started, @choices)
+}
+
+// Choices that haven't been raised have the same sums as the first.
+inline fn copy_first_row(edit sums: [F32], from: Size, to: Size) {
+  var first = [F32(0); width]
+  for k in 0..width { first[k] = sums[k] }
+  for row in from..to {
+    for k in 0..width { sums[row * width + k] = first[k] }
+  }
+}
