@@ -5,6 +5,9 @@
 // them go through a minute together, so they share the houses' figures, which stay in registers,
 // and none has to wait for another. Whatever is a yes or a no is kept as a mask, with a bit for
 // each lane, so that one instruction can work on the compressors of 32 branches.
+//
+// The holds that begin at the opening are all alike until they're released. The last of them, which
+// is called the stem, stands in for the others until then.
 import masks
 import cpu/simd512
 import ./batch { Batch, Vector }
@@ -25,6 +28,7 @@ data Temperatures { air: Row = [0.0; width], wall: Row = [0.0; width] }
 pub type Fan {
   holds: List<Hold>,
   opening: Minute,
+  stem: Size,
   stride: Size,  // The branches, rounded up to whole chunks.
   temperatures: List<Temperatures>,
   patience: List<Row>,  // Occupants have opted out once it's no longer above zero.
@@ -42,9 +46,11 @@ pub fn Fan.new(holds: [Hold], opening: Minute, rest_minutes: Size) -> Fan {
   require holds.map(hold => hold.release_at).is_sorted()
 
   stride = (holds.size + 1).round_up(chunk)
+  is_shared = holds.all(hold => hold.release_at > opening)
   Fan {
     holds: [house.no_hold] + holds,
     opening,
+    stem: if is_shared { max(holds.count(hold => hold.raise_at == opening), 1) } else { 1 },
     stride,
     temperatures: List.filled(holds.size + 1, Temperatures {}),
     patience: List.filled(holds.size + 1, [0.0; width]),
@@ -59,7 +65,8 @@ pub fn Fan.new(holds: [Hold], opening: Minute, rest_minutes: Size) -> Fan {
 
 // How many of the units that were added run in a minute, which can't be before the branch's raise.
 pub inline fn Fan.count(self, branch: Size, minute: Int) -> u16 {
-  @counts[(minute - @opening) * @stride + branch]
+  is_in_stem = branch < @stem and minute < @holds[branch].release_at
+  @counts[(minute - @opening) * @stride + if is_in_stem { @stem } else { branch }]
 }
 
 // Follows one vector of a batch from the opening to midnight. None of its houses has been
@@ -68,39 +75,59 @@ pub simd fn Fan.add(edit self, houses: Batch, vector: Vector, today: weather.Day
   simd512.enable()
   limits = Limits(houses, vector)
   @plant(houses, vector, limits.own)
-  var raised: Size = 1, released: Size = 1, slot: Size = 0
-  for minute in @opening..minutes_per_day {
-    while raised < @holds.size and @holds[raised].raise_at == minute {
+  var raised: Size = @stem, released: Size = 1, slot: Size = 0, now: Int = @opening
+  while now < minutes_per_day {
+    while @raise_of(raised) == now {
       @branch_off(raised, limits)
       raised += 1
     }
 
     // A minute ends by reading the thermostats for the next, so a release counts a minute early.
-    while released < raised and @holds[released].release_at <= minute + 1 { released += 1 }
+    while released < raised and @holds[released].release_at <= now + 1 {
+      if released < @stem { @copy_branch(@stem, released) }
+      released += 1
+    }
 
-    active = raised.round_up(chunk)
-    row = (minute - @opening) * @stride
-    switch_units(
-      @is_warm[..active],
-      edit @is_running[..active],
-      edit @is_resting[..active],
-      edit @stops[slot..slot + active],
-      edit @counts[row..row + active],
-    )
+    // Until the next raise or release, every minute is the same work.
+    var until = min(@raise_of(raised), minutes_per_day)
+    if released < raised { until = min(until, @holds[released].release_at - 1) }
+    (first_held, active) = (max(released, @stem), raised.round_up(chunk))
+    edit is_warm = @is_warm[..active]
+    edit is_running = @is_running[..active]
+    edit is_resting = @is_resting[..active]
+    edit temperatures = @temperatures[..raised]
+    edit patience = @patience[..raised]
+    for minute in now..until {
+      row = (minute - @opening) * @stride
+      edit stops = @stops[slot..slot + active]
+      switch_units(
+        is_warm,
+        edit is_running,
+        edit is_resting,
+        edit stops,
+        edit @counts[row..row + active],
+      )
+      slot = if slot + @stride < @stops.size { slot + @stride } else { 0 }
+      pass_minute(
+        houses,
+        vector,
+        limits,
+        today[minute],
+        released,
+        first_held,
+        is_running[..raised],
+        edit temperatures,
+        edit patience,
+        edit is_warm[..raised],
+      )
+    }
 
-    slot = if slot + @stride < @stops.size { slot + @stride } else { 0 }
-    pass_minute(
-      houses,
-      vector,
-      limits,
-      today[minute],
-      released,
-      @is_running[..raised],
-      edit @temperatures[..raised],
-      edit @patience[..raised],
-      edit @is_warm[..raised],
-    )
+    now = until
   }
+}
+
+inline fn Fan.raise_of(self, branch: Size) -> Int {
+  if branch < @holds.size { @holds[branch].raise_at } else { minutes_per_day }
 }
 
 // Starts the trunk from the houses' states.
@@ -125,17 +152,21 @@ inline fn Fan.plant(edit self, houses: Batch, vector: Vector, own: Thresholds) {
   }
 }
 
-// Starts a branch as a copy of the trunk.
+inline fn Fan.copy_branch(edit self, from: Size, to: Size) {
+  @temperatures[to] = @temperatures[from]
+  @patience[to] = @patience[from]
+  @is_warm[to] = @is_warm[from]
+  @is_running[to] = @is_running[from]
+  @is_resting[to] = @is_resting[from]
+  for slot in 0..@stops.size by @stride { @stops[slot + to] = @stops[slot + from] }
+}
+
+// Starts a branch from the trunk, in the minute of its raise.
 inline fn Fan.branch_off(edit self, branch: Size, limits: Limits) {
-  @temperatures[branch] = @temperatures[0]
-  @patience[branch] = @patience[0]
-  @is_running[branch] = @is_running[0]
-  @is_resting[branch] = @is_resting[0]
-  for slot in 0..@stops.size by @stride { @stops[slot + branch] = @stops[slot] }
-  @is_warm[branch] = if @holds[branch].release_at > @holds[branch].raise_at {
-    limits.read_held(@temperatures[0].air, @is_running[0], edit @patience[branch])
-  } else {
-    @is_warm[0]
+  @copy_branch(0, branch)
+  if @holds[branch].release_at > @holds[branch].raise_at {
+    @is_warm[branch] =
+      limits.read_held(@temperatures[0].air, @is_running[0], edit @patience[branch])
   }
 }
 
@@ -209,20 +240,21 @@ inline fn switch_units(
   }
 }
 
-// Moves each branch's heat for a minute, and reads its thermostats for the next. The branches from
-// `first_held` on will be held in that.
+// Moves each branch's heat for a minute, and reads its thermostats for the next. The branches below
+// `released` won't be held in that, and those from `first_held` on will.
 inline fn pass_minute(
   houses: Batch,
   vector: Vector,
   limits: Limits,
   weather: Weather,
+  released: Size,
   first_held: Size,
   is_running: [u16],
   edit temperatures: [Temperatures],
   edit patience: [Row],
   edit is_warm: [u16],
 ) {
-  require first_held <= is_running.size, temperatures.size == is_running.size
+  require released <= first_held <= is_running.size, temperatures.size == is_running.size
   require patience.size == is_running.size, is_warm.size == is_running.size
 
   var idle = [F32(0); width], cooled = [F32(0); width]
@@ -232,16 +264,16 @@ inline fn pass_minute(
     cooled[k] = idle[k] - building.cooling
   }
 
-  for branch in 0..first_held {
-    mask = is_running[branch]
-    air = temperatures[branch].flow(houses, vector, mask, idle, cooled, weather.outdoor)
-    is_warm[branch] = masks.bitmask_x16(k => air[k] >= limits.own.at(k, mask))
-  }
-
   for branch in first_held..is_running.size {
     mask = is_running[branch]
     air = temperatures[branch].flow(houses, vector, mask, idle, cooled, weather.outdoor)
     is_warm[branch] = limits.read_held(air, mask, edit patience[branch])
+  }
+
+  for branch in 0..released {
+    mask = is_running[branch]
+    air = temperatures[branch].flow(houses, vector, mask, idle, cooled, weather.outdoor)
+    is_warm[branch] = masks.bitmask_x16(k => air[k] >= limits.own.at(k, mask))
   }
 }
 
