@@ -64,19 +64,25 @@ day is planned, and any before it heat the walls.
 | `smallest_group` | The first group size to try. It's doubled until each type is one group |
 
 ## How it works
-Each SIMD lane follows one house's air, walls, thermostat, rest timer and occupants (src/house.stet,
-src/batch.stet). Every group is simulated once for each release time, so that any schedule's load
-is a sum of curves (src/menu.stet). A search moves one group's release at a time (src/search.stet),
-and the best of its proposals is run again from midnight (src/planner.stet).
+Each SIMD lane follows one house's air, walls, thermostat, rest timer and occupants. src/house.stet
+has the plain rule for a minute, and two faster loops give the same answers. One runs many houses
+through the minutes when nobody is controlled (src/batch.stet). The other runs sixteen houses under
+every release time at once (src/fan.stet), so that any schedule's load is a sum of curves
+(src/menu.stet), which are kept as packed counts of running units (src/curves.stet).
+
+A search moves one group's release at a time (src/search.stet). It estimates every choice in single
+precision, and costs exactly those that are too close to call (src/shaving.stet). The best of its
+proposals is run again from midnight, with the plain rule for its held minutes (src/planner.stet).
 
 ## What's proved
+The first two are about the plain rule for a house.
+
 - The program changes nothing in a house after its occupants opt out, or outside its raise and
   release, and changes something in no more minutes than the house agreed to.
 - A compressor that stops stays off for its rest time. At the comfort limit or above, a unit does
   what its own thermostat would have it do. A small or resting unit can still let the air pass it.
-- The SIMD lanes give exactly the states of one house at a time, so those promises hold for them.
-- The chosen schedule's load, in every minute, is exactly the sum of the whole watts of the running
-  units in its groups.
+- While a group is held in the chosen schedule's final run, its lanes follow that rule exactly, and
+  their load is exactly the sum of the whole watts of the units that are running.
 - No order in a schedule is longer than its group agreed to.
 - Of the load curves that were tried, the chosen one has the lowest peak over all 1,440 minutes, and
   no minute of it is above the peak of the curve reported as "No control".
@@ -84,7 +90,11 @@ and the best of its proposals is run again from midnight (src/planner.stet).
 **Checked on every run:** the curve that the chosen schedule was ranked by is the one that it gives
 when it's simulated from midnight.
 
-**Only tested:** that the other curves, including "No control", are right for their schedules; that
-each house is in exactly one of the schedule's groups, under its own type's agreement; the heat flow
-and the rate of opting out; reading the scenario; and printing the report. The search can't try
-every schedule, so a lower peak may exist. It finds the best of all in small tests.
+**Only tested:** that the two faster loops follow the plain rule, and so that outside its holds the
+chosen schedule rests each compressor and has a load that's the sum of the running units' watts;
+that the final run holds each group for just its order's minutes; that the other curves, including
+"No control", are right for their schedules; that the estimates never hide a best choice; that each
+house is in exactly one of the schedule's groups, under its own type's agreement; the heat flow and
+the rate of opting out; reading the scenario; and printing the report. src/plain.tests has the slow
+versions that the fast code is compared with. The search can't try every schedule, so a lower peak
+may exist. It finds the best of all in small tests.
