@@ -13,13 +13,14 @@ import ./group { Group }
 import ./load { Load }
 import ./scenario { HouseCount, UnitWatts }
 
-// A block has a minute for each lane of a vector.
-const blocks = minutes_per_day / width
+// The minutes in a block, which fill a whole number of vectors.
+const span = 2 * width
+const blocks = minutes_per_day / span
 
 type Block = Int where 0 <= it < blocks
 
 // A word for each of a block's minutes, which holds the counts of one or more choices in a row.
-type Pack = [u32; width]
+type Pack = [u32; span]
 type PerWord = Int where 1 <= it <= 4
 
 pub type Curves {
@@ -27,7 +28,6 @@ pub type Curves {
   houses: HouseCount,
   unit_watts: UnitWatts,
   per_word: PerWord,
-  raised: [u16; blocks],      // The choices that have to be kept in each block, counting the first.
   starts: [u32; blocks + 1],  // Where each block's packs begin.
   packs: List<Pack>,
   highest: [u32; blocks] = [0; blocks],  // No count in the block is above this.
@@ -38,10 +38,9 @@ pub fn Curves.new(members: Group, raises: [Int]) -> Curves {
   require raises.is_sorted()
 
   per_word = min(32 / u32(members.size).bit_width(), 4)
-  var raised = [u16(0); blocks], starts = [u32(0); blocks + 1]
+  var starts = [u32(0); blocks + 1]
   for block in 0..blocks {
-    kept = 1 + raises.partition_point(minute => minute < (block + 1) * width)
-    raised[block] = u16(kept)
+    kept = 1 + raises.partition_point(minute => minute < (block + 1) * span)
     starts[block + 1] = starts[block] + u32(kept.ceil_div(per_word))
   }
 
@@ -50,9 +49,8 @@ pub fn Curves.new(members: Group, raises: [Int]) -> Curves {
     houses: members.size,
     unit_watts: members.unit_watts,
     per_word,
-    raised,
     starts,
-    packs: List.filled(starts[blocks], [0; width]),
+    packs: List.filled(starts[blocks], [0; span]),
   }
 }
 
@@ -74,46 +72,50 @@ inline fn Curves.read(self, block: Block, field: Field) -> Pack {
   }
 
   words = @packs[at]
-  var counts = [u32(0); width]
-  for k in 0..width { counts[k] = (words[k] >> shift) & field.mask }
+  var counts = [u32(0); span]
+  for k in 0..span { counts[k] = (words[k] >> shift) & field.mask }
   counts
 }
 
-// Adds some of the group's houses. `count(choice, minute)` is how many of them run, and is asked
-// for choice 0 in place of one that hasn't been raised. No house may be added twice.
-pub inline fn Curves.add_houses(edit self, raises: [Int], count: fn(Size, Int) -> u16) {
+// Adds some of the group's houses. `count(choice, minute)` is how many of them run, and has to be
+// the same as choice 0's until that choice is raised.
+pub inline fn Curves.add_houses(edit self, count: fn(Size, Int) -> u16) {
   for block in 0..blocks {
-    var highest: u16 = 0
-    for choice in 0..Int(@raised[block]).round_up(@per_word) {
-      field = field_of(choice, @per_word)
-      raise = if 0 < choice < @choices { raises[choice - 1] } else { minutes_per_day }
-      edit words = @packs[@starts[block] + field.pack]
-      for k in 0..width {
-        minute = block * width + k
-        running = count(if minute < raise { 0 } else { choice }, minute)
-        words[k] += u32(running) << field.shift
-        highest = max(highest, running)
-      }
-    }
+    var highest: u32 = 0
+    @add_block(block, choice => {
+      var counts = [u32(0); span]
+      for k in 0..span { counts[k] = count(choice, block * span + k) }
+      for running in counts { highest = max(highest, running) }
+      counts
+    })
 
     @highest[block] += highest
   }
 }
 
-// Adds the curves of a part of the group.
+// Adds the curves of a part of the group, whose choices have the same raises.
 pub simd fn Curves.add_part(edit self, part: Curves) {
-  require part.raised == @raised
+  require part.choices == @choices
 
   simd512.enable()
+  fields = List.filled_by(@choices, choice => field_of(choice, part.per_word))
   for block in 0..blocks {
-    for choice in 0..Int(@raised[block]).round_up(@per_word) {
-      counts = part.read(block, field_of(choice, part.per_word))
-      field = field_of(choice, @per_word)
-      edit words = @packs[@starts[block] + field.pack]
-      for k in 0..width { words[k] += counts[k] << field.shift }
-    }
-
+    @add_block(block, choice => part.read(block, fields[choice]))
     @highest[block] += part.highest[block]
+  }
+}
+
+// No house may be added twice, or a count could spill into the next one in its word.
+inline fn Curves.add_block(edit self, block: Block, counts_of: fn(Size) -> Pack) {
+  (choices, per_word) = (@choices, @per_word)
+  bits = 32 / per_word
+  for at, edit words in @packs[@starts[block]..@starts[block + 1]] {
+    for j in 0..per_word {
+      choice = at * per_word + j
+      counts = counts_of(if choice < choices { choice } else { 0 })
+      unit = u32(1 << (j * bits))
+      for k in 0..span { words[k] += counts[k] * unit }
+    }
   }
 }
 
@@ -126,7 +128,7 @@ pub simd fn Curves.add_to(self, edit total: [Int], choice: Size, sign: i8 = 1) {
   watts: Int = sign * @unit_watts
   for block in 0..blocks {
     counts = @read(block, field)
-    for k in 0..width { total[block * width + k] += watts * counts[k] }
+    for k in 0..span { total[block * span + k] += watts * counts[k] }
   }
 }
 

@@ -41,7 +41,7 @@ pub type Fan {
 
 // No hold may begin or end before the one ahead of it, or be longer than the houses agreed to.
 pub fn Fan.new(holds: [Hold], opening: Minute, rest_minutes: Size) -> Fan {
-  require holds.all(hold => opening <= hold.raise_at <= hold.release_at)
+  require holds.size > 0, holds.all(hold => opening <= hold.raise_at <= hold.release_at)
   require holds.map(hold => hold.raise_at).is_sorted()
   require holds.map(hold => hold.release_at).is_sorted()
 
@@ -63,10 +63,23 @@ pub fn Fan.new(holds: [Hold], opening: Minute, rest_minutes: Size) -> Fan {
   }
 }
 
-// How many of the units that were added run in a minute, which can't be before the branch's raise.
+// Gives each branch the counts for the minutes when the trunk or the stem stood in for it. No
+// houses can be added after this.
+pub fn Fan.finish(edit self) {
+  var raised: Size = 1, released: Size = 1
+  for minute in @opening..minutes_per_day {
+    while @raise_of(raised) == minute { raised += 1 }
+    while released < @stem and @holds[released].release_at == minute { released += 1 }
+    edit row = @counts[(minute - @opening) * @stride..][..@holds.size]
+    (trunk, stem) = (row[0], row[@stem])
+    row[raised..].fill(trunk)
+    row[released..@stem].fill(stem)
+  }
+}
+
+// How many of the units run in a minute, from the opening on, once the fan is finished.
 pub inline fn Fan.count(self, branch: Size, minute: Int) -> u16 {
-  is_in_stem = branch < @stem and minute < @holds[branch].release_at
-  @counts[(minute - @opening) * @stride + if is_in_stem { @stem } else { branch }]
+  @counts[(minute - @opening) * @stride + branch]
 }
 
 // Follows one vector of a batch from the opening to midnight. None of its houses has been

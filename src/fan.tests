@@ -48,6 +48,7 @@ test "each branch counts what its houses do by themselves" (seed: u32, count: Fe
   // The second time shows that nothing is left over from the first.
   var branches = Fan(holds, opening, kind.rest_minutes)
   for _ in 0..2 { branches.add(houses, 1, today) }
+  branches.finish()
 
   all_holds: List<Hold> = [house.no_hold] + holds
   for branch, hold in all_holds {
@@ -57,9 +58,7 @@ test "each branch counts what its houses do by themselves" (seed: u32, count: Fe
         state = house.step(starts[lane].0, state, today[minute], hold.covers(minute))
       }
 
-      if minute >= hold.raise_at {
-        expect branches.count(branch, minute) == 2 * states.count(state => state.is_running)
-      }
+      expect branches.count(branch, minute) == 2 * states.count(state => state.is_running)
     }
   }
 }

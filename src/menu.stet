@@ -24,10 +24,9 @@ fn holds_for(members: Group, program: Program) -> List<Hold> {
   })
 }
 
-fn raises_of(holds: [Hold]) -> List<Int> { holds.map(hold => hold.raise_at) }
-
 fn blank(members: Group, program: Program) -> Menu {
-  Menu { group: members, program, curves: Curves(members, raises_of(holds_for(members, program))) }
+  raises = holds_for(members, program).map(hold => hold.raise_at)
+  Menu { group: members, program, curves: Curves(members, raises) }
 }
 
 // Returns a menu for each of the smallest groups. A large fleet's time is nearly all spent here.
@@ -52,7 +51,7 @@ fn simulate(houses: Fleet, members: Group) -> Menu {
 
 // Until a group is raised, its day is the usual one. So that is simulated once, and each order
 // branches off from it, which works because later orders never raise the group earlier.
-fn simulate_part(houses: Fleet, members: Group) -> Menu {
+simd fn simulate_part(houses: Fleet, members: Group) -> Menu {
   require members.size <= fan.max_houses
 
   (today, program) = (houses.today, houses.scenario.program)
@@ -68,9 +67,10 @@ fn simulate_part(houses: Fleet, members: Group) -> Menu {
     }
   }
 
+  branches.finish()
   running = morning.map(watts => u16(watts / members.unit_watts))
   var made = blank(members, program)
-  made.curves.add_houses(raises_of(holds), (choice, minute) => {
+  made.curves.add_houses((choice, minute) => {
     if minute < opening { running[minute] } else { branches.count(choice, minute) }
   })
 

@@ -6,7 +6,7 @@ pub simd fn Curves.apply_move(self, edit total: Load, current: Size, choice: Siz
   (from, to) = (field_of(current, @per_word), field_of(choice, @per_word))
   for block in 0..blocks {
     watts = @after_move(total, block, from, to)
-    for k in 0..width { total[block * width + k] = watts[k] }
+    for k in 0..span { total[block * span + k] = watts[k] }
   }
 }
 
@@ -14,10 +14,10 @@ pub simd fn Curves.apply_move(self, edit total: Load, current: Size, choice: Siz
 pub simd fn Curves.peak_after(self, total: Load, current: Size, choice: Size) -> Int {
   simd512.enable()
   (from, to) = (field_of(current, @per_word), field_of(choice, @per_word))
-  var peaks = [0; width]
+  var peaks = [0; span]
   for block in 0..blocks {
     watts = @after_move(total, block, from, to)
-    for k in 0..width { peaks[k] = max(peaks[k], watts[k]) }
+    for k in 0..span { peaks[k] = max(peaks[k], watts[k]) }
   }
 
   peaks.max() else panic("a block has minutes")
@@ -31,9 +31,9 @@ pub simd fn Curves.excess_after(self, total: Load, current: Size, choice: Size, 
   var sums = [0.0; width]
   for block in 0..blocks {
     watts = @after_move(total, block, from, to)
-    for k in 0..width {
+    for k in 0..span {
       over = F64(watts[k]) - F64(level)
-      sums[k] += if over > 0.0 { over * over } else { 0.0 }
+      sums[k % width] += if over > 0.0 { over * over } else { 0.0 }
     }
   }
 
@@ -46,11 +46,11 @@ inline fn Curves.after_move(
   block: Block,
   from: Field,
   to: Field,
-) -> [Int; width] {
+) -> [Int; span] {
   (before, after) = (@read(block, from), @read(block, to))
-  var watts = [0; width]
-  for k in 0..width {
-    watts[k] = total[block * width + k] + @unit_watts * (Int(after[k]) - Int(before[k]))
+  var watts = [0; span]
+  for k in 0..span {
+    watts[k] = total[block * span + k] + @unit_watts * (Int(after[k]) - Int(before[k]))
   }
 
   watts
@@ -150,32 +150,38 @@ inline fn Curves.sum_squares(
   for block in 0..blocks {
     // Blocks in which no choice could pass the level add nothing.
     highest = F32(@highest[block])
-    if masks.bitmask_x16(k => watts.mul_add(highest, above[block * width + k]) > 0.0) == 0 {
-      continue
-    }
-
+    is_near = masks.bitmask_x32(k => watts.mul_add(highest, above[block * span + k]) > 0.0)
+    if is_near == 0 { continue }
     counts = @read(block, held)
-    var others = [F32(0); width]
-    for k in 0..width {
-      others[k] = (-watts).mul_add(F32(counts[k]), above[block * width + k])
+    var others = [F32(0); span]
+    for k in 0..span {
+      others[k] = (-watts).mul_add(F32(counts[k]), above[block * span + k])
     }
 
-    if masks.bitmask_x16(k => watts.mul_add(highest, others[k]) > 0.0) == 0 { continue }
+    if masks.bitmask_x32(k => watts.mul_add(highest, others[k]) > 0.0) == 0 { continue }
 
     packs = @packs[@starts[block]..@starts[block + 1]]
     copy_first_row(edit sums, started, packs.size * per_word)
     started = packs.size * per_word
     edit rows = sums[..started * width]
     for at, words in packs {
+      @packs.prefetch(@starts[block] + at + 24)
       for j in 0..per_word {
         // A count is left where it is in its word, and the watts are scaled down to match.
         field = field_of(j, per_word)
         scaled = watts / F32(1 << field.shift)
         first = (at * per_word + j) * width
-        for k in 0..width {
-          over = larger(scaled.mul_add(F32(words[k] & (field.mask << field.shift)), others[k]), 0.0)
-          rows[first + k] = over.mul_add(over, rows[first + k])
+        var row = [F32(0); width]
+        for k in 0..width { row[k] = rows[first + k] }
+        for start in 0..span by width {
+          for k in 0..width {
+            count = F32(words[start + k] & (field.mask << field.shift))
+            over = larger(scaled.mul_add(count, others[start + k]), 0.0)
+            row[k] = over.mul_add(over, row[k])
+          }
         }
+
+        for k in 0..width { rows[first + k] = row[k] }
       }
     }
   }
