@@ -119,21 +119,15 @@ inline fn Curves.add_block(edit self, block: Block, counts_of: fn(Size) -> Pack)
   }
 }
 
-// Adds a choice's watts to `total`, or takes them away if `sign` is -1.
-pub simd fn Curves.add_to(self, edit total: [Int], choice: Size, sign: i8 = 1) {
+// Adds a choice's watts to `total`.
+pub simd fn Curves.add_to(self, edit total: [Int], choice: Size) {
   require choice < @choices, total.size == minutes_per_day
 
   simd512.enable()
   field = field_of(choice, @per_word)
-  watts: Int = sign * @unit_watts
+  watts: Int = @unit_watts
   for block in 0..blocks {
     counts = @read(block, field)
     for k in 0..span { total[block * span + k] += watts * counts[k] }
   }
-}
-
-pub fn Curves.load(self, choice: Size) -> Load {
-  var curve = load.zero()
-  @add_to(edit curve, choice)
-  curve
 }

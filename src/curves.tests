@@ -45,11 +45,7 @@ test "curves read back as the sum of their parts, at every width" {
     }
   }
 
-  for choice, edit curve in expected {
-    expect whole.load(choice) == curve
-    whole.add_to(edit curve, choice, -1)
-    expect curve == load.zero()
-  }
+  for choice, curve in expected { expect plain.load_of(whole, choice) == curve }
 }
 
 test "a move's total, peak and excess agree with plain sums" (seed: u32, level: u32) {
@@ -63,7 +59,8 @@ test "a move's total, peak and excess agree with plain sums" (seed: u32, level: 
   var total: Load = copy others, moved: Load = copy others
   offered.add_to(edit total, current)
   offered.add_to(edit moved, choice)
-  costs = List.filled_by(offered.choices, at => plain.excess(others, offered.load(at), level))
+  costs =
+    List.filled_by(offered.choices, at => plain.excess(others, plain.load_of(offered, at), level))
   expect offered.peak_after(total, current, choice) == moved.max()
   expect offered.excess_after(total, current, choice, level) == costs[choice]
 
@@ -75,4 +72,19 @@ test "a move's total, peak and excess agree with plain sums" (seed: u32, level: 
 
   offered.apply_move(edit total, current, choice)
   expect total == moved
+}
+
+test "the screen keeps the best choice, even if single precision can't tell it from another" {
+  // Each choice has the same counts in another order, so only the others' ripple separates them.
+  var rng = random.new(each(0..20)), screen = Screen()
+  usual = List.filled_by(minutes_per_day, _ => u16(rng.below(1000)))
+  var offered = Curves(group_of(1000), List.filled(8, 0))
+  offered.add_houses((choice, minute) => usual[(minute + 77 * choice) % minutes_per_day])
+  others = List.filled_by(minutes_per_day, _ => 500_000_000 + rng.below(8))
+  var total: Load = copy others
+  offered.add_to(edit total, 0)
+  screen.set(total, 400_000_000)
+  screen.run(offered, 0)
+  costs = List.filled_by(9, at => plain.excess(others, plain.load_of(offered, at), 400_000_000))
+  expect costs.find_min_by(cost => cost) is some(best) and screen.contenders.has(best)
 }

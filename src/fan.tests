@@ -30,7 +30,11 @@ type Branches = Int where 1 <= it <= 40
 test "each branch counts what its houses do by themselves" (seed: u32, count: Few, size: Branches) {
   var rng = random.new(seed)
   (kind, program) = any_rules(edit rng)
-  today: weather.Day = List.filled(minutes_per_day, Weather { outdoor: 104.0, sun: 500.0 })
+  today: weather.Day = List.filled_by(minutes_per_day, minute => Weather {
+    outdoor: F32(98 + minute % 13),
+    sun: F32(minute % 7 * 130),
+  })
+
   opening = minutes_per_day - 60
   releases = List.filled_by(size, _ => rng.between(opening + 1, minutes_per_day - 1)).sorted()
   holds =

@@ -1,3 +1,4 @@
+import ./plain
 import ./samples
 import ./simulation
 
@@ -6,7 +7,7 @@ fn expect_simulated_loads(houses: Fleet, menus: [Menu]) {
     for pick in 0..offered.curves.choices {
       order = offered.order(pick)
       expect order.group == offered.group
-      expect offered.curves.load(pick) == simulation.run(houses, [order]).load
+      expect plain.load_of(offered.curves, pick) == simulation.run(houses, [order]).load
     }
   }
 }

@@ -1,4 +1,5 @@
 // Slow and obvious versions of the tuned code, for tests to compare it with.
+import ./curves { Curves }
 import ./fleet { Fleet }
 import ./house
 import ./load { Load }
@@ -33,9 +34,15 @@ pub fn run(houses: Fleet, orders: [Order]) -> Outcome {
   outcome
 }
 
+pub fn load_of(offered: Curves, choice: Size) -> Load {
+  var curve = load.zero()
+  offered.add_to(edit curve, choice)
+  curve
+}
+
 pub fn total_of(menus: [Menu], picks: [Size]) -> Load {
   var total = load.zero()
-  for at, offered in menus { load.add(edit total, offered.curves.load(picks[at])) }
+  for at, offered in menus { load.add(edit total, load_of(offered.curves, picks[at])) }
   total
 }
 
@@ -86,12 +93,12 @@ fn make_passes(
   choose: fn(Menu, [Load], Load, Size) -> Size,
 ) {
   loads =
-    menus.map(offered => List.filled_by(offered.curves.choices, at => offered.curves.load(at)))
+    menus.map(offered => List.filled_by(offered.curves.choices, at => load_of(offered.curves, at)))
   for _ in 0..10 {
     before = copy picks
     for at, offered in menus {
       var others = total_of(menus, picks)
-      offered.curves.add_to(edit others, picks[at], -1)
+      for minute, watts in loads[at][picks[at]] { others[minute] -= watts }
       picks[at] = choose(offered, loads[at], others, picks[at])
     }
 
