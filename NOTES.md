@@ -40,4 +40,4 @@
 - A scenario is refused if it has an unknown field, a number outside its range in src/scenario.stet,
   or air or walls with a time constant under three minutes.
 - It's also refused if it has over 100,000 pairs of a smallest group and a release time, counting
-  "left alone" as one, since that many load curves take about 2 GB.
+  "left alone" as one, since that many load curves take up to 0.7 GB.

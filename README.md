@@ -28,8 +28,9 @@ Part of that plan:
     16:00  20,729,700 W  #################################      |               x
 
 It exits with 1 for a mistake in the scenario, 2 for a wrong option or a file that can't be read,
-and 3 if output was lost. On four cores the example takes about a second, and a million houses take
-15 seconds (slow/largest.sh).
+and 3 if output was lost. On four cores with AVX-512, the example takes about a tenth of a second,
+and the 300,000 houses of examples/city.json take about 0.65 seconds and 42 MB. slow/ has scripts
+for that and for larger scenarios.
 
 ## The scenario
 A JSON file, like examples/austin.json, whose figures are made up. Temperatures are in °F.
@@ -81,8 +82,8 @@ The first two are about the plain rule for a house.
   release, and changes something in no more minutes than the house agreed to.
 - A compressor that stops stays off for its rest time. At the comfort limit or above, a unit does
   what its own thermostat would have it do. A small or resting unit can still let the air pass it.
-- While a group is held in the chosen schedule's final run, its lanes follow that rule exactly, and
-  their load is exactly the sum of the whole watts of the units that are running.
+- The loop that runs the chosen schedule's held minutes follows that rule exactly in each lane, and
+  adds exactly the whole watts of the units that are running in its batch of houses.
 - No order in a schedule is longer than its group agreed to.
 - Of the load curves that were tried, the chosen one has the lowest peak over all 1,440 minutes, and
   no minute of it is above the peak of the curve reported as "No control".
@@ -90,8 +91,8 @@ The first two are about the plain rule for a house.
 **Checked on every run:** the curve that the chosen schedule was ranked by is the one that it gives
 when it's simulated from midnight.
 
-**Only tested:** that the two faster loops follow the plain rule, and so that outside its holds the
-chosen schedule rests each compressor and has a load that's the sum of the running units' watts;
+**Only tested:** that the two faster loops follow the plain rule, and so keep its promises; that the
+chosen schedule's load, over the whole day and every house, is the sum of the running units' watts;
 that the final run holds each group for just its order's minutes; that the other curves, including
 "No control", are right for their schedules; that the estimates never hide a best choice; that each
 house is in exactly one of the schedule's groups, under its own type's agreement; the heat flow and

@@ -78,7 +78,7 @@ pub data Scenario { weather: WeatherDays, houses: HouseTypes, program: Program }
   where fits_in_memory(houses, program),
     "there are over 100,000 pairs of a group and a release: raise smallest_group or step_minutes"
 
-// The planner keeps a load curve for each pair, and this many take about 2 GB.
+// The planner keeps a load curve for each pair, and this many take up to 0.7 GB.
 fn fits_in_memory(houses: [HouseType], program: Program) -> Bool {
   window = program.latest_release.minute - program.earliest_raise.minute
   groups = houses.sum(kind => kind.count.ceil_div(program.smallest_group))
