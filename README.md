@@ -29,7 +29,7 @@ Part of that plan:
 
 It exits with 1 for a mistake in the scenario, 2 for a wrong option or a file that can't be read,
 and 3 if output was lost. On four cores with AVX-512, the example takes about a tenth of a second,
-and the 300,000 houses of examples/city.json take about 0.65 seconds and 42 MB. slow/ has scripts
+and the 300,000 houses of examples/city.json take about 0.6 seconds and 42 MB. slow/ has scripts
 for that and for larger scenarios.
 
 ## The scenario
