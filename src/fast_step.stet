@@ -26,7 +26,13 @@ pub inline fn flow(building: Building, air: F32, wall: F32, heat: F32, outdoor: 
 
 // The coolest air that keeps a unit running. With that, one `>=` decides for a unit that's on and
 // for one that's off.
-pub inline fn just_above(off_at: F32) -> F32 { off_at.nextafter(F32.infinity()) }
+pub inline fn just_above(off_at: F32) -> F32 {
+  claim if off_at < F32.infinity() {
+    every air: F32 { (air >= result) == (air > off_at) }
+  }
+
+  off_at.nextafter(F32.infinity())
+}
 
 // This is one instruction, as it ignores NaNs, and no temperature is one.
 pub inline fn larger(a: F32, b: F32) -> F32 {

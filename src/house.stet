@@ -42,6 +42,22 @@ pub data State {
   has_opted_out: Bool = false,
 }
 
+// Each setting is a number, and raising one never lowers it. The fast loops rely on this.
+pub spec fn House.is_sound(self) -> Bool {
+  @own.off_at <= @raised.off_at < F32.infinity()
+    and @own.on_at <= @raised.on_at
+    and not @comfort_limit.is_nan()
+}
+
+// A running unit has its whole rest still to come, and one that's off has had a minute of it.
+pub spec fn House.can_be_in(self, state: State) -> Bool {
+  if state.is_running {
+    state.rest_left == @rest_minutes
+  } else {
+    state.rest_left < max(@rest_minutes, 1)
+  }
+}
+
 // The utility asks for the raised thermostat from the start of one minute to the start of the
 // other.
 pub data Hold { raise_at: Size, release_at: Size }
@@ -68,12 +84,14 @@ inline fn next_air(building: Building, state: State, weather: Weather, is_runnin
 
 inline fn next_wall(building: Building, state: State, weather: Weather) -> F32 {
   wall = building.wall_from_outdoor.mul_add(weather.outdoor - state.wall, state.wall)
-  building.wall_from_air.mul_add(state.air - state.wall, wall)
+  (-building.wall_from_air).mul_add(state.wall - state.air, wall)
 }
 
 // Returns the state a minute later. `is_asked` says whether the utility wants the thermostat
 // raised.
 pub inline fn step(house: House, state: State, weather: Weather, is_asked: Bool) -> State {
+  claim if house.can_be_in(state) { house.can_be_in(result) }
+
   is_controlled = is_asked & may_control(house, state)
   is_raised = is_controlled & (state.air < house.comfort_limit)
   thermostat = Thermostat {

@@ -9,6 +9,7 @@ pub fn draw(kind: HouseType, program: Program, edit rng: random.Rng) -> (House, 
   claim result.0.watts == kind.unit_watts and result.0.agreed_minutes == kind.agreed_minutes
   claim result.0.rest_minutes == kind.rest_minutes
   claim identical(result.0.comfort_limit, F32(program.max_indoor_f))
+  claim result.0.is_sound() and result.0.can_be_in(result.1)
 
   setting = kind.thermostat_f + kind.thermostat_spread_f * plus_or_minus(edit rng)
   off_at = setting - kind.deadband_f / 2.0
