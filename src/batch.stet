@@ -1,10 +1,11 @@
 // Houses of one type side by side, one in each SIMD lane. Each field of a house is a row with an
 // item for every lane.
+part coasting, proofs/batch
+
 import masks
 import cpu/simd512
-import ./day
-import ./fast_step { larger, width }
-import ./house { Building, Hold, House, Minutes, State, Thermostat, Watts, state_after }
+import ./fast_step { just_above, width }
+import ./house { Building, Hold, House, Minutes, State, Thermostat, Watts, no_hold, state_after }
 import ./scenario { max_unit_watts }
 import ./weather { Weather }
 
@@ -36,7 +37,6 @@ type Houses {
   cooling: Row = [0.0; lanes],
   watts: [Watts; lanes] = [0; lanes],
   own_off_at: Row = [0.0; lanes],
-  keep_running_at: Row = [0.0; lanes],  // Just above `own_off_at`.
   own_on_at: Row = [never_reached; lanes],
   raised_off_at: Row = [0.0; lanes],
   raised_on_at: Row = [never_reached; lanes],
@@ -84,7 +84,6 @@ fn Houses.put(edit self, lane: Lane, home: House) {
   @cooling[lane] = home.building.cooling
   @watts[lane] = home.watts
   @own_off_at[lane] = home.own.off_at
-  @keep_running_at[lane] = fast_step.just_above(home.own.off_at)
   @own_on_at[lane] = home.own.on_at
   @raised_off_at[lane] = home.raised.off_at
   @raised_on_at[lane] = home.raised.on_at
@@ -116,11 +115,32 @@ inline fn States.put(edit self, lane: Lane, state: State) {
 
 // A lane with no house draws no power and has agreed to nothing.
 pub type Batch { houses: Houses, states: States = States {} }
+  claim every lane in 0..lanes {
+    is_valid(@houses.get(lane), @states.get(lane), @houses.unit_watts)
+  }
+
+spec fn is_valid(home: House, state: State, unit_watts: Int) -> Bool {
+  home.is_sound() and home.can_be_in(state) and (home.watts == unit_watts or is_vacant(home, state))
+}
+
+// Nothing warms the air of a lane that has no house, so it never starts its unit.
+pub spec fn is_vacant(home: House, state: State) -> Bool {
+  building = home.building
+  home.watts == 0
+    and home.agreed_minutes == 0
+    and home.own.on_at > 0.0
+    and (building.air_from_outdoor == 0.0 and building.air_from_wall == 0.0)
+    and (building.wall_from_outdoor == 0.0 and building.wall_from_air == 0.0)
+    and (building.indoor_heat == 0.0 and building.sun_heat == 0.0)
+    and (state.air == 0.0 and state.wall == 0.0)
+    and not (state.is_running or state.has_opted_out)
+    and state.minutes_controlled == 0
+}
 
 // Every house that's put in has to have these watts and this rest.
 pub fn Batch.empty(unit_watts: Watts, rest_minutes: Minutes) -> Batch {
   claim result.unit() == (unit_watts, rest_minutes)
-  claim every lane in 0..lanes { result.house(lane).watts == 0 }
+  claim every lane in 0..lanes { is_vacant(result.house(lane), result.state(lane)) }
 
   Batch { houses: Houses { unit_watts, rest_minutes } }
 }
@@ -129,6 +149,7 @@ pub fn Batch.unit(self) -> (Watts, Minutes) { (@houses.unit_watts, @houses.rest_
 
 pub fn Batch.put(edit self, lane: Lane, home: House, state: State) {
   require (home.watts, home.rest_minutes) == @unit()
+  proved require home.is_sound() and home.can_be_in(state)
   claim @unit() == (old self).unit()
   claim identical(@house(lane), home) and identical(@state(lane), state)
   claim every other in 0..lanes {
@@ -146,158 +167,156 @@ pub inline fn Batch.house(self, lane: Lane) -> House { @houses.get(lane) }
 
 pub inline fn Batch.state(self, lane: Lane) -> State { @states.get(lane) }
 
-// What a lane draws in one of the minutes that begin with this batch's state.
-pub spec fn Batch.watts_in(self, lane: Int, minutes: [Weather], hold: Hold, at: Int) -> Int {
-  if 0 <= lane < lanes {
-    house.watts_in(@house(lane), @state(lane), minutes, hold, at)
-  } else {
-    0
+pub spec fn Batch.runs_in(self, lane: Int, minutes: [Weather], hold: Hold, at: Int) -> Bool {
+  0 <= lane < lanes and state_after(@house(lane), @state(lane), minutes, hold, at + 1).is_running
+}
+
+// How many of the units run in one of the minutes that begin with this batch's state.
+pub spec fn Batch.running_in(self, minutes: [Weather], hold: Hold, at: Int) -> Int {
+  range_list(0, lanes).count(lane => @runs_in(lane, minutes, hold, at))
+}
+
+// These are the houses of `start`, as the plain rule leaves them after `count` of the minutes.
+pub spec fn Batch.follows(self, start: Batch, minutes: [Weather], hold: Hold, count: Int) -> Bool {
+  identical(@houses, start.houses) and every lane in 0..lanes {
+    identical(@state(lane), state_after(start.house(lane), start.state(lane), minutes, hold, count))
   }
 }
 
-spec fn Batch.watts_now(self, lane: Int) -> Int {
-  if 0 <= lane < lanes and @state(lane).is_running { @house(lane).watts } else { 0 }
+spec fn States.watts_now(self, houses: Houses, lane: Int) -> Int {
+  if 0 <= lane < lanes and @get(lane).is_running { houses.get(lane).watts } else { 0 }
 }
 
 // Steps every lane through a minute, and returns the watts of the units that ran in it.
-inline fn Batch.step(edit self, weather: Weather, is_asked: Bool) -> i32 {
-  claim identical(@houses, old @houses)
+inline fn States.step(edit self, houses: Houses, weather: Weather, is_asked: Bool) -> i32 {
   claim every lane in 0..lanes {
-    identical(@state(lane), house.step(@house(lane), (old self).state(lane), weather, is_asked))
+    identical(@get(lane), house.step(houses.get(lane), (old self).get(lane), weather, is_asked))
   }
 
-  claim result == range_list(0, lanes).sum(lane => @watts_now(lane))
+  claim result == range_list(0, lanes).sum(lane => @watts_now(houses, lane))
 
   var watts: i32 = 0
   for lane in 0..lanes {
     // This lets the vector code add without an overflow guard.
     invariant 0 <= watts <= lane * max_unit_watts
-    invariant watts == range_list(0, lane).sum(done => @watts_now(done))
+    invariant watts == range_list(0, lane).sum(done => @watts_now(houses, done))
 
-    next = house.step(@houses.get(lane), @states.get(lane), weather, is_asked)
-    @states.put(lane, next)
-    watts += if next.is_running { @houses.watts[lane] } else { 0 }
+    next = house.step(houses.get(lane), @get(lane), weather, is_asked)
+    @put(lane, next)
+    watts += if next.is_running { houses.watts[lane] } else { 0 }
   }
 
   watts
-}
-
-// Does what `run` does, by `house.step` itself.
-simd fn Batch.run_plainly(edit self, minutes: [Weather], hold: Hold, edit load: [Int]) {
-  require load.size == minutes.size
-  claim every lane in 0..lanes {
-    identical(@house(lane), (old self).house(lane))
-      and identical(
-        @state(lane),
-        state_after(@house(lane), (old self).state(lane), minutes, hold, minutes.size),
-      )
-  }
-
-  claim every at in 0..minutes.size {
-    load[at]
-      == (old load)[at]
-        + range_list(0, lanes).sum(lane => (old self).watts_in(lane, minutes, hold, at))
-  }
-
-  simd512.enable()
-  for at, weather in minutes {
-    invariant identical(@houses, old @houses)
-    invariant every lane in 0..lanes {
-      identical(@state(lane), state_after(@house(lane), (old self).state(lane), minutes, hold, at))
-    }
-
-    invariant every done in 0..at {
-      load[done]
-        == (old load)[done]
-          + range_list(0, lanes).sum(lane => (old self).watts_in(lane, minutes, hold, done))
-    }
-
-    invariant every rest in at..load.size { load[rest] == (old load)[rest] }
-
-    // With a literal, each copy of the loop leaves out the work that it doesn't need.
-    load[at] += if hold.covers(at) { @step(weather, true) } else { @step(weather, false) }
-  }
 }
 
 // Runs a minute for each item of `minutes`, and adds its watts to the same item of `load`. The
 // hold counts its minutes from the first of these.
 pub fn Batch.run(edit self, minutes: [Weather], hold: Hold, edit load: [Int]) {
   require load.size == minutes.size
+  claim @follows(old self, minutes, hold, minutes.size)
+  claim every at in 0..minutes.size {
+    load[at] == (old load)[at] + @unit().0 * (old self).running_in(minutes, hold, at)
+  }
 
   raise = min(hold.raise_at, minutes.size)
   release = hold.release_at.clamp(raise, minutes.size)
-  @run_alone(minutes[..raise], edit load[..raise])
   throughout = Hold { raise_at: 0, release_at: release - raise }
+
+  proof resumes(self, old self, minutes, hold, 0, raise, no_hold)
+  @run_alone(minutes[..raise], edit load[..raise])
+  prove @follows(old self, minutes, hold, raise)
+  prove every at in 0..minutes.size {
+    load[at]
+      == (old load)[at]
+        + if at < raise { @unit().0 * (old self).running_in(minutes, hold, at) } else { 0 }
+  }
+
+  proof resumes(self, old self, minutes, hold, raise, release, throughout)
   @run_plainly(minutes[raise..release], throughout, edit load[raise..release])
+  prove @follows(old self, minutes, hold, release)
+  prove every at in 0..minutes.size {
+    load[at]
+      == (old load)[at]
+        + if at < release { @unit().0 * (old self).running_in(minutes, hold, at) } else { 0 }
+  }
+
+  proof resumes(self, old self, minutes, hold, release, minutes.size, no_hold)
   @run_alone(minutes[release..], edit load[release..])
+}
+
+// Does what `run` does, by `house.step` itself.
+simd fn Batch.run_plainly(edit self, minutes: [Weather], hold: Hold, edit load: [Int]) {
+  require load.size == minutes.size
+  claim @follows(old self, minutes, hold, minutes.size)
+  claim every at in 0..minutes.size {
+    load[at] == (old load)[at] + @unit().0 * (old self).running_in(minutes, hold, at)
+  }
+
+  simd512.enable()
+  for at, weather in minutes {
+    invariant identical(@houses, old @houses)
+    invariant every lane in 0..lanes {
+      identical(
+        @states.get(lane),
+        state_after((old self).house(lane), (old self).state(lane), minutes, hold, at),
+      )
+    }
+
+    invariant every done in 0..at {
+      load[done]
+        == (old load)[done] + @houses.unit_watts * (old self).running_in(minutes, hold, done)
+    }
+
+    invariant every rest in at..load.size { load[rest] == (old load)[rest] }
+
+    // With a literal, each copy of the loop leaves out the work that it doesn't need.
+    watts = if hold.covers(at) {
+      @states.step(@houses, weather, true)
+    } else {
+      @states.step(@houses, weather, false)
+    }
+
+    prove every lane in 0..lanes {
+      identical(
+        @states.get(lane),
+        state_after((old self).house(lane), (old self).state(lane), minutes, hold, at + 1),
+      )
+    }
+
+    proof units_draw_alike(old self, @states, minutes, hold, at, lanes)
+    load[at] += watts
+  }
+
+  prove every lane in 0..lanes {
+    is_valid(@houses.get(lane), @states.get(lane), @houses.unit_watts)
+  } by {
+    stays_valid(
+      (old self).house(lane),
+      (old self).state(lane),
+      @houses.unit_watts,
+      minutes,
+      hold,
+      minutes.size,
+    )
+  }
 }
 
 simd fn Batch.run_alone(edit self, minutes: [Weather], edit load: [Int]) {
   require load.size == minutes.size
+  claim @follows(old self, minutes, no_hold, minutes.size)
+  claim every at in 0..minutes.size {
+    load[at] == (old load)[at] + @unit().0 * (old self).running_in(minutes, no_hold, at)
+  }
 
   simd512.enable()
-  watts: Int = @houses.unit_watts
-  @coast(minutes, (at, running) => { load[at] += running * watts })
+  @coast(minutes, true, edit load)
 }
 
 // Runs minutes in which nobody is controlled, and whose load doesn't matter.
 pub simd fn Batch.lead_up(edit self, minutes: [Weather]) {
+  claim @follows(old self, minutes, no_hold, minutes.size)
+
   simd512.enable()
-  @coast(minutes, (_, _) => {})
-}
-
-// `coast` counts a minute of rest as this many degrees, which is more than any air can reach. The
-// rest that's left can then serve as a threshold. It's a power of two, so the count is exact.
-const rest_minute = F32(2.0.powi(100))
-
-// Runs minutes in which nobody is controlled, with the states in registers, and reports how many
-// units ran in each. A unit runs if its air is at or above its `threshold`.
-inline fn Batch.coast(edit self, minutes: [Weather], report: fn(Size, Int)) {
-  if minutes.is_empty() { return }
-  full_rest = F32(@houses.rest_minutes) * rest_minute
-  var air = [[F32(0); width]; vectors], wall = [[F32(0); width]; vectors]
-  var rest = [[F32(0); width]; vectors], threshold = [[F32(0); width]; vectors]
-  for v in 0..vectors {
-    for k in 0..width {
-      lane = v * width + k
-      state = @states.get(lane)
-      (air[v][k], wall[v][k]) = (state.air, state.wall)
-      rest[v][k] = F32(state.rest_left) * rest_minute
-      start_at = larger(rest[v][k], @houses.own_on_at[lane])
-      threshold[v][k] = if state.is_running { @houses.keep_running_at[lane] } else { start_at }
-    }
-  }
-
-  for at, weather in minutes {
-    var running = 0
-    for v in 0..vectors {
-      running += Int(masks.bitmask_x16(k => air[v][k] >= threshold[v][k]).count_ones())
-      for k in 0..width {
-        lane = v * width + k
-        building = @houses.get(lane).building
-        is_running = air[v][k] >= threshold[v][k]
-        gains = fast_step.gains(building, weather)
-        heat = if is_running { gains - building.cooling } else { gains }
-        (air[v][k], wall[v][k]) =
-          fast_step.flow(building, air[v][k], wall[v][k], heat, weather.outdoor)
-        rest[v][k] = if is_running { full_rest } else { rest[v][k] - rest_minute }
-        start_at = larger(rest[v][k], @houses.own_on_at[lane])
-        threshold[v][k] = if is_running { @houses.keep_running_at[lane] } else { start_at }
-      }
-    }
-
-    report(at, running)
-  }
-
-  for v in 0..vectors {
-    for k in 0..width {
-      lane = v * width + k
-      (@states.air[lane], @states.wall[lane]) = (air[v][k], wall[v][k])
-      @states.is_running[lane] = if rest[v][k] == full_rest { 1 } else { 0 }
-
-      // The count went on below zero, which saved an instruction.
-      rest_left = (rest[v][k] / rest_minute).to_int_clamped(0, day.minutes_per_day)
-      @states.rest_left[lane] = Minutes(rest_left)
-    }
-  }
+  var no_load = List<Int>()
+  @coast(minutes, false, edit no_load)
 }

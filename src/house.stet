@@ -122,6 +122,7 @@ pub spec fn state_after(
   hold: Hold,
   count: Int,
 ) -> State {
+  claim if house.can_be_in(start) { house.can_be_in(result) }
   decreases count
 
   if count <= 0 or count > minutes.size { return start }
@@ -134,4 +135,50 @@ pub spec fn state_after(
 // nothing.
 pub spec fn watts_in(house: House, start: State, minutes: [Weather], hold: Hold, at: Int) -> Int {
   if state_after(house, start, minutes, hold, at + 1).is_running { house.watts } else { 0 }
+}
+
+// Nobody has been controlled since the earlier state.
+pub spec fn State.is_unbothered_since(self, earlier: State) -> Bool {
+  @minutes_controlled == earlier.minutes_controlled
+    and identical(@patience, earlier.patience)
+    and @has_opted_out == earlier.has_opted_out
+}
+
+pub proof fn no_hold_bothers_nobody(house: House, start: State, minutes: [Weather], count: Int) {
+  claim state_after(house, start, minutes, no_hold, count).is_unbothered_since(start)
+}
+
+// From one minute until the other, this asks what `part` does, which counts from the first of them.
+pub spec fn Hold.matches(self, part: Hold, from: Int, to: Int) -> Bool {
+  every at in from..to {
+    (@raise_at <= at < @release_at) == (part.raise_at <= at - from < part.release_at)
+  }
+}
+
+// A run can be stopped at `from`, and taken up again as a run of the `next` minutes.
+pub proof fn resumes(
+  house: House,
+  start: State,
+  minutes: [Weather],
+  hold: Hold,
+  from: Int,
+  next: [Weather],
+  part: Hold,
+  count: Int,
+) {
+  require 0 <= from, from + next.size <= minutes.size, 0 <= count <= next.size
+  require identical(next, minutes[from..from + next.size]),
+    hold.matches(part, from, from + next.size)
+  claim identical(
+    state_after(house, state_after(house, start, minutes, hold, from), next, part, count),
+    state_after(house, start, minutes, hold, from + count),
+  )
+  decreases count
+
+  if count > 0 {
+    resumes(house, start, minutes, hold, from, next, part, count - 1)
+    prove identical(next[count - 1], minutes[from + count - 1])
+    prove (hold.raise_at <= from + count - 1 < hold.release_at)
+      == (part.raise_at <= count - 1 < part.release_at)
+  }
 }

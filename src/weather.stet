@@ -2,7 +2,7 @@
 import ./day { minutes_per_day }
 import ./scenario { WeatherDay }
 
-pub data Weather { outdoor: F32, sun: F32 }
+pub data Weather { outdoor: F32, sun: F32 } where outdoor.is_finite() and sun.is_finite()
 
 pub type Day = List<Weather> where it.size == minutes_per_day
 
