@@ -2,9 +2,9 @@
 // what the days before did to each house is kept, which is slow to work out and takes nine bytes.
 import parallel
 import random
-import ./batch { Batch, lanes }
+import ./batch { Batch, is_vacant, lanes }
 import ./group { Group }
-import ./house { House, Minutes, State, Watts }
+import ./house { Hold, House, Minutes, State, Watts, no_hold, state_after }
 import ./population
 import ./scenario { Scenario }
 import ./weather { Weather }
@@ -16,6 +16,11 @@ pub type Fleet {
   pub readonly today: weather.Day,
   midnight: List<List<Midnight>> = [],  // For each type, a batch's worth of houses at a time.
 }
+  claim every kind in 0..@midnight.size {
+    every at in 0..@midnight[kind].size {
+      @midnight[kind][at].holds(@scenario, @seed, @lead_up, kind, at * lanes)
+    }
+  }
 
 // Houses as the planned day begins. Nobody has been controlled yet, so nothing else has changed.
 type Midnight {
@@ -25,6 +30,26 @@ type Midnight {
 }
 
 const running: i8 = -1
+
+// Each lane has what the days before did to one of a type's houses, from `first` on.
+spec fn Midnight.holds(
+  self,
+  given: Scenario,
+  seed: u32,
+  lead_up: [Weather],
+  kind: Int,
+  first: Int,
+) -> Bool {
+  0 <= kind < given.houses.size and first >= 0 and every lane in 0..lanes {
+    if first + lane < given.houses[kind].count {
+      (home, start) = draw(given, seed, kind, first + lane)
+      state = state_after(home, start, lead_up, no_hold, lead_up.size)
+      identical(@air[lane], state.air)
+        and identical(@wall[lane], state.wall)
+        and @rest_left[lane] == if state.is_running { running } else { state.rest_left }
+    }
+  }
+}
 
 // Houses past this many go through the days before again whenever they're needed, so that memory
 // stops growing at 150 MB.
@@ -54,20 +79,65 @@ pub fn Fleet.new(take given: Scenario, seed: u32, max_kept: Size = max_kept_hous
 }
 
 // Each house has its own random numbers, so it's the same whichever group it's in.
+fn draw(given: Scenario, seed: u32, kind: Size, number: Size) -> (House, State) {
+  require kind < given.houses.size
+  claim never panics
+  claim population.is_drawn(result.0, result.1, given.houses[kind], given.program)
+
+  var rng = random.stream((i128(kind) << 32) + seed, number)
+  population.draw(given.houses[kind], given.program, edit rng)
+}
+
+// A house, and its state before the first minute of weather.
 pub fn Fleet.draw(self, kind: Size, number: Size) -> (House, State) {
   require kind < @scenario.houses.size
   claim never panics
 
-  var rng = random.stream((i128(kind) << 32) + @seed, number)
-  population.draw(@scenario.houses[kind], @scenario.program, edit rng)
+  draw(@scenario, @seed, kind, number)
+}
+
+pub spec fn Fleet.has(self, kind: Int, number: Int) -> Bool {
+  0 <= kind < @scenario.houses.size and 0 <= number < @scenario.houses[kind].count
+}
+
+// A house's state as the planned day begins, if it's followed by itself.
+pub spec fn Fleet.at_midnight(self, kind: Int, number: Int) -> State {
+  require @has(kind, number)
+
+  (home, start) = @draw(kind, number)
+  state_after(home, start, @lead_up, no_hold, @lead_up.size)
+}
+
+// Each lane holds one of a type's houses, from `first` up to `end`, and any others are vacant.
+pub spec fn Fleet.is_batch(self, houses: Batch, kind: Int, first: Int, end: Int) -> Bool {
+  0 <= kind < @scenario.houses.size
+    and houses.unit().0 == @scenario.houses[kind].unit_watts
+    and houses.unit().1 == @scenario.houses[kind].rest_minutes
+    and every lane in 0..lanes {
+      if first + lane < end {
+        @has(kind, first + lane)
+          and identical(houses.house(lane), @draw(kind, first + lane).0)
+          and identical(houses.state(lane), @at_midnight(kind, first + lane))
+      } else {
+        is_vacant(houses.house(lane), houses.state(lane))
+      }
+    }
 }
 
 // Runs a batch's worth of a type's houses, from `first` on, through the days before.
 fn Fleet.settle(self, kind: Size, first: Size) -> Midnight {
-  var houses = @drawn(kind, first, min(lanes, @scenario.houses[kind].count - first))
-  houses.lead_up(@lead_up)
+  claim result.holds(@scenario, @seed, @lead_up, kind, first)
+
+  houses = @led_up(kind, first, min(lanes, @scenario.houses[kind].count - first))
   var saved = Midnight {}
   for lane in 0..lanes {
+    invariant every done in 0..lane {
+      state = houses.state(done)
+      identical(saved.air[done], state.air)
+        and identical(saved.wall[done], state.wall)
+        and saved.rest_left[done] == if state.is_running { running } else { state.rest_left }
+    }
+
     state = houses.state(lane)
     (saved.air[lane], saved.wall[lane]) = (state.air, state.wall)
     saved.rest_left[lane] = if state.is_running { running } else { i8(state.rest_left) }
@@ -81,13 +151,37 @@ fn Fleet.empty_batch(self, kind: Size) -> Batch {
   Batch.empty(Watts(house_type.unit_watts), Minutes(house_type.rest_minutes))
 }
 
-fn Fleet.drawn(self, kind: Size, first: Size, count: Size) -> Batch {
+// Draws `count` houses, and runs them through the days before.
+fn Fleet.led_up(self, kind: Size, first: Size, count: Size) -> Batch {
+  require kind < @scenario.houses.size,
+    first + count <= @scenario.houses[kind].count,
+    count <= lanes
+  claim @is_batch(result, kind, first, first + count)
+
   var houses = @empty_batch(kind)
   for lane in 0..count {
+    invariant houses.unit() == @empty_batch(kind).unit()
+    invariant every done in 0..lane {
+      identical(houses.house(done), @draw(kind, first + done).0)
+        and identical(houses.state(done), @draw(kind, first + done).1)
+    }
+
+    invariant every rest in lane..lanes { is_vacant(houses.house(rest), houses.state(rest)) }
+
     (home, start) = @draw(kind, first + lane)
     houses.put(lane, home, start)
   }
 
+  prove every lane in count..lanes {
+    is_vacant(
+      houses.house(lane),
+      state_after(houses.house(lane), houses.state(lane), @lead_up, no_hold, @lead_up.size),
+    )
+  } by {
+    batch.stays_vacant(houses.house(lane), houses.state(lane), @lead_up, no_hold, @lead_up.size)
+  }
+
+  houses.lead_up(@lead_up)
   houses
 }
 
@@ -95,26 +189,43 @@ fn Fleet.drawn(self, kind: Size, first: Size, count: Size) -> Batch {
 // begins.
 pub fn Fleet.batch(self, members: Group, start: Size) -> Batch {
   require members.kind < @scenario.houses.size, start < members.size
+  require members.end() <= @scenario.houses[members.kind].count
+  claim @is_batch(result, members.kind, members.first + start, members.end())
 
-  (first, count) = (members.first + start, min(lanes, members.size - start))
-  kept = @midnight[members.kind]
-  if first + count > kept.size * lanes {
-    var houses = @drawn(members.kind, first, count)
-    houses.lead_up(@lead_up)
-    return houses
-  }
+  (kind, first) = (members.kind, members.first + start)
+  count = min(lanes, members.size - start)
+  if first + count > @midnight[kind].size * lanes { return @led_up(kind, first, count) }
 
-  var houses = @empty_batch(members.kind)
+  var houses = @empty_batch(kind)
   for lane in 0..count {
-    number = first + lane
-    (home, drawn) = @draw(members.kind, number)
-    saved = kept[number / lanes]
-    at = number % lanes
-    is_running = saved.rest_left[at] == running
-    rest_left = if is_running { home.rest_minutes } else { Minutes(saved.rest_left[at]) }
-    state = State { ..drawn, air: saved.air[at], wall: saved.wall[at], is_running, rest_left }
+    invariant houses.unit() == @empty_batch(kind).unit()
+    invariant every done in 0..lane {
+      identical(houses.house(done), @draw(kind, first + done).0)
+        and identical(houses.state(done), @at_midnight(kind, first + done))
+    }
+
+    invariant every rest in lane..lanes { is_vacant(houses.house(rest), houses.state(rest)) }
+
+    (home, state) = @recall(kind, first + lane)
     houses.put(lane, home, state)
   }
 
   houses
+}
+
+// Returns a house whose state at midnight was kept, and that state.
+inline fn Fleet.recall(self, kind: Size, number: Size) -> (House, State) {
+  proved require @has(kind, number)
+  claim identical(result.0, @draw(kind, number).0)
+  claim identical(result.1, @at_midnight(kind, number))
+
+  (home, drawn) = @draw(kind, number)
+  saved = @midnight[kind][number / lanes]
+  at = number % lanes
+  prove saved.holds(@scenario, @seed, @lead_up, kind, number / lanes * lanes)
+  prove number / lanes * lanes + at == number
+  proof house.no_hold_bothers_nobody(home, drawn, @lead_up, @lead_up.size)
+  is_running = saved.rest_left[at] == running
+  rest_left = if is_running { home.rest_minutes } else { Minutes(saved.rest_left[at]) }
+  (home, State { ..drawn, air: saved.air[at], wall: saved.wall[at], is_running, rest_left })
 }

@@ -13,6 +13,9 @@ pub data Group {
   agreed_minutes: AgreedMinutes,
 }
 
+// The number of the house after its last.
+pub fn Group.end(self) -> Int { @first + @size }
+
 // The group's load when every unit is running.
 pub fn Group.full_watts(self) -> Int { @size * @unit_watts }
 

@@ -3,13 +3,22 @@ import random
 import ./house { Building, House, Minutes, State, Thermostat, Watts }
 import ./scenario { HouseType, Program }
 
+// The house has its type's unit and agreement, and the program hasn't yet touched it.
+pub spec fn is_drawn(home: House, start: State, kind: HouseType, program: Program) -> Bool {
+  home.watts == kind.unit_watts
+    and home.agreed_minutes == kind.agreed_minutes
+    and home.rest_minutes == kind.rest_minutes
+    and identical(home.comfort_limit, F32(program.max_indoor_f))
+    and home.is_sound()
+    and home.can_be_in(start)
+    and start.minutes_controlled == 0
+    and not start.has_opted_out
+}
+
 // Returns a house, and its state as the simulation begins.
 pub fn draw(kind: HouseType, program: Program, edit rng: random.Rng) -> (House, State) {
   claim never panics
-  claim result.0.watts == kind.unit_watts and result.0.agreed_minutes == kind.agreed_minutes
-  claim result.0.rest_minutes == kind.rest_minutes
-  claim identical(result.0.comfort_limit, F32(program.max_indoor_f))
-  claim result.0.is_sound() and result.0.can_be_in(result.1)
+  claim is_drawn(result.0, result.1, kind, program)
 
   setting = kind.thermostat_f + kind.thermostat_spread_f * plus_or_minus(edit rng)
   off_at = setting - kind.deadband_f / 2.0
