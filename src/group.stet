@@ -19,15 +19,49 @@ pub fn Group.end(self) -> Int { @first + @size }
 // The group's load when every unit is running.
 pub fn Group.full_watts(self) -> Int { @size * @unit_watts }
 
+pub spec fn Group.has(self, kind: Int, number: Int) -> Bool {
+  @kind == kind and @first <= number < @first + @size
+}
+
+// The group's houses all exist, and it has their type's watts and agreement.
+pub spec fn Group.belongs_to(self, kinds: [HouseType]) -> Bool {
+  @kind < kinds.size
+    and @first + @size <= kinds[@kind].count
+    and @unit_watts == kinds[@kind].unit_watts
+    and @agreed_minutes == kinds[@kind].agreed_minutes
+}
+
+// Each house is in exactly one of the groups, under its own type's agreement.
+pub spec fn is_division(groups: [Group], kinds: [HouseType]) -> Bool {
+  (every group in groups { group.belongs_to(kinds) }) and every kind in 0..kinds.size {
+    every number in 0..kinds[kind].count { groups.count(group => group.has(kind, number)) == 1 }
+  }
+}
+
 // Divides each type of house into groups of `size`. A type's last group has what's left over.
 pub fn divide(kinds: [HouseType], size: HouseCount) -> List<Group> {
-  claim every group in result {
-    group.kind < kinds.size and group.agreed_minutes == kinds[group.kind].agreed_minutes
-  }
+  claim is_division(result, kinds)
+  claim every group in result { group.size <= size }
 
   var groups = List<Group>()
   for kind, house_type in kinds {
-    for first in 0..house_type.count by size {
+    invariant every group in groups { group.belongs_to(kinds) and group.size <= size }
+    invariant every other in 0..kinds.size {
+      every number in 0..kinds[other].count {
+        groups.count(group => group.has(other, number)) == if other < kind { 1 } else { 0 }
+      }
+    }
+
+    var first: Size = 0
+    while first < house_type.count {
+      invariant every group in groups { group.belongs_to(kinds) and group.size <= size }
+      invariant every other in 0..kinds.size {
+        every number in 0..kinds[other].count {
+          is_done = other < kind or (other == kind and number < first)
+          groups.count(group => group.has(other, number)) == if is_done { 1 } else { 0 }
+        }
+      }
+
       groups.push(Group {
         kind,
         first,
@@ -35,6 +69,8 @@ pub fn divide(kinds: [HouseType], size: HouseCount) -> List<Group> {
         unit_watts: house_type.unit_watts,
         agreed_minutes: house_type.agreed_minutes,
       })
+
+      first += size
     }
   }
 

@@ -9,13 +9,18 @@ import ./fast_step { width }
 import ./fleet { Fleet }
 import ./group { Group }
 import ./house { Hold, no_hold }
-import ./scenario { HouseCount, Program, Scenario }
+import ./scenario { HouseCount, HouseType, Program, Scenario }
 import ./schedule { Order }
 
 // The choices are numbered as in `schedule.possible_order`, so the first leaves the group alone.
 pub data Menu { group: Group, program: Program, curves: Curves }
 
 pub fn Menu.order(self, pick: Size) -> Order { schedule.possible_order(@group, @program, pick) }
+
+// Each house is in the group of exactly one of the menus.
+pub spec fn cover(menus: [Menu], kinds: [HouseType]) -> Bool {
+  group.is_division(menus.map(offered => offered.group), kinds)
+}
 
 // The holds of all the choices but the first.
 fn holds_for(members: Group, program: Program) -> List<Hold> {
@@ -31,14 +36,20 @@ fn blank(members: Group, program: Program) -> Menu {
 
 // Returns a menu for each of the smallest groups. A large fleet's time is nearly all spent here.
 pub fn simulate_all(houses: Fleet) -> List<Menu> {
+  claim cover(result, houses.scenario.houses)
+
   groups = group.divide(houses.scenario.houses, houses.scenario.program.smallest_group)
-  parallel.map(groups, members => simulate(houses, members))
+  menus = parallel.map(groups, members => simulate(houses, members))
+  prove menus.map(offered => offered.group) == groups
+  menus
 }
 
 // A larger group is split in halves, which the cores can share.
 const max_part = 50 * lanes
 
 fn simulate(houses: Fleet, members: Group) -> Menu {
+  claim result.group == members
+
   if members.size <= max_part { return simulate_part(houses, members) }
   half = (members.size / 2).round_up(lanes)
   halves = [
@@ -53,6 +64,7 @@ fn simulate(houses: Fleet, members: Group) -> Menu {
 // branches off from it, which works because later orders never raise the group earlier.
 simd fn simulate_part(houses: Fleet, members: Group) -> Menu {
   require members.size <= fan.max_houses
+  claim result.group == members
 
   (today, program) = (houses.today, houses.scenario.program)
   holds = holds_for(members, program)
@@ -78,6 +90,8 @@ simd fn simulate_part(houses: Fleet, members: Group) -> Menu {
 }
 
 fn join(members: Group, parts: [Menu]) -> Menu {
+  claim result.group == members
+
   var whole = blank(members, parts[0].program)
   for part in parts { whole.curves.add_part(part.curves) }
   whole
@@ -86,6 +100,8 @@ fn join(members: Group, parts: [Menu]) -> Menu {
 // Returns the menus for groups of `size`, from those for a size that divides it. Each of those is
 // freed as soon as it's been added, so that the two lists are never both in memory.
 pub fn merge(take smaller: List<Menu>, given: Scenario, size: HouseCount) -> List<Menu> {
+  claim cover(result, given.houses)
+
   groups = group.divide(given.houses, size)
   var parts = List<List<Menu>>()
   for part in take smaller {
@@ -93,7 +109,12 @@ pub fn merge(take smaller: List<Menu>, given: Scenario, size: HouseCount) -> Lis
     parts[parts.size - 1].push(part)
   }
 
-  parallel.map_parts(edit parts, List.filled_by(parts.size + 1, at => at), (at, edit own) => {
-    join(groups[at], replace(edit own[0], []))
-  })
+  menus = parallel.map_parts(
+    edit parts,
+    List.filled_by(groups.size + 1, at => at),
+    (at, edit own) => { join(groups[at], replace(edit own[0], [])) },
+  )
+
+  prove menus.map(offered => offered.group) == groups
+  menus
 }

@@ -6,6 +6,7 @@ import ./load { Load }
 import ./menu { Menu }
 import ./ranking { Candidate }
 import ./scenario { HouseCount, Scenario }
+import ./schedule { is_schedule }
 import ./search { Picks }
 import ./simulation { Outcome }
 
@@ -22,7 +23,8 @@ pub data Plan {
 }
 
 pub fn plan(houses: Fleet) -> Plan {
-  claim result.tried.has(result.chosen)
+  claim result.tried.has(result.chosen) and result.tried.has(result.together)
+  claim every other in result.tried { is_schedule(other.orders, houses.scenario.houses) }
   claim every other in result.tried { load.peak(result.outcome.load) <= load.peak(other.load) }
 
   // The plan never causes a second peak that's higher than the one it was meant to avoid.
@@ -32,6 +34,9 @@ pub fn plan(houses: Fleet) -> Plan {
   var menus = menu.simulate_all(houses), staggered = List<Candidate>()
   sizes = group_sizes(given)
   for size in sizes {
+    invariant menu.cover(menus, given.houses)
+    invariant every other in staggered { is_schedule(other.orders, given.houses) }
+
     if size > given.program.smallest_group { menus = menu.merge(menus, given, size) }
     staggered.append(parallel.map(staggered_picks(menus), picks => assemble(menus, size, picks)))
   }
@@ -95,8 +100,13 @@ fn tally(
 fn all_pick(menus: [Menu], pick: Size) -> Picks { List.filled(menus.size, pick) }
 
 fn assemble(menus: [Menu], group_size: HouseCount, picks: [Size]) -> Candidate {
+  claim result.orders.map(order => order.group) == menus.map(offered => offered.group)
+
   var candidate = Candidate { group_size, orders: [], load: load.zero() }
   for at, offered in menus {
+    invariant candidate.orders.size == at
+    invariant every done in 0..at { candidate.orders[done].group == menus[done].group }
+
     candidate.orders.push(offered.order(picks[at]))
     offered.curves.add_to(edit candidate.load, picks[at])
   }

@@ -2,7 +2,7 @@
 import ./day { Minute }
 import ./group { Group }
 import ./house { Hold }
-import ./scenario { Program }
+import ./scenario { HouseType, Program }
 
 // The group's thermostats are raised from the start of one minute until the start of the other.
 pub type Order {
@@ -31,6 +31,11 @@ pub fn Order.minutes(self) -> Int { @release_at - @raise_at }
 
 pub fn Order.hold(self) -> Hold { Hold { raise_at: @raise_at, release_at: @release_at } }
 
+// Each house gets exactly one of the orders, under its own type's agreement.
+pub spec fn is_schedule(orders: [Order], kinds: [HouseType]) -> Bool {
+  group.is_division(orders.map(order => order.group), kinds)
+}
+
 // How many orders are tried for each group.
 pub fn order_count(program: Program) -> Size {
   window = program.latest_release.minute - program.earliest_raise.minute
@@ -41,6 +46,7 @@ pub fn order_count(program: Program) -> Size {
 // The releases are counted back from the latest, which is always tried.
 pub fn possible_order(members: Group, program: Program, pick: Size) -> Order {
   require pick < order_count(program)
+  claim result.group == members
 
   if pick == 0 { return leave_alone(members) }
   steps_back = order_count(program) - 1 - pick
