@@ -1,5 +1,7 @@
 // All of a scenario's houses. They aren't stored: a batch is drawn again whenever it's needed. Only
 // what the days before did to each house is kept, which is slow to work out and takes nine bytes.
+part proofs/fleet
+
 import parallel
 import random
 import ./batch { Batch, is_vacant, lanes }
@@ -103,9 +105,49 @@ pub spec fn Fleet.has(self, kind: Int, number: Int) -> Bool {
 // A house's state as the planned day begins, if it's followed by itself.
 pub spec fn Fleet.at_midnight(self, kind: Int, number: Int) -> State {
   require @has(kind, number)
+  claim result.is_unbothered_since(@draw(kind, number).1) by {
+    house.no_hold_bothers_nobody(
+      @draw(kind, number).0,
+      @draw(kind, number).1,
+      @lead_up,
+      @lead_up.size,
+    )
+  }
 
   (home, start) = @draw(kind, number)
   state_after(home, start, @lead_up, no_hold, @lead_up.size)
+}
+
+// A house's state at the start of one of the planned day's minutes, if it's followed by itself.
+pub spec fn Fleet.state_at(self, kind: Int, number: Int, hold: Hold, minute: Int) -> State {
+  require @has(kind, number)
+
+  state_after(@draw(kind, number).0, @at_midnight(kind, number), @today, hold, minute)
+}
+
+pub spec fn Fleet.runs_in(self, kind: Int, number: Int, hold: Hold, minute: Int) -> Bool {
+  @has(kind, number) and @state_at(kind, number, hold, minute + 1).is_running
+}
+
+// How many units run in a minute, of a type's houses whose numbers are below `end`.
+pub spec fn Fleet.running_below(self, kind: Int, end: Int, hold: Hold, minute: Int) -> Int {
+  range_list(0, end).count(number => @runs_in(kind, number, hold, minute))
+}
+
+// The same, of those from `first` up to `end`.
+pub spec fn Fleet.running_from(
+  self,
+  kind: Int,
+  first: Int,
+  end: Int,
+  hold: Hold,
+  minute: Int,
+) -> Int {
+  @running_below(kind, end, hold, minute) - @running_below(kind, first, hold, minute)
+}
+
+pub spec fn Fleet.running_in(self, members: Group, hold: Hold, minute: Int) -> Int {
+  @running_from(members.kind, members.first, members.first + members.size, hold, minute)
 }
 
 // Each lane holds one of a type's houses, from `first` up to `end`, and any others are vacant.
@@ -224,7 +266,6 @@ inline fn Fleet.recall(self, kind: Size, number: Size) -> (House, State) {
   at = number % lanes
   prove saved.holds(@scenario, @seed, @lead_up, kind, number / lanes * lanes)
   prove number / lanes * lanes + at == number
-  proof house.no_hold_bothers_nobody(home, drawn, @lead_up, @lead_up.size)
   is_running = saved.rest_left[at] == running
   rest_left = if is_running { home.rest_minutes } else { Minutes(saved.rest_left[at]) }
   (home, State { ..drawn, air: saved.air[at], wall: saved.wall[at], is_running, rest_left })

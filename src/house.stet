@@ -131,12 +131,6 @@ pub spec fn state_after(
   step(house, state_after(house, start, minutes, hold, last), minutes[last], is_asked)
 }
 
-// What the house draws in the minute `at`: its unit's whole watts if that's running, or else
-// nothing.
-pub spec fn watts_in(house: House, start: State, minutes: [Weather], hold: Hold, at: Int) -> Int {
-  if state_after(house, start, minutes, hold, at + 1).is_running { house.watts } else { 0 }
-}
-
 // Nobody has been controlled since the earlier state.
 pub spec fn State.is_unbothered_since(self, earlier: State) -> Bool {
   @minutes_controlled == earlier.minutes_controlled
@@ -181,4 +175,16 @@ pub proof fn resumes(
     prove (hold.raise_at <= from + count - 1 < hold.release_at)
       == (part.raise_at <= count - 1 < part.release_at)
   }
+}
+
+pub proof fn only_held_minutes_count(
+  house: House,
+  start: State,
+  minutes: [Weather],
+  hold: Hold,
+  count: Int,
+) {
+  require 0 <= count <= minutes.size
+  claim state_after(house, start, minutes, hold, count).minutes_controlled
+    <= start.minutes_controlled + max(min(count, hold.release_at) - hold.raise_at, 0)
 }

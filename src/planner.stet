@@ -8,7 +8,7 @@ import ./ranking { Candidate }
 import ./scenario { HouseCount, Scenario }
 import ./schedule { is_schedule }
 import ./search { Picks }
-import ./simulation { Outcome }
+import ./simulation { Outcome, is_load_of }
 
 // What came of one group size.
 pub data Tally { group_size: HouseCount, groups: Size, schedules: Size, lowest_peak: Int }
@@ -25,6 +25,7 @@ pub data Plan {
 pub fn plan(houses: Fleet) -> Plan {
   claim result.tried.has(result.chosen) and result.tried.has(result.together)
   claim every other in result.tried { is_schedule(other.orders, houses.scenario.houses) }
+  claim is_load_of(result.outcome.load, houses, result.chosen.orders)
   claim every other in result.tried { load.peak(result.outcome.load) <= load.peak(other.load) }
 
   // The plan never causes a second peak that's higher than the one it was meant to avoid.

@@ -33,7 +33,17 @@ pub fn Order.hold(self) -> Hold { Hold { raise_at: @raise_at, release_at: @relea
 
 // Each house gets exactly one of the orders, under its own type's agreement.
 pub spec fn is_schedule(orders: [Order], kinds: [HouseType]) -> Bool {
+  claim if result {
+    every order in orders { order.group.belongs_to(kinds) }
+  }
+
   group.is_division(orders.map(order => order.group), kinds)
+}
+
+// The hold that the orders put on one house.
+pub spec fn hold_on(orders: [Order], kind: Int, number: Int) -> Hold {
+  order = orders.first_where(order => order.group.has(kind, number)) else return house.no_hold
+  Hold { raise_at: order.raise_at, release_at: order.release_at }
 }
 
 // How many orders are tried for each group.
