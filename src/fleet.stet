@@ -14,7 +14,7 @@ import ./weather { Weather }
 pub type Fleet {
   pub readonly scenario: Scenario,
   seed: u32,
-  lead_up: List<Weather>,  // Every minute before the planned day.
+  pub readonly lead_up: List<Weather>,  // Every minute before the planned day.
   pub readonly today: weather.Day,
   midnight: List<List<Midnight>> = [],  // For each type, a batch's worth of houses at a time.
 }
