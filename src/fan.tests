@@ -25,9 +25,13 @@ fn any_rules(edit rng: random.Rng) -> (HouseType, Program) {
 }
 
 type Few = Int where 1 <= it <= width
-type Branches = Int where 1 <= it <= 40
+type HoldCount = Int where 1 <= it <= 40
 
-test "each branch counts what its houses do by themselves" (seed: u32, count: Few, size: Branches) {
+test "each branch counts what its houses do by themselves" (
+  seed: u32,
+  count: Few,
+  size: HoldCount,
+) {
   var rng = random.new(seed)
   (kind, program) = any_rules(edit rng)
   today: weather.Day = List.filled_by(minutes_per_day, minute => Weather {

@@ -131,6 +131,11 @@ pub spec fn state_after(
   step(house, state_after(house, start, minutes, hold, last), minutes[last], is_asked)
 }
 
+// Nobody has been controlled yet, and the occupants have some patience to lose.
+pub spec fn State.is_untouched(self) -> Bool {
+  @minutes_controlled == 0 and not @has_opted_out and @patience > 0.0
+}
+
 // Nobody has been controlled since the earlier state.
 pub spec fn State.is_unbothered_since(self, earlier: State) -> Bool {
   @minutes_controlled == earlier.minutes_controlled

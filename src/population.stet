@@ -11,8 +11,7 @@ pub spec fn is_drawn(home: House, start: State, kind: HouseType, program: Progra
     and identical(home.comfort_limit, F32(program.max_indoor_f))
     and home.is_sound()
     and home.can_be_in(start)
-    and start.minutes_controlled == 0
-    and not start.has_opted_out
+    and start.is_untouched()
 }
 
 // Returns a house, and its state as the simulation begins.
@@ -68,7 +67,12 @@ fn draw_building(kind: HouseType, edit rng: random.Rng) -> Building {
 // patience. Drawing that once keeps random numbers out of the lanes, and gives every schedule the
 // same occupants.
 fn draw_patience(opt_out_percent: scenario.Percent, edit rng: random.Rng) -> F32 {
+  claim result > 0.0
+
   luck = -(1.0 - rng.float()).ln()
   per_degree_minute = -(1.0 - opt_out_percent / 100.0).ln() / 60.0
-  if per_degree_minute > 0.0 { F32(luck / per_degree_minute) } else { F32.infinity() }
+  patience = if per_degree_minute > 0.0 { F32(luck / per_degree_minute) } else { F32.infinity() }
+
+  // Occupants with no patience at all still wait until they're too warm.
+  if patience > 1e-30 { patience } else { 1e-30 }
 }

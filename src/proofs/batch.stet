@@ -27,7 +27,7 @@ pub proof fn stays_vacant(home: House, start: State, minutes: [Weather], hold: H
   }
 }
 
-proof fn vacant_step(home: House, state: State, weather: Weather, is_asked: Bool) {
+pub proof fn vacant_step(home: House, state: State, weather: Weather, is_asked: Bool) {
   require is_vacant(home, state)
   claim is_vacant(home, house.step(home, state, weather, is_asked))
 }
