@@ -24,7 +24,7 @@ pub spec fn Group.has(self, kind: Int, number: Int) -> Bool {
 }
 
 // The group's houses all exist, and it has their type's watts and agreement.
-pub spec fn Group.belongs_to(self, kinds: [HouseType]) -> Bool {
+pub fn Group.belongs_to(self, kinds: [HouseType]) -> Bool {
   @kind < kinds.size
     and @first + @size <= kinds[@kind].count
     and @unit_watts == kinds[@kind].unit_watts

@@ -193,3 +193,17 @@ pub proof fn only_held_minutes_count(
   claim state_after(house, start, minutes, hold, count).minutes_controlled
     <= start.minutes_controlled + max(min(count, hold.release_at) - hold.raise_at, 0)
 }
+
+pub proof fn usual_until_raised(
+  house: House,
+  start: State,
+  minutes: [Weather],
+  hold: Hold,
+  count: Int,
+) {
+  require count <= hold.raise_at
+  claim identical(
+    state_after(house, start, minutes, hold, count),
+    state_after(house, start, minutes, no_hold, count),
+  )
+}

@@ -1,16 +1,20 @@
 // A group's menu has the load that it would draw under each order that it could be given. Houses
 // don't affect each other, so any schedule's load is the sum of one choice from each menu, and the
 // search never has to simulate a house.
+part proofs/menu
+
 import parallel
-import ./batch { lanes }
+import ./batch { Batch, lanes }
 import ./curves { Curves }
-import ./fan { Fan }
+import ./day { minutes_per_day }
+import ./fan { Course, Fan }
 import ./fast_step { width }
 import ./fleet { Fleet }
 import ./group { Group }
 import ./house { Hold, no_hold }
 import ./scenario { HouseCount, HouseType, Program, Scenario }
-import ./schedule { Order }
+import ./schedule { Order, possible_hold }
+import ./weather { Weather }
 
 // The choices are numbered as in `schedule.possible_order`, so the first leaves the group alone.
 pub data Menu { group: Group, program: Program, curves: Curves }
@@ -24,6 +28,11 @@ pub spec fn cover(menus: [Menu], kinds: [HouseType]) -> Bool {
 
 // The holds of all the choices but the first.
 fn holds_for(members: Group, program: Program) -> List<Hold> {
+  claim result.size == schedule.order_count(program) - 1
+  claim every at in 0..result.size {
+    result[at] == possible_hold(members.agreed_minutes, program, at + 1)
+  }
+
   List.filled_by(schedule.order_count(program) - 1, at => {
     schedule.possible_order(members, program, at + 1).hold()
   })
@@ -39,15 +48,14 @@ pub fn simulate_all(houses: Fleet) -> List<Menu> {
   claim cover(result, houses.scenario.houses)
 
   groups = group.divide(houses.scenario.houses, houses.scenario.program.smallest_group)
-  menus = parallel.map(groups, members => simulate(houses, members))
-  prove menus.map(offered => offered.group) == groups
-  menus
+  parallel.map(groups, members => simulate(houses, members))
 }
 
 // A larger group is split in halves, which the cores can share.
 const max_part = 50 * lanes
 
 fn simulate(houses: Fleet, members: Group) -> Menu {
+  require members.belongs_to(houses.scenario.houses)
   claim result.group == members
 
   if members.size <= max_part { return simulate_part(houses, members) }
@@ -60,33 +68,182 @@ fn simulate(houses: Fleet, members: Group) -> Menu {
   join(members, parallel.map(halves, part => simulate(houses, part)))
 }
 
-// Until a group is raised, its day is the usual one. So that is simulated once, and each order
-// branches off from it, which works because later orders never raise the group earlier.
 simd fn simulate_part(houses: Fleet, members: Group) -> Menu {
-  require members.size <= fan.max_houses
+  proved require members.belongs_to(houses.scenario.houses)
   claim result.group == members
 
-  (today, program) = (houses.today, houses.scenario.program)
-  holds = holds_for(members, program)
+  counts = count_running(houses, members)
+  var made = blank(members, houses.scenario.program)
+  made.curves.add_houses((choice, minute) => counts.at(choice, minute))
+  made
+}
+
+// How many of a group's units run under each choice. No choice is raised before the fan's opening.
+data Counts { morning: List<u16>, branches: Fan } where morning.size == branches.layout.opening
+
+inline fn Counts.at(self, choice: Size, minute: Int) -> u16 {
+  if minute < @morning.size { @morning[minute] } else { @branches.count(choice, minute) }
+}
+
+spec fn Counts.counted(self, choice: Int, minute: Int) -> Int {
+  if 0 <= minute < @morning.size { @morning[minute] } else { @branches.counted(choice, minute) }
+}
+
+// Until a group is raised, its day is the usual one. So that is simulated once, and each order
+// branches off from it, which works because later orders never raise the group earlier.
+fn count_running(houses: Fleet, members: Group) -> Counts {
+  spec program = houses.scenario.program
+  require members.size <= fan.max_houses
+  proved require members.belongs_to(houses.scenario.houses)
+  claim result.branches.layout.holds.size == schedule.order_count(program)
+  claim every choice in 0..schedule.order_count(program) {
+    every minute in 0..minutes_per_day {
+      result.counted(choice, minute) == houses.running_in(
+        members,
+        possible_hold(members.agreed_minutes, program, choice),
+        minute,
+      )
+    }
+  }
+
+  holds = holds_for(members, houses.scenario.program)
   opening = holds[0].raise_at
   var branches = Fan(holds, opening, houses.scenario.houses[members.kind].rest_minutes)
-  var morning = List.filled(opening, 0)
-  for start in 0..members.size by lanes {
-    var batch = houses.batch(members, start)
-    batch.run(today[..opening], no_hold, edit morning)
-    for vector in 0..min(lanes, members.size - start).ceil_div(width) {
-      branches.add(batch, vector, today)
+  spec layout = branches.layout
+  prove every choice in 0..layout.holds.size {
+    layout.holds[choice] == possible_hold(members.agreed_minutes, program, choice)
+  }
+
+  var morning = List.filled(opening, 0), start: Size = 0
+  while start < members.size {
+    spec done = members.first + min(start, members.size)
+
+    invariant identical(branches.layout, layout) and morning.size == opening
+    invariant every minute in 0..opening {
+      morning[minute]
+        == members.unit_watts
+          * houses.running_from(members.kind, members.first, done, no_hold, minute)
     }
+
+    invariant every choice in 0..layout.holds.size {
+      every minute in opening..minutes_per_day {
+        branches.total(choice, minute)
+          == houses.running_from(members.kind, members.first, done, layout.holds[choice], minute)
+      }
+    }
+
+    add_batch(houses, members, start, edit morning, edit branches)
+    start += lanes
   }
 
   branches.finish()
   running = morning.map(watts => u16(watts / members.unit_watts))
-  var made = blank(members, program)
-  made.curves.add_houses((choice, minute) => {
-    if minute < opening { running[minute] } else { branches.count(choice, minute) }
-  })
+  prove every minute in 0..opening {
+    running[minute] == houses.running_in(members, no_hold, minute)
+  }
 
-  made
+  prove every choice in 0..layout.holds.size {
+    every minute in 0..opening {
+      running[minute] == houses.running_in(members, layout.holds[choice], minute)
+    }
+  } by {
+    if choice > 0 {
+      fleet.usual_until_raised(houses, members, layout.holds[choice], minute)
+    }
+  }
+
+  Counts { morning: running, branches }
+}
+
+// Adds a batch of the group's houses, from `start` on. `morning` is in watts.
+fn add_batch(houses: Fleet, members: Group, start: Size, edit morning: [Int], edit branches: Fan) {
+  spec layout = old branches.layout
+  spec first = members.first + start
+  spec end = min(first + lanes, members.end())
+  proved require members.belongs_to(houses.scenario.houses) and morning.size == layout.opening
+  proved require layout.rest_minutes == houses.scenario.houses[members.kind].rest_minutes
+  proved require every hold in layout.holds {
+    hold.release_at - hold.raise_at <= members.agreed_minutes
+  }
+
+  claim identical(branches.layout, layout)
+  claim every minute in 0..morning.size {
+    morning[minute]
+      == (old morning)[minute]
+        + members.unit_watts * houses.running_from(members.kind, first, end, no_hold, minute)
+  }
+
+  claim every choice in 0..layout.holds.size {
+    every minute in layout.opening..minutes_per_day {
+      branches.total(choice, minute)
+        == (old branches).total(choice, minute)
+          + houses.running_from(members.kind, first, end, layout.holds[choice], minute)
+    }
+  }
+
+  var batch = houses.batch(members, start)
+  spec midnight = batch
+  batch.run(houses.today[..morning.size], no_hold, edit morning)
+  prove every minute in 0..morning.size {
+    midnight.running_in(houses.today[..morning.size], no_hold, minute)
+      == houses.running_from(members.kind, first, end, no_hold, minute)
+  } by {
+    the_morning_is_usual(midnight, houses.today, morning.size, minute)
+    fleet.lanes_are_the_next_houses(
+      houses,
+      midnight,
+      members.kind,
+      first,
+      members.end(),
+      lanes,
+      no_hold,
+      minute,
+    )
+  }
+
+  vectors = min(lanes, members.size - start).ceil_div(width)
+  for vector in 0..vectors {
+    invariant identical(branches.layout, layout)
+    invariant every choice in 0..layout.holds.size {
+      every minute in layout.opening..minutes_per_day {
+        branches.total(choice, minute)
+          == (old branches).total(choice, minute)
+            + running_below(midnight, vector * width, houses.today, layout.holds[choice], minute)
+      }
+    }
+
+    spec course = Course { houses: batch, vector, today: houses.today, opening: layout.opening }
+    proof a_fan_can_follow(course, layout, houses, midnight, members, first)
+    prove every choice in 0..layout.holds.size {
+      every minute in layout.opening..minutes_per_day {
+        running_below(midnight, vector * width + width, houses.today, layout.holds[choice], minute)
+          == running_below(midnight, vector * width, houses.today, layout.holds[choice], minute)
+            + course.running_in(layout.holds[choice], minute)
+      }
+    } by {
+      a_course_is_the_next_lanes(course, midnight, layout.holds[choice], width, minute)
+    }
+
+    branches.add(batch, vector, houses.today)
+  }
+
+  prove every choice in 0..layout.holds.size {
+    every minute in layout.opening..minutes_per_day {
+      running_below(midnight, vectors * width, houses.today, layout.holds[choice], minute)
+        == houses.running_from(members.kind, first, end, layout.holds[choice], minute)
+    }
+  } by {
+    fleet.lanes_are_the_next_houses(
+      houses,
+      midnight,
+      members.kind,
+      first,
+      members.end(),
+      vectors * width,
+      layout.holds[choice],
+      minute,
+    )
+  }
 }
 
 fn join(members: Group, parts: [Menu]) -> Menu {

@@ -20,15 +20,18 @@ pub fn draw(kind: HouseType, program: Program, edit rng: random.Rng) -> (House, 
   claim is_drawn(result.0, result.1, kind, program)
 
   setting = kind.thermostat_f + kind.thermostat_spread_f * plus_or_minus(edit rng)
+
+  // This keeps the proof that the thermostats are sound short.
+  prove 29.0 <= setting <= 131.0
   off_at = setting - kind.deadband_f / 2.0
-  on_at = setting + kind.deadband_f / 2.0
-  raise = program.raise_from(on_at)
+  (own, raised) = thermostats(off_at, setting + kind.deadband_f / 2.0, program)
+  prove own.off_at <= raised.off_at < F32.infinity() and own.on_at <= raised.on_at
   home = House {
     building: draw_building(kind, edit rng),
     watts: Watts(kind.unit_watts),
     rest_minutes: Minutes(kind.rest_minutes),
-    own: Thermostat { off_at: F32(off_at), on_at: F32(on_at) },
-    raised: Thermostat { off_at: F32(off_at + raise), on_at: F32(on_at + raise) },
+    own,
+    raised,
     comfort_limit: F32(program.max_indoor_f),
     agreed_minutes: Minutes(kind.agreed_minutes),
   }
@@ -42,7 +45,24 @@ pub fn draw(kind: HouseType, program: Program, edit rng: random.Rng) -> (House, 
   (home, state)
 }
 
-fn plus_or_minus(edit rng: random.Rng) -> F64 { 2.0 * rng.float() - 1.0 }
+// Returns the occupants' own thermostat, and the raised one.
+fn thermostats(off_at: F64, on_at: F64, program: Program) -> (Thermostat, Thermostat) {
+  claim if 0.0 <= off_at <= 200.0 and 0.0 <= on_at <= 200.0 {
+    result.0.off_at <= result.1.off_at < F32.infinity() and result.0.on_at <= result.1.on_at
+  }
+
+  raise = program.raise_from(on_at)
+  (
+    Thermostat { off_at: F32(off_at), on_at: F32(on_at) },
+    Thermostat { off_at: F32(off_at + raise), on_at: F32(on_at + raise) },
+  )
+}
+
+fn plus_or_minus(edit rng: random.Rng) -> F64 {
+  claim -1.0 <= result <= 1.0
+
+  2.0 * rng.float() - 1.0
+}
 
 fn draw_building(kind: HouseType, edit rng: random.Rng) -> Building {
   variation = kind.variation_percent / 100.0

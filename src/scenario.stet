@@ -69,7 +69,11 @@ pub data Program {
     "latest_release must be 23:00 or earlier, so that the rebound falls within the day"
 
 // Returns how far to raise a thermostat that usually starts its unit at `on_at`.
-pub fn Program.raise_from(self, on_at: F64) -> F64 { (@max_indoor_f - on_at).clamp(0.0, @raise_f) }
+pub fn Program.raise_from(self, on_at: F64) -> F64 {
+  claim if 0.0 <= on_at <= 200.0 { 0.0 <= result <= @raise_f }
+
+  (@max_indoor_f - on_at).clamp(0.0, @raise_f)
+}
 
 pub type WeatherDays = List<WeatherDay> where it.size > 0, "needs at least one day"
 pub type HouseTypes = List<HouseType> where it.size > 0, "needs at least one type of house"

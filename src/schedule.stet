@@ -48,8 +48,20 @@ pub spec fn hold_on(orders: [Order], kind: Int, number: Int) -> Hold {
 
 // How many orders are tried for each group.
 pub fn order_count(program: Program) -> Size {
+  claim never panics
+
   window = program.latest_release.minute - program.earliest_raise.minute
   1 + window.ceil_div(program.step_minutes)
+}
+
+// The hold of each order that's tried, for houses that agreed to these minutes.
+pub spec fn possible_hold(agreed_minutes: Int, program: Program, pick: Int) -> Hold {
+  if pick <= 0 or pick >= order_count(program) { return house.no_hold }
+  release_at =
+    program.latest_release.minute - (order_count(program) - 1 - pick) * program.step_minutes
+  raise_at = max(release_at - max(agreed_minutes, 0), program.earliest_raise.minute)
+  if release_at < raise_at { return house.no_hold }
+  Hold { raise_at, release_at }
 }
 
 // The first order that's tried for a group leaves it alone, and the rest have each release in turn.
@@ -57,6 +69,7 @@ pub fn order_count(program: Program) -> Size {
 pub fn possible_order(members: Group, program: Program, pick: Size) -> Order {
   require pick < order_count(program)
   claim result.group == members
+  claim result.hold() == possible_hold(members.agreed_minutes, program, pick)
 
   if pick == 0 { return leave_alone(members) }
   steps_back = order_count(program) - 1 - pick

@@ -29,3 +29,23 @@ pub proof fn lanes_are_the_next_houses(
     }
   }
 }
+
+pub proof fn usual_until_raised(houses: Fleet, members: Group, hold: Hold, minute: Int) {
+  require 0 <= minute < hold.raise_at
+  claim houses.running_in(members, hold, minute) == houses.running_in(members, no_hold, minute)
+
+  kind = members.kind
+  prove every number in 0..members.first + members.size {
+    houses.runs_in(kind, number, hold, minute) == houses.runs_in(kind, number, no_hold, minute)
+  } by {
+    if houses.has(kind, number) {
+      house.usual_until_raised(
+        houses.draw(kind, number).0,
+        houses.at_midnight(kind, number),
+        houses.today,
+        hold,
+        minute + 1,
+      )
+    }
+  }
+}

@@ -1,0 +1,109 @@
+// Shows that a morning and a fan make up a batch's whole day.
+part of menu
+
+// How many units run in a minute, of a batch's lanes below `end`.
+spec fn running_below(midnight: Batch, end: Int, today: [Weather], hold: Hold, minute: Int) -> Int {
+  range_list(0, end).count(lane => midnight.runs_in(lane, today, hold, minute))
+}
+
+proof fn the_morning_is_usual(midnight: Batch, today: weather.Day, opening: Int, minute: Int) {
+  require 0 <= minute < opening <= minutes_per_day
+  claim midnight.running_in(today[..opening], no_hold, minute)
+    == midnight.running_in(today, no_hold, minute)
+
+  prove every lane in 0..lanes {
+    midnight.runs_in(lane, today[..opening], no_hold, minute)
+      == midnight.runs_in(lane, today, no_hold, minute)
+  } by {
+    house.resumes(
+      midnight.house(lane),
+      midnight.state(lane),
+      today,
+      no_hold,
+      0,
+      today[..opening],
+      no_hold,
+      minute + 1,
+    )
+  }
+}
+
+spec fn comes_from(course: Course, midnight: Batch) -> Bool {
+  course.houses.follows(midnight, course.today[..course.opening], no_hold, course.opening)
+}
+
+proof fn a_fan_can_follow(
+  course: Course,
+  layout: fan.Layout,
+  houses: Fleet,
+  midnight: Batch,
+  members: Group,
+  first: Int,
+) {
+  require members.belongs_to(houses.scenario.houses),
+    houses.is_batch(midnight, members.kind, first, members.end())
+  require comes_from(course, midnight), course.opening == layout.opening
+  require layout.rest_minutes == houses.scenario.houses[members.kind].rest_minutes
+  require every hold in layout.holds { hold.release_at - hold.raise_at <= members.agreed_minutes }
+  claim course.suits(layout)
+
+  prove every k in 0..width {
+    batch.is_vacant(course.house(k), course.start(k))
+      or (course.start(k).is_untouched()
+        and course.house(k).agreed_minutes == members.agreed_minutes)
+  } by {
+    lane = course.vector * width + k
+    (home, start, morning) =
+      (midnight.house(lane), midnight.state(lane), course.today[..course.opening])
+    house.no_hold_bothers_nobody(home, start, morning, course.opening)
+    if first + lane >= members.end() {
+      batch.stays_vacant(home, start, morning, no_hold, course.opening)
+    }
+  }
+}
+
+proof fn a_course_is_the_next_lanes(
+  course: Course,
+  midnight: Batch,
+  hold: Hold,
+  count: Int,
+  minute: Int,
+) {
+  spec first = course.vector * width
+
+  require comes_from(course, midnight), hold == no_hold or hold.raise_at >= course.opening
+  require course.opening <= minute < minutes_per_day, 0 <= count <= width
+
+  claim running_below(midnight, first + count, course.today, hold, minute)
+    == running_below(midnight, first, course.today, hold, minute)
+      + range_list(0, count).count(k => course.runs_in(hold, k, minute))
+
+  decreases count
+
+  if count > 0 {
+    k = count - 1
+    a_course_is_the_next_lanes(course, midnight, hold, k, minute)
+    a_course_carries_on(course, midnight, hold, k, minute + 1)
+    prove course.runs_in(hold, k, minute) == midnight.runs_in(first + k, course.today, hold, minute)
+  }
+}
+
+proof fn a_course_carries_on(course: Course, midnight: Batch, hold: Hold, k: Int, minute: Int) {
+  require comes_from(course, midnight), hold == no_hold or hold.raise_at >= course.opening
+  require course.opening <= minute <= minutes_per_day, 0 <= k < width
+
+  spec home = midnight.house(course.vector * width + k)
+  spec start = midnight.state(course.vector * width + k)
+  claim identical(
+    course.state(hold, k, minute),
+    house.state_after(home, start, course.today, hold, minute),
+  )
+
+  decreases minute
+
+  if minute == course.opening {
+    house.resumes(home, start, course.today, hold, 0, course.today[..minute], no_hold, minute)
+  } else {
+    a_course_carries_on(course, midnight, hold, k, minute - 1)
+  }
+}
