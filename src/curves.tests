@@ -38,7 +38,7 @@ test "curves read back as the sum of their parts, at every width" {
   for size in sizes {
     counts = any_counts(edit rng, size, raises)
     var part = Curves(group_of(size), raises)
-    part.add_houses((choice, minute) => counts[choice][minute])
+    part.add_houses(plain.counts_of(part.choices, (choice, minute) => counts[choice][minute]))
     whole.add_part(part)
     for choice, row in counts {
       load.add(edit expected[choice], row.map(count => 50_000 * Int(count)))
@@ -53,7 +53,7 @@ test "a move's total, peak and excess agree with plain sums" (seed: u32, level: 
   (size, raises) = ([7, 1000, 60_000][rng.below(3)], [100, 660, 665, 1300])
   counts = any_counts(edit rng, size, raises)
   var offered = Curves(group_of(size), raises), screen = Screen()
-  offered.add_houses((choice, minute) => counts[choice][minute])
+  offered.add_houses(plain.counts_of(offered.choices, (choice, minute) => counts[choice][minute]))
   others = List.filled_by(minutes_per_day, _ => rng.below(1 << 33))
   (current, choice) = (rng.below(offered.choices), rng.below(offered.choices))
   var total: Load = copy others, moved: Load = copy others
@@ -79,7 +79,12 @@ test "the screen keeps the best choice, even if single precision can't tell it f
   var rng = random.new(each(0..20)), screen = Screen()
   usual = List.filled_by(minutes_per_day, _ => u16(rng.below(1000)))
   var offered = Curves(group_of(1000), List.filled(8, 0))
-  offered.add_houses((choice, minute) => usual[(minute + 77 * choice) % minutes_per_day])
+  offered.add_houses(
+    plain.counts_of(
+      offered.choices,
+      (choice, minute) => usual[(minute + 77 * choice) % minutes_per_day],
+    )
+  )
   others = List.filled_by(minutes_per_day, _ => 500_000_000 + rng.below(8))
   var total: Load = copy others
   offered.add_to(edit total, 0)

@@ -12,6 +12,7 @@ part branches, proofs/fan
 import masks
 import cpu/simd512
 import ./batch { Batch, Vector, is_vacant }
+import ./counts { Counts }
 import ./day { Minute, minutes_per_day }
 import ./fast_step { Row, just_above, larger, width }
 import ./house { Hold, House, State, no_hold }
@@ -29,7 +30,7 @@ pub type Fan {
   counts: List<u16>,  // The units that ran, with a row for each minute from the opening on.
 }
   claim @branches.fit(@layout)
-  claim @counts.size == @layout.cell(minutes_per_day, 0)
+  claim @counts.size == (minutes_per_day - @layout.opening) * @layout.stride
 
 // What doesn't change as houses are added.
 pub type Layout {
@@ -158,18 +159,28 @@ pub spec fn Fan.total(self, branch: Int, minute: Int) -> Int {
   @layout.read(@counts, @layout.stand_in(branch, minute), minute)
 }
 
-// What `count` returns.
-pub spec fn Fan.counted(self, branch: Int, minute: Int) -> Int {
-  @layout.read(@counts, branch, minute)
+// Returns the whole day's counts, given those from before the opening.
+pub fn Fan.finish(take self, take morning: List<u16>) -> Counts {
+  require morning.size == @layout.opening
+  claim result.stride >= @layout.holds.size
+  claim every branch in 0..@layout.holds.size {
+    every minute in 0..minutes_per_day {
+      result.count(branch, minute)
+        == if minute < morning.size { morning[minute] } else { @total(branch, minute) }
+    }
+  }
+
+  var whole = self
+  whole.fill_in()
+  Counts { morning, stride: whole.layout.stride, rows: take whole.counts }
 }
 
-// Gives each branch the counts for the minutes when the trunk or the stem stood in for it. No
-// houses can be added after this.
-pub fn Fan.finish(edit self) {
+// Gives each branch the counts for the minutes when the trunk or the stem stood in for it.
+fn Fan.fill_in(edit self) {
   claim identical(@layout, old @layout)
   claim every branch in 0..@layout.holds.size {
     every minute in @layout.opening..minutes_per_day {
-      @counted(branch, minute) == (old self).total(branch, minute)
+      @layout.read(@counts, branch, minute) == (old self).total(branch, minute)
     }
   }
 
@@ -230,13 +241,6 @@ inline fn fill_row(edit row: [u16], raised: Size, released: Size, stem: Size) {
   (of_trunk, of_stem) = (row[0], row[stem])
   row[raised..].fill(of_trunk)
   row[released..stem].fill(of_stem)
-}
-
-// How many of the units run in a minute, from the opening on, once the fan is finished.
-pub inline fn Fan.count(self, branch: Size, minute: Int) -> u16 {
-  claim result == @counted(branch, minute)
-
-  @counts[@layout.cell(minute, branch)]
 }
 
 // Follows one vector of a batch from the opening to midnight.

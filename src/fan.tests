@@ -56,7 +56,7 @@ test "each branch counts what its houses do by themselves" (
   // The second time shows that nothing is left over from the first.
   var branches = Fan(holds, opening, kind.rest_minutes)
   for _ in 0..2 { branches.add(houses, 1, today) }
-  branches.finish()
+  counted = branches.finish(List.filled(opening, 0))
 
   all_holds: List<Hold> = [house.no_hold] + holds
   for branch, hold in all_holds {
@@ -66,7 +66,7 @@ test "each branch counts what its houses do by themselves" (
         state = house.step(starts[lane].0, state, today[minute], hold.covers(minute))
       }
 
-      expect branches.count(branch, minute) == 2 * states.count(state => state.is_running)
+      expect counted.at(branch, minute) == 2 * states.count(state => state.is_running)
     }
   }
 }

@@ -5,6 +5,7 @@ part proofs/menu
 
 import parallel
 import ./batch { Batch, lanes }
+import ./counts { Counts }
 import ./curves { Curves }
 import ./day { minutes_per_day }
 import ./fan { Course, Fan }
@@ -12,7 +13,7 @@ import ./fast_step { width }
 import ./fleet { Fleet }
 import ./group { Group }
 import ./house { Hold, no_hold }
-import ./scenario { HouseCount, HouseType, Program, Scenario }
+import ./scenario { HouseCount, HouseType, Program }
 import ./schedule { Order, possible_hold }
 import ./weather { Weather }
 
@@ -20,6 +21,34 @@ import ./weather { Weather }
 pub data Menu { group: Group, program: Program, curves: Curves }
 
 pub fn Menu.order(self, pick: Size) -> Order { schedule.possible_order(@group, @program, pick) }
+
+pub spec fn Menu.hold(self, pick: Int) -> Hold {
+  possible_hold(@group.agreed_minutes, @program, pick)
+}
+
+// It has room for the curves of the group's choices, under the scenario's program.
+pub spec fn Menu.is_for(self, houses: Fleet) -> Bool {
+  @group.belongs_to(houses.scenario.houses)
+    and identical(@program, houses.scenario.program)
+    and @curves.houses == @group.size
+    and @curves.unit_watts == @group.unit_watts
+    and @curves.choices == schedule.order_count(@program)
+    and every at in 0..@curves.raises.size { @curves.raises[at] == @hold(at + 1).raise_at }
+}
+
+// Each curve counts the units that run under its choice, of the group's houses below `end`.
+pub spec fn Menu.counts_below(self, houses: Fleet, end: Int) -> Bool {
+  every pick in 0..@curves.choices {
+    every minute in 0..minutes_per_day {
+      @curves.count(pick, minute)
+        == houses.running_from(@group.kind, @group.first, end, @hold(pick), minute)
+    }
+  }
+}
+
+pub spec fn Menu.is_right(self, houses: Fleet) -> Bool {
+  @is_for(houses) and @counts_below(houses, @group.first + @group.size)
+}
 
 // Each house is in the group of exactly one of the menus.
 pub spec fn cover(menus: [Menu], kinds: [HouseType]) -> Bool {
@@ -38,7 +67,12 @@ fn holds_for(members: Group, program: Program) -> List<Hold> {
   })
 }
 
-fn blank(members: Group, program: Program) -> Menu {
+fn blank(houses: Fleet, members: Group) -> Menu {
+  proved require members.belongs_to(houses.scenario.houses)
+  claim result.group == members and result.is_for(houses)
+  claim result.counts_below(houses, members.first)
+
+  program = houses.scenario.program
   raises = holds_for(members, program).map(hold => hold.raise_at)
   Menu { group: members, program, curves: Curves(members, raises) }
 }
@@ -46,6 +80,7 @@ fn blank(members: Group, program: Program) -> Menu {
 // Returns a menu for each of the smallest groups. A large fleet's time is nearly all spent here.
 pub fn simulate_all(houses: Fleet) -> List<Menu> {
   claim cover(result, houses.scenario.houses)
+  claim every offered in result { offered.is_right(houses) }
 
   groups = group.divide(houses.scenario.houses, houses.scenario.program.smallest_group)
   parallel.map(groups, members => simulate(houses, members))
@@ -56,7 +91,7 @@ const max_part = 50 * lanes
 
 fn simulate(houses: Fleet, members: Group) -> Menu {
   require members.belongs_to(houses.scenario.houses)
-  claim result.group == members
+  claim result.group == members and result.is_right(houses)
 
   if members.size <= max_part { return simulate_part(houses, members) }
   half = (members.size / 2).round_up(lanes)
@@ -65,28 +100,18 @@ fn simulate(houses: Fleet, members: Group) -> Menu {
     Group { ..members, first: members.first + half, size: members.size - half },
   ]
 
-  join(members, parallel.map(halves, part => simulate(houses, part)))
+  join(houses, members, parallel.map(halves, part => simulate(houses, part)))
 }
 
-simd fn simulate_part(houses: Fleet, members: Group) -> Menu {
+fn simulate_part(houses: Fleet, members: Group) -> Menu {
   proved require members.belongs_to(houses.scenario.houses)
-  claim result.group == members
+  claim result.group == members and result.is_right(houses)
 
-  counts = count_running(houses, members)
-  var made = blank(members, houses.scenario.program)
-  made.curves.add_houses((choice, minute) => counts.at(choice, minute))
+  running = count_running(houses, members)
+  var made = blank(houses, members)
+  proof curves_can_be_added(houses, made, members.first, members.end())
+  made.curves.add_houses(running)
   made
-}
-
-// How many of a group's units run under each choice. No choice is raised before the fan's opening.
-data Counts { morning: List<u16>, branches: Fan } where morning.size == branches.layout.opening
-
-inline fn Counts.at(self, choice: Size, minute: Int) -> u16 {
-  if minute < @morning.size { @morning[minute] } else { @branches.count(choice, minute) }
-}
-
-spec fn Counts.counted(self, choice: Int, minute: Int) -> Int {
-  if 0 <= minute < @morning.size { @morning[minute] } else { @branches.counted(choice, minute) }
 }
 
 // Until a group is raised, its day is the usual one. So that is simulated once, and each order
@@ -95,10 +120,9 @@ fn count_running(houses: Fleet, members: Group) -> Counts {
   spec program = houses.scenario.program
   require members.size <= fan.max_houses
   proved require members.belongs_to(houses.scenario.houses)
-  claim result.branches.layout.holds.size == schedule.order_count(program)
   claim every choice in 0..schedule.order_count(program) {
     every minute in 0..minutes_per_day {
-      result.counted(choice, minute) == houses.running_in(
+      result.count(choice, minute) == houses.running_in(
         members,
         possible_hold(members.agreed_minutes, program, choice),
         minute,
@@ -136,7 +160,6 @@ fn count_running(houses: Fleet, members: Group) -> Counts {
     start += lanes
   }
 
-  branches.finish()
   running = morning.map(watts => u16(watts / members.unit_watts))
   prove every minute in 0..opening {
     running[minute] == houses.running_in(members, no_hold, minute)
@@ -148,11 +171,12 @@ fn count_running(houses: Fleet, members: Group) -> Counts {
     }
   } by {
     if choice > 0 {
-      fleet.usual_until_raised(houses, members, layout.holds[choice], minute)
+      fleet.usual_until_raised(houses, members.kind, members.first, layout.holds[choice], minute)
+      fleet.usual_until_raised(houses, members.kind, members.end(), layout.holds[choice], minute)
     }
   }
 
-  Counts { morning: running, branches }
+  branches.finish(running)
 }
 
 // Adds a batch of the group's houses, from `start` on. `morning` is in watts.
@@ -246,22 +270,54 @@ fn add_batch(houses: Fleet, members: Group, start: Size, edit morning: [Int], ed
   }
 }
 
-fn join(members: Group, parts: [Menu]) -> Menu {
-  claim result.group == members
+// The parts are the group's houses, in order.
+fn make_up(parts: [Menu], members: Group) -> Bool {
+  parts.size > 0
+    and parts[0].group.first == members.first
+    and parts[parts.size - 1].group.end() == members.end()
+    and parts.all(part => part.group.kind == members.kind)
+    and every at in 1..parts.size { parts[at].group.first == parts[at - 1].group.end() }
+}
 
-  var whole = blank(members, parts[0].program)
-  for part in parts { whole.curves.add_part(part.curves) }
+fn join(houses: Fleet, members: Group, parts: [Menu]) -> Menu {
+  require members.belongs_to(houses.scenario.houses), make_up(parts, members)
+  proved require every part in parts { part.is_right(houses) }
+  claim result.group == members and result.is_right(houses)
+
+  prove every at in reverse 0..parts.size { parts[at].group.end() <= members.end() }
+  var whole = blank(houses, members)
+  for at, part in parts {
+    invariant whole.group == members and whole.is_for(houses)
+    invariant at == 0 or parts[at - 1].group.end() >= members.first
+    invariant whole.counts_below(
+      houses,
+      if at == 0 { members.first } else { parts[at - 1].group.end() },
+    )
+
+    prove part.is_right(houses)
+      and part.group.kind == members.kind
+      and part.group.agreed_minutes == members.agreed_minutes
+    proof curves_can_be_added(houses, whole, part.group.first, part.group.end())
+    whole.curves.add_part(part.curves)
+  }
+
   whole
 }
 
 // Returns the menus for groups of `size`, from those for a size that divides it. Each of those is
 // freed as soon as it's been added, so that the two lists are never both in memory.
-pub fn merge(take smaller: List<Menu>, given: Scenario, size: HouseCount) -> List<Menu> {
-  claim cover(result, given.houses)
+pub fn merge(take smaller: List<Menu>, houses: Fleet, size: HouseCount) -> List<Menu> {
+  proved require every offered in smaller { offered.is_right(houses) }
+  claim cover(result, houses.scenario.houses)
+  claim every offered in result { offered.is_right(houses) }
 
-  groups = group.divide(given.houses, size)
+  groups = group.divide(houses.scenario.houses, size)
   var parts = List<List<Menu>>()
   for part in take smaller {
+    invariant every own in parts {
+      every offered in own { offered.is_right(houses) }
+    }
+
     if part.group.first % size == 0 { parts.push([]) }
     parts[parts.size - 1].push(part)
   }
@@ -269,7 +325,7 @@ pub fn merge(take smaller: List<Menu>, given: Scenario, size: HouseCount) -> Lis
   menus = parallel.map_parts(
     edit parts,
     List.filled_by(groups.size + 1, at => at),
-    (at, edit own) => { join(groups[at], replace(edit own[0], [])) },
+    (at, edit own) => { join(houses, groups[at], replace(edit own[0], [])) },
   )
 
   prove menus.map(offered => offered.group) == groups

@@ -30,7 +30,7 @@ test "so does each choice for a merged group" {
   given.houses[0].count = 7
   given.program.step_minutes = 240
   houses = Fleet(given, 1)
-  menus = merge(simulate_all(houses), given, 4)
+  menus = merge(simulate_all(houses), houses, 4)
   expect menus.map(offered => offered.group.size) == [4, 3, 4, 2]
   expect_simulated_loads(houses, menus)
 }

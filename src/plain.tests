@@ -1,4 +1,5 @@
 // Slow and obvious versions of the tuned code, for tests to compare it with.
+import ./counts { Counts }
 import ./curves { Curves }
 import ./fleet { Fleet }
 import ./house
@@ -32,6 +33,12 @@ pub fn run(houses: Fleet, orders: [Order]) -> Outcome {
   }
 
   outcome
+}
+
+// `count(choice, minute)` is how many units run.
+pub fn counts_of(choices: Size, count: fn(Size, Int) -> u16) -> Counts {
+  rows = List.filled_by(1440 * choices, at => count(at % choices, at / choices))
+  Counts { morning: [], rows, stride: choices }
 }
 
 pub fn load_of(offered: Curves, choice: Size) -> Load {

@@ -36,9 +36,10 @@ pub fn plan(houses: Fleet) -> Plan {
   sizes = group_sizes(given)
   for size in sizes {
     invariant menu.cover(menus, given.houses)
+      and every offered in menus { offered.is_right(houses) }
     invariant every other in staggered { is_schedule(other.orders, given.houses) }
 
-    if size > given.program.smallest_group { menus = menu.merge(menus, given, size) }
+    if size > given.program.smallest_group { menus = menu.merge(menus, houses, size) }
     staggered.append(parallel.map(staggered_picks(menus), picks => assemble(menus, size, picks)))
   }
 

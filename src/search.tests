@@ -39,7 +39,12 @@ test "a group is left alone if holding it wouldn't lower the peak" {
   raises = List.filled_by(menus[0].curves.choices - 1, at => menus[0].order(at + 1).raise_at)
   var spiked = curves.Curves(group.Group { ..menus[0].group, size: 330 }, raises)
   spiked.add_part(menus[0].curves)
-  spiked.add_houses((_, minute) => if minute == 3 * 60 { 300 } else { 0 })
+  spiked.add_houses(plain.counts_of(spiked.choices, (_, minute) => if minute == 3 * 60 {
+    300
+  } else {
+    0
+  }))
+
   menus[0].curves = spiked
   expect propose(menus).all(picks => picks == [0, 0, 0])
 }
@@ -57,10 +62,10 @@ fn any_menus(edit rng: random.Rng) -> List<Menu> {
     spread = [1, 2, size / 3][rng.below(3)]
     hourly = List.filled_by(24 * (raises.size + 1), _ => u16(size * 2 / 3 - rng.below(spread)))
     var made = curves.Curves(members, raises)
-    made.add_houses((choice, minute) => {
+    made.add_houses(plain.counts_of(made.choices, (choice, minute) => {
       curve = if choice > 0 and minute >= raises[choice - 1] { choice } else { 0 }
       hourly[24 * curve + minute / 60] / if minute < 14 * 60 { 2 } else { 1 }
-    })
+    }))
 
     Menu { group: members, program, curves: made }
   })

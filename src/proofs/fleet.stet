@@ -30,12 +30,24 @@ pub proof fn lanes_are_the_next_houses(
   }
 }
 
-pub proof fn usual_until_raised(houses: Fleet, members: Group, hold: Hold, minute: Int) {
-  require 0 <= minute < hold.raise_at
-  claim houses.running_in(members, hold, minute) == houses.running_in(members, no_hold, minute)
+pub proof fn no_more_run_than_there_are(
+  houses: Fleet,
+  kind: Int,
+  first: Int,
+  end: Int,
+  hold: Hold,
+  minute: Int,
+) {
+  require 0 <= first <= end
+  claim houses.running_from(kind, first, end, hold, minute) <= end - first
+}
 
-  kind = members.kind
-  prove every number in 0..members.first + members.size {
+pub proof fn usual_until_raised(houses: Fleet, kind: Int, end: Int, hold: Hold, minute: Int) {
+  require 0 <= minute < hold.raise_at
+  claim houses.running_below(kind, end, hold, minute)
+    == houses.running_below(kind, end, no_hold, minute)
+
+  prove every number in 0..end {
     houses.runs_in(kind, number, hold, minute) == houses.runs_in(kind, number, no_hold, minute)
   } by {
     if houses.has(kind, number) {

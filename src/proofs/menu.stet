@@ -107,3 +107,33 @@ proof fn a_course_carries_on(course: Course, midnight: Batch, hold: Hold, k: Int
     a_course_carries_on(course, midnight, hold, k, minute - 1)
   }
 }
+
+// The curves of the group's next houses branch off as the menu's do, and there's room for them.
+proof fn curves_can_be_added(houses: Fleet, whole: Menu, first: Int, end: Int) {
+  spec kind = whole.group.kind
+
+  require whole.is_for(houses), whole.counts_below(houses, first)
+  require whole.group.first <= first <= end <= whole.group.end()
+
+  claim every pick in 1..whole.curves.choices {
+    every minute in 0..minutes_per_day {
+      if minute < whole.curves.raises[pick - 1] {
+        houses.running_from(kind, first, end, whole.hold(pick), minute)
+          == houses.running_from(kind, first, end, whole.hold(0), minute)
+      }
+    }
+  } by {
+    fleet.usual_until_raised(houses, kind, first, whole.hold(pick), minute)
+    fleet.usual_until_raised(houses, kind, end, whole.hold(pick), minute)
+  }
+
+  claim every pick in 0..whole.curves.choices {
+    every minute in 0..minutes_per_day {
+      whole.curves.count(pick, minute)
+          + houses.running_from(kind, first, end, whole.hold(pick), minute)
+        <= whole.curves.houses
+    }
+  } by {
+    fleet.no_more_run_than_there_are(houses, kind, whole.group.first, end, whole.hold(pick), minute)
+  }
+}
