@@ -13,7 +13,7 @@ import ./fast_step { width }
 import ./fleet { Fleet }
 import ./group { Group }
 import ./house { Hold, no_hold }
-import ./scenario { HouseCount, HouseType, Program }
+import ./scenario { HouseCount, Program }
 import ./schedule { Order, possible_hold }
 import ./weather { Weather }
 
@@ -50,9 +50,10 @@ pub spec fn Menu.is_right(self, houses: Fleet) -> Bool {
   @is_for(houses) and @counts_below(houses, @group.first + @group.size)
 }
 
-// Each house is in the group of exactly one of the menus.
-pub spec fn cover(menus: [Menu], kinds: [HouseType]) -> Bool {
-  group.is_division(menus.map(offered => offered.group), kinds)
+// Each house is in the group of exactly one of the menus, and their curves are all right.
+pub spec fn are_right(menus: [Menu], houses: Fleet) -> Bool {
+  group.is_division(menus.map(offered => offered.group), houses.scenario.houses)
+    and every offered in menus { offered.is_right(houses) }
 }
 
 // The holds of all the choices but the first.
@@ -79,8 +80,7 @@ fn blank(houses: Fleet, members: Group) -> Menu {
 
 // Returns a menu for each of the smallest groups. A large fleet's time is nearly all spent here.
 pub fn simulate_all(houses: Fleet) -> List<Menu> {
-  claim cover(result, houses.scenario.houses)
-  claim every offered in result { offered.is_right(houses) }
+  claim are_right(result, houses)
 
   groups = group.divide(houses.scenario.houses, houses.scenario.program.smallest_group)
   parallel.map(groups, members => simulate(houses, members))
@@ -308,8 +308,7 @@ fn join(houses: Fleet, members: Group, parts: [Menu]) -> Menu {
 // freed as soon as it's been added, so that the two lists are never both in memory.
 pub fn merge(take smaller: List<Menu>, houses: Fleet, size: HouseCount) -> List<Menu> {
   proved require every offered in smaller { offered.is_right(houses) }
-  claim cover(result, houses.scenario.houses)
-  claim every offered in result { offered.is_right(houses) }
+  claim are_right(result, houses)
 
   groups = group.divide(houses.scenario.houses, size)
   var parts = List<List<Menu>>()

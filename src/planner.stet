@@ -1,14 +1,15 @@
 // Tries each group size and its release times, and keeps the schedule with the lowest peak.
 import parallel
+import ./day { minutes_per_day }
 import ./fleet { Fleet }
 import ./group
 import ./load { Load }
 import ./menu { Menu }
 import ./ranking { Candidate }
-import ./scenario { HouseCount, Scenario }
-import ./schedule { is_schedule }
+import ./scenario { HouseCount, Program, Scenario }
+import ./schedule { Order, is_schedule, possible_hold }
 import ./search { Picks }
-import ./simulation { Outcome, is_load_of }
+import ./simulation { Outcome, group_watts, is_load_of }
 
 // What came of one group size.
 pub data Tally { group_size: HouseCount, groups: Size, schedules: Size, lowest_peak: Int }
@@ -22,11 +23,32 @@ pub data Plan {
   outcome: Outcome,
 }
 
+// Each house gets one order, inside the program's window, and the load is what those orders give.
+pub spec fn is_honest(candidate: Candidate, houses: Fleet) -> Bool {
+  opaque
+  is_schedule(candidate.orders, houses.scenario.houses)
+    and (every order in candidate.orders { order.keeps_to(houses.scenario.program) })
+    and is_load_of(candidate.load, houses, candidate.orders)
+}
+
 pub fn plan(houses: Fleet) -> Plan {
   claim result.tried.has(result.chosen) and result.tried.has(result.together)
-  claim every other in result.tried { is_schedule(other.orders, houses.scenario.houses) }
+  claim every other in result.tried { is_honest(other, houses) }
   claim is_load_of(result.outcome.load, houses, result.chosen.orders)
   claim every other in result.tried { load.peak(result.outcome.load) <= load.peak(other.load) }
+
+  // "No control" is the load with no orders at all.
+  claim is_load_of(result.usual, houses, [])
+
+  // "All released at" gives every group the same release, after as long a hold as it may have.
+  claim any pick in 1..schedule.order_count(houses.scenario.program) {
+    all_get(result.together.orders, houses.scenario.program, pick)
+  }
+
+  // Doing nothing is tried, and so is each release for everyone at once.
+  claim every pick in 0..schedule.order_count(houses.scenario.program) {
+    pick < result.tried.size and all_get(result.tried[pick].orders, houses.scenario.program, pick)
+  }
 
   // The plan never causes a second peak that's higher than the one it was meant to avoid.
   claim every watts in result.outcome.load { watts <= load.peak(result.usual) }
@@ -35,32 +57,52 @@ pub fn plan(houses: Fleet) -> Plan {
   var menus = menu.simulate_all(houses), staggered = List<Candidate>()
   sizes = group_sizes(given)
   for size in sizes {
-    invariant menu.cover(menus, given.houses)
-      and every offered in menus { offered.is_right(houses) }
-    invariant every other in staggered { is_schedule(other.orders, given.houses) }
+    invariant menu.are_right(menus, houses)
+    invariant every other in staggered { is_honest(other, houses) }
 
     if size > given.program.smallest_group { menus = menu.merge(menus, houses, size) }
-    staggered.append(parallel.map(staggered_picks(menus), picks => assemble(menus, size, picks)))
+    staggered.append(
+      parallel.map(staggered_picks(menus), picks => assemble(menus, size, picks, houses))
+    )
   }
 
-  // Doing nothing and each unstaggered release are always tried, so the plan is never worse than
-  // those. Their loads are the same for any size of group, and the largest would win the tie.
-  largest = sizes[sizes.size - 1]
-  var tried = parallel.filled_by(menus[0].curves.choices, pick => {
-    assemble(menus, largest, all_pick(menus, pick))
-  })
-
+  // The unstaggered schedules' loads are the same for any size of group, and the largest would win
+  // the tie.
+  var tried = try_unstaggered(houses, menus, sizes[sizes.size - 1])
+  usual = copy tried[0].load
+  proof simulation.nobody_is_held(usual, houses, tried[0].orders)
+  together = copy tried[release_after_peak(tried, usual)]
   tallies = sizes.map(size => tally(given, size, tried, staggered))
   tried.append(staggered)
 
-  // The chosen schedule is run again from midnight, without the menus' shortcuts.
+  // The chosen schedule is run again from midnight, for its opt-outs. Its load is proved to be the
+  // same, so this check could only catch a fault in the compiler or the processor.
   chosen = ranking.best(tried)
   outcome = simulation.run(houses, chosen.orders)
+  prove is_honest(chosen, houses) and outcome.load == chosen.load
   if outcome.load != chosen.load { panic("a schedule's load is the sum of its groups' loads") }
 
-  usual = tried[0].load  // The first candidate leaves every group alone.
-  together = tried[release_after_peak(tried[..menus[0].curves.choices], usual)]
   Plan { usual, together, tried, tallies, chosen, outcome }
+}
+
+// Every group gets the same one of its possible orders.
+pub spec fn all_get(orders: [Order], program: Program, pick: Int) -> Bool {
+  every order in orders {
+    order.hold() == possible_hold(order.group.agreed_minutes, program, pick)
+  }
+}
+
+// The first of these leaves every group alone, and the rest have each release in turn.
+fn try_unstaggered(houses: Fleet, menus: [Menu], size: HouseCount) -> List<Candidate> {
+  proved require menu.are_right(menus, houses)
+  claim result.size == schedule.order_count(houses.scenario.program)
+  claim every pick in 0..result.size {
+    is_honest(result[pick], houses) and all_get(result[pick].orders, houses.scenario.program, pick)
+  }
+
+  parallel.filled_by(schedule.order_count(houses.scenario.program), pick => {
+    assemble(menus, size, all_pick(menus, pick), houses)
+  })
 }
 
 // Doubles the smallest size until each type of house is a single group.
@@ -101,16 +143,48 @@ fn tally(
 
 fn all_pick(menus: [Menu], pick: Size) -> Picks { List.filled(menus.size, pick) }
 
-fn assemble(menus: [Menu], group_size: HouseCount, picks: [Size]) -> Candidate {
-  claim result.orders.map(order => order.group) == menus.map(offered => offered.group)
+// Only the claims read the fleet.
+fn assemble(menus: [Menu], group_size: HouseCount, picks: [Size], _houses: Fleet) -> Candidate {
+  require picks.size == menus.size
+  claim if menu.are_right(menus, _houses) { is_honest(result, _houses) }
+  claim result.orders.size == menus.size and every at in 0..menus.size {
+    result.orders[at].group == menus[at].group
+      and result.orders[at].hold() == menus[at].hold(picks[at])
+  }
 
   var candidate = Candidate { group_size, orders: [], load: load.zero() }
   for at, offered in menus {
     invariant candidate.orders.size == at
-    invariant every done in 0..at { candidate.orders[done].group == menus[done].group }
+    invariant every done in 0..at {
+      order = candidate.orders[done]
+      order.group == menus[done].group
+        and order.hold() == menus[done].hold(picks[done])
+        and order.keeps_to(menus[done].program)
+    }
 
-    candidate.orders.push(offered.order(picks[at]))
+    invariant if menu.are_right(menus, _houses) {
+      every minute in 0..minutes_per_day {
+        candidate.load[minute] == candidate.orders.sum(order => group_watts(_houses, order, minute))
+      }
+    }
+
+    order = offered.order(picks[at])
     offered.curves.add_to(edit candidate.load, picks[at])
+    prove if menu.are_right(menus, _houses) {
+      every minute in 0..minutes_per_day {
+        offered.curves.unit_watts * offered.curves.count(picks[at], minute)
+          == group_watts(_houses, order, minute)
+      }
+    } by {
+      prove offered.is_right(_houses)
+    }
+
+    candidate.orders.push(order)
+  }
+
+  prove candidate.orders.map(order => order.group) == menus.map(offered => offered.group)
+  proof if menu.are_right(menus, _houses) {
+    simulation.groups_add_up(candidate.load, _houses, candidate.orders)
   }
 
   candidate
@@ -118,6 +192,10 @@ fn assemble(menus: [Menu], group_size: HouseCount, picks: [Size]) -> Candidate {
 
 // What a utility does without a plan: it holds through the usual peak, and lets go an hour later.
 fn release_after_peak(unstaggered: [Candidate], usual: Load) -> Size {
+  claim if unstaggered.size > 1 and every order in unstaggered[0].orders { order.release_at == 0 } {
+    result > 0
+  }
+
   wanted = load.peak_minute(usual) + 60
   unstaggered.find_where(candidate => candidate.orders[0].release_at >= wanted)
     else unstaggered.size - 1

@@ -86,11 +86,52 @@ test "each size's tally counts the unstaggered schedules, and the search's other
   expect made.tallies.map(tally => tally.group_size) == [20, 40]
   for tally in made.tallies {
     given.program.smallest_group = tally.group_size
-    menus = menu.simulate_all(Fleet(given, 1))
+    houses = Fleet(given, 1)
+    menus = menu.simulate_all(houses)
     var proposals = Set.of(search.propose(menus))
     for pick in 0..5 { proposals.add(all_pick(menus, pick)) }
-    peaks = proposals.map(picks => load.peak(assemble(menus, tally.group_size, picks).load))
+    peaks = proposals.map(picks => load.peak(assemble(menus, tally.group_size, picks, houses).load))
     expect (tally.groups, tally.schedules) == (menus.size, peaks.size)
     expect tally.lowest_peak == peaks.min()
   }
+}
+
+type Opening = Int where 0 <= it < 23 * 60
+
+data Terms {
+  count: Few,
+  agreed: scenario.AgreedMinutes,
+  rest: scenario.RestMinutes,
+  opt_out: scenario.Percent,
+}
+
+test "every curve that's tried is right, in any window" (
+  seed: u32,
+  kinds: [Terms; 2],
+  opening: Opening,
+  limit: scenario.Indoor,
+) {
+  var given = samples.street()
+  given.weather = [given.weather[1]]
+  given.program = Program {
+    ..given.program,
+    max_indoor_f: limit,
+    earliest_raise: day.Time { minute: opening },
+    latest_release: day.Time { minute: 23 * 60 },
+    step_minutes: (23 * 60 - opening).ceil_div(3),
+  }
+
+  given.houses = kinds.map(kind => HouseType {
+    ..samples.ranch(),
+    count: kind.count,
+    agreed_minutes: kind.agreed,
+    rest_minutes: kind.rest,
+    opt_out_percent: kind.opt_out,
+  })
+
+  houses = Fleet(given, seed)
+  made = plan(houses)
+  for other in made.tried { expect other.load == plain.run(houses, other.orders).load }
+  alone = group.divide(given.houses, 1).map(members => schedule.leave_alone(members))
+  expect made.usual == plain.run(houses, alone).load
 }

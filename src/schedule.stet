@@ -31,6 +31,14 @@ pub fn Order.minutes(self) -> Int { @release_at - @raise_at }
 
 pub fn Order.hold(self) -> Hold { Hold { raise_at: @raise_at, release_at: @release_at } }
 
+// The order holds nobody, or stays inside the program's window, which leaves an hour of the day for
+// its rebound.
+pub spec fn Order.keeps_to(self, program: Program) -> Bool {
+  @raise_at == @release_at
+    or (program.earliest_raise.minute <= @raise_at
+      and @release_at <= program.latest_release.minute <= 23 * 60)
+}
+
 // Each house gets exactly one of the orders, under its own type's agreement.
 pub spec fn is_schedule(orders: [Order], kinds: [HouseType]) -> Bool {
   claim if result {
@@ -68,7 +76,7 @@ pub spec fn possible_hold(agreed_minutes: Int, program: Program, pick: Int) -> H
 // The releases are counted back from the latest, which is always tried.
 pub fn possible_order(members: Group, program: Program, pick: Size) -> Order {
   require pick < order_count(program)
-  claim result.group == members
+  claim result.group == members and result.keeps_to(program)
   claim result.hold() == possible_hold(members.agreed_minutes, program, pick)
 
   if pick == 0 { return leave_alone(members) }

@@ -112,3 +112,21 @@ proof fn one_more_house(houses: Fleet, orders: [Order], kind: Int, number: Int, 
       }
   }
 }
+
+pub proof fn nobody_is_held(curve: [Int], houses: Fleet, orders: [Order]) {
+  require is_load_of(curve, houses, orders), every order in orders { order.hold() == house.no_hold }
+  claim is_load_of(curve, houses, [])
+
+  prove every minute in 0..minutes_per_day {
+    every kind in 0..houses.scenario.houses.size {
+      type_watts(houses, orders, kind, minute) == type_watts(houses, [], kind, minute)
+    }
+  } by {
+    prove every number in 0..houses.scenario.houses[kind].count {
+      house_watts(houses, orders, kind, number, minute)
+        == house_watts(houses, [], kind, number, minute)
+    } by {
+      prove hold_on(orders, kind, number) == hold_on([], kind, number)
+    }
+  }
+}
