@@ -1,6 +1,11 @@
 // These tests run the real main on a simulated machine.
 import server/scenarios { CommandResult, run_command, start_command }
+import ./day { Time }
+import ./group
+import ./plain
 import ./samples
+import ./schedule { Order }
+import ./scenario { Scenario }
 
 fn with_tool(scene: fn()) {
   scenarios.run(main, autostart: false, files: [("in.json", samples.street_json())], scene)
@@ -22,6 +27,59 @@ test "the report's peak is the highest minute of the curve" with scenarios {
     report = run_command("--seed 7 in.json").stdout
     expect report.lines()[3].words().get(2) == (watts.max() else 0).with_commas()
     expect run_command("--csv in.json").stdout != curve
+  })
+}
+
+fn minute_of(time: Str) -> Int { Time.read(time)?.minute else panic("it's a time") }
+
+fn column(csv: Str, at: Size) -> List<Int> {
+  csv.lines()[1..].map(row => row.split(',').get(at)?.to_int() else panic("it's a number"))
+}
+
+// Reads a report's schedule as a household would, and returns an order for each house.
+fn printed_orders(report: Str, given: Scenario) -> List<Order> {
+  rows =
+    report.lines().filter(line => line.words().get(1) is some(word) and Time.read(word) is not none)
+  group.divide(given.houses, 1).map(home => {
+    mine = rows.filter(row => {
+      (first, last) = (row.words().get(3) else "").cut('-')
+      row.ends_with("  {given.houses[home.kind].name}")
+        and (first.to_int() else 0) <= home.first + 1 <= (last?.to_int() else 0)
+    })
+
+    row = mine.first() else return schedule.leave_alone(home)
+    [raise, release, minutes, ..] = row.words().list() else panic("a row has these columns")
+    order = schedule.hold_until(home, given.program, minute_of(release))
+    expect mine.size == 1 and order.raise_at == minute_of(raise)
+    expect minutes.to_int() == order.minutes()
+    order
+  })
+}
+
+test "houses that follow the printed schedule draw the printed load" with scenarios {
+  text = samples.street_json()
+    .replace(`"count": 4`, `"count": 24`)
+    .replace(`"count": 2,`, `"count": 11,`)
+    .replace(`"smallest_group": 2`, `"smallest_group": 10`)
+  given = scenario.parse(text)
+  houses = Fleet(given, 3)
+  with_tool(() => {
+    report = run_command("--seed 3", input: text).stdout
+    csv = run_command("--csv --seed 3", input: text).stdout
+    orders = printed_orders(report, given)
+    outcome = plain.run(houses, orders)
+    asked = orders.count(order => order.minutes() > 0)
+    expect 0 < asked and column(csv, 3) == outcome.load
+    expect report.contains("Houses asked: {asked}. Left alone: {59 - asked}. ")
+    expect report.contains(
+      "opt out: {outcome.opt_outs}. Longest control: {outcome.longest_control} min."
+    )
+
+    release = minute_of(report.lines()[2].words().get(3) else "")
+    alone = orders.map(order => schedule.leave_alone(order.group))
+    together = orders.map(order => schedule.hold_until(order.group, given.program, release))
+    expect column(csv, 1) == plain.run(houses, alone).load
+    expect column(csv, 2) == plain.run(houses, together).load
   })
 }
 
