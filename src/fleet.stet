@@ -60,6 +60,8 @@ const max_kept_houses = 1 << 24
 // The last day of the weather is the one that's planned. The first is run an extra time before the
 // others, so that the temperatures that the houses start with have been forgotten.
 pub fn Fleet.new(take given: Scenario, seed: u32, max_kept: Size = max_kept_houses) -> Fleet {
+  claim identical(result.scenario, given)
+
   days = given.weather
   last = days.size - 1
   var lead_up: List<Weather> = weather.by_minute(days[0], days[0])

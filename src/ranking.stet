@@ -16,6 +16,11 @@ pub fn best(candidates: [Candidate]) -> Candidate {
   require candidates.size > 0
   claim candidates.has(result)
   claim every other in candidates { load.peak(result.load) <= load.peak(other.load) }
+  claim every other in candidates {
+    if load.peak(other.load) == load.peak(result.load) {
+      (result.house_minutes(), result.orders.size) <= (other.house_minutes(), other.orders.size)
+    }
+  }
 
   winner =
     candidates.min_by(tried => (load.peak(tried.load), tried.house_minutes(), tried.orders.size))
