@@ -224,21 +224,9 @@ pub fn Batch.run(edit self, minutes: [Weather], hold: Hold, edit load: [Int]) {
 
   proof resumes(self, old self, minutes, hold, 0, raise, no_hold)
   @run_alone(minutes[..raise], edit load[..raise])
-  prove @follows(old self, minutes, hold, raise)
-  prove every at in 0..minutes.size {
-    load[at]
-      == (old load)[at]
-        + if at < raise { @unit().0 * (old self).running_in(minutes, hold, at) } else { 0 }
-  }
 
   proof resumes(self, old self, minutes, hold, raise, release, throughout)
   @run_plainly(minutes[raise..release], throughout, edit load[raise..release])
-  prove @follows(old self, minutes, hold, release)
-  prove every at in 0..minutes.size {
-    load[at]
-      == (old load)[at]
-        + if at < release { @unit().0 * (old self).running_in(minutes, hold, at) } else { 0 }
-  }
 
   proof resumes(self, old self, minutes, hold, release, minutes.size, no_hold)
   @run_alone(minutes[release..], edit load[release..])
@@ -254,7 +242,6 @@ simd fn Batch.run_plainly(edit self, minutes: [Weather], hold: Hold, edit load: 
 
   simd512.enable()
   for at, weather in minutes {
-    invariant identical(@houses, old @houses)
     invariant every lane in 0..lanes {
       identical(
         @states.get(lane),
@@ -262,25 +249,11 @@ simd fn Batch.run_plainly(edit self, minutes: [Weather], hold: Hold, edit load: 
       )
     }
 
-    invariant every done in 0..at {
-      load[done]
-        == (old load)[done] + @houses.unit_watts * (old self).running_in(minutes, hold, done)
-    }
-
-    invariant every rest in at..load.size { load[rest] == (old load)[rest] }
-
     // With a literal, each copy of the loop leaves out the work that it doesn't need.
     watts = if hold.covers(at) {
       @states.step(@houses, weather, true)
     } else {
       @states.step(@houses, weather, false)
-    }
-
-    prove every lane in 0..lanes {
-      identical(
-        @states.get(lane),
-        state_after((old self).house(lane), (old self).state(lane), minutes, hold, at + 1),
-      )
     }
 
     proof units_draw_alike(old self, @states, minutes, hold, at, lanes)

@@ -54,8 +54,6 @@ inline fn Branches.plant(
   is_running = masks.bitmask_x16(k => houses.state(first + k).is_running)
   is_resting = masks.bitmask_x16(k => houses.state(first + k).rest_left > 0) & ~is_running
   is_warm = limits.read_own(now.air, is_running)
-  prove course.has_heat(no_hold, layout.opening, now)
-  prove course.has_units(no_hold, layout.opening, is_running)
   prove course.has_first_patience(patience)
   proof own_settings_are_read(
     course, no_hold, layout.opening, limits, now, is_running, is_warm, patience,
@@ -63,17 +61,13 @@ inline fn Branches.plant(
   (@temperatures[0], @patience[0]) = (now, patience)
   (@is_running[0], @is_resting[0], @is_warm[0]) = (is_running, is_resting, is_warm)
   for left in 0..@stops.size {
-    invariant @fit(layout)
     invariant every done in 0..left {
       course.has_stops(no_hold, layout.opening, done, @stops[done][0], is_resting)
     }
 
     stops = masks.bitmask_x16(k => houses.state(first + k).rest_left == left) & is_resting
-    prove course.has_stops(no_hold, layout.opening, left, stops, is_resting)
     @stops[left][0] = stops
   }
-
-  prove @tracks(course, no_hold, 0, layout.opening, 0)
 }
 
 inline fn Branches.copy_branch(edit self, from: Size, to: Size, layout: ProofOnly<Layout>) {
@@ -86,16 +80,7 @@ inline fn Branches.copy_branch(edit self, from: Size, to: Size, layout: ProofOnl
   @is_warm[to] = @is_warm[from]
   @is_running[to] = @is_running[from]
   @is_resting[to] = @is_resting[from]
-  for slot in 0..@stops.size {
-    invariant @fit(layout)
-    invariant every other in 0..@stops.size {
-      every b in 0..layout.holds.size {
-        @stops[other][b] == (old @stops)[other][if b == to and other < slot { from } else { b }]
-      }
-    }
-
-    @stops[slot][to] = @stops[slot][from]
-  }
+  for slot in 0..@stops.size { @stops[slot][to] = @stops[slot][from] }
 }
 
 // Starts the next branch from the trunk, in the minute of its raise.
@@ -118,8 +103,6 @@ inline fn Branches.branch_off(
   proof starts_as_the_trunk(course, layout, hold, now, @is_warm[0], @patience[0])
   proof alike_so_far(course, no_hold, hold, now)
   @copy_branch(0, branch, proof_only(layout))
-  prove @has_copy(0, old self, 0)
-  prove course.has_heat(hold, now, @temperatures[0]) and course.has_units(hold, now, @is_running[0])
   if hold.release_at > hold.raise_at {
     spec before = @patience[branch]
     @is_warm[branch] =
@@ -137,14 +120,6 @@ inline fn Branches.branch_off(
       @patience[branch],
     )
   }
-
-  prove @tracks(course, hold, branch, now, slot)
-  prove every b in 0..branch {
-    if front.follows(layout, b) { @tracks(course, layout.holds[b], b, now, slot) }
-  } by {
-    prove @has_copy(b, old self, b)
-    prove (old self).tracks(course, layout.holds[b], b, now, slot)
-  }
 }
 
 // Starts the next branch to be released from the stem, which has stood in for it.
@@ -161,17 +136,9 @@ inline fn Branches.leave_stem(
   proved require front.has_reached(layout, now) and @track(course, layout, front, now, slot)
   claim @track(course, layout, Front { ..front, released: front.released + 1 }, now, slot)
 
-  prove @tracks(course, layout.holds[layout.stem], layout.stem, now, slot)
   proof alike_so_far(course, layout.holds[layout.stem], layout.holds[front.released], now)
   proof read_alike(course, layout.holds[layout.stem], layout.holds[front.released], now)
   @copy_branch(layout.stem, front.released, proof_only(layout))
-  prove @tracks(course, layout.holds[front.released], front.released, now, slot)
-  prove every b in 0..front.raised {
-    if front.follows(layout, b) { @tracks(course, layout.holds[b], b, now, slot) }
-  } by {
-    prove @has_copy(b, old self, b)
-    prove (old self).tracks(course, layout.holds[b], b, now, slot)
-  }
 }
 
 // Takes every branch that's followed from one minute to the other, and counts its running units.
@@ -208,7 +175,6 @@ inline fn Branches.run(
   edit patience = @patience[..raised]
   for minute in from..until {
     invariant @track(course, layout, front, minute, slot)
-    invariant course.is_counted(layout, first_counts, counts, minute)
 
     spec (before, counted, turn) = (self, counts, slot)
     row = layout.cell(minute, 0)
@@ -227,14 +193,12 @@ inline fn Branches.run(
           and counts[row + b] == counted[row + b] + course.running_in(layout.holds[b], minute)
       }
     } by {
-      prove before.tracks(course, layout.holds[b], b, minute, turn)
       units_are_switched(before, self, course, layout, b, minute, turn)
     }
 
     proof one_more_minute_is_counted(
       course, layout, front, first_counts, counted, counts, minute, active,
     )
-    spec switched = self
     pass_minute(
       houses,
       vector,
@@ -247,13 +211,11 @@ inline fn Branches.run(
       edit patience,
       edit is_warm[..raised],
     )
-    prove @fit(layout)
     prove every b in 0..raised {
       if front.follows(layout, b) { @tracks(course, layout.holds[b], b, minute + 1, slot) }
     } by {
       hold = layout.holds[b]
       prove before.tracks(course, hold, b, minute, turn)
-      prove switched.tracks_units(course, hold, b, minute + 1, slot)
       heat_flows(course, hold, minute, before.temperatures[b], @temperatures[b], @is_running[b])
       if b < released {
         own_settings_are_read(
@@ -267,7 +229,6 @@ inline fn Branches.run(
           @patience[b],
         )
       } else {
-        patience_carries_on(course, hold, minute, before.is_warm[b], before.patience[b])
         held_settings_are_read(
           course,
           layout,
@@ -316,8 +277,6 @@ fn Limits.new(houses: Batch, vector: Vector) -> Limits {
 
   var limits = Limits {}
   for k in 0..width {
-    invariant every done in 0..k { limits.fit(done, houses.house(vector * width + done)) }
-
     home = houses.house(vector * width + k)
     keep_running = just_above(home.own.off_at)
     limits.own.keep_running[k] = keep_running
@@ -455,17 +414,6 @@ inline fn pass_minute(
 
   heat = Heat(houses, vector, weather)
   for branch in first_held..is_running.size {
-    invariant every b in first_held..branch {
-      is_flow(houses, vector, weather, is_running[b], (old temperatures)[b], temperatures[b])
-        and limits.is_held_reading(
-          temperatures[b].air,
-          is_running[b],
-          is_warm[b],
-          (old patience)[b],
-          patience[b],
-        )
-    }
-
     invariant every b in 0..is_running.size {
       first_held <= b < branch
         or (identical(temperatures[b], (old temperatures)[b])
@@ -477,17 +425,7 @@ inline fn pass_minute(
     is_warm[branch] = limits.read_held(air, mask, edit patience[branch])
   }
 
-  spec (held_temperatures, held_warm) = (temperatures, is_warm)
   for branch in 0..released {
-    invariant every b in 0..branch {
-      is_flow(houses, vector, weather, is_running[b], (old temperatures)[b], temperatures[b])
-        and limits.is_own_reading(temperatures[b].air, is_running[b], is_warm[b])
-    }
-
-    invariant every b in branch..is_running.size {
-      identical(temperatures[b], held_temperatures[b]) and is_warm[b] == held_warm[b]
-    }
-
     mask = is_running[branch]
     air = temperatures[branch].flow(houses, vector, mask, heat, weather)
     is_warm[branch] = limits.read_own(air, mask)

@@ -30,8 +30,6 @@ inline fn Batch.coast(edit self, minutes: [Weather], is_counted: Bool, edit load
       }
     }
 
-    invariant every later in at..load.size { load[later] == (old load)[later] }
-
     spec before = now
     running = now.pass(@houses, keep_running_at, weather)
     prove every lane in 0..lanes {
@@ -50,7 +48,6 @@ inline fn Batch.coast(edit self, minutes: [Weather], is_counted: Bool, edit load
       )
     }
 
-    prove running == @running_in(minutes, no_hold, at)
     if is_counted { load[at] += running * watts }
   }
 
@@ -142,10 +139,6 @@ inline fn Coasting.new(start: Batch, keep_running_at: Row) -> Coasting {
 
   var now = Coasting {}
   for v in 0..vectors {
-    invariant every done in 0..v * width {
-      now.get(done).stands_for(start.house(done), start.state(done))
-    }
-
     for k in 0..width {
       invariant every done in 0..v * width + k {
         now.get(done).stands_for(start.house(done), start.state(done))
@@ -176,19 +169,10 @@ inline fn Coasting.pass(edit self, houses: Houses, keep_running_at: Row, weather
   var running = 0
   for v in 0..vectors {
     invariant running == range_list(0, v * width).count(lane => (old self).runs(lane))
-    invariant every lane in 0..v * width {
-      identical(
-        @get(lane),
-        (old self).get(lane).next(houses.get(lane), keep_running_at[lane], weather),
-      )
-    }
 
     invariant every lane in v * width..lanes { identical(@get(lane), (old self).get(lane)) }
 
     is_running = masks.bitmask_x16(k => @air[v][k] >= @threshold[v][k])
-    prove every k in 0..width { has_bit(is_running, k) == (old self).runs(v * width + k) } by {
-      prove identical(@get(v * width + k), @at(v, k))
-    }
 
     proof fast_step.ones_are_counted(is_running, v * width, lane => (old self).runs(lane))
     running += is_running.count_ones()
@@ -203,7 +187,6 @@ inline fn Coasting.pass(edit self, houses: Houses, keep_running_at: Row, weather
       invariant every lane in v * width + k..lanes { identical(@get(lane), (old self).get(lane)) }
 
       lane = v * width + k
-      prove identical(@get(lane), @at(v, k))
       @put(v, k, @at(v, k).next(houses.get(lane), keep_running_at[lane], weather))
     }
   }
@@ -227,31 +210,8 @@ inline fn Coasting.save(self, edit states: States, full_rest: Minutes) {
   }
 
   for v in 0..vectors {
-    invariant every lane in 0..lanes {
-      identical(
-        states.get(lane),
-        if lane < v * width {
-          @get(lane).saved((old states).get(lane), full_rest)
-        } else {
-          (old states).get(lane)
-        },
-      )
-    }
-
     for k in 0..width {
-      invariant every lane in 0..lanes {
-        identical(
-          states.get(lane),
-          if lane < v * width + k {
-            @get(lane).saved((old states).get(lane), full_rest)
-          } else {
-            (old states).get(lane)
-          },
-        )
-      }
-
       lane = v * width + k
-      prove identical(@get(lane), @at(v, k))
       (states.air[lane], states.wall[lane]) = (@air[v][k], @wall[v][k])
       states.is_running[lane] = if @rest[v][k] == full_rest { 1 } else { 0 }
       states.rest_left[lane] = Minutes(max(@rest[v][k], 0))

@@ -24,6 +24,5 @@ pub inline fn Counts.after_morning(self, choice: Size, minute: Minute) -> u16 {
   claim result == @count(choice, minute)
 
   row = minute - @morning.size
-  prove (row + 1) * @stride <= @rows.size
   @rows[row * @stride + choice]
 }

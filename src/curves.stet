@@ -112,7 +112,6 @@ pub fn Curves.new(members: Group, raises: [Int]) -> Curves {
       if raises[choice - 1] < (block + 1) * span { choice < kept }
     }
 
-    prove keeps_raised(raises, block, kept.ceil_div(per_word), per_word) by { cases per_word }
     starts[block + 1] = starts[block] + u32(kept.ceil_div(per_word))
   }
 
@@ -185,7 +184,6 @@ pub simd fn Curves.add_houses(edit self, running: Counts) {
   }
 
   for block in 0..blocks {
-    invariant @is_like(old self)
     invariant every choice in 0..@choices {
       every minute in 0..minutes_per_day {
         @count(choice, minute)
@@ -199,16 +197,6 @@ pub simd fn Curves.add_houses(edit self, running: Counts) {
     prove every choice in 0..@choices {
       every minute in block * span..(block + 1) * span {
         @count(choice, minute) == before.count(choice, minute) + running.count(choice, minute)
-      }
-    } by {
-      prove minute / span == block and block * span + minute % span == minute
-      prove @count(choice, minute)
-        == before.count(choice, minute) + running.count(@kept_as(block, choice), minute)
-    }
-
-    prove every choice in 0..@choices {
-      every minute in 0..minutes_per_day {
-        minute / span == block or @count(choice, minute) == before.count(choice, minute)
       }
     }
 
@@ -252,7 +240,6 @@ pub simd fn Curves.add_part(edit self, part: Curves) {
   simd512.enable()
   fields = List.filled_by(@choices, choice => field_of(choice, part.per_word))
   for block in 0..blocks {
-    invariant @is_like(old self)
     invariant every choice in 0..@choices {
       every minute in 0..minutes_per_day {
         @count(choice, minute)
@@ -296,12 +283,6 @@ inline fn Curves.add_block(edit self, block: Block, counts_of: fn(Size) -> Pack)
     }
   }
 
-  prove every choice in 0..@choices {
-    every k in 0..span {
-      count_among(@packs_of(block), @per_word, choice, k) == @count(choice, block * span + k)
-    }
-  }
-
   highest =
     add_to_packs(edit @packs[@starts[block]..@starts[block + 1]], @choices, @per_word, counts_of)
   prove every other in 0..blocks {
@@ -334,7 +315,6 @@ inline fn add_to_packs(
 
   var highest: u32 = 0
   for at in 0..packs.size {
-    invariant every rest in at..packs.size { packs[rest] == (old packs)[rest] }
     invariant every choice in 0..choices {
       if choice / per_word < at {
         every k in 0..span {
@@ -345,13 +325,6 @@ inline fn add_to_packs(
       }
     }
 
-    prove every j in 0..per_word {
-      (at * per_word + j) / per_word == at and (at * per_word + j) % per_word == j
-    } by {
-      cases per_word
-    }
-
-    prove every choice in 0..choices { choice == choice / per_word * per_word + choice % per_word }
     highest = max(highest, add_to_pack(edit packs[at], at * per_word, choices, per_word, counts_of))
   }
 
@@ -382,13 +355,6 @@ inline fn add_to_pack(
 
   var highest: u32 = 0
   for j in 0..per_word {
-    invariant every i in 0..used {
-      every k in 0..span {
-        count_in(words[k], i, per_word)
-          == count_in((old words)[k], i, per_word) + if i < j { counts_of(first + i)[k] } else { 0 }
-      }
-    }
-
     counts = counts_of(if first + j < choices { first + j } else { 0 })
     for running in counts { highest = max(highest, running) }
     add_counts(edit words, counts, j, per_word)
@@ -430,14 +396,6 @@ pub simd fn Curves.add_to(self, edit total: [Int], choice: Size) {
     }
 
     counts = @read(block, field)
-    for k in 0..span {
-      invariant every minute in 0..minutes_per_day {
-        total[minute]
-          == (old total)[minute]
-            + if minute < block * span + k { watts * @count(choice, minute) } else { 0 }
-      }
-
-      total[block * span + k] += watts * counts[k]
-    }
+    for k in 0..span { total[block * span + k] += watts * counts[k] }
   }
 }

@@ -102,15 +102,6 @@ pub fn Fan.new(holds: [Hold], opening: Minute, rest_minutes: Size) -> Fan {
     every minute in opening..minutes_per_day { result.total(branch, minute) == 0 }
   }
 
-  prove every b in 0..holds.size {
-    every a in 0..b {
-      holds[a].raise_at <= holds[b].raise_at and holds[a].release_at <= holds[b].release_at
-    }
-  } by {
-    prove holds.map(hold => hold.raise_at)[a] <= holds.map(hold => hold.raise_at)[b]
-    prove holds.map(hold => hold.release_at)[a] <= holds.map(hold => hold.release_at)[b]
-  }
-
   is_shared = holds.all(hold => hold.release_at > opening)
   at_opening = holds.find_where(hold => hold.raise_at > opening) else holds.size
   layout = Layout {
@@ -187,7 +178,6 @@ fn Fan.fill_in(edit self) {
   (layout, size) = (@layout, @layout.holds.size)
   var raised: Size = 1, released: Size = 1
   for minute in layout.opening..minutes_per_day {
-    invariant @counts.size == old @counts.size
     invariant 1 <= raised <= size and 1 <= released <= layout.stem
     invariant (every b in 1..raised { layout.holds[b].raise_at < minute })
       and layout.raise_of(raised) >= minute
@@ -205,28 +195,19 @@ fn Fan.fill_in(edit self) {
 
     while layout.raise_of(raised) == minute {
       invariant 1 <= raised <= size and layout.raise_of(raised) >= minute
-      invariant every b in 1..raised { layout.holds[b].raise_at <= minute }
 
       raised += 1
     }
 
     while released < layout.stem and layout.holds[released].release_at == minute {
       invariant 1 <= released <= layout.stem
-      invariant every b in 1..released { layout.holds[b].release_at <= minute }
-      invariant every b in released..layout.stem { layout.holds[b].release_at >= minute }
 
       released += 1
-    }
-
-    prove every b in 0..size {
-      layout.stand_in(b, minute)
-        == if released <= b < layout.stem { layout.stem } else if b >= raised { 0 } else { b }
     }
 
     spec before = @counts
     first = layout.cell(minute, 0)
     fill_row(edit @counts[first..first + size], raised, released, layout.stem)
-    proof only_one_row_changes(layout, before, @counts, minute, size)
     prove every b in 0..size {
       layout.read(@counts, b, minute) == layout.read(before, layout.stand_in(b, minute), minute)
     }
@@ -262,8 +243,10 @@ pub simd fn Fan.add(edit self, houses: Batch, vector: Vector, today: weather.Day
   var front = Front { raised: layout.stem, released: 1 }, slot: Size = 0, now: Int = layout.opening
   while now < minutes_per_day {
     invariant layout.opening <= now <= minutes_per_day and front.has_reached(layout, now)
+
+    // The branches are where the plain rule has them, and every minute before this is counted.
     invariant @branches.track(course, layout, front, now, slot)
-    invariant course.is_counted(layout, old @counts, @counts, now)
+      and course.is_counted(layout, old @counts, @counts, now)
 
     @branches.catch_up(edit front, layout, limits, now, proof_only(slot), proof_only(course))
 
@@ -351,16 +334,11 @@ inline fn Branches.catch_up(
   claim front.is_ready_for(layout, now) and @track(course, layout, front, now, slot)
 
   while layout.raise_of(front.raised) == now {
-    invariant front.has_reached(layout, now) and @track(course, layout, front, now, slot)
-
     @branch_off(front, layout, limits, proof_only(now), slot, course)
     front.raised += 1
   }
 
-  prove every b in front.raised..layout.holds.size { layout.holds[b].raise_at > now }
   while front.released < front.raised and layout.holds[front.released].release_at <= now + 1 {
-    invariant front.has_reached(layout, now) and @track(course, layout, front, now, slot)
-
     if front.released < layout.stem { @leave_stem(front, layout, proof_only(now), slot, course) }
     front.released += 1
   }

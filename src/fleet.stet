@@ -175,13 +175,6 @@ fn Fleet.settle(self, kind: Size, first: Size) -> Midnight {
   houses = @led_up(kind, first, min(lanes, @scenario.houses[kind].count - first))
   var saved = Midnight {}
   for lane in 0..lanes {
-    invariant every done in 0..lane {
-      state = houses.state(done)
-      identical(saved.air[done], state.air)
-        and identical(saved.wall[done], state.wall)
-        and saved.rest_left[done] == if state.is_running { running } else { state.rest_left }
-    }
-
     state = houses.state(lane)
     (saved.air[lane], saved.wall[lane]) = (state.air, state.wall)
     saved.rest_left[lane] = if state.is_running { running } else { i8(state.rest_left) }
@@ -204,7 +197,6 @@ fn Fleet.led_up(self, kind: Size, first: Size, count: Size) -> Batch {
 
   var houses = @empty_batch(kind)
   for lane in 0..count {
-    invariant houses.unit() == @empty_batch(kind).unit()
     invariant every done in 0..lane {
       identical(houses.house(done), @draw(kind, first + done).0)
         and identical(houses.state(done), @draw(kind, first + done).1)
@@ -214,15 +206,6 @@ fn Fleet.led_up(self, kind: Size, first: Size, count: Size) -> Batch {
 
     (home, start) = @draw(kind, first + lane)
     houses.put(lane, home, start)
-  }
-
-  prove every lane in count..lanes {
-    is_vacant(
-      houses.house(lane),
-      state_after(houses.house(lane), houses.state(lane), @lead_up, no_hold, @lead_up.size),
-    )
-  } by {
-    batch.stays_vacant(houses.house(lane), houses.state(lane), @lead_up, no_hold, @lead_up.size)
   }
 
   houses.lead_up(@lead_up)
@@ -242,7 +225,6 @@ pub fn Fleet.batch(self, members: Group, start: Size) -> Batch {
 
   var houses = @empty_batch(kind)
   for lane in 0..count {
-    invariant houses.unit() == @empty_batch(kind).unit()
     invariant every done in 0..lane {
       identical(houses.house(done), @draw(kind, first + done).0)
         and identical(houses.state(done), @at_midnight(kind, first + done))
@@ -266,8 +248,6 @@ inline fn Fleet.recall(self, kind: Size, number: Size) -> (House, State) {
   (home, drawn) = @draw(kind, number)
   saved = @midnight[kind][number / lanes]
   at = number % lanes
-  prove saved.holds(@scenario, @seed, @lead_up, kind, number / lanes * lanes)
-  prove number / lanes * lanes + at == number
   is_running = saved.rest_left[at] == running
   rest_left = if is_running { home.rest_minutes } else { Minutes(saved.rest_left[at]) }
   (home, State { ..drawn, air: saved.air[at], wall: saved.wall[at], is_running, rest_left })

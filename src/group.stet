@@ -46,15 +46,9 @@ pub fn divide(kinds: [HouseType], size: HouseCount) -> List<Group> {
   var groups = List<Group>()
   for kind, house_type in kinds {
     invariant every group in groups { group.belongs_to(kinds) and group.size <= size }
-    invariant every other in 0..kinds.size {
-      every number in 0..kinds[other].count {
-        groups.count(group => group.has(other, number)) == if other < kind { 1 } else { 0 }
-      }
-    }
 
     var first: Size = 0
     while first < house_type.count {
-      invariant every group in groups { group.belongs_to(kinds) and group.size <= size }
       invariant every other in 0..kinds.size {
         every number in 0..kinds[other].count {
           is_done = other < kind or (other == kind and number < first)

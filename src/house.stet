@@ -176,9 +176,6 @@ pub proof fn resumes(
 
   if count > 0 {
     resumes(house, start, minutes, hold, from, next, part, count - 1)
-    prove identical(next[count - 1], minutes[from + count - 1])
-    prove (hold.raise_at <= from + count - 1 < hold.release_at)
-      == (part.raise_at <= count - 1 < part.release_at)
   }
 }
 

@@ -142,7 +142,6 @@ fn count_running(houses: Fleet, members: Group) -> Counts {
   while start < members.size {
     spec done = members.first + min(start, members.size)
 
-    invariant identical(branches.layout, layout) and morning.size == opening
     invariant every minute in 0..opening {
       morning[minute]
         == members.unit_watts
@@ -172,7 +171,6 @@ fn count_running(houses: Fleet, members: Group) -> Counts {
   } by {
     if choice > 0 {
       fleet.usual_until_raised(houses, members.kind, members.first, layout.holds[choice], minute)
-      fleet.usual_until_raised(houses, members.kind, members.end(), layout.holds[choice], minute)
     }
   }
 
@@ -227,7 +225,6 @@ fn add_batch(houses: Fleet, members: Group, start: Size, edit morning: [Int], ed
 
   vectors = min(lanes, members.size - start).ceil_div(width)
   for vector in 0..vectors {
-    invariant identical(branches.layout, layout)
     invariant every choice in 0..layout.holds.size {
       every minute in layout.opening..minutes_per_day {
         branches.total(choice, minute)

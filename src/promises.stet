@@ -109,6 +109,7 @@ pub proof fn the_planned_day_carries_on_from_the_days_before(me: Household, minu
     me.life().before(me.midnight() + minute),
   )
 
+  // The days before are the first part of the run.
   (run, houses) = (me.life(), me.houses)
   house.resumes(
     run.home,
@@ -120,6 +121,8 @@ pub proof fn the_planned_day_carries_on_from_the_days_before(me: Household, minu
     no_hold,
     me.midnight(),
   )
+
+  // The planned day is the rest of it.
   house.resumes(
     run.home,
     run.start,
@@ -142,8 +145,6 @@ pub proof fn my_agreement_is_kept(me: Household) {
 pub proof fn i_am_left_alone_outside_my_order(me: Household, minute: Int) {
   require not (me.hold().raise_at <= minute - me.midnight() < me.hold().release_at)
   claim not me.life().is_controlled(minute)
-
-  no_control_outside_the_hold(me.life(), minute)
 }
 
 pub proof fn i_am_left_alone_once_i_opt_out(me: Household, left: Int, later: Int) {

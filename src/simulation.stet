@@ -51,9 +51,6 @@ pub fn run(houses: Fleet, orders: [Order]) -> Outcome {
       total.load[minute] == orders[..at].sum(order => group_watts(houses, order, minute))
     }
 
-    invariant total.longest_control == 0
-      or any order in orders { total.longest_control <= order.minutes() }
-
     load.add(edit total.load, part.load)
     total.opt_outs += part.opt_outs
     total.longest_control = max(total.longest_control, part.longest_control)
@@ -74,7 +71,6 @@ fn run_group(houses: Fleet, order: Order) -> Outcome {
   spec (kind, first) = (order.group.kind, order.group.first)
   var outcome = Outcome { load: load.zero() }, start: Size = 0
   while start < order.group.size {
-    invariant outcome.longest_control <= order.minutes()
     invariant every minute in 0..minutes_per_day {
       outcome.load[minute]
         == order.group.unit_watts * houses.running_from(
@@ -146,7 +142,6 @@ fn run_batch(houses: Fleet, order: Order, start: Size, edit load: Load) -> Batch
       order.hold(),
       minutes_per_day,
     )
-    prove members.state(lane).minutes_controlled == 0
   }
 
   members.run(houses.today, order.hold(), edit load)

@@ -43,8 +43,6 @@ proof fn stays_valid(
   require is_valid(home, start, unit_watts)
   claim is_valid(home, state_after(home, start, minutes, hold, count), unit_watts)
 
-  prove home.can_be_in(state_after(home, start, minutes, hold, count))
-
   if is_vacant(home, start) { stays_vacant(home, start, minutes, hold, count) }
 }
 
@@ -81,8 +79,6 @@ proof fn units_draw_alike(
       hold,
       at + 1,
     )
-    prove states.watts_now(start.houses, lane)
-      == if start.runs_in(lane, minutes, hold, at) { start.houses.unit_watts } else { 0 }
   }
 }
 

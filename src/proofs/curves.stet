@@ -24,7 +24,6 @@ proof fn adds_in_place(before: u32, after: u32, count: u32, place: Int, per_word
           == count_in(before, i, per_word) + if i == place { count } else { 0 }
       }
     } by {
-      cases per_word
       cases place
       cases i
     }

@@ -279,8 +279,6 @@ proof fn alike_so_far(course: Course, a: Hold, b: Hold, minute: Int) {
 
   prove every k in 0..width {
     identical(course.state(a, k, minute), course.state(b, k, minute))
-  } by {
-    same_state(course, a, b, k, minute)
   }
 }
 
@@ -297,9 +295,6 @@ proof fn read_alike(course: Course, a: Hold, b: Hold, minute: Int) {
   prove every k in 0..width {
     identical(course.state(a, k, minute), course.state(b, k, minute))
       and identical(course.state(a, k, minute + 1), course.state(b, k, minute + 1))
-  } by {
-    same_state(course, a, b, k, minute)
-    same_state(course, a, b, k, minute + 1)
   }
 }
 
@@ -317,13 +312,6 @@ proof fn own_settings_are_read(
   require course.has_heat(hold, minute, now), course.has_units(hold, minute, is_running)
   require limits.is_own_reading(now.air, is_running, is_warm)
   claim course.has_reading(hold, minute, is_warm, patience)
-
-  prove every k in 0..width {
-    has_bit(is_warm, k) == calls_for_cooling(course.house(k), course.state(hold, k, minute), false)
-  } by {
-    stays_possible(course, hold, k, minute)
-    prove limits.fit(k, course.house(k))
-  }
 }
 
 proof fn held_settings_are_read(
@@ -353,8 +341,6 @@ proof fn held_settings_are_read(
   } by {
     (home, state) = (course.house(k), course.state(hold, k, minute))
     stays_possible(course, hold, k, minute)
-    prove limits.fit(k, home)
-    prove is_vacant(home, state) or state.minutes_controlled < home.agreed_minutes
     one_threshold_is_enough(home, state.air)
     patience_is_tried(home, state, course.today[min(minute, minutes_per_day - 1)], before[k])
   }
@@ -368,10 +354,6 @@ proof fn one_threshold_is_enough(home: House, air: F32) {
   claim (air >= when_held(home, just_above(home.own.off_at), just_above(home.raised.off_at)))
     == (air > thermostat.off_at)
   claim (air >= just_above(home.own.off_at)) == (air > home.own.off_at)
-
-  prove just_above(home.raised.off_at) >= just_above(home.raised.off_at)
-  prove just_above(home.raised.off_at) > home.raised.off_at
-  prove just_above(home.own.off_at) <= just_above(home.raised.off_at)
 }
 
 proof fn patience_is_tried(home: House, state: State, weather: Weather, patience: F32) {
@@ -384,11 +366,6 @@ proof fn patience_is_tried(home: House, state: State, weather: Weather, patience
   )
 
   if is_vacant(home, state) { batch.vacant_step(home, state, weather, true) }
-}
-
-proof fn patience_carries_on(course: Course, hold: Hold, minute: Int, is_warm: u16, patience: Row) {
-  require asks(hold, minute), course.has_reading(hold, minute, is_warm, patience)
-  claim course.has_patience(hold, minute + 1, patience)
 }
 
 // Until its raise, a branch is the trunk.
@@ -427,28 +404,6 @@ proof fn heat_flows(
   require course.has_heat(hold, minute, before), course.has_units(hold, minute + 1, is_running)
   require is_flow(course.houses, course.vector, course.today[minute], is_running, before, after)
   claim course.has_heat(hold, minute + 1, after)
-
-  prove every k in 0..width {
-    identical(after.air[k], course.state(hold, k, minute + 1).air)
-      and identical(after.wall[k], course.state(hold, k, minute + 1).wall)
-  } by {
-    flow_is_a_step(
-      course.house(k),
-      course.state(hold, k, minute),
-      course.today[minute],
-      asks(hold, minute),
-    )
-  }
-}
-
-proof fn flow_is_a_step(home: House, state: State, weather: Weather, is_asked: Bool) {
-  spec next = house.step(home, state, weather, is_asked)
-  spec gains = fast_step.gains(home.building, weather)
-  spec heat = if next.is_running { gains - home.building.cooling } else { gains }
-  claim identical(
-    (next.air, next.wall),
-    fast_step.flow(home.building, state.air, state.wall, heat, weather.outdoor),
-  )
 }
 
 proof fn compressor_moves(course: Course, hold: Hold, k: masks.Lane16, minute: Int) {
@@ -463,22 +418,6 @@ proof fn compressor_moves(course: Course, hold: Hold, k: masks.Lane16, minute: I
       and (state.is_running or state.rest_left == 0))
   claim next.rest_left == if next.is_running { rest } else { max(state.rest_left - 1, 0) }
   claim if state.is_running { state.rest_left == rest } else { state.rest_left < max(rest, 1) }
-
-  stays_possible(course, hold, k, minute)
-}
-
-proof fn switch_by_lanes(
-  is_warm: u16,
-  was_running: u16,
-  was_resting: u16,
-  is_rested: u16,
-  k: masks.Lane16,
-) {
-  spec after = switch(is_warm, was_running, was_resting, is_rested)
-  spec still_resting = has_bit(was_resting, k) and not has_bit(is_rested, k)
-  claim has_bit(after.0, k) == (has_bit(is_warm, k) and not still_resting)
-  claim has_bit(after.2, k) == (has_bit(was_running, k) and not has_bit(after.0, k))
-  claim has_bit(after.1, k) == (still_resting or has_bit(after.2, k))
 }
 
 proof fn units_are_switched(
@@ -511,25 +450,14 @@ proof fn units_are_switched(
   (hold, slots) = (layout.holds[b], before.stops.size)
   (runs, rests, stopped) = (after.is_running[b], after.is_resting[b], after.stops[slot][b])
   next_slot = if slot + 1 < slots { slot + 1 } else { 0 }
-  prove course.has_stops(hold, minute, 0, before.stops[slot][b], before.is_resting[b])
   prove every k in 0..width {
     (state, next) = (course.state(hold, k, minute), course.state(hold, k, minute + 1))
     has_bit(runs, k) == next.is_running
       and has_bit(stopped, k) == (state.is_running and not next.is_running)
       and has_bit(rests, k)
         == (has_bit(stopped, k) or (not state.is_running and state.rest_left > 0))
-  } by {
-    compressor_moves(course, hold, k, minute)
-    switch_by_lanes(
-      before.is_warm[b],
-      before.is_running[b],
-      before.is_resting[b],
-      before.stops[slot][b],
-      k,
-    )
   }
 
-  prove course.has_units(hold, minute + 1, runs)
   prove every other in 0..slots {
     course.has_stops(
       hold,
@@ -540,8 +468,6 @@ proof fn units_are_switched(
     )
   } by {
     left = minutes_until(other, slot, slots)
-    prove course.has_stops(hold, minute, left, before.stops[other][b], before.is_resting[b])
-    prove minutes_until(other, next_slot, slots) == if left == 0 { slots - 1 } else { left - 1 }
     the_ring_turns(
       course,
       hold,
@@ -554,7 +480,6 @@ proof fn units_are_switched(
     )
   }
 
-  prove every k in 0..width { has_bit(runs, k) == course.runs_in(hold, k, minute) }
   fast_step.ones_are_counted(runs, 0, k => course.runs_in(hold, k, minute))
 }
 
@@ -600,22 +525,6 @@ proof fn the_ring_turns(
   }
 }
 
-proof fn only_one_row_changes(layout: Layout, before: [u16], after: [u16], minute: Int, size: Int) {
-  spec first = (minute - layout.opening) * layout.stride
-
-  require after.size == before.size, 0 <= size <= layout.stride
-  require every at in 0..before.size { first <= at < first + size or after[at] == before[at] }
-
-  claim every b in 0..layout.holds.size {
-    every other in layout.opening..minutes_per_day {
-      other == minute or layout.read(after, b, other) == layout.read(before, b, other)
-    }
-  } by {
-    start = (other - layout.opening) * layout.stride
-    prove other == minute or start + layout.stride <= first or first + layout.stride <= start
-  }
-}
-
 proof fn one_more_minute_is_counted(
   course: Course,
   layout: Layout,
@@ -642,15 +551,6 @@ proof fn one_more_minute_is_counted(
   }
 
   claim course.is_counted(layout, start, after, minute + 1)
-
-  only_one_row_changes(layout, before, after, minute, active)
-  prove every b in 0..layout.holds.size {
-    if layout.stand_in(b, minute) == b {
-      front.follows(layout, b)
-        and layout.read(after, b, minute)
-          == layout.read(before, b, minute) + course.running_in(layout.holds[b], minute)
-    }
-  }
 }
 
 proof fn stand_ins_count_the_same(course: Course, layout: Layout, b: Int, minute: Int) {

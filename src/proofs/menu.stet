@@ -56,9 +56,6 @@ proof fn a_fan_can_follow(
     (home, start, morning) =
       (midnight.house(lane), midnight.state(lane), course.today[..course.opening])
     house.no_hold_bothers_nobody(home, start, morning, course.opening)
-    if first + lane >= members.end() {
-      batch.stays_vacant(home, start, morning, no_hold, course.opening)
-    }
   }
 }
 
@@ -84,7 +81,6 @@ proof fn a_course_is_the_next_lanes(
     k = count - 1
     a_course_is_the_next_lanes(course, midnight, hold, k, minute)
     a_course_carries_on(course, midnight, hold, k, minute + 1)
-    prove course.runs_in(hold, k, minute) == midnight.runs_in(first + k, course.today, hold, minute)
   }
 }
 
@@ -124,7 +120,6 @@ proof fn curves_can_be_added(houses: Fleet, whole: Menu, first: Int, end: Int) {
     }
   } by {
     fleet.usual_until_raised(houses, kind, first, whole.hold(pick), minute)
-    fleet.usual_until_raised(houses, kind, end, whole.hold(pick), minute)
   }
 
   claim every pick in 0..whole.curves.choices {

@@ -10,9 +10,6 @@ pub proof fn groups_add_up(curve: [Int], houses: Fleet, orders: [Order]) {
   claim is_load_of(curve, houses, orders)
 
   kinds = houses.scenario.houses
-  prove every at in 0..orders.size { orders[at].group.belongs_to(kinds) } by {
-    prove orders.map(order => order.group)[at] == orders[at].group
-  }
 
   prove every minute in 0..minutes_per_day {
     curve[minute] == range_list(0, kinds.size).sum(kind => type_watts(houses, orders, kind, minute))
@@ -48,9 +45,7 @@ proof fn types_add_up(houses: Fleet, orders: [Order], count: Int, minute: Int) {
     == all_below(houses, orders, count, 0, minute)
   decreases count
 
-  if count == 0 {
-    prove every order in orders { part_below(houses, order, 0, 0, minute) == 0 }
-  } else {
+  if count == 0 {} else {
     kind = count - 1
     size = houses.scenario.houses[kind].count
     types_add_up(houses, orders, kind, minute)
@@ -58,9 +53,6 @@ proof fn types_add_up(houses: Fleet, orders: [Order], count: Int, minute: Int) {
     prove every order in orders {
       part_below(houses, order, kind, size, minute) == part_below(houses, order, count, 0, minute)
     }
-
-    prove all_below(houses, orders, kind, size, minute)
-      == all_below(houses, orders, count, 0, minute)
   }
 }
 
@@ -76,7 +68,6 @@ proof fn houses_add_up(houses: Fleet, orders: [Order], kind: Int, count: Int, mi
     number = count - 1
     houses_add_up(houses, orders, kind, number, minute)
     prove orders.map(order => order.group).count(members => members.has(kind, number)) == 1
-    prove orders.count(order => order.group.has(kind, number)) == 1
     one_more_house(houses, orders, kind, number, minute)
   }
 }
@@ -96,7 +87,6 @@ proof fn one_more_house(houses: Fleet, orders: [Order], kind: Int, number: Int, 
 
   if orders.size > 0 {
     (order, others) = (orders[0], orders[1..])
-    prove orders == [order] + others
     one_more_house(houses, others, kind, number, minute)
     prove hold_on(orders, kind, number)
       == if order.group.has(kind, number) { order.hold() } else { hold_on(others, kind, number) }
@@ -125,8 +115,6 @@ pub proof fn nobody_is_held(curve: [Int], houses: Fleet, orders: [Order]) {
     prove every number in 0..houses.scenario.houses[kind].count {
       house_watts(houses, orders, kind, number, minute)
         == house_watts(houses, [], kind, number, minute)
-    } by {
-      prove hold_on(orders, kind, number) == hold_on([], kind, number)
     }
   }
 }
