@@ -17,8 +17,10 @@ pub fn best(candidates: [Candidate]) -> Candidate {
   claim candidates.has(result)
   claim every other in candidates { load.peak(result.load) <= load.peak(other.load) }
   claim every other in candidates {
-    if load.peak(other.load) == load.peak(result.load) {
-      (result.house_minutes(), result.orders.size) <= (other.house_minutes(), other.orders.size)
+    if load.peak(other.load) == load.peak(result.load)
+        and result.house_minutes() returns fewest
+        and other.house_minutes() returns minutes {
+      (fewest, result.orders.size) <= (minutes, other.orders.size)
     }
   }
 
