@@ -135,3 +135,14 @@ test "every curve that's tried is right, in any window" (
   alone = group.divide(given.houses, 1).map(members => schedule.leave_alone(members))
   expect made.usual == plain.run(houses, alone).load
 }
+
+test "everyone's release is the first that's an hour after the usual peak, or else the latest" {
+  houses = Fleet(samples.street(), 1)
+  offered = try_unstaggered(houses, menu.simulate_all(houses), 2)
+  (peak, release) = each((0, 14 * 60), (15 * 60, 16 * 60), (15 * 60 + 1, 17 * 60), (1439, 21 * 60))
+  var usual = load.zero()
+  usual[peak] = 1
+  expect offered[release_after_peak(offered, usual)].orders.all(
+    order => order.release_at == release
+  )
+}
