@@ -67,8 +67,8 @@ day is planned, and any before it heat the walls.
 ## How it works
 Each SIMD lane follows one house's air, walls, thermostat, rest timer and occupants. src/house.stet
 has the plain rule for a minute, and two faster loops give the same answers. One runs many houses
-through the minutes when nobody is controlled (src/batch.stet). The other runs sixteen houses under
-every release time at once (src/fan.stet), so that any schedule's load is a sum of curves
+through the minutes when nobody is controlled (src/coasting.stet). The other runs sixteen houses
+under every release time at once (src/fan.stet), so that any schedule's load is a sum of curves
 (src/menu.stet), which are kept as packed counts of running units (src/curves.stet).
 
 A search moves one group's release at a time (src/search.stet). It estimates every choice in single
@@ -76,26 +76,46 @@ precision, and costs exactly those that are too close to call (src/shaving.stet)
 proposals is run again from midnight, with the plain rule for its held minutes (src/planner.stet).
 
 ## What's proved
-The first two are about the plain rule for a house.
+**For each household** (src/promises.stet), from the first minute of weather to the end of the
+planned day, and so across midnight, a raise and a release:
 
-- The program changes nothing in a house after its occupants opt out, or outside its raise and
-  release, and changes something in no more minutes than the house agreed to.
-- A compressor that stops stays off for its rest time. At the comfort limit or above, a unit does
-  what its own thermostat would have it do. A small or resting unit can still let the air pass it.
-- The loop that runs the chosen schedule's held minutes follows that rule exactly in each lane, and
-  adds exactly the whole watts of the units that are running in its batch of houses.
-- No order in a schedule is longer than its group agreed to.
-- Of the load curves that were tried, the chosen one has the lowest peak over all 1,440 minutes, and
-  no minute of it is above the peak of the curve reported as "No control".
+- The program changes nothing in my house after I opt out, or outside my order's raise and release.
+- My order is no longer than my type of house agreed to, and the program changes something in no
+  more minutes than that.
+- When my compressor stops, it stays off for its rest time.
+- At the comfort limit or above, my unit does what my own thermostat would have it do. A small or
+  resting unit can still let the air pass the limit.
 
-**Checked on every run:** the curve that the chosen schedule was ranked by is the one that it gives
-when it's simulated from midnight.
+**For the plan** (`plan` in src/planner.stet):
 
-**Only tested:** that the two faster loops follow the plain rule, and so keep its promises; that the
-chosen schedule's load, over the whole day and every house, is the sum of the running units' watts;
-that the final run holds each group for just its order's minutes; that the other curves, including
-"No control", are right for their schedules; that the estimates never hide a best choice; that each
-house is in exactly one of the schedule's groups, under its own type's agreement; the heat flow and
-the rate of opting out; reading the scenario; and printing the report. src/plain.tests has the slow
-versions that the fast code is compared with. The search can't try every schedule, so a lower peak
-may exist. It finds the best of all in small tests.
+- In every schedule that's tried, each house is in exactly one group, under its own type's
+  agreement. Every hold is inside the program's window, and ends by 23:00.
+- Each of those schedules' loads, in every minute of the day, is exactly the sum of the whole watts
+  of the running units, over all of the scenario's houses. So is the load of the chosen schedule's
+  final run.
+- "No control" is that sum with nobody held. "All released at" gives every group the same release,
+  after as long a hold as its agreement and the window allow. Both are among the schedules tried.
+- The chosen schedule has the lowest peak of those tried, over all 1,440 minutes, so no minute of it
+  is above the peak of "No control".
+
+Those sums are of houses that each follow the plain rule alone, which are the same runs that the
+promises are about. So the proofs go through the lanes, the states kept from midnight, the fan with
+its own forms of opting out and the comfort limit, and the packed curves. The final run's lanes end
+the day in exactly those houses' states. The lemmas are in src/proofs/.
+
+**Where the proofs stop.** They begin with each minute's weather and each house as it's drawn, and
+end with the plan, before it's printed. They take `house.step` as the model of a house, and assume
+the claims of Stet's own libraries. They're about runs that finish, and don't rule out a panic.
+
+**Checked on every run,** where a failure is a panic: that the groups which are joined into a larger
+one make up exactly its houses, and that no hold begins or ends before the one ahead of it. The
+chosen curve is also compared with the final run's, though they're proved to be the same.
+
+**Only tested:** reading the scenario; turning its days into minutes of weather, and its types into
+buildings and thermostats; the heat flow, and when occupants opt out; which release "All released
+at" uses; the numbers of opt-outs and of schedules, each size's lowest peak and the longest control;
+and printing, where a test reads the printed schedule back and simulates it. The search is only
+tested too, including that its estimates never hide a best choice. A slip there could leave a better
+schedule untried, but couldn't misstate a load. It can't try every schedule anyway, so a lower peak
+may exist, though it finds the best of all in small tests. src/plain.tests has the slow versions
+that tests compare with.
