@@ -105,7 +105,9 @@ the day in exactly those houses' states. The lemmas are in src/proofs/.
 
 **Where the proofs stop.** They begin with each minute's weather and each house as it's drawn, and
 end with the plan, before it's printed. They take `house.step` as the model of a house, and assume
-the claims of Stet's own libraries. They're about runs that finish, and don't rule out a panic.
+the claims of Stet's own libraries. They're about runs that finish, and don't rule out a panic. The
+prover also assumes that the two closures given to `Curves.add_block` return. Each only calls a
+function that's proved never to panic, `gather` or `Curves.read`.
 
 **Checked on every run,** where a failure is a panic: that the groups which are joined into a larger
 one make up exactly its houses, and that no hold begins or ends before the one ahead of it. The

@@ -142,6 +142,7 @@ inline fn field_of(choice: Size, per_word: PerWord) -> Field {
 }
 
 inline fn Curves.read(self, block: Block, field: Field) -> Pack {
+  claim never panics
   claim every choice in 0..@choices {
     if field == field_of(choice, @per_word) {
       every k in 0..span { result[k] == @count(choice, block * span + k) }
