@@ -94,6 +94,16 @@ test "each kind of mistake has its exit code" with scenarios {
   })
 }
 
+test "two types of house can't share a name" with scenarios {
+  with_tool(() => {
+    expect run_command("", input: samples.street_json().replace("apartment", "1970s ranch"))
+      == CommandResult {
+        exit_code: 1,
+        stderr: "rebound: \"houses\": each type needs its own name, for the schedule to tell them apart\n",
+      }
+  })
+}
+
 test "a reader that goes away ends the tool with 141" with scenarios {
   with_tool(() => {
     process = start_command("in.json")
