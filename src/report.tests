@@ -1,3 +1,5 @@
+import json
+import random
 import ./group
 import ./ranking { Candidate }
 import ./samples
@@ -75,6 +77,43 @@ test "a day with no load has an empty schedule and an empty chart" {
   report = text(given, plan)
   expect report.contains("That peak comes before earliest_raise")
   expect report.contains("Control no houses") and report.ends_with("23:30  0 W\n")
+}
+
+// The names on each line look the same in a terminal, and unlike those on any other line.
+const look_alikes: List<List<Text>> = [
+  ["ranch", "ranch ", "ranch\u{a0}", "ran\u{200b}ch", "\u{200e}ranch"],
+  ["ranch 2", "ranch\u{a0}2", "ranch \u{200b}2"],
+  ["ranch2"],
+  ["ranch\t2", "ranch\n2", "ranch\u{202e}2", "ranch\u{fffd}2"],
+  ["caf\u{e9}", "cafe\u{301}"],
+  ["cafe"],
+  ["", " ", "\u{200b}"],
+]
+
+test "a schedule is printed just when its reader could tell every type from the others" (
+  seed: u32,
+) {
+  var rng = random.new(seed), input = samples.street_json(), looks = Set<Int>()
+  for kind in samples.street().houses {
+    look = rng.below(look_alikes.size)
+    name = look_alikes[look][rng.below(look_alikes[look].size)]
+    input = input.replace("\"{kind.name}\"", json.encode(name))
+    looks.add(look)
+  }
+
+  given = scenario.parse(input) catch _ {
+    expect looks.size < 3
+    return
+  }
+
+  // The first houses of each type get the same order, so only the name tells their rows apart.
+  var plan = sample_plan(given)
+  plan.chosen.orders = group.divide(given.houses, 2)
+    .filter(members => members.first == 0)
+    .map(members => schedule.hold_until(members, given.program, 14 * 60))
+  rows = orders(given, plan).lines().filter(row => row.starts_with("13:00")).map(row => "{row}")
+  expect rows.size == 3 and Set.of(rows).size == 3
+  expect looks.size == 3
 }
 
 test "the CSV has a row for every minute" {
