@@ -39,5 +39,7 @@
 - The same scenario and seed give the same output, on any number of cores.
 - A scenario is refused if it has an unknown field, a number outside its range in src/scenario.stet,
   or air or walls with a time constant under three minutes.
+- It's refused if two types of house have the same name, leaving aside case, spacing and characters
+  that don't print, since the schedule says whom an order is for by that name.
 - It's also refused if it has over 100,000 pairs of a smallest group and a release time, counting
   "left alone" as one, since that many load curves take up to 0.7 GB.

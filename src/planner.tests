@@ -56,11 +56,12 @@ test "every plan keeps the rules" (seed: u32, kinds: [Kind; 2], smallest_group: 
   var given = samples.street()
   given.program.smallest_group = smallest_group * scale
   given.program.step_minutes = 120
-  given.houses = kinds.map(kind => HouseType {
+  given.houses = List.filled_by(kinds.size, at => HouseType {
     ..samples.ranch(),
-    count: kind.count * scale,
-    agreed_minutes: kind.agreed,
-    opt_out_percent: kind.opt_out,
+    name: "type {at}",
+    count: kinds[at].count * scale,
+    agreed_minutes: kinds[at].agreed,
+    opt_out_percent: kinds[at].opt_out,
   })
 
   made = plan(Fleet(given, seed))
@@ -121,12 +122,13 @@ test "every curve that's tried is right, in any window" (
     step_minutes: (23 * 60 - opening).ceil_div(3),
   }
 
-  given.houses = kinds.map(kind => HouseType {
+  given.houses = List.filled_by(kinds.size, at => HouseType {
     ..samples.ranch(),
-    count: kind.count,
-    agreed_minutes: kind.agreed,
-    rest_minutes: kind.rest,
-    opt_out_percent: kind.opt_out,
+    name: "type {at}",
+    count: kinds[at].count,
+    agreed_minutes: kinds[at].agreed,
+    rest_minutes: kinds[at].rest,
+    opt_out_percent: kinds[at].opt_out,
   })
 
   houses = Fleet(given, seed)

@@ -1,6 +1,7 @@
 // What a forecaster supplies: the weather, the mix of houses and the program's limits. Every number
 // is checked here, as it's read. Temperatures are in degrees Fahrenheit, and heat is in watts.
 import json { Json }
+import unicode
 import ./day { Time }
 
 pub const max_unit_watts = 50_000
@@ -76,7 +77,22 @@ pub fn Program.raise_from(self, on_at: F64) -> F64 {
 }
 
 pub type WeatherDays = List<WeatherDay> where it.size > 0, "needs at least one day"
-pub type HouseTypes = List<HouseType> where it.size > 0, "needs at least one type of house"
+
+pub type HouseTypes = List<HouseType>
+  where it.size > 0, "needs at least one type of house",
+    Set.of(it.map(kind => name_as_read(kind.name))).size == it.size,
+    "each type needs its own name, for the schedule to tell them apart"
+
+// What's left of a name for someone who reads it in the schedule's table, where case, spacing and
+// invisible characters don't count.
+fn name_as_read(name: Text) -> Text {
+  var visible = ""
+  for character in unicode.format_table([[name]], [:left]).chars {
+    if not unicode.is_default_ignorable(character) { visible.push_char(character) }
+  }
+
+  unicode.name_key(unicode.words(visible).join(" "))
+}
 
 pub data Scenario { weather: WeatherDays, houses: HouseTypes, program: Program }
   where fits_in_memory(houses, program),
