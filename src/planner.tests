@@ -30,6 +30,17 @@ test "a staggered plan beats doing nothing, where a release all at once makes th
   expect Set.of(made.chosen.orders.map(order => order.release_at)).size > 2
 }
 
+test "the lowest peak is printed, even if the search had moved on from it" {
+  var given = samples.street()
+  for at, count in [60, 30, 30] { given.houses[at].count = count }
+  given.program.smallest_group = 30
+  given.program.earliest_raise = day.Time { minute: 11 * 60 }
+  given.program.step_minutes = 30
+
+  // No schedule is lower. The search passes through this one, but never settles below 312,400.
+  expect load.peak(plan(Fleet(given, 4)).outcome.load) == 311_000
+}
+
 test "nobody is held if it can't help" {
   var given = samples.street()
   match each(0..4) {
