@@ -1,4 +1,5 @@
 // Slow and obvious versions of the tuned code, for tests to compare it with.
+import random
 import ./counts { Counts }
 import ./curves { Curves }
 import ./fleet { Fleet }
@@ -64,13 +65,42 @@ pub fn excess(others: [Int], own: [Int], level: Int) -> F64 {
   sums.sum()
 }
 
-// Settles a schedule by working out the cost of every choice, over the whole day.
-pub fn settle(menus: [Menu], take start: List<Size>) -> List<Size> {
-  var picks = start
+// Every schedule that a search has been at, in order.
+pub type Trail = List<List<Size>>
+
+pub fn end_of(trail: Trail) -> List<Size> { trail[trail.size - 1] }
+
+pub fn search(menus: [Menu], number: Int, shakes: Size) -> Trail {
+  var rng = random.stream(0, number), trail: Trail = [List.filled(menus.size, 0)]
+  if number > 0 { shake(menus, menus.size, edit rng, edit trail) }
+  settle(menus, edit trail)
+  var best = end_of(trail)
+  for _ in 0..shakes {
+    trail.push(best)
+    shake(menus, 3, edit rng, edit trail)
+    settle(menus, edit trail)
+    settled = end_of(trail)
+    if load.peak(total_of(menus, settled)) < load.peak(total_of(menus, best)) { best = settled }
+  }
+
+  trail
+}
+
+fn shake(menus: [Menu], moves: Size, edit rng: random.Rng, edit trail: Trail) {
+  var picks = end_of(trail)
+  for _ in 0..moves {
+    at = rng.below(menus.size)
+    picks[at] = rng.below(menus[at].curves.choices)
+    trail.push(picks)
+  }
+}
+
+// Settles the trail's last schedule by working out the cost of every choice, over the whole day.
+pub fn settle(menus: [Menu], edit trail: Trail) {
   for depth in [200, 60, 20, 6] {
-    peak = load.peak(total_of(menus, picks))
+    peak = load.peak(total_of(menus, end_of(trail)))
     level = peak - peak * depth / 1000
-    make_passes(menus, edit picks, (_, loads, others, current) => {
+    make_passes(menus, edit trail, (_, loads, others, current) => {
       costs = loads.map(own => excess(others, own, level))
       var best = current
       for at, cost in costs {
@@ -81,7 +111,7 @@ pub fn settle(menus: [Menu], take start: List<Size>) -> List<Size> {
     })
   }
 
-  make_passes(menus, edit picks, (offered, loads, others, _) => {
+  make_passes(menus, edit trail, (offered, loads, others, _) => {
     costs = List.filled_by(loads.size, pick => {
       var total = copy others
       load.add(edit total, loads[pick])
@@ -90,23 +120,23 @@ pub fn settle(menus: [Menu], take start: List<Size>) -> List<Size> {
 
     costs.find_min_by(cost => cost) else panic("a menu has a choice")
   })
-
-  picks
 }
 
 fn make_passes(
   menus: [Menu],
-  edit picks: List<Size>,
+  edit trail: Trail,
   choose: fn(Menu, [Load], Load, Size) -> Size,
 ) {
   loads =
     menus.map(offered => List.filled_by(offered.curves.choices, at => load_of(offered.curves, at)))
+  var picks = end_of(trail)
   for _ in 0..10 {
     before = copy picks
     for at, offered in menus {
       var others = total_of(menus, picks)
       for minute, watts in loads[at][picks[at]] { others[minute] -= watts }
       picks[at] = choose(offered, loads[at], others, picks[at])
+      trail.push(picks)
     }
 
     if picks == before { return }

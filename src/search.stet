@@ -25,16 +25,17 @@ const max_passes = 10
 const shakes_times_groups = 300
 
 pub fn propose(menus: [Menu]) -> List<Picks> {
-  parallel.filled_by(searches, number => search(menus, number)).flatten()
+  shakes = shakes_times_groups / menus.size
+  parallel.filled_by(searches, number => search(menus, number, shakes)).flatten()
 }
 
 // Settles a schedule, and then keeps moving a few groups at random and settling it again.
-fn search(menus: [Menu], number: Int) -> List<Picks> {
+fn search(menus: [Menu], number: Int, shakes: Size) -> List<Picks> {
   var rng = random.stream(0, number), best = Draft(menus), screen = Screen()
   if number > 0 { best.shake(menus, menus.size, edit rng) }
   best.settle(menus, edit screen)
   var proposals: List<Picks> = [best.picks]
-  for _ in 0..shakes_times_groups / menus.size {
+  for _ in 0..shakes {
     var draft = copy best
     draft.shake(menus, 3, edit rng)
     draft.settle(menus, edit screen)

@@ -76,8 +76,31 @@ test "a draft settles just as it does when every choice is costed exactly" (seed
   menus = any_menus(edit rng)
   var draft = Draft(menus)
   draft.shake(menus, 3, edit rng)
-  expected = plain.settle(menus, draft.picks)
+  var trail: plain.Trail = [draft.picks]
+  plain.settle(menus, edit trail)
+  expected = plain.end_of(trail)
   draft.settle(menus, edit screen)
   expect draft.picks == expected
   expect draft.total == plain.total_of(menus, expected)
+}
+
+// The lowest peak of any of the schedules, and the fewest house-minutes that give it.
+fn best_of(menus: [Menu], schedules: [Picks]) -> (Int, Int)? {
+  Set.of(schedules)
+    .map(picks => {
+      var minutes = 0
+      for at, pick in picks {
+        minutes += menus[at].group.size * menus[at].order(pick).minutes()
+      }
+
+      (total_peak(menus, picks), minutes)
+    })
+    .min()
+}
+
+test "a search proposes the best schedule that it has ever been at" (seed: u32) {
+  var rng = random.new(seed)
+  (menus, number, shakes) = (any_menus(edit rng), rng.below(searches), rng.below(3))
+  expect best_of(menus, search(menus, number, shakes))
+    == best_of(menus, plain.search(menus, number, shakes))
 }
