@@ -28,6 +28,9 @@
 - A group never mixes types of house. Houses are numbered from 1 within their type, and a type's last
   group has what's left over.
 - A group is raised at most once, and may be left alone. It then isn't listed in the schedule.
+- Every schedule that the search moves to counts as tried, even if it then moves on. The report's
+  "schedules" column only counts those that are ranked: the unstaggered ones, those that a search
+  settles on, and the best that it passed.
 - Of schedules with the same peak, the one that asks for fewer house-minutes wins, and then the one
   with fewer groups. So if nothing lowers the peak, nobody is controlled.
 - The window has to end by 23:00, so that no schedule can hide its rebound after midnight.

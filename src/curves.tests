@@ -70,7 +70,7 @@ test "a move's total, peak and excess agree with plain sums" (seed: u32, level: 
     if costs.all(other => cost <= other) { expect screen.contenders.has(at) }
   }
 
-  offered.apply_move(edit total, current, choice)
+  expect offered.apply_move(edit total, current, choice) == moved.max()
   expect total == moved
 }
 

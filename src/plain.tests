@@ -122,11 +122,7 @@ pub fn settle(menus: [Menu], edit trail: Trail) {
   })
 }
 
-fn make_passes(
-  menus: [Menu],
-  edit trail: Trail,
-  choose: fn(Menu, [Load], Load, Size) -> Size,
-) {
+fn make_passes(menus: [Menu], edit trail: Trail, choose: fn(Menu, [Load], Load, Size) -> Size) {
   loads =
     menus.map(offered => List.filled_by(offered.curves.choices, at => load_of(offered.curves, at)))
   var picks = end_of(trail)

@@ -29,35 +29,57 @@ pub fn propose(menus: [Menu]) -> List<Picks> {
   parallel.filled_by(searches, number => search(menus, number, shakes)).flatten()
 }
 
-// Settles a schedule, and then keeps moving a few groups at random and settling it again.
+// Settles a schedule, and then keeps moving a few groups at random and settling it again. Shaving
+// can raise the peak, so it also proposes the best schedule that it passed on the way.
 fn search(menus: [Menu], number: Int, shakes: Size) -> List<Picks> {
   var rng = random.stream(0, number), best = Draft(menus), screen = Screen()
   if number > 0 { best.shake(menus, menus.size, edit rng) }
   best.settle(menus, edit screen)
-  var proposals: List<Picks> = [best.picks]
+  var proposals: List<Picks> = [best.picks], lowest = best.lowest
   for _ in 0..shakes {
     var draft = copy best
     draft.shake(menus, 3, edit rng)
     draft.settle(menus, edit screen)
     proposals.push(draft.picks)
+    if draft.lowest.cost < lowest.cost { lowest = draft.lowest }
     if load.peak(draft.total) < load.peak(best.total) { best = draft }
   }
 
+  proposals.push(lowest.picks)
   proposals
 }
 
-type Draft { picks: Picks, total: Load }
+// The cost is the peak and then the house-minutes, as in `ranking.best`.
+data Visit { picks: Picks, cost: (Int, Int) }
+
+type Draft {
+  picks: Picks,
+  total: Load,
+  house_minutes: Int = 0,
+  lowest: Visit,           // The best schedule that this draft has been.
+  moved: List<Size> = [],  // The groups that have moved since, so that only their picks are copied.
+}
 
 // A draft begins with every group left alone.
 fn Draft.new(menus: [Menu]) -> Draft {
   var total = load.zero()
   for offered in menus { offered.curves.add_to(edit total, 0) }
-  Draft { picks: List.filled(menus.size, 0), total }
+  picks: Picks = List.filled(menus.size, 0)
+  Draft { picks, total, lowest: Visit { picks, cost: (load.peak(total), 0) } }
 }
 
 fn Draft.move(edit self, menus: [Menu], at: Size, pick: Size) {
-  menus[at].curves.apply_move(edit @total, @picks[at], pick)
+  (offered, current) = (menus[at], @picks[at])
+  peak = offered.curves.apply_move(edit @total, current, pick)
+  longer_by = offered.order(pick).minutes() - offered.order(current).minutes()
+  @house_minutes += offered.group.size * longer_by
   @picks[at] = pick
+  @moved.push(at)
+  if (peak, @house_minutes) < @lowest.cost {
+    @lowest.cost = (peak, @house_minutes)
+    for changed in @moved { @lowest.picks[changed] = @picks[changed] }
+    @moved.clear()
+  }
 }
 
 fn Draft.shake(edit self, menus: [Menu], moves: Size, edit rng: random.Rng) {

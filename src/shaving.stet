@@ -1,13 +1,18 @@
 // What moving a group from its current choice to another would do to the total load.
 part of curves
 
-pub simd fn Curves.apply_move(self, edit total: Load, current: Size, choice: Size) {
+// Returns the day's highest load after the move.
+pub simd fn Curves.apply_move(self, edit total: Load, current: Size, choice: Size) -> Int {
   simd512.enable()
   (from, to) = (field_of(current, @per_word), field_of(choice, @per_word))
+  var peaks = [0; span]
   for block in 0..blocks {
     watts = @after_move(total, block, from, to)
     for k in 0..span { total[block * span + k] = watts[k] }
+    for k in 0..span { peaks[k] = max(peaks[k], watts[k]) }
   }
+
+  peaks.max() else panic("a block has minutes")
 }
 
 // The day's highest load after the move.
