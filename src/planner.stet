@@ -37,6 +37,9 @@ pub fn plan(houses: Fleet) -> Plan {
   claim is_load_of(result.outcome.load, houses, result.chosen.orders)
   claim every other in result.tried { load.peak(result.outcome.load) <= load.peak(other.load) }
 
+  // The report's table of group sizes never shows a peak that's lower than the plan's.
+  claim every row in result.tallies { load.peak(result.outcome.load) <= row.lowest_peak }
+
   // "No control" is the load with no orders at all.
   claim is_load_of(result.usual, houses, [])
 
@@ -129,6 +132,8 @@ fn tally(
   unstaggered: [Candidate],
   staggered: [Candidate],
 ) -> Tally {
+  claim any other in unstaggered + staggered { load.peak(other.load) == result.lowest_peak }
+
   var peaks = unstaggered.map(candidate => load.peak(candidate.load))
   for candidate in staggered {
     if candidate.group_size == size { peaks.push(load.peak(candidate.load)) }
