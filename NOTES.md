@@ -1,6 +1,12 @@
 # Notes
 
 ## Open questions about the spec
+- **Should a rebound after midnight count?** The spec ranks by the peak over the day, so nothing
+  after 23:59 is simulated. But units that were released together go on cycling together, and after
+  a late window they can pass the printed peak. With the example's weather six hours later, a window
+  of 17:00 to 23:00 and 30-minute rests, the plan's peak is 23.4 MW, and the load reaches 23.8 MW
+  after midnight (22.7 MW with no control). Some evening scenarios pass it by 10%, or pass the peak
+  of "No control". The alternative is to rank some hours of the next day too, which needs its weather.
 - **Is the "expected load curve" one forecast, or an average of many?** An average wouldn't be a sum
   of whole watts, so it's one forecast. The houses and their occupants are drawn once from a seed,
   and every schedule meets the same ones.
@@ -33,7 +39,7 @@
   settles on, and the best that it passed.
 - Of schedules with the same peak, the one that asks for fewer house-minutes wins, and then the one
   with fewer groups. So if nothing lowers the peak, nobody is controlled.
-- The window has to end by 23:00, so that no schedule can hide its rebound after midnight.
+- The window has to end by 23:00, which leaves an hour of the day for the surge after a release.
 - "All released at" is only for comparison. It uses the first release time that's at least an hour
   after the usual peak, or else the latest.
 - Occupants only opt out while they're controlled and warmer than their own thermostat allows.

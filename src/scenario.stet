@@ -7,7 +7,7 @@ import ./day { Time }
 pub const max_unit_watts = 50_000
 pub const max_houses_of_a_type = 10_000_000
 
-// A later release could push its rebound past midnight, where the day's peak wouldn't count it.
+// A later release could push its first surge past midnight, where the day's peak wouldn't count it.
 pub const last_release = 23 * 60
 
 pub type Outdoor = F64 where -60.0 <= it <= 160.0, "must be -60 to 160"
@@ -67,7 +67,7 @@ pub data Program {
   where earliest_raise.minute < latest_release.minute,
     "earliest_raise must be before latest_release",
     latest_release.minute <= last_release,
-    "latest_release must be 23:00 or earlier, so that the rebound falls within the day"
+    "latest_release must be 23:00 or earlier, to leave an hour of the day for the rebound"
 
 // Returns how far to raise a thermostat that usually starts its unit at `on_at`.
 pub fn Program.raise_from(self, on_at: F64) -> F64 {

@@ -25,7 +25,7 @@ test refusal {
   "1500", "2"                   => `"houses[2]": wall_wh_per_f is too small to simulate a minute at a time`
   "11:00", "1pm"                => `"program.earliest_raise": must be a time from 00:00 to 23:59`
   "11:00", "21:00"              => `"program": earliest_raise must be before latest_release`
-  "21:00", "23:01"              => `"program": latest_release must be 23:00 or earlier, so that the rebound falls within the day`
+  "21:00", "23:01"              => `"program": latest_release must be 23:00 or earlier, to leave an hour of the day for the rebound`
   "21:00", "23:00"              => "accepted"
 }
 
