@@ -16,10 +16,21 @@
   the walls, with no house controlled.
 - **When are thermostats raised?** The spec only has the command choose group sizes and release
   times. A group is raised as long before its release as its houses agreed to, but never before the
-  program's window opens. So staggered releases have staggered starts too.
+  program's window opens. So staggered releases have staggered starts too, but houses that agree to
+  most of the window all start together, and get a worse plan. The example's peak is 20.0 MW if
+  everyone agrees to 240 minutes, and 24.7 MW if they agree to 600, though the first schedule would
+  still be allowed. The alternative is to try shorter holds too, with a run for each length.
+- **Must the air stay under the comfort limit?** Only the thermostat is kept under it. A unit that
+  stops at its raised setting still takes its whole rest, so with long rests the program does push
+  houses past the limit. In the example, with a limit of 82 °F, the warmest house reaches 82.1 °F.
+  With 30-minute rests it reaches 85.4 °F, and 2,407 houses pass 82.5 °F, against 11 with no control.
+  The alternative is a smaller raise for types that would get too warm in a rest.
 - **Is the "lowest peak" the lowest of all schedules?** There are too many to try, so it's the lowest
-  of those that a search tries. It's fitted to one draw of the houses, so a real day's peak would
-  probably be a little higher.
+  of those that a search tries.
+- **Should the printed peak allow for other houses than those drawn?** The schedule is fitted to one
+  draw, so the printed cut is too hopeful, and more so in a small fleet. On other draws, the
+  example's 18% is about 17%, but for 100 of its houses in groups of one, 23% is about 13%. The
+  alternative is to print the chosen schedule's load on a second draw as well.
 
 ## Rules that must always hold
 1. Once I opt out, the program leaves my thermostat alone.

@@ -28,9 +28,9 @@ Part of that plan:
     16:00  20,729,700 W  #################################      |               x
 
 It exits with 1 for a mistake in the scenario, 2 for a wrong option or a file that can't be read,
-and 3 if output was lost. On four cores with AVX-512, the example takes about a tenth of a second,
-and the 300,000 houses of examples/city.json take about 0.6 seconds and 42 MB. slow/ has scripts
-for that and for larger scenarios.
+and 3 if output was lost, or 141 if that's because a pipe was closed. On four cores with AVX-512,
+the example takes about a tenth of a second, and the 300,000 houses of examples/city.json take about
+0.6 seconds and 42 MB. slow/ has scripts for that and for larger scenarios.
 
 ## The scenario
 A JSON file, like examples/austin.json, whose figures are made up. Temperatures are in °F.
@@ -42,7 +42,7 @@ day is planned, and any before it heat the walls.
 
 | Field | Meaning |
 |-|-|
-| `name`, `count` | What the schedule calls the type, and how many houses it has |
+| `name`, `count` | What the schedule calls the type, which no other may share, and how many houses it has |
 | `unit_watts`, `cooling_w` | The whole watts that a running unit draws, and the heat that it removes |
 | `thermostat_f` | The occupants' setting. Each house's is within `thermostat_spread_f` (2) of it |
 | `deadband_f` (1.5) | The gap between where the unit stops and where it starts |
@@ -72,8 +72,9 @@ under every release time at once (src/fan.stet), so that any schedule's load is 
 (src/menu.stet), which are kept as packed counts of running units (src/curves.stet).
 
 A search moves one group's release at a time (src/search.stet). It estimates every choice in single
-precision, and costs exactly those that are too close to call (src/shaving.stet). The best of its
-proposals is run again from midnight, with the plain rule for its held minutes (src/planner.stet).
+precision, and costs exactly those that are too close to call (src/shaving.stet). It proposes the
+schedules that it settles on, and the best that it passed on the way. The best proposal is run again
+from midnight, with the plain rule for its held minutes (src/planner.stet).
 
 ## What's proved
 **For each household** (src/promises.stet), from the first minute of weather to the end of the
@@ -84,19 +85,21 @@ planned day, and so across midnight, a raise and a release:
   more minutes than that.
 - When my compressor stops, it stays off for its rest time.
 - At the comfort limit or above, my unit does what my own thermostat would have it do. A small or
-  resting unit can still let the air pass the limit.
+  resting unit can still let the air pass the limit, and a raise makes that likelier.
 
-**For the plan** (`plan` in src/planner.stet):
+**For the plan** (`plan` in src/planner.stet), which ranks the search's proposals and the schedules
+with no staggering:
 
-- In every schedule that's tried, each house is in exactly one group, under its own type's
+- In every schedule that's ranked, each house is in exactly one group, under its own type's
   agreement. Every hold is inside the program's window, and ends by 23:00.
 - Each of those schedules' loads, in every minute of the day, is exactly the sum of the whole watts
   of the running units, over all of the scenario's houses. So is the load of the chosen schedule's
   final run.
 - "No control" is that sum with nobody held. "All released at" gives every group the same release,
-  after as long a hold as its agreement and the window allow. Both are among the schedules tried.
-- The chosen schedule has the lowest peak of those tried, over all 1,440 minutes, so no minute of it
-  is above the peak of "No control".
+  after as long a hold as its agreement and the window allow. Both are among those ranked.
+- The chosen schedule has the lowest peak of those ranked, over all 1,440 minutes, so no minute of
+  it is above the peak of "No control". No group size's lowest peak is below it. Nothing is said of
+  the load after midnight.
 
 Those sums are of houses that each follow the plain rule alone, which are the same runs that the
 promises are about. So the proofs go through the lanes, the states kept from midnight, the fan with
@@ -117,7 +120,8 @@ chosen curve is also compared with the final run's, though they're proved to be 
 buildings and thermostats; the heat flow, and when occupants opt out; which release "All released
 at" uses; the numbers of opt-outs and of schedules, each size's lowest peak and the longest control;
 and printing, where a test reads the printed schedule back and simulates it. The search is only
-tested too, including that its estimates never hide a best choice. A slip there could leave a better
-schedule untried, but couldn't misstate a load. It can't try every schedule anyway, so a lower peak
-may exist, though it finds the best of all in small tests. src/plain.tests has the slow versions
-that tests compare with.
+tested too, including that its estimates never hide a best choice, and that the best schedule it
+passes is among those ranked. A slip there could miss a better schedule, but couldn't misstate a
+load. It can't try every schedule anyway, so a lower peak may exist. With three or four groups, it
+found the best of all in 146 of 150 trials, and was at most about 2% above it. src/plain.tests has
+the slow versions that tests compare with.
