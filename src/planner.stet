@@ -83,10 +83,15 @@ pub fn plan(houses: Fleet) -> Plan {
 
   // The two loads are the same, so this panic could only catch a fault in the compiler or the
   // processor.
-  prove outcome.load == chosen.load
+  prove outcome.load == chosen.load by { a_schedule_has_one_load(chosen, outcome.load, houses) }
   if outcome.load != chosen.load { panic("a schedule's load is the sum of its groups' loads") }
 
   Plan { usual, together, tried, tallies, chosen, outcome }
+}
+
+proof fn a_schedule_has_one_load(candidate: Candidate, curve: Load, houses: Fleet) {
+  require is_honest(candidate, houses), is_load_of(curve, houses, candidate.orders)
+  claim curve == candidate.load
 }
 
 // Every group gets the same one of its possible orders.
