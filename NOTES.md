@@ -6,7 +6,8 @@
   a late window they can pass the printed peak. With the example's weather six hours later, a window
   of 17:00 to 23:00 and 30-minute rests, the plan's peak is 23.4 MW, and the load reaches 23.8 MW
   after midnight (22.7 MW with no control). Some evening scenarios pass it by 10%, or pass the peak
-  of "No control". The alternative is to rank some hours of the next day too, which needs its weather.
+  of "No control". The alternative is to rank some hours of the next day too, which needs its
+  weather.
 - **Is the "expected load curve" one forecast, or an average of many?** An average wouldn't be a sum
   of whole watts, so it's one forecast. The houses and their occupants are drawn once from a seed,
   and every schedule meets the same ones.
@@ -23,10 +24,10 @@
 - **Must the air stay under the comfort limit?** Only the thermostat is kept under it. A unit that
   stops at its raised setting still takes its whole rest, so with long rests the program does push
   houses past the limit. In the example, with a limit of 82 °F, the warmest house reaches 82.1 °F.
-  With 30-minute rests it reaches 85.4 °F, and 2,407 houses pass 82.5 °F, against 11 with no control.
-  The alternative is a smaller raise for types that would get too warm in a rest.
-- **Is the "lowest peak" the lowest of all schedules?** There are too many to try, so it's the lowest
-  of those that a search tries.
+  With 30-minute rests it reaches 85.4 °F, and 2,407 houses pass 82.5 °F, against 11 with no
+  control. The alternative is a smaller raise for types that would get too warm in a rest.
+- **Is the "lowest peak" the lowest of all schedules?** There are too many to try, so it's the
+  lowest of those that a search tries.
 - **Should the printed peak allow for other houses than those drawn?** The schedule is fitted to one
   draw, so the printed cut is too hopeful, and more so in a small fleet. On other draws, the
   example's 18% is about 17%, but for 100 of its houses in groups of one, 23% is about 13%. The
@@ -42,8 +43,8 @@
 6. While my house is at the comfort limit or above, my own thermostat setting applies.
 
 ## Other rules
-- A group never mixes types of house. Houses are numbered from 1 within their type, and a type's last
-  group has what's left over.
+- A group never mixes types of house. Houses are numbered from 1 within their type, and a type's
+  last group has what's left over.
 - A group is raised at most once, and may be left alone. It then isn't listed in the schedule.
 - Every schedule that the search moves to counts as tried, even if it then moves on. The report's
   "schedules" column only counts those that are ranked: the unstaggered ones, those that a search
