@@ -1,37 +1,12 @@
 # Notes
 
 ## Open questions about the spec
-- **Should a rebound after midnight count?** The spec ranks by the peak over the day, so nothing
-  after 23:59 is simulated. But units that were released together go on cycling together, and after
-  a late window they can pass the printed peak. With the example's weather six hours later, a window
-  of 17:00 to 23:00 and 30-minute rests, the plan's peak is 23.4 MW, and the load reaches 23.8 MW
-  after midnight (22.7 MW with no control). Some evening scenarios pass it by 10%, or pass the peak
-  of "No control". The alternative is to rank some hours of the next day too, which needs its
-  weather.
-- **Is the "expected load curve" one forecast, or an average of many?** An average wouldn't be a sum
-  of whole watts, so it's one forecast. The houses and their occupants are drawn once from a seed,
-  and every schedule meets the same ones.
-- **Does "total load" include anything but air conditioners?** The spec says that it's exactly their
-  sum, so the rest of the grid is left out.
-- **Which day of a heat wave is planned?** The last one in the weather. The days before it only heat
-  the walls, with no house controlled.
 - **When are thermostats raised?** The spec only has the command choose group sizes and release
   times. A group is raised as long before its release as its houses agreed to, but never before the
   program's window opens. So staggered releases have staggered starts too, but houses that agree to
   most of the window all start together, and get a worse plan. The example's peak is 20.0 MW if
   everyone agrees to 240 minutes, and 24.7 MW if they agree to 600, though the first schedule would
   still be allowed. The alternative is to try shorter holds too, with a run for each length.
-- **Must the air stay under the comfort limit?** Only the thermostat is kept under it. A unit that
-  stops at its raised setting still takes its whole rest, so with long rests the program does push
-  houses past the limit. In the example, with a limit of 82 °F, the warmest house reaches 82.1 °F.
-  With 30-minute rests it reaches 85.4 °F, and 2,407 houses pass 82.5 °F, against 11 with no
-  control. The alternative is a smaller raise for types that would get too warm in a rest.
-- **Is the "lowest peak" the lowest of all schedules?** There are too many to try, so it's the
-  lowest of those that a search tries.
-- **Should the printed peak allow for other houses than those drawn?** The schedule is fitted to one
-  draw, so the printed cut is too hopeful, and more so in a small fleet. On other draws, the
-  example's 18% is about 17%, but for 100 of its houses in groups of one, 23% is about 13%. The
-  alternative is to print the chosen schedule's load on a second draw as well.
 
 ## Rules that must always hold
 1. Once I opt out, the program leaves my thermostat alone.
@@ -43,6 +18,11 @@
 6. While my house is at the comfort limit or above, my own thermostat setting applies.
 
 ## Other rules
+- The day ends at midnight. Load after that isn't simulated or ranked, and may pass the plan's peak.
+- The comfort limit bounds the thermostat, and not the air.
+- The expected load is one draw of the houses and their occupants, which every schedule meets.
+- The load is air conditioners alone. Only the last day is planned, with no control before it.
+- The lowest peak is the lowest of those tried.
 - A group never mixes types of house. Houses are numbered from 1 within their type, and a type's
   last group has what's left over.
 - A group is raised at most once, and may be left alone. It then isn't listed in the schedule.

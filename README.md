@@ -32,6 +32,17 @@ and 3 if output was lost, or 141 if that's because a pipe was closed. On four co
 the example takes about a tenth of a second, and the 300,000 houses of examples/city.json take about
 0.6 seconds and 42 MB. slow/ has scripts for that and for larger scenarios.
 
+## What the plan doesn't tell you
+- **The day ends at midnight.** Load after that isn't simulated or ranked, so with a late window and
+  a hot night it may pass the printed peak. Some evening scenarios pass it by 10%.
+- **The comfort limit bounds the thermostat, and not the air.** A unit that stops still takes its
+  whole rest. With 30-minute rests, a raise can take a house 3 °F past the limit.
+- **The expected load is one draw of the houses.** The schedule is fitted to that draw, so its cut
+  is a little hopeful, and much more so for a small fleet. On other draws, the example's 18% is
+  about 17%, but for 100 of its houses in groups of one, a cut of 23% was about 13%.
+- **The load is air conditioners alone,** and only the last day is planned.
+- **The lowest peak is the lowest of those tried.** There are too many schedules to try them all.
+
 ## The scenario
 A JSON file, like examples/austin.json, whose figures are made up. Temperatures are in °F.
 
