@@ -14,22 +14,25 @@ import ./fleet { Fleet }
 import ./group { Group }
 import ./house { Hold, no_hold }
 import ./scenario { HouseCount, Program }
-import ./schedule { Order, possible_hold }
+import ./schedule { Limit, Order, possible_hold }
 import ./weather { Weather }
 
 // The choices are numbered as in `schedule.possible_order`, so the first leaves the group alone.
-pub data Menu { group: Group, program: Program, curves: Curves }
+pub data Menu { group: Group, program: Program, limit: Limit, curves: Curves }
 
-pub fn Menu.order(self, pick: Size) -> Order { schedule.possible_order(@group, @program, pick) }
-
-pub spec fn Menu.hold(self, pick: Int) -> Hold {
-  possible_hold(@group.agreed_minutes, @program, pick)
+pub fn Menu.order(self, pick: Size) -> Order {
+  schedule.possible_order(@group, @program, @limit, pick)
 }
 
-// It has room for the curves of the group's choices, under the scenario's program.
-pub spec fn Menu.is_for(self, houses: Fleet) -> Bool {
+pub spec fn Menu.hold(self, pick: Int) -> Hold {
+  possible_hold(min(@group.agreed_minutes, @limit), @program, pick)
+}
+
+// It has room for the curves of the group's choices, under the scenario's program and the limit.
+pub spec fn Menu.is_for(self, houses: Fleet, limit: Limit) -> Bool {
   @group.belongs_to(houses.scenario.houses)
     and identical(@program, houses.scenario.program)
+    and @limit == limit
     and @curves.houses == @group.size
     and @curves.unit_watts == @group.unit_watts
     and @curves.choices == schedule.order_count(@program)
@@ -46,69 +49,69 @@ pub spec fn Menu.counts_below(self, houses: Fleet, end: Int) -> Bool {
   }
 }
 
-pub spec fn Menu.is_right(self, houses: Fleet) -> Bool {
-  @is_for(houses) and @counts_below(houses, @group.first + @group.size)
+pub spec fn Menu.is_right(self, houses: Fleet, limit: Limit) -> Bool {
+  @is_for(houses, limit) and @counts_below(houses, @group.first + @group.size)
 }
 
 // Each house is in the group of exactly one of the menus, and their curves are all right.
-pub spec fn are_right(menus: [Menu], houses: Fleet) -> Bool {
+pub spec fn are_right(menus: [Menu], houses: Fleet, limit: Limit) -> Bool {
   group.is_division(menus.map(offered => offered.group), houses.scenario.houses)
-    and every offered in menus { offered.is_right(houses) }
+    and every offered in menus { offered.is_right(houses, limit) }
 }
 
 // The holds of all the choices but the first.
-fn holds_for(members: Group, program: Program) -> List<Hold> {
+fn holds_for(members: Group, program: Program, limit: Limit) -> List<Hold> {
   claim result.size == schedule.order_count(program) - 1
   claim every at in 0..result.size {
-    result[at] == possible_hold(members.agreed_minutes, program, at + 1)
+    result[at] == possible_hold(min(members.agreed_minutes, limit), program, at + 1)
   }
 
   List.filled_by(schedule.order_count(program) - 1, at => {
-    schedule.possible_order(members, program, at + 1).hold()
+    schedule.possible_order(members, program, limit, at + 1).hold()
   })
 }
 
-fn blank(houses: Fleet, members: Group) -> Menu {
+fn blank(houses: Fleet, limit: Limit, members: Group) -> Menu {
   proved require members.belongs_to(houses.scenario.houses)
-  claim result.group == members and result.is_for(houses)
+  claim result.group == members and result.is_for(houses, limit)
   claim result.counts_below(houses, members.first)
 
   program = houses.scenario.program
-  raises = holds_for(members, program).map(hold => hold.raise_at)
-  Menu { group: members, program, curves: Curves(members, raises) }
+  raises = holds_for(members, program, limit).map(hold => hold.raise_at)
+  Menu { group: members, program, limit, curves: Curves(members, raises) }
 }
 
 // Returns a menu for each of the smallest groups. A large fleet's time is nearly all spent here.
-pub fn simulate_all(houses: Fleet) -> List<Menu> {
-  claim are_right(result, houses)
+pub fn simulate_all(houses: Fleet, limit: Limit) -> List<Menu> {
+  claim are_right(result, houses, limit)
 
   groups = group.divide(houses.scenario.houses, houses.scenario.program.smallest_group)
-  parallel.map(groups, members => simulate(houses, members))
+  parallel.map(groups, members => simulate(houses, limit, members))
 }
 
 // A larger group is split in halves, which the cores can share.
 const max_part = 50 * lanes
 
-fn simulate(houses: Fleet, members: Group) -> Menu {
+fn simulate(houses: Fleet, limit: Limit, members: Group) -> Menu {
   require members.belongs_to(houses.scenario.houses)
-  claim result.group == members and result.is_right(houses)
+  claim result.group == members and result.is_right(houses, limit)
 
-  if members.size <= max_part { return simulate_part(houses, members) }
+  if members.size <= max_part { return simulate_part(houses, limit, members) }
   half = (members.size / 2).round_up(lanes)
   halves = [
     Group { ..members, size: half },
     Group { ..members, first: members.first + half, size: members.size - half },
   ]
 
-  join(houses, members, parallel.map(halves, part => simulate(houses, part)))
+  join(houses, limit, members, parallel.map(halves, part => simulate(houses, limit, part)))
 }
 
-fn simulate_part(houses: Fleet, members: Group) -> Menu {
+fn simulate_part(houses: Fleet, limit: Limit, members: Group) -> Menu {
   proved require members.belongs_to(houses.scenario.houses)
-  claim result.group == members and result.is_right(houses)
+  claim result.group == members and result.is_right(houses, limit)
 
-  running = count_running(houses, members)
-  var made = blank(houses, members)
+  running = count_running(houses, limit, members)
+  var made = blank(houses, limit, members)
   proof curves_can_be_added(houses, made, members.first, members.end())
   made.curves.add_houses(running)
   made
@@ -116,7 +119,7 @@ fn simulate_part(houses: Fleet, members: Group) -> Menu {
 
 // Until a group is raised, its day is the usual one. So that is simulated once, and each order
 // branches off from it, which works because later orders never raise the group earlier.
-fn count_running(houses: Fleet, members: Group) -> Counts {
+fn count_running(houses: Fleet, limit: Limit, members: Group) -> Counts {
   spec program = houses.scenario.program
   require members.size <= fan.max_houses
   proved require members.belongs_to(houses.scenario.houses)
@@ -124,18 +127,18 @@ fn count_running(houses: Fleet, members: Group) -> Counts {
     every minute in 0..minutes_per_day {
       result.count(choice, minute) == houses.running_in(
         members,
-        possible_hold(members.agreed_minutes, program, choice),
+        possible_hold(min(members.agreed_minutes, limit), program, choice),
         minute,
       )
     }
   }
 
-  holds = holds_for(members, houses.scenario.program)
+  holds = holds_for(members, houses.scenario.program, limit)
   opening = holds[0].raise_at
   var branches = Fan(holds, opening, houses.scenario.houses[members.kind].rest_minutes)
   spec layout = branches.layout
   prove every choice in 0..layout.holds.size {
-    layout.holds[choice] == possible_hold(members.agreed_minutes, program, choice)
+    layout.holds[choice] == possible_hold(min(members.agreed_minutes, limit), program, choice)
   }
 
   var morning = List.filled(opening, 0), start: Size = 0
@@ -276,22 +279,22 @@ fn make_up(parts: [Menu], members: Group) -> Bool {
     and every at in 1..parts.size { parts[at].group.first == parts[at - 1].group.end() }
 }
 
-fn join(houses: Fleet, members: Group, parts: [Menu]) -> Menu {
+fn join(houses: Fleet, limit: Limit, members: Group, parts: [Menu]) -> Menu {
   require members.belongs_to(houses.scenario.houses), make_up(parts, members)
-  proved require every part in parts { part.is_right(houses) }
-  claim result.group == members and result.is_right(houses)
+  proved require every part in parts { part.is_right(houses, limit) }
+  claim result.group == members and result.is_right(houses, limit)
 
   prove every at in reverse 0..parts.size { parts[at].group.end() <= members.end() }
-  var whole = blank(houses, members)
+  var whole = blank(houses, limit, members)
   for at, part in parts {
-    invariant whole.group == members and whole.is_for(houses)
+    invariant whole.group == members and whole.is_for(houses, limit)
     invariant at == 0 or parts[at - 1].group.end() >= members.first
     invariant whole.counts_below(
       houses,
       if at == 0 { members.first } else { parts[at - 1].group.end() },
     )
 
-    prove part.is_right(houses)
+    prove part.is_right(houses, limit)
       and part.group.kind == members.kind
       and part.group.agreed_minutes == members.agreed_minutes
     proof curves_can_be_added(houses, whole, part.group.first, part.group.end())
@@ -303,15 +306,20 @@ fn join(houses: Fleet, members: Group, parts: [Menu]) -> Menu {
 
 // Returns the menus for groups of `size`, from those for a size that divides it. Each of those is
 // freed as soon as it's been added, so that the two lists are never both in memory.
-pub fn merge(take smaller: List<Menu>, houses: Fleet, size: HouseCount) -> List<Menu> {
-  proved require every offered in smaller { offered.is_right(houses) }
-  claim are_right(result, houses)
+pub fn merge(
+  take smaller: List<Menu>,
+  houses: Fleet,
+  limit: Limit,
+  size: HouseCount,
+) -> List<Menu> {
+  proved require every offered in smaller { offered.is_right(houses, limit) }
+  claim are_right(result, houses, limit)
 
   groups = group.divide(houses.scenario.houses, size)
   var parts = List<List<Menu>>()
   for part in take smaller {
     invariant every own in parts {
-      every offered in own { offered.is_right(houses) }
+      every offered in own { offered.is_right(houses, limit) }
     }
 
     if part.group.first % size == 0 { parts.push([]) }
@@ -321,7 +329,7 @@ pub fn merge(take smaller: List<Menu>, houses: Fleet, size: HouseCount) -> List<
   menus = parallel.map_parts(
     edit parts,
     List.filled_by(groups.size + 1, at => at),
-    (at, edit own) => { join(houses, groups[at], replace(edit own[0], [])) },
+    (at, edit own) => { join(houses, limit, groups[at], replace(edit own[0], [])) },
   )
 
   prove menus.map(offered => offered.group) == groups

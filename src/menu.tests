@@ -20,7 +20,7 @@ test "each choice has the load that its order gets when it's simulated from midn
   given.program.smallest_group = lanes + 2
   given.program.step_minutes = 100
   houses = Fleet(given, 1)
-  menus = simulate_all(houses)
+  menus = simulate_all(houses, each(120, schedule.no_limit))
   expect menus.map(offered => offered.curves.choices) == [6]
   expect_simulated_loads(houses, menus)
 }
@@ -30,7 +30,9 @@ test "so does each choice for a merged group" {
   given.houses[0].count = 7
   given.program.step_minutes = 240
   houses = Fleet(given, 1)
-  menus = merge(simulate_all(houses), houses, 4)
+  limit: Limit = each(100, schedule.no_limit)
+  menus = merge(simulate_all(houses, limit), houses, limit, 4)
+  expect menus.all(offered => offered.limit == limit)
   expect menus.map(offered => offered.group.size) == [4, 3, 4, 2]
   expect_simulated_loads(houses, menus)
 }
@@ -42,5 +44,5 @@ test "and for a group that's simulated in parts" {
   given.program.smallest_group = max_part + 1
   given.program.step_minutes = 1440
   houses = Fleet(given, 1)
-  expect_simulated_loads(houses, simulate_all(houses))
+  expect_simulated_loads(houses, simulate_all(houses, each(60, schedule.no_limit)))
 }

@@ -7,7 +7,7 @@ import ./load { Load }
 import ./menu { Menu }
 import ./ranking { Candidate }
 import ./scenario { HouseCount, Program, Scenario }
-import ./schedule { Order, is_schedule, possible_hold }
+import ./schedule { Limit, Order, is_schedule, no_limit, possible_hold }
 import ./search { Picks }
 import ./simulation { Outcome, group_watts, is_load_of }
 
@@ -45,32 +45,33 @@ pub fn plan(houses: Fleet) -> Plan {
 
   // "All released at" gives every group the same release, after as long a hold as it may have.
   claim any pick in 1..schedule.order_count(houses.scenario.program) {
-    all_get(result.together.orders, houses.scenario.program, pick)
+    all_get(result.together.orders, houses.scenario.program, no_limit, pick)
   }
 
   // Doing nothing is tried, and so is each release for everyone at once.
   claim every pick in 0..schedule.order_count(houses.scenario.program) {
-    pick < result.tried.size and all_get(result.tried[pick].orders, houses.scenario.program, pick)
+    pick < result.tried.size
+      and all_get(result.tried[pick].orders, houses.scenario.program, no_limit, pick)
   }
 
   // The plan never causes a second peak that's higher than the one it was meant to avoid.
   claim every watts in result.outcome.load { watts <= load.peak(result.usual) }
 
   given = houses.scenario
-  var menus = menu.simulate_all(houses), staggered = List<Candidate>()
+  var menus = menu.simulate_all(houses, no_limit), staggered = List<Candidate>()
   sizes = group_sizes(given)
   for size in sizes {
     invariant every other in staggered { is_honest(other, houses) }
 
-    if size > given.program.smallest_group { menus = menu.merge(menus, houses, size) }
+    if size > given.program.smallest_group { menus = menu.merge(menus, houses, no_limit, size) }
     staggered.append(
-      parallel.map(staggered_picks(menus), picks => assemble(menus, size, picks, houses))
+      parallel.map(staggered_picks(menus), picks => assemble(menus, size, picks, houses, no_limit))
     )
   }
 
   // The unstaggered schedules' loads are the same for any size of group, and the largest would win
   // the tie.
-  var tried = try_unstaggered(houses, menus, sizes[sizes.size - 1])
+  var tried = try_unstaggered(houses, no_limit, menus, sizes[sizes.size - 1])
   usual = copy tried[0].load
   proof simulation.nobody_is_held(usual, houses, tried[0].orders)
   together = copy tried[release_after_peak(tried, usual)]
@@ -95,22 +96,28 @@ proof fn a_schedule_has_one_load(candidate: Candidate, curve: Load, houses: Flee
 }
 
 // Every group gets the same one of its possible orders.
-pub spec fn all_get(orders: [Order], program: Program, pick: Int) -> Bool {
+pub spec fn all_get(orders: [Order], program: Program, limit: Limit, pick: Int) -> Bool {
   every order in orders {
-    order.hold() == possible_hold(order.group.agreed_minutes, program, pick)
+    order.hold() == possible_hold(min(order.group.agreed_minutes, limit), program, pick)
   }
 }
 
 // The first of these leaves every group alone, and the rest have each release in turn.
-fn try_unstaggered(houses: Fleet, menus: [Menu], size: HouseCount) -> List<Candidate> {
-  proved require menu.are_right(menus, houses)
+fn try_unstaggered(
+  houses: Fleet,
+  limit: Limit,
+  menus: [Menu],
+  size: HouseCount,
+) -> List<Candidate> {
+  proved require menu.are_right(menus, houses, limit)
   claim result.size == schedule.order_count(houses.scenario.program)
   claim every pick in 0..result.size {
-    is_honest(result[pick], houses) and all_get(result[pick].orders, houses.scenario.program, pick)
+    is_honest(result[pick], houses)
+      and all_get(result[pick].orders, houses.scenario.program, limit, pick)
   }
 
   parallel.filled_by(schedule.order_count(houses.scenario.program), pick => {
-    assemble(menus, size, all_pick(menus, pick), houses)
+    assemble(menus, size, all_pick(menus, pick), houses, limit)
   })
 }
 
@@ -154,10 +161,16 @@ fn tally(
 
 fn all_pick(menus: [Menu], pick: Size) -> Picks { List.filled(menus.size, pick) }
 
-// Only the claims read the fleet.
-fn assemble(menus: [Menu], group_size: HouseCount, picks: [Size], _houses: Fleet) -> Candidate {
+// Only the claims read the fleet and the limit.
+fn assemble(
+  menus: [Menu],
+  group_size: HouseCount,
+  picks: [Size],
+  _houses: Fleet,
+  _limit: Limit,
+) -> Candidate {
   require picks.size == menus.size
-  claim if menu.are_right(menus, _houses) { is_honest(result, _houses) }
+  claim if menu.are_right(menus, _houses, _limit) { is_honest(result, _houses) }
   claim result.orders.size == menus.size and every at in 0..menus.size {
     result.orders[at].group == menus[at].group
       and result.orders[at].hold() == menus[at].hold(picks[at])
@@ -173,7 +186,7 @@ fn assemble(menus: [Menu], group_size: HouseCount, picks: [Size], _houses: Fleet
         and order.keeps_to(menus[done].program)
     }
 
-    invariant if menu.are_right(menus, _houses) {
+    invariant if menu.are_right(menus, _houses, _limit) {
       every minute in 0..minutes_per_day {
         candidate.load[minute] == candidate.orders.sum(order => group_watts(_houses, order, minute))
       }
@@ -181,19 +194,19 @@ fn assemble(menus: [Menu], group_size: HouseCount, picks: [Size], _houses: Fleet
 
     order = offered.order(picks[at])
     offered.curves.add_to(edit candidate.load, picks[at])
-    prove if menu.are_right(menus, _houses) {
+    prove if menu.are_right(menus, _houses, _limit) {
       every minute in 0..minutes_per_day {
         offered.curves.unit_watts * offered.curves.count(picks[at], minute)
           == group_watts(_houses, order, minute)
       }
     } by {
-      prove offered.is_right(_houses)
+      prove offered.is_right(_houses, _limit)
     }
 
     candidate.orders.push(order)
   }
 
-  proof if menu.are_right(menus, _houses) {
+  proof if menu.are_right(menus, _houses, _limit) {
     simulation.groups_add_up(candidate.load, _houses, candidate.orders)
   }
 

@@ -99,10 +99,12 @@ test "each size's tally counts the unstaggered schedules, and the search's other
   for tally in made.tallies {
     given.program.smallest_group = tally.group_size
     houses = Fleet(given, 1)
-    menus = menu.simulate_all(houses)
+    menus = menu.simulate_all(houses, no_limit)
     var proposals = Set.of(search.propose(menus))
     for pick in 0..5 { proposals.add(all_pick(menus, pick)) }
-    peaks = proposals.map(picks => load.peak(assemble(menus, tally.group_size, picks, houses).load))
+    peaks = proposals.map(
+      picks => load.peak(assemble(menus, tally.group_size, picks, houses, no_limit).load)
+    )
     expect (tally.groups, tally.schedules) == (menus.size, peaks.size)
     expect tally.lowest_peak == peaks.min()
   }
@@ -151,7 +153,7 @@ test "every curve that's tried is right, in any window" (
 
 test "everyone's release is the first that's an hour after the usual peak, or else the latest" {
   houses = Fleet(samples.street(), 1)
-  offered = try_unstaggered(houses, menu.simulate_all(houses), 2)
+  offered = try_unstaggered(houses, no_limit, menu.simulate_all(houses, no_limit), 2)
   (peak, release) = each((0, 14 * 60), (15 * 60, 16 * 60), (15 * 60 + 1, 17 * 60), (1439, 21 * 60))
   var usual = load.zero()
   usual[peak] = 1

@@ -4,6 +4,11 @@ import ./group { Group }
 import ./house { Hold }
 import ./scenario { HouseType, Program }
 
+// The longest that any group is held, whatever it agreed to.
+pub type Limit = Int where 0 <= it <= day.minutes_per_day
+
+pub const no_limit: Limit = day.minutes_per_day
+
 // The group's thermostats are raised from the start of one minute until the start of the other.
 pub type Order {
   pub readonly group: Group,
@@ -17,13 +22,18 @@ pub Order is Equal
 
 pub fn leave_alone(members: Group) -> Order { Order { group: members, raise_at: 0, release_at: 0 } }
 
-// Raises the group as early as its agreement and the program's window allow.
-pub fn hold_until(members: Group, program: Program, release_at: Minute) -> Order {
+// Raises the group as early as its agreement, the limit and the program's window allow.
+pub fn hold_until(
+  members: Group,
+  program: Program,
+  release_at: Minute,
+  limit: Limit = no_limit,
+) -> Order {
   require program.earliest_raise.minute <= release_at <= program.latest_release.minute
   claim result.group == members and result.release_at == release_at
   claim result.raise_at >= program.earliest_raise.minute
 
-  raise_at = max(release_at - members.agreed_minutes, program.earliest_raise.minute)
+  raise_at = max(release_at - min(members.agreed_minutes, limit), program.earliest_raise.minute)
   Order { group: members, raise_at, release_at }
 }
 
@@ -62,24 +72,25 @@ pub fn order_count(program: Program) -> Size {
   1 + window.ceil_div(program.step_minutes)
 }
 
-// The hold of each order that's tried, for houses that agreed to these minutes.
-pub spec fn possible_hold(agreed_minutes: Int, program: Program, pick: Int) -> Hold {
+// The hold of each order that's tried, for houses that may be held for these minutes.
+pub spec fn possible_hold(minutes: Int, program: Program, pick: Int) -> Hold {
   if pick <= 0 or pick >= order_count(program) { return house.no_hold }
   release_at =
     program.latest_release.minute - (order_count(program) - 1 - pick) * program.step_minutes
-  raise_at = max(release_at - max(agreed_minutes, 0), program.earliest_raise.minute)
+  raise_at = max(release_at - max(minutes, 0), program.earliest_raise.minute)
   if release_at < raise_at { return house.no_hold }
   Hold { raise_at, release_at }
 }
 
 // The first order that's tried for a group leaves it alone, and the rest have each release in turn.
 // The releases are counted back from the latest, which is always tried.
-pub fn possible_order(members: Group, program: Program, pick: Size) -> Order {
+pub fn possible_order(members: Group, program: Program, limit: Limit, pick: Size) -> Order {
   require pick < order_count(program)
   claim result.group == members and result.keeps_to(program)
-  claim result.hold() == possible_hold(members.agreed_minutes, program, pick)
+  claim result.hold() == possible_hold(min(members.agreed_minutes, limit), program, pick)
 
   if pick == 0 { return leave_alone(members) }
   steps_back = order_count(program) - 1 - pick
-  hold_until(members, program, program.latest_release.minute - steps_back * program.step_minutes)
+  release_at = program.latest_release.minute - steps_back * program.step_minutes
+  hold_until(members, program, release_at, limit)
 }

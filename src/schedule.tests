@@ -8,11 +8,18 @@ test "a group is raised for its agreed minutes, or else from when the window ope
   expect hold_until(Group { ..members, agreed_minutes: 0 }, program, 14 * 60).minutes() == 0
 }
 
+test "a limit shortens a hold, but never makes one longer than the group agreed to" {
+  members = Group { kind: 0, first: 0, size: 4, unit_watts: 4300, agreed_minutes: 150 }
+  (limit, minutes) = each((0, 0), (60, 60), (150, 150), (180, 150))
+  order = hold_until(members, samples.street().program, 18 * 60, limit)
+  expect (order.group, order.release_at, order.minutes()) == (members, 18 * 60, minutes)
+}
+
 fn release_times(program: Program) -> List<Minute> {
   members = Group { kind: 0, first: 0, size: 4, unit_watts: 4300, agreed_minutes: 120 }
   List.filled_by(
     order_count(program) - 1,
-    at => possible_order(members, program, at + 1).release_at,
+    at => possible_order(members, program, no_limit, at + 1).release_at,
   )
 }
 

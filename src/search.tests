@@ -18,7 +18,7 @@ fn small_menus(seed: u32) -> List<Menu> {
   given.program.smallest_group = 30
   given.program.earliest_raise = day.Time { minute: 11 * 60 }
   given.program.step_minutes = 90
-  menu.simulate_all(Fleet(given, seed))
+  menu.simulate_all(Fleet(given, seed), schedule.no_limit)
 }
 
 test "on a small fleet, the search finds the best of all schedules" {
@@ -56,7 +56,7 @@ fn any_menus(edit rng: random.Rng) -> List<Menu> {
   List.filled_by(rng.between(1, 3), _ => {
     members = group.Group { kind: 0, first: 0, size, unit_watts, agreed_minutes: rng.below(3) * 70 }
     raises = List.filled_by(schedule.order_count(program) - 1, at => {
-      schedule.possible_order(members, program, at + 1).raise_at
+      schedule.possible_order(members, program, schedule.no_limit, at + 1).raise_at
     })
 
     spread = [1, 2, size / 3][rng.below(3)]
@@ -67,7 +67,7 @@ fn any_menus(edit rng: random.Rng) -> List<Menu> {
       hourly[24 * curve + minute / 60] / if minute < 14 * 60 { 2 } else { 1 }
     }))
 
-    Menu { group: members, program, curves: made }
+    Menu { group: members, program, limit: schedule.no_limit, curves: made }
   })
 }
 

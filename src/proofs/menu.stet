@@ -108,7 +108,7 @@ proof fn a_course_carries_on(course: Course, midnight: Batch, hold: Hold, k: Int
 proof fn curves_can_be_added(houses: Fleet, whole: Menu, first: Int, end: Int) {
   spec kind = whole.group.kind
 
-  require whole.is_for(houses), whole.counts_below(houses, first)
+  require whole.is_for(houses, whole.limit), whole.counts_below(houses, first)
   require whole.group.first <= first <= end <= whole.group.end()
 
   claim every pick in 1..whole.curves.choices {
