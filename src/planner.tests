@@ -41,6 +41,28 @@ test "the lowest peak is printed, even if the search had moved on from it" {
   expect load.peak(plan(Fleet(given, 4)).outcome.load) == 311_000
 }
 
+fn cut_to(given: Scenario, minutes: scenario.AgreedMinutes) -> Scenario {
+  var cut = given
+  for edit kind in cut.houses { kind.agreed_minutes = min(kind.agreed_minutes, minutes) }
+  cut
+}
+
+fn planned_peak(given: Scenario, seed: u32) -> Int {
+  load.peak(plan(Fleet(given, seed)).outcome.load)
+}
+
+test "agreeing to 600 minutes gives as low a peak as agreeing to 240" {
+  var given = samples.street()
+  for edit kind in given.houses {
+    kind.count *= 10
+    kind.agreed_minutes = 600
+  }
+
+  given.program.smallest_group = 20
+  given.program.earliest_raise = day.Time { minute: 11 * 60 }
+  expect planned_peak(given, 1) <= planned_peak(cut_to(given, 240), 1)
+}
+
 test "nobody is held if it can't help" {
   var given = samples.street()
   match each(0..4) {
