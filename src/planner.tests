@@ -1,3 +1,4 @@
+import random
 import ./plain
 import ./samples
 import ./scenario { HouseType }
@@ -61,6 +62,34 @@ test "agreeing to 600 minutes gives as low a peak as agreeing to 240" {
   given.program.smallest_group = 20
   given.program.earliest_raise = day.Time { minute: 11 * 60 }
   expect planned_peak(given, 1) <= planned_peak(cut_to(given, 240), 1)
+}
+
+// Forty to eighty houses, with up to three releases in a window of up to six hours around the peak.
+fn any_street(edit rng: random.Rng) -> Scenario {
+  var given = samples.street()
+  given.weather = [given.weather[1]]
+  given.houses.truncate(2)
+  for edit kind in given.houses {
+    kind.count = rng.between(20, 40)
+    kind.agreed_minutes = [rng.below(7) * 60, rng.below(400), 1440][rng.below(3)]
+  }
+
+  (opening, window) = (rng.between(11 * 60, 14 * 60), rng.between(1, 24) * 15)
+  given.program = Program {
+    ..given.program,
+    earliest_raise: day.Time { minute: opening },
+    latest_release: day.Time { minute: opening + window },
+    step_minutes: window.ceil_div(rng.between(1, 3)),
+    smallest_group: rng.between(15, 40),
+  }
+
+  given
+}
+
+test "cutting the agreements to whole hours never gives a lower peak" (seed: u32) {
+  var rng = random.new(seed)
+  given = any_street(edit rng)
+  expect planned_peak(given, seed) <= planned_peak(cut_to(given, rng.below(7) * 60), seed)
 }
 
 test "nobody is held if it can't help" {
