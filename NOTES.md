@@ -1,21 +1,19 @@
 # Notes
 
 ## Open questions about the spec
-- **When are thermostats raised?** The spec only has the command choose group sizes and release
-  times. A group is raised as long before its release as its houses agreed to, but never before the
-  program's window opens. So staggered releases have staggered starts too, but houses that agree to
-  most of the window all start together, and get a worse plan. The example's peak is 20.0 MW if
-  everyone agrees to 240 minutes, and 24.7 MW if they agree to 600, though the first schedule would
-  still be allowed. The alternative is to try shorter holds too, with a run for each length.
+None.
 
 ## Rules that must always hold
 1. Once I opt out, the program leaves my thermostat alone.
-2. My thermostat is never controlled for more minutes than I agreed to, and no schedule asks for more.
+2. My thermostat is never controlled for more minutes than I agreed to, and no schedule asks for more,
+   whichever limit wins.
 3. The load in each minute is exactly the sum of the whole watts of the units that are running.
 4. The schedule that's printed has the lowest peak of those that were tried, over the entire day,
    including the rebound.
 5. My compressor always gets its rest before it starts again.
 6. While my house is at the comfort limit or above, my own thermostat setting applies.
+7. Cutting every agreement to at most the same whole number of hours never gives a lower peak than
+   the plan has without the cut.
 
 ## Other rules
 - The day ends at midnight. Load after that isn't simulated or ranked, and may pass the plan's peak.
@@ -23,17 +21,22 @@
 - The expected load is one draw of the houses and their occupants, which every schedule meets.
 - The load is air conditioners alone. Only the last day is planned, with no control before it.
 - The lowest peak is the lowest of those tried.
+- Holds are tried under several limits. The last is the longest agreement of any type, or the
+  window's length if that's less, and the others are the whole hours below it. Each tries just what
+  it would if it were the only one, with every agreement cut to it.
+- A group is raised as long before its release as its agreement and the limit allow, but never before
+  the window opens. A schedule has one limit for all of its groups.
 - A group never mixes types of house. Houses are numbered from 1 within their type, and a type's
   last group has what's left over.
 - A group is raised at most once, and may be left alone. It then isn't listed in the schedule.
 - Every schedule that the search moves to counts as tried, even if it then moves on. The report's
   "schedules" column only counts those that are ranked: the unstaggered ones, those that a search
-  settles on, and the best that it passed.
+  settles on, and the best that it passed. It adds up the counts under each limit.
 - Of schedules with the same peak, the one that asks for fewer house-minutes wins, and then the one
-  with fewer groups. So if nothing lowers the peak, nobody is controlled.
+  with fewer groups, and then the longer limit's. So if nothing lowers the peak, nobody is controlled.
 - The window has to end by 23:00, which leaves an hour of the day for the surge after a release.
 - "All released at" is only for comparison. It uses the first release time that's at least an hour
-  after the usual peak, or else the latest.
+  after the usual peak, or else the latest, and holds each type for all that it agreed to.
 - Occupants only opt out while they're controlled and warmer than their own thermostat allows.
 - The first day of weather is run an extra time beforehand, to settle the houses. Weather changes
   evenly from hour to hour, and stays level after the last day's 23:00.

@@ -40,6 +40,7 @@ fn column(csv: Str, at: Size) -> List<Int> {
 fn printed_orders(report: Str, given: Scenario) -> List<Order> {
   rows =
     report.lines().filter(line => line.words().get(1) is some(word) and Time.read(word) is not none)
+  limit = rows.filter_map(row => row.words().get(2)?.to_int()).max() else 0
   group.divide(given.houses, 1).map(home => {
     mine = rows.filter(row => {
       (first, last) = (row.words().get(3) else "").cut('-')
@@ -49,7 +50,7 @@ fn printed_orders(report: Str, given: Scenario) -> List<Order> {
 
     row = mine.first() else return schedule.leave_alone(home)
     [raise, release, minutes, ..] = row.words().list() else panic("a row has these columns")
-    order = schedule.hold_until(home, given.program, minute_of(release))
+    order = schedule.hold_until(home, given.program, minute_of(release), limit)
     expect mine.size == 1 and order.raise_at == minute_of(raise)
     expect minutes.to_int() == order.minutes()
     order

@@ -1,4 +1,5 @@
-// Tries each group size and its release times, and keeps the schedule with the lowest peak.
+// Tries each limit on the holds, each group size and its release times, and keeps the schedule with
+// the lowest peak.
 import parallel
 import ./day { minutes_per_day }
 import ./fleet { Fleet }
@@ -17,7 +18,7 @@ pub data Tally { group_size: HouseCount, groups: Size, schedules: Size, lowest_p
 pub data Plan {
   usual: Load,          // With no house controlled.
   together: Candidate,  // With no staggering, for comparison.
-  tried: List<Candidate>,
+  tried: ProofOnly<List<Candidate>>,
   tallies: List<Tally>,
   chosen: Candidate,
   outcome: Outcome,
@@ -57,29 +58,21 @@ pub fn plan(houses: Fleet) -> Plan {
   // The plan never causes a second peak that's higher than the one it was meant to avoid.
   claim every watts in result.outcome.load { watts <= load.peak(result.usual) }
 
-  given = houses.scenario
-  var menus = menu.simulate_all(houses, no_limit), staggered = List<Candidate>()
-  sizes = group_sizes(given)
-  for size in sizes {
-    invariant every other in staggered { is_honest(other, houses) }
+  // The longest limit cuts no hold short, so its round has the schedules for comparison.
+  limits = schedule.limits(houses.scenario)
+  uncut = try_limit(houses, limits[limits.size - 1])
+  usual = copy uncut.tried[0].load
+  proof simulation.nobody_is_held(usual, houses, uncut.tried[0].orders)
+  together = copy uncut.tried[release_after_peak(uncut.tried, usual)]
 
-    if size > given.program.smallest_group { menus = menu.merge(menus, houses, no_limit, size) }
-    staggered.append(
-      parallel.map(staggered_picks(menus), picks => assemble(menus, size, picks, houses, no_limit))
-    )
+  var standings = Standings(uncut)
+  for limit in reverse limits[..limits.size - 1] {
+    standings.add(Standings(try_limit(houses, limit)))
   }
 
-  // The unstaggered schedules' loads are the same for any size of group, and the largest would win
-  // the tie.
-  var tried = try_unstaggered(houses, no_limit, menus, sizes[sizes.size - 1])
-  usual = copy tried[0].load
-  proof simulation.nobody_is_held(usual, houses, tried[0].orders)
-  together = copy tried[release_after_peak(tried, usual)]
-  tallies = sizes.map(size => tally(given, size, tried, staggered))
-  tried.append(staggered)
+  Standings { tried, tallies, best: chosen } = take standings
 
   // The chosen schedule is run again from midnight, which also counts its opt-outs.
-  chosen = ranking.best(tried)
   outcome = simulation.run(houses, chosen.orders)
 
   // The two loads are the same, so this panic could only catch a fault in the compiler or the
@@ -88,6 +81,52 @@ pub fn plan(houses: Fleet) -> Plan {
   if outcome.load != chosen.load { panic("a schedule's load is the sum of its groups' loads") }
 
   Plan { usual, together, tried, tallies, chosen, outcome }
+}
+
+// All that's tried under one limit, beginning with the unstaggered schedules.
+data Round { tried: List<Candidate>, tallies: List<Tally> }
+
+fn try_limit(houses: Fleet, limit: Limit) -> Round {
+  given = houses.scenario
+  var menus = menu.simulate_all(houses, limit), staggered = List<Candidate>()
+  sizes = group_sizes(given)
+  for size in sizes {
+    invariant every other in staggered { is_honest(other, houses) }
+
+    if size > given.program.smallest_group { menus = menu.merge(menus, houses, limit, size) }
+    staggered.append(
+      parallel.map(staggered_picks(menus), picks => assemble(menus, size, picks, houses, limit))
+    )
+  }
+
+  // The unstaggered schedules' loads are the same for any size of group, and the largest would win
+  // the tie.
+  var tried = try_unstaggered(houses, limit, menus, sizes[sizes.size - 1])
+  tallies = sizes.map(size => tally(given, size, tried, staggered))
+  tried.append(staggered)
+  Round { tried, tallies }
+}
+
+// What's kept of one or more rounds. Only the best schedule is, so that memory doesn't grow with
+// the number of limits.
+type Standings { tried: ProofOnly<List<Candidate>>, tallies: List<Tally>, best: Candidate }
+
+fn Standings.new(take round: Round) -> Standings {
+  Standings {
+    tried: proof_only(round.tried),
+    best: ranking.best(round.tried),
+    tallies: round.tallies,
+  }
+}
+
+// The longer limits come first, so they win a tie.
+fn Standings.add(edit self, take shorter: Standings) {
+  @tried = proof_only(@tried + shorter.tried)
+  @best = ranking.best([@best, shorter.best])
+  for at, more in shorter.tallies {
+    @tallies[at].schedules += more.schedules
+    @tallies[at].lowest_peak = min(@tallies[at].lowest_peak, more.lowest_peak)
+  }
 }
 
 proof fn a_schedule_has_one_load(candidate: Candidate, curve: Load, houses: Fleet) {

@@ -126,10 +126,13 @@ test "every plan keeps the rules" (seed: u32, kinds: [Kind; 2], smallest_group: 
     opt_out_percent: kinds[at].opt_out,
   })
 
-  made = plan(Fleet(given, seed))
+  houses = Fleet(given, seed)
+  made = plan(houses)
   peak = made.outcome.load.max() else 0
   expect made.usual.any(watts => watts >= peak) and made.together.load.any(watts => watts >= peak)
-  expect made.tried.all(other => other.load.any(watts => watts >= peak))
+  limits = schedule.limits(given)
+  tried = try_limit(houses, limits[seed % limits.size]).tried
+  expect tried.all(other => other.load.any(watts => watts >= peak))
   for at, kind in kinds {
     orders = made.chosen.orders.filter(order => order.group.kind == at)
     expect orders.sum(order => order.group.size) == kind.count * scale
@@ -140,7 +143,7 @@ test "every plan keeps the rules" (seed: u32, kinds: [Kind; 2], smallest_group: 
   }
 }
 
-test "each size's tally counts the unstaggered schedules, and the search's other proposals" {
+test "each size's tally counts the unstaggered schedules and other proposals, under each limit" {
   var given = samples.street()
   for edit kind in given.houses { kind.count *= 10 }
   given.program.smallest_group = 20
@@ -149,15 +152,17 @@ test "each size's tally counts the unstaggered schedules, and the search's other
   expect made.tallies.map(tally => tally.group_size) == [20, 40]
   for tally in made.tallies {
     given.program.smallest_group = tally.group_size
-    houses = Fleet(given, 1)
-    menus = menu.simulate_all(houses, no_limit)
-    var proposals = Set.of(search.propose(menus))
-    for pick in 0..5 { proposals.add(all_pick(menus, pick)) }
-    peaks = proposals.map(
-      picks => load.peak(assemble(menus, tally.group_size, picks, houses, no_limit).load)
-    )
-    expect (tally.groups, tally.schedules) == (menus.size, peaks.size)
-    expect tally.lowest_peak == peaks.min()
+    var peaks = List<Int>()
+    for limit in [60, 120, 180] {
+      houses = Fleet(cut_to(given, limit), 1)
+      menus = menu.simulate_all(houses, no_limit)
+      var proposals = Set.of(search.propose(menus))
+      for pick in 0..5 { proposals.add(all_pick(menus, pick)) }
+      peaks += proposals.map(picks => load.peak(plain.total_of(menus, picks)))
+      expect tally.groups == menus.size
+    }
+
+    expect tally.schedules == peaks.size and tally.lowest_peak == peaks.min()
   }
 }
 
@@ -196,8 +201,13 @@ test "every curve that's tried is right, in any window" (
   })
 
   houses = Fleet(given, seed)
-  made = plan(houses)
-  for other in made.tried { expect other.load == plain.run(houses, other.orders).load }
+  limits = schedule.limits(given)
+  for other in try_limit(houses, limits[seed % limits.size]).tried {
+    expect other.load == plain.run(houses, other.orders).load
+  }
+
+  // A whole plan could have 23 limits, and "No control" is the same with one.
+  made = plan(Fleet(cut_to(given, 60), seed))
   alone = group.divide(given.houses, 1).map(members => schedule.leave_alone(members))
   expect made.usual == plain.run(houses, alone).load
 }

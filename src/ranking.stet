@@ -11,7 +11,7 @@ pub fn Candidate.house_minutes(self) -> Int {
 }
 
 // The lowest peak over the entire day wins. A tie goes to the schedule that asks less of the
-// occupants, and then to the one with fewer groups.
+// occupants, then to the one with fewer groups, and then to the first.
 pub fn best(candidates: [Candidate]) -> Candidate {
   require candidates.size > 0
   claim candidates.has(result)

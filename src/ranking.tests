@@ -23,6 +23,11 @@ test "a deep cut loses to a shallow one, if it rebounds at any time of day" {
   expect best([deep, shallow]) == shallow and best([shallow, deep]) == shallow
 }
 
+test "a tie in everything goes to the first" {
+  (early, late) = (candidate([(15 * 60, 9000)]), candidate([(16 * 60, 9000)]))
+  expect best([early, late]) == early and best([late, early]) == late
+}
+
 test "a tie goes to fewer minutes, and then to fewer groups" {
   spikes = [(16 * 60, 9000)]
   expect best([candidate(spikes, 1, 61), candidate(spikes, 2, 60)]) == candidate(spikes, 2, 60)

@@ -30,7 +30,7 @@ fn sample_plan(given: Scenario) -> Plan {
   Plan {
     usual,
     together,
-    tried: [Candidate { group_size: 2, orders: alone, load: usual }, chosen, together],
+    tried: proof_only([chosen, together]),
     tallies: [
       planner.Tally { group_size: 2, groups: 5, schedules: 2, lowest_peak: 3000 },
       planner.Tally { group_size: 4, groups: 3, schedules: 1, lowest_peak: 56_000 },
@@ -73,7 +73,7 @@ test "a day with no load has an empty schedule and an empty chart" {
   plan.usual = load.zero()
   plan.together.load = load.zero()
   plan.outcome.load = load.zero()
-  plan.chosen = plan.tried[0]
+  plan.chosen.orders = plan.chosen.orders.map(order => schedule.leave_alone(order.group))
   report = text(given, plan)
   expect report.contains("That peak comes before earliest_raise")
   expect report.contains("Control no houses") and report.ends_with("23:30  0 W\n")

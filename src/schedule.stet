@@ -2,7 +2,7 @@
 import ./day { Minute }
 import ./group { Group }
 import ./house { Hold }
-import ./scenario { HouseType, Program }
+import ./scenario { HouseType, Program, Scenario }
 
 // The longest that any group is held, whatever it agreed to.
 pub type Limit = Int where 0 <= it <= day.minutes_per_day
@@ -62,6 +62,23 @@ pub spec fn is_schedule(orders: [Order], kinds: [HouseType]) -> Bool {
 pub spec fn hold_on(orders: [Order], kind: Int, number: Int) -> Hold {
   order = orders.first_where(order => order.group.has(kind, number)) else return house.no_hold
   Hold { raise_at: order.raise_at, release_at: order.release_at }
+}
+
+// The limits that are tried, shortest first. The last is the longest hold that anyone could be
+// given, and the others are the whole hours below it.
+pub fn limits(given: Scenario) -> List<Limit> {
+  spec window = given.program.latest_release.minute - given.program.earliest_raise.minute
+  claim result.size > 0
+
+  spec last = result[result.size - 1]
+  claim last <= window and any kind in given.houses { last <= kind.agreed_minutes }
+  claim last == window or every kind in given.houses { kind.agreed_minutes <= last }
+  claim last <= 60 * result.size
+  claim every at in 0..result.size - 1 { result[at] == 60 * (at + 1) < last }
+
+  agreed = given.houses.map(kind => kind.agreed_minutes).max() else panic("there's a type of house")
+  longest = min(agreed, given.program.latest_release.minute - given.program.earliest_raise.minute)
+  List.filled_by(max(longest.ceil_div(60), 1), at => Limit(min(60 * (at + 1), longest)))
 }
 
 // How many orders are tried for each group.

@@ -29,3 +29,22 @@ test "release times are counted back from the latest" {
   expect release_times(Program { ..program, step_minutes: 240 }) == [1020, 1260]
   expect release_times(Program { ..program, step_minutes: 1440 }) == [1260]
 }
+
+test "the limits are the whole hours below the longest hold, and then that hold" {
+  var given = samples.street()
+  given.program.latest_release.minute = given.program.earliest_raise.minute + 230
+  cases: List<(Int, List<Limit>)> = [
+    (0, [0]),
+    (45, [45]),
+    (60, [60]),
+    (61, [60, 61]),
+    (150, [60, 120, 150]),
+    (180, [60, 120, 180]),
+    (1440, [60, 120, 180, 230]),
+  ]
+
+  (longest, expected) = cases[each(0..7)]
+  for edit kind in given.houses { kind.agreed_minutes = longest / 2 }
+  given.houses[each(0..3)].agreed_minutes = longest
+  expect limits(given) == expected
+}
