@@ -14,6 +14,7 @@ None.
 6. While my house is at the comfort limit or above, my own thermostat setting applies.
 7. Cutting every agreement to at most the same whole number of hours never gives a lower peak than
    the plan has without the cut.
+8. No row of either of the report's tables shows a peak below the printed plan's.
 
 ## Other rules
 - The day ends at midnight. Load after that isn't simulated or ranked, and may pass the plan's peak.

@@ -12,7 +12,7 @@ expect_checksum() {
   [ "$actual" = "$expected" ] || { echo "$*: expected $expected, but got $actual"; exit 1; }
 }
 
-expect_checksum '602938323 18880' --seed 1
+expect_checksum '3284419080 19005' --seed 1
 expect_checksum '2352249812 51886' --seed 1 --csv
-expect_checksum '3656661631 18877' --seed 2
+expect_checksum '4117786328 19002' --seed 2
 expect_checksum '2026754856 51886' --seed 2 --csv

@@ -15,11 +15,15 @@ import ./simulation { Outcome, group_watts, is_load_of }
 // What came of one group size.
 pub data Tally { group_size: HouseCount, groups: Size, schedules: Size, lowest_peak: Int }
 
+// What came of one limit.
+pub data LimitTally { limit: Limit, lowest_peak: Int }
+
 pub data Plan {
   usual: Load,          // With no house controlled.
   together: Candidate,  // With no staggering, for comparison.
   tried: ProofOnly<List<Candidate>>,
   tallies: List<Tally>,
+  limit_tallies: List<LimitTally>,  // Shortest first.
   chosen: Candidate,
   outcome: Outcome,
 }
@@ -38,8 +42,9 @@ pub fn plan(houses: Fleet) -> Plan {
   claim is_load_of(result.outcome.load, houses, result.chosen.orders)
   claim every other in result.tried { load.peak(result.outcome.load) <= load.peak(other.load) }
 
-  // The report's table of group sizes never shows a peak that's lower than the plan's.
+  // Neither of the report's tables shows a peak that's lower than the plan's.
   claim every row in result.tallies { load.peak(result.outcome.load) <= row.lowest_peak }
+  claim every row in result.limit_tallies { load.peak(result.outcome.load) <= row.lowest_peak }
 
   // "No control" is the load with no orders at all.
   claim is_load_of(result.usual, houses, [])
@@ -70,7 +75,7 @@ pub fn plan(houses: Fleet) -> Plan {
     standings.add(Standings(try_limit(houses, limit)))
   }
 
-  Standings { tried, tallies, best: chosen } = take standings
+  Standings { tried, tallies, limit_tallies, best: chosen } = take standings
 
   // The chosen schedule is run again from midnight, which also counts its opt-outs.
   outcome = simulation.run(houses, chosen.orders)
@@ -80,11 +85,11 @@ pub fn plan(houses: Fleet) -> Plan {
   prove outcome.load == chosen.load by { a_schedule_has_one_load(chosen, outcome.load, houses) }
   if outcome.load != chosen.load { panic("a schedule's load is the sum of its groups' loads") }
 
-  Plan { usual, together, tried, tallies, chosen, outcome }
+  Plan { usual, together, tried, tallies, limit_tallies, chosen, outcome }
 }
 
 // All that's tried under one limit, beginning with the unstaggered schedules.
-data Round { tried: List<Candidate>, tallies: List<Tally> }
+data Round { limit: Limit, tried: List<Candidate>, tallies: List<Tally> }
 
 fn try_limit(houses: Fleet, limit: Limit) -> Round {
   given = houses.scenario
@@ -104,18 +109,25 @@ fn try_limit(houses: Fleet, limit: Limit) -> Round {
   var tried = try_unstaggered(houses, limit, menus, sizes[sizes.size - 1])
   tallies = sizes.map(size => tally(given, size, tried, staggered))
   tried.append(staggered)
-  Round { tried, tallies }
+  Round { limit, tried, tallies }
 }
 
 // What's kept of one or more rounds. Only the best schedule is, so that memory doesn't grow with
 // the number of limits.
-type Standings { tried: ProofOnly<List<Candidate>>, tallies: List<Tally>, best: Candidate }
+type Standings {
+  tried: ProofOnly<List<Candidate>>,
+  tallies: List<Tally>,
+  limit_tallies: List<LimitTally>,
+  best: Candidate,
+}
 
 fn Standings.new(take round: Round) -> Standings {
+  best = ranking.best(round.tried)
   Standings {
     tried: proof_only(round.tried),
-    best: ranking.best(round.tried),
     tallies: round.tallies,
+    limit_tallies: [LimitTally { limit: round.limit, lowest_peak: load.peak(best.load) }],
+    best,
   }
 }
 
@@ -123,6 +135,7 @@ fn Standings.new(take round: Round) -> Standings {
 fn Standings.add(edit self, take shorter: Standings) {
   @tried = proof_only(@tried + shorter.tried)
   @best = ranking.best([@best, shorter.best])
+  @limit_tallies = shorter.limit_tallies + @limit_tallies
   for at, more in shorter.tallies {
     @tallies[at].schedules += more.schedules
     @tallies[at].lowest_peak = min(@tallies[at].lowest_peak, more.lowest_peak)

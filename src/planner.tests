@@ -92,6 +92,27 @@ test "cutting the agreements to whole hours never gives a lower peak" (seed: u32
   expect planned_peak(given, seed) <= planned_peak(cut_to(given, rng.below(7) * 60), seed)
 }
 
+test "a plan is the best of those for the agreements cut to each limit, and the longer wins a tie" {
+  seed = u32(each(0..8))
+  var rng = random.new(seed)
+  given = any_street(edit rng)
+  made = plan(Fleet(given, seed))
+  window = given.program.latest_release.minute - given.program.earliest_raise.minute
+  last = min(given.houses.map(kind => kind.agreed_minutes).max() else 0, window)
+  var best: Candidate? = none, rows = List<LimitTally>()
+  for limit in 0..=last {
+    if limit != last and (limit == 0 or limit % 60 != 0) { continue }
+    tried = try_limit(Fleet(cut_to(given, limit), seed), no_limit).tried
+    rows.push(LimitTally { limit, lowest_peak: load.peak(ranking.best(tried).load) })
+    best = ranking.best(if best is some(shorter) { tried + [shorter] } else { tried })
+  }
+
+  some(expected) = best else panic("there's a limit")
+  expect made.limit_tallies == rows and made.outcome.load == expected.load
+  expect made.chosen.orders.map(order => order.hold()) == expected.orders.map(order => order.hold())
+  expect made.tallies.map(row => row.lowest_peak).min() == load.peak(expected.load)
+}
+
 test "nobody is held if it can't help" {
   var given = samples.street()
   match each(0..4) {
@@ -107,6 +128,21 @@ test "nobody is held if it can't help" {
 
   made = plan(Fleet(given, 1))
   expect made.chosen.house_minutes() == 0 and made.chosen.load == made.usual
+}
+
+test "of two limits that tie in everything, the longer wins" {
+  alone = [schedule.leave_alone(group.divide(samples.street().houses, 2)[0])]
+  var (early, late) = (load.zero(), load.zero())
+  (early[900], late[960]) = (1000, 1000)
+  longer = Candidate { group_size: 2, orders: alone, load: late }
+  var standings = Standings(Round { limit: 120, tried: [longer], tallies: [] })
+  standings.add(Standings(Round {
+    limit: 60,
+    tried: [Candidate { ..longer, load: early }],
+    tallies: [],
+  }))
+
+  expect standings.best == longer
 }
 
 type Few = Int where 1 <= it <= 4

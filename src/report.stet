@@ -8,7 +8,13 @@ import ./schedule { Order }
 
 // The plan, for people.
 pub fn text(given: Scenario, plan: Plan) -> Text {
-  sections = [peaks(given, plan), sizes_tried(plan), orders(given, plan), chart(plan)]
+  sections = [
+    peaks(given, plan),
+    sizes_tried(plan),
+    holds_tried(plan),
+    orders(given, plan),
+    chart(plan),
+  ]
   sections.join("\n")
 }
 
@@ -54,6 +60,15 @@ fn sizes_tried(plan: Plan) -> Text {
   }
 
   "Tried\n" + unicode.format_table(rows, [:right, :right, :right, :right])
+}
+
+fn holds_tried(plan: Plan) -> Text {
+  var rows: List<List<Text>> = [["longest hold", "lowest peak"]]
+  for tally in plan.limit_tallies {
+    rows.push(["{tally.limit} min", "{tally.lowest_peak.with_commas()} W"])
+  }
+
+  "Holds tried\n" + unicode.format_table(rows, [:right, :right])
 }
 
 fn orders(given: Scenario, plan: Plan) -> Text {

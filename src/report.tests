@@ -35,15 +35,19 @@ fn sample_plan(given: Scenario) -> Plan {
       planner.Tally { group_size: 2, groups: 5, schedules: 2, lowest_peak: 3000 },
       planner.Tally { group_size: 4, groups: 3, schedules: 1, lowest_peak: 56_000 },
     ],
+    limit_tallies: [
+      planner.LimitTally { limit: 60, lowest_peak: 3500 },
+      planner.LimitTally { limit: 120, lowest_peak: 3000 },
+    ],
     chosen,
     outcome: Outcome { load: chosen.load, opt_outs: 1, longest_control: 120 },
   }
 }
 
-test "the report has the peaks, the sizes tried, the schedule and the curve" {
+test "the report has the peaks, the sizes and holds tried, the schedule and the curve" {
   given = samples.street()
   lines = text(given, sample_plan(given)).lines().map(line => "{line}")
-  expect lines[..16].join("\n") == """
+  expect lines[..21].join("\n") == """
     Peak load of 10 houses over the whole day
     No control              4,000 W  at 15:00
     All released at 16:00  56,000 W  at 16:01  +1300.0%
@@ -54,6 +58,11 @@ test "the report has the peaks, the sizes tried, the schedule and the curve" {
              2       5          2      3,000 W
              4       3          1     56,000 W
 
+    Holds tried
+    longest hold  lowest peak
+          60 min      3,500 W
+         120 min      3,000 W
+
     Schedule, in groups of up to 2
     raise  release  minutes  houses  type
     13:00  14:00         60     1-2  apartment
@@ -61,10 +70,10 @@ test "the report has the peaks, the sizes tried, the schedule and the curve" {
     Houses asked: 4. Left alone: 6. Expected to opt out: 1. Longest control: 120 min.
 
     """
-  expect lines.size == 18 + 48
-  expect lines[18 + 30] == "15:00  3,000 W  x##|"
-  expect lines[18 + 31] == "15:30  1,000 W  #"
-  expect lines[18 + 32] == "16:00  1,000 W  #" + " ".repeat(54) + "x"
+  expect lines.size == 23 + 48
+  expect lines[23 + 30] == "15:00  3,000 W  x##|"
+  expect lines[23 + 31] == "15:30  1,000 W  #"
+  expect lines[23 + 32] == "16:00  1,000 W  #" + " ".repeat(54) + "x"
 }
 
 test "a day with no load has an empty schedule and an empty chart" {

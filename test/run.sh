@@ -28,7 +28,7 @@ expect_text out '^This schedule .* -1[0-9]\.[0-9]%$'
 
 # Tuning mustn't change the output.
 cksum < out > checksum
-expect_text checksum '^457200584 4987$'
+expect_text checksum '^2793637308 5108$'
 
 mv out on_all_cores
 expect_exit 0 env STET_CORES=1 "$PROGRAM" < austin.json
