@@ -12,3 +12,6 @@ for minutes in 240 600; do
   [ "$actual" = 'This schedule          19,952,100 W  at 15:34  -21.9%' ] ||
     { echo "$minutes minutes: $actual"; exit 1; }
 done
+
+actual=$(plan 600 | cksum)
+[ "$actual" = '282533049 5371' ] || { echo "600 minutes: the report's checksum is $actual"; exit 1; }

@@ -1,4 +1,6 @@
 // These tests run the real main on a simulated machine.
+import crc
+import json
 import server/scenarios { CommandResult, run_command, start_command }
 import ./day { Time }
 import ./group
@@ -82,6 +84,144 @@ test "houses that follow the printed schedule draw the printed load" with scenar
     expect column(csv, 1) == plain.run(houses, alone).load
     expect column(csv, 2) == plain.run(houses, together).load
   })
+}
+
+// The example's last day. Each of `kinds` is one of its types, with a count and agreed minutes.
+fn one_day(
+  kinds: [(Int, Int, Int)],
+  window: (Str, Str),
+  smallest_group: Int,
+  step_minutes: Int,
+) -> Text {
+  var given = samples.street()
+  given.weather = [given.weather[1]]
+  given.houses = kinds.map(((kind, count, agreed_minutes)) => {
+    scenario.HouseType { ..samples.street().houses[kind], count, agreed_minutes }
+  })
+
+  given.program = scenario.Program {
+    ..given.program,
+    earliest_raise: Time { minute: minute_of(window.0) },
+    latest_release: Time { minute: minute_of(window.1) },
+    smallest_group,
+    step_minutes,
+  }
+
+  json.encode(given)
+}
+
+// The checksum is of the whole output, and `part` shows what the case is about.
+fn expect_output(options: Str, input: Str, checksum: u32, part: Str) {
+  with_tool(() => {
+    result = run_command(options, input: input)
+    expect result.exit_code == 0 and result.stdout.contains(part)
+    expect crc.crc32(0, result.stdout) == checksum
+  })
+}
+
+test "a type that agreed to less than the limit keeps its own figure" with scenarios {
+  input = one_day([(0, 60, 45), (1, 120, 500), (2, 40, 150)], ("11:00", "21:00"), 20, 60)
+  part = """
+    Holds tried
+    longest hold  lowest peak
+          60 min    553,100 W
+         120 min    521,300 W
+         180 min    505,300 W
+         240 min    497,300 W
+         300 min    480,900 W
+         360 min    480,100 W
+         420 min    487,200 W
+         480 min    505,600 W
+         500 min    519,900 W
+
+    Schedule, in groups of up to 20
+    raise  release  minutes   houses  type
+    12:15  13:00         45    21-40  1970s ranch
+    12:15  13:00         45    41-60  1970s ranch
+    13:15  14:00         45     1-20  1970s ranch
+    11:30  14:00        150     1-20  apartment
+    15:30  18:00        150    21-40  apartment
+    13:00  19:00        360     1-20  new two-story
+    13:00  19:00        360   81-100  new two-story
+    14:00  20:00        360    61-80  new two-story
+    14:00  20:00        360  101-120  new two-story
+    15:00  21:00        360    21-40  new two-story
+    15:00  21:00        360    41-60  new two-story
+    Houses asked: 220. Left alone: 0. Expected to opt out: 57. Longest control: 360 min.
+    """
+  expect_output("", input, 0x2d38b447, part)
+}
+
+test "the last limit is the window, if everyone agreed to more" with scenarios {
+  input = one_day([(0, 90, 1440)], ("12:00", "17:20"), 30, 40)
+  part = """
+    Holds tried
+    longest hold  lowest peak
+          60 min    326,800 W
+         120 min    326,800 W
+         180 min    313,900 W
+         240 min    313,900 W
+         300 min    322,500 W
+         320 min    322,500 W
+    """
+  expect_output("", input, 0x556b43e4, part)
+}
+
+test "of limits with the same peak, the one that asks for fewer minutes wins" with scenarios {
+  input = one_day([(1, 120, 180)], ("13:30", "19:00"), 10, 30)
+  part = """
+    Holds tried
+    longest hold  lowest peak
+          60 min    308,100 W
+         120 min    308,100 W
+         180 min    308,100 W
+
+    Schedule, in groups of up to 10
+    raise  release  minutes  houses  type
+    13:30  15:00         90   31-40  new two-story
+    15:00  17:00        120   21-30  new two-story
+    15:30  17:30        120   41-50  new two-story
+    Houses asked: 30. Left alone: 90. Expected to opt out: 2. Longest control: 120 min.
+    """
+  expect_output("", input, 0xd228617f, part)
+}
+
+test "the last limit needn't be a whole hour" with scenarios {
+  input = one_day([(0, 80, 150)], ("13:30", "19:00"), 20, 30)
+  part = """
+    Holds tried
+    longest hold  lowest peak
+          60 min    275,200 W
+         120 min    275,200 W
+         150 min    275,200 W
+    """
+  expect_output("", input, 0x5ed4faaf, part)
+}
+
+test "an agreement of one hour is the only limit" with scenarios {
+  input = one_day([(0, 80, 60), (2, 40, 30)], ("11:00", "21:00"), 20, 60)
+  part = """
+    Holds tried
+    longest hold  lowest peak
+          60 min    323,200 W
+    """
+  expect_output("", input, 0xf5a2488a, part)
+}
+
+test "so is an agreement of no minutes" with scenarios {
+  input = one_day([(2, 20, 0)], ("11:00", "21:00"), 10, 60)
+  part = """
+    Holds tried
+    longest hold  lowest peak
+           0 min     34,200 W
+    """
+  expect_output("", input, 0x72525635, part)
+}
+
+test "the CSV shows the winning plan" with scenarios {
+  input = one_day([(1, 90, 600)], ("11:00", "21:00"), 30, 60)
+  part = "\n16:00,230100,218400,187200\n"
+  expect_output("--csv --seed 2", input, 0xcdc2daf8, part)
 }
 
 test "each kind of mistake has its exit code" with scenarios {
