@@ -46,6 +46,12 @@ pub fn plan(houses: Fleet) -> Plan {
   claim every row in result.tallies { load.peak(result.outcome.load) <= row.lowest_peak }
   claim every row in result.limit_tallies { load.peak(result.outcome.load) <= row.lowest_peak }
 
+  // Every limit has its row, which shows the peak of a schedule that was ranked.
+  claim result.limit_tallies.map(row => row.limit) == schedule.limits(houses.scenario)
+  claim every row in result.limit_tallies {
+    any other in result.tried { load.peak(other.load) == row.lowest_peak }
+  }
+
   // "No control" is the load with no orders at all.
   claim is_load_of(result.usual, houses, [])
 
@@ -68,11 +74,24 @@ pub fn plan(houses: Fleet) -> Plan {
   uncut = try_limit(houses, limits[limits.size - 1])
   usual = copy uncut.tried[0].load
   proof simulation.nobody_is_held(usual, houses, uncut.tried[0].orders)
-  together = copy uncut.tried[release_after_peak(uncut.tried, usual)]
+  unstaggered = uncut.tried[..schedule.order_count(houses.scenario.program)]
+  together = copy unstaggered[release_after_peak(unstaggered, usual)]
+
+  spec first = uncut.tried
+  prove every pick in 0..schedule.order_count(houses.scenario.program) {
+    all_get(first[pick].orders, houses.scenario.program, no_limit, pick)
+  } by {
+    the_last_limit_cuts_nothing(first[pick], houses, uncut.limit, pick)
+  }
 
   var standings = Standings(uncut)
-  for limit in reverse limits[..limits.size - 1] {
-    standings.add(Standings(try_limit(houses, limit)))
+  for at in reverse 0..limits.size - 1 {
+    invariant every other in standings.tried { is_honest(other, houses) }
+    invariant standings.limit_tallies.map(row => row.limit) == limits[at..]
+    invariant first.size <= standings.tried.size
+      and every pick in 0..first.size { standings.tried[pick] == first[pick] }
+
+    standings.add(Standings(try_limit(houses, limits[at])))
   }
 
   Standings { tried, tallies, limit_tallies, best: chosen } = take standings
@@ -92,6 +111,16 @@ pub fn plan(houses: Fleet) -> Plan {
 data Round { limit: Limit, tried: List<Candidate>, tallies: List<Tally> }
 
 fn try_limit(houses: Fleet, limit: Limit) -> Round {
+  spec program = houses.scenario.program
+  claim result.limit == limit and every other in result.tried { is_honest(other, houses) }
+  claim every pick in 0..schedule.order_count(program) {
+    pick < result.tried.size and all_get(result.tried[pick].orders, program, limit, pick)
+  }
+
+  claim every row in result.tallies {
+    any other in result.tried { load.peak(other.load) == row.lowest_peak }
+  }
+
   given = houses.scenario
   var menus = menu.simulate_all(houses, limit), staggered = List<Candidate>()
   sizes = group_sizes(given)
@@ -120,8 +149,20 @@ type Standings {
   limit_tallies: List<LimitTally>,
   best: Candidate,
 }
+  claim @tried.has(@best)
+  claim every other in @tried { load.peak(@best.load) <= load.peak(other.load) }
+  claim every row in @tallies { load.peak(@best.load) <= row.lowest_peak }
+  claim every row in @limit_tallies {
+    any other in @tried { load.peak(other.load) == row.lowest_peak }
+  }
 
 fn Standings.new(take round: Round) -> Standings {
+  proved require every row in round.tallies {
+    any other in round.tried { load.peak(other.load) == row.lowest_peak }
+  }
+
+  claim result.tried == round.tried and result.limit_tallies.map(row => row.limit) == [round.limit]
+
   best = ranking.best(round.tried)
   Standings {
     tried: proof_only(round.tried),
@@ -133,6 +174,9 @@ fn Standings.new(take round: Round) -> Standings {
 
 // The longer limits come first, so they win a tie.
 fn Standings.add(edit self, take shorter: Standings) {
+  claim @tried == old @tried + shorter.tried
+  claim @limit_tallies == shorter.limit_tallies + old @limit_tallies
+
   @tried = proof_only(@tried + shorter.tried)
   @best = ranking.best([@best, shorter.best])
   @limit_tallies = shorter.limit_tallies + @limit_tallies
@@ -140,6 +184,16 @@ fn Standings.add(edit self, take shorter: Standings) {
     @tallies[at].schedules += more.schedules
     @tallies[at].lowest_peak = min(@tallies[at].lowest_peak, more.lowest_peak)
   }
+}
+
+proof fn the_last_limit_cuts_nothing(candidate: Candidate, houses: Fleet, limit: Limit, pick: Int) {
+  spec program = houses.scenario.program
+
+  require is_honest(candidate, houses), all_get(candidate.orders, program, limit, pick)
+  require limit == program.latest_release.minute - program.earliest_raise.minute
+    or every kind in houses.scenario.houses { kind.agreed_minutes <= limit }
+
+  claim all_get(candidate.orders, program, no_limit, pick)
 }
 
 proof fn a_schedule_has_one_load(candidate: Candidate, curve: Load, houses: Fleet) {

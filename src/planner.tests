@@ -258,3 +258,14 @@ test "everyone's release is the first that's an hour after the usual peak, or el
     order => order.release_at == release
   )
 }
+
+test "if the window ends at the usual peak, everyone's release is the latest, after a whole hold" {
+  var given = samples.street()
+  for edit kind in given.houses { kind.count *= 10 }
+  given.program.smallest_group = 20
+  given.program.earliest_raise = day.Time { minute: 11 * 60 }
+  given.program.latest_release = day.Time { minute: 15 * 60 }
+  for order in plan(Fleet(given, 1)).together.orders {
+    expect order.release_at == 15 * 60 and order.minutes() == order.group.agreed_minutes
+  }
+}
