@@ -19,3 +19,5 @@ plan 'the most release times' \
   's/11:00/00:00/; s/21:00/23:00/; s/"smallest_group": 250/"smallest_group": 150, "step_minutes": 1/'
 plan 'the most groups' \
   's/"count": 4000/"count": 24000/; s/21:00/16:00/; s/"smallest_group": 250/"smallest_group": 1, "step_minutes": 300/'
+plan 'the most limits' \
+  's/11:00/00:00/; s/21:00/23:00/; s/"agreed_minutes": [0-9]*/"agreed_minutes": 1440/; s/"smallest_group": 250/"smallest_group": 150, "step_minutes": 1/'

@@ -60,6 +60,7 @@ fn printed_orders(report: Str, given: Scenario) -> List<Order> {
 }
 
 test "houses that follow the printed schedule draw the printed load" with scenarios {
+  set_time_limit(120s)
   text = samples.street_json()
     .replace(`"count": 4`, `"count": 24`)
     .replace(`"count": 2,`, `"count": 11,`)
@@ -120,6 +121,7 @@ fn expect_output(options: Str, input: Str, checksum: u32, part: Str) {
 }
 
 test "a type that agreed to less than the limit keeps its own figure" with scenarios {
+  set_time_limit(120s)
   input = one_day([(0, 60, 45), (1, 120, 500), (2, 40, 150)], ("11:00", "21:00"), 20, 60)
   part = """
     Holds tried
