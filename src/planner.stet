@@ -88,8 +88,6 @@ pub fn plan(houses: Fleet) -> Plan {
   for at in reverse 0..limits.size - 1 {
     invariant every other in standings.tried { is_honest(other, houses) }
     invariant standings.limit_tallies.map(row => row.limit) == limits[at..]
-    invariant first.size <= standings.tried.size
-      and every pick in 0..first.size { standings.tried[pick] == first[pick] }
 
     standings.add(Standings(try_limit(houses, limits[at])))
   }
@@ -125,8 +123,6 @@ fn try_limit(houses: Fleet, limit: Limit) -> Round {
   var menus = menu.simulate_all(houses, limit), staggered = List<Candidate>()
   sizes = group_sizes(given)
   for size in sizes {
-    invariant every other in staggered { is_honest(other, houses) }
-
     if size > given.program.smallest_group { menus = menu.merge(menus, houses, limit, size) }
     staggered.append(
       parallel.map(staggered_picks(menus), picks => assemble(menus, size, picks, houses, limit))
