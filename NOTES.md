@@ -1,12 +1,17 @@
 # Notes
 
 ## Open questions about the spec
-None.
+- **Is the bound on run time strict?** Shorter holds should multiply a run's time by no more than
+  the number of limits. The examples meet that, but some scenarios don't, since a hold of part of
+  the window can cost more to simulate and search than a hold of all of it. With 50,000 groups, or a
+  million houses that agreed to the whole window, a run is up to 7% over. With agreements as long as
+  a 23-hour window, it's 10% to 40% over. The alternative is to keep curves from one limit for the
+  next, which would take more memory, and wouldn't speed up the search.
 
 ## Rules that must always hold
 1. Once I opt out, the program leaves my thermostat alone.
-2. My thermostat is never controlled for more minutes than I agreed to, and no schedule asks for more,
-   whichever limit wins.
+2. My thermostat is never controlled for more minutes than I agreed to, and no schedule asks for
+   more, whichever limit wins.
 3. The load in each minute is exactly the sum of the whole watts of the units that are running.
 4. The schedule that's printed has the lowest peak of those that were tried, over the entire day,
    including the rebound.
@@ -25,8 +30,8 @@ None.
 - Holds are tried under several limits. The last is the longest agreement of any type, or the
   window's length if that's less, and the others are the whole hours below it. Each tries just what
   it would if it were the only one, with every agreement cut to it.
-- A group is raised as long before its release as its agreement and the limit allow, but never before
-  the window opens. A schedule has one limit for all of its groups.
+- A group is raised as long before its release as its agreement and the limit allow, but never
+  before the window opens. A schedule has one limit for all of its groups.
 - A group never mixes types of house. Houses are numbered from 1 within their type, and a type's
   last group has what's left over.
 - A group is raised at most once, and may be left alone. It then isn't listed in the schedule.
@@ -34,7 +39,8 @@ None.
   "schedules" column only counts those that are ranked: the unstaggered ones, those that a search
   settles on, and the best that it passed. It adds up the counts under each limit.
 - Of schedules with the same peak, the one that asks for fewer house-minutes wins, and then the one
-  with fewer groups, and then the longer limit's. So if nothing lowers the peak, nobody is controlled.
+  with fewer groups, and then the longer limit's. So if nothing lowers the peak, nobody is
+  controlled.
 - The window has to end by 23:00, which leaves an hour of the day for the surge after a release.
 - "All released at" is only for comparison. It uses the first release time that's at least an hour
   after the usual peak, or else the latest, and holds each type for all that it agreed to.

@@ -2,7 +2,8 @@
 
 When a utility raises volunteers' thermostats in a heat wave, the load falls, and then surges as
 every unit restarts together. `rebound` follows each house through the day a minute at a time, tries
-group sizes and release times, and prints the schedule with the lowest peak and its load curve.
+lengths of hold, group sizes and release times, and prints the schedule with the lowest peak and its
+load curve.
 
     stet build                              # writes tmp/main
     tmp/main examples/austin.json           # the plan. With no file, it reads standard input
@@ -16,6 +17,12 @@ Part of that plan:
     All released at 16:15  35,740,000 W  at 16:19  +39.8%
     This schedule          20,963,600 W  at 14:49  -18.0%
 
+    Holds tried
+    longest hold   lowest peak
+          60 min  22,730,200 W
+         120 min  21,454,800 W
+         180 min  20,963,600 W
+
     Schedule, in groups of up to 250
     raise  release  minutes     houses  type
     11:55  13:55        120      1-250  1970s ranch
@@ -27,10 +34,18 @@ Part of that plan:
     15:30  20,936,400 W  #############################x###      |
     16:00  20,729,700 W  #################################      |               x
 
+An agreement is the most that may be asked for, so shorter holds are tried too. The last limit is
+the longest `agreed_minutes`, or the window's length if that's less, and the others are the whole
+hours below it. A type that agreed to less than a limit keeps its own figure. The lowest peak under
+any limit wins, then the fewest house-minutes, the fewest groups and the longest limit. In the
+"Tried" table, each group size's row covers all the limits. "All released at" holds each type for
+all that it agreed to.
+
 It exits with 1 for a mistake in the scenario, 2 for a wrong option or a file that can't be read,
 and 3 if output was lost, or 141 if that's because a pipe was closed. On four cores with AVX-512,
-the example takes about a tenth of a second, and the 300,000 houses of examples/city.json take about
-0.6 seconds and 42 MB. slow/ has scripts for that and for larger scenarios.
+the example takes about 0.2 seconds, and the 300,000 houses of examples/city.json take about 1.6
+seconds and 48 MB. Both have three limits. Time grows with the number of limits, but even 23 of
+them add only about 30 MB. slow/ has scripts for that and for larger scenarios.
 
 ## What the plan doesn't tell you
 - **The day ends at midnight.** Load after that isn't simulated or ranked, so with a late window and
@@ -84,8 +99,9 @@ under every release time at once (src/fan.stet), so that any schedule's load is 
 
 A search moves one group's release at a time (src/search.stet). It estimates every choice in single
 precision, and costs exactly those that are too close to call (src/shaving.stet). It proposes the
-schedules that it settles on, and the best that it passed on the way. The best proposal is run again
-from midnight, with the plain rule for its held minutes (src/planner.stet).
+schedules that it settles on, and the best that it passed on the way. The curves and the search are
+done again for each limit, and only the best schedule is kept from one to the next. The best of all
+is run again from midnight, with the plain rule for its held minutes (src/planner.stet).
 
 ## What's proved
 **For each household** (src/promises.stet), from the first minute of weather to the end of the
@@ -99,18 +115,19 @@ planned day, and so across midnight, a raise and a release:
   resting unit can still let the air pass the limit, and a raise makes that likelier.
 
 **For the plan** (`plan` in src/planner.stet), which ranks the search's proposals and the schedules
-with no staggering:
+with no staggering, under every limit:
 
 - In every schedule that's ranked, each house is in exactly one group, under its own type's
-  agreement. Every hold is inside the program's window, and ends by 23:00.
+  agreement as the scenario gives it. Every hold is inside the program's window, and ends by 23:00.
 - Each of those schedules' loads, in every minute of the day, is exactly the sum of the whole watts
   of the running units, over all of the scenario's houses. So is the load of the chosen schedule's
   final run.
 - "No control" is that sum with nobody held. "All released at" gives every group the same release,
   after as long a hold as its agreement and the window allow. Both are among those ranked.
 - The chosen schedule has the lowest peak of those ranked, over all 1,440 minutes, so no minute of
-  it is above the peak of "No control". No group size's lowest peak is below it. Nothing is said of
-  the load after midnight.
+  it is above the peak of "No control". No group size's lowest peak is below it, and no limit's.
+  Nothing is said of the load after midnight.
+- The limits are just those described above. Each has a row, with the peak of a ranked schedule.
 
 Those sums are of houses that each follow the plain rule alone, which are the same runs that the
 promises are about. So the proofs go through the lanes, the states kept from midnight, the fan with
@@ -129,10 +146,12 @@ chosen curve is also compared with the final run's, though they're proved to be 
 
 **Only tested:** reading the scenario; turning its days into minutes of weather, and its types into
 buildings and thermostats; the heat flow, and when occupants opt out; which release "All released
-at" uses; the numbers of opt-outs and of schedules, each size's lowest peak and the longest control;
-and printing, where a test reads the printed schedule back and simulates it. The search is only
-tested too, including that its estimates never hide a best choice, and that the best schedule it
-passes is among those ranked. A slip there could miss a better schedule, but couldn't misstate a
-load. It can't try every schedule anyway, so a lower peak may exist. With three or four groups, it
-found the best of all in 146 of 150 trials, and was at most about 2% above it. src/plain.tests has
-the slow versions that tests compare with.
+at" uses; the numbers of opt-outs and of schedules, each size's and each limit's lowest peak and the
+longest control; ties between limits; that a limit tries just what's tried for agreements cut to it,
+so that cutting them all to the same whole hours never gives a lower peak; and printing, where a
+test reads the printed schedule back and simulates it. The search is only tested too, including that
+its estimates never hide a best choice, and that the best schedule it passes is among those ranked.
+A slip there could miss a better schedule, but couldn't misstate a load. It can't try every schedule
+anyway, so a lower peak may exist. With three or four groups and one limit, it found the best of all
+in 146 of 150 trials, and was at most about 2% above it. src/plain.tests has the slow versions that
+tests compare with.
