@@ -1,25 +1,26 @@
 # Notes
 
 ## Open questions about the spec
-- **Is the bound on run time strict?** Shorter holds should multiply a run's time by no more than
-  the number of limits. The examples meet that, but some scenarios don't, since a hold of part of
-  the window can cost more to simulate and search than a hold of all of it. With 50,000 groups, or a
-  million houses that agreed to the whole window, a run is up to 7% over. With agreements as long as
-  a 23-hour window, it's 10% to 40% over. The alternative is to keep curves from one limit for the
-  next, which would take more memory, and wouldn't speed up the search.
+- **Should a replay take a scenario that's too large to plan?** One with over 100,000 pairs of a
+  group and a release is refused with `--replay` too, though a replay keeps no curves for them. So
+  a scenario is valid or not whatever the options are. Raising `smallest_group` gets past that, and
+  changes nothing in a replay.
 
 ## Rules that must always hold
 1. Once I opt out, the program leaves my thermostat alone.
 2. My thermostat is never controlled for more minutes than I agreed to, and no schedule asks for
-   more, whichever limit wins.
-3. The load in each minute is exactly the sum of the whole watts of the units that are running.
-4. The schedule that's printed has the lowest peak of those that were tried, over the entire day,
+   more or leaves the window, whichever limit wins and whatever file is replayed.
+3. The load in each minute is exactly the sum of the whole watts of the units that are running,
+   with every house counted once, however a file's rows are ordered or split.
+4. The schedule that's planned has the lowest peak of those that were tried, over the entire day,
    including the rebound.
 5. My compressor always gets its rest before it starts again.
 6. While my house is at the comfort limit or above, my own thermostat setting applies.
 7. Cutting every agreement to at most the same whole number of hours never gives a lower peak than
    the plan has without the cut.
-8. No row of either of the report's tables shows a peak below the printed plan's.
+8. No row of "Tried" or "Holds tried" shows a peak below the printed plan's. Another draw may.
+9. Replaying a plan's own orders, with the same scenario and seed, gives its load to the watt in
+   every minute, and its opt-outs.
 
 ## Other rules
 - The day ends at midnight. Load after that isn't simulated or ranked, and may pass the plan's peak.
@@ -54,3 +55,10 @@
   that don't print, since the schedule says whom an order is for by that name.
 - It's also refused if it has over 100,000 pairs of a smallest group and a release time, counting
   "left alone" as one, since that many load curves take up to 0.7 GB.
+- In a file of orders, the header is the first line that isn't blank, and has just the five names,
+  in lower case and in order. A line of only spaces or tabs is blank, but `,,,,` is malformed.
+- A row's times are HH:MM, as in a scenario, and its houses are plain digits, with no spaces around
+  either. A row that isn't UTF-8 is malformed.
+- A row with a line break in a quoted name is reported at the line where it starts. A file with no
+  header and no rows is reported at line 1.
+- The options are checked first, then the scenario, and then the file of orders.
