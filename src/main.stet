@@ -1,10 +1,11 @@
-// rebound [--csv] [--seed N] [SCENARIO]
+// rebound [--csv | --orders] [--seed N] [SCENARIO]
 //
 // Reads a scenario from the named file, or from standard input if there's none.
 import cli
 import io
 import system
 import ./fleet { Fleet }
+import ./order_file
 import ./planner
 import ./report
 import ./scenario
@@ -14,7 +15,8 @@ data Options {
   file: cli.File?,  // the weather, houses and program limits, as JSON (default: standard input)
   seed: u32 = 1,    // draw another set of houses and occupants
   csv: Bool,        // print only the load in each minute, as CSV
-}
+  orders: Bool,     // print only the plan's schedule, as CSV
+} where not (orders and csv), "--orders can't be used with --csv"
 
 Options is cli.Cli { file as "SCENARIO", seed as "--seed N" }
 
@@ -27,7 +29,14 @@ fn run(options: Options) {
   input = read_input(options.file) catch e { fail Failure.read_failed("{e}") }
   given = scenario.parse(input) catch e { fail Failure.invalid_scenario("{e}") }
   plan = planner.plan(Fleet(given, options.seed))
-  output = if options.csv { report.csv(plan) } else { report.text(given, plan) }
+  output = if options.orders {
+    order_file.text(given, plan.chosen.orders)
+  } else if options.csv {
+    report.csv(plan)
+  } else {
+    report.text(given, plan)
+  }
+
   io.with_stdout(printer => printer(output)) catch e {
     fail Failure.write_failed("the output is incomplete: {e.text()}")
   }

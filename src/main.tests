@@ -226,6 +226,47 @@ test "the CSV shows the winning plan" with scenarios {
   expect_output("--csv --seed 2", input, 0xcdc2daf8, part)
 }
 
+// The example with 133 houses, and a name that CSV has to quote.
+fn village() -> Scenario {
+  var given = samples.street()
+  for kind, count in [70, 40, 23] { given.houses[kind].count = count }
+  given.houses[1].name = `two-story, "new"`
+  given.program.earliest_raise = Time { minute: 11 * 60 }
+  given.program.smallest_group = 20
+  given.program.step_minutes = 30
+  given
+}
+
+const village_orders = """
+  raise,release,first,last,type
+  12:30,14:00,1,20,apartment
+  13:30,15:30,61,70,1970s ranch
+  14:30,16:00,21,23,apartment
+  14:30,16:30,21,40,1970s ranch
+  13:30,16:30,21,40,"two-story, ""new""\"
+  15:30,17:30,41,60,1970s ranch
+  16:30,18:30,1,20,1970s ranch
+  17:00,20:00,1,20,"two-story, ""new""\"
+
+  """
+
+test "--orders prints only the plan's schedule" with scenarios {
+  with_tool(() => {
+    expect run_command("--orders", input: json.encode(village()))
+      == CommandResult { exit_code: 0, stdout: village_orders }
+  })
+}
+
+test "options that don't go together are refused" with scenarios {
+  with_tool(() => {
+    for options in ["--orders --csv"] {
+      result = run_command("{options} in.json")
+      expect result.exit_code == 2 and result.stdout == ""
+      expect result.stderr.contains("can't be used with")
+    }
+  })
+}
+
 test "each kind of mistake has its exit code" with scenarios {
   with_tool(() => {
     expect run_command("", input: "\{}")

@@ -72,13 +72,13 @@ fn holds_tried(plan: Plan) -> Text {
 }
 
 fn orders(given: Scenario, plan: Plan) -> Text {
-  held = plan.chosen.orders.filter(order => order.minutes() > 0)
+  held = schedule.as_listed(plan.chosen.orders)
   if held.is_empty() {
     return "Schedule\nControl no houses, as nothing that was tried lowers the peak.\n"
   }
 
   var rows: List<List<Text>> = [["raise", "release", "minutes", "houses", "type"]]
-  for order in held.sorted_by(order => order.release_at) { rows.push(order_row(given, order)) }
+  for order in held { rows.push(order_row(given, order)) }
   asked = held.sum(order => order.group.size)
   "Schedule, in groups of up to {plan.chosen.group_size.with_commas()}\n"
     + unicode.format_table(rows, [:left, :left, :right, :right])

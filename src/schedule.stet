@@ -64,6 +64,11 @@ pub spec fn hold_on(orders: [Order], kind: Int, number: Int) -> Hold {
   Hold { raise_at: order.raise_at, release_at: order.release_at }
 }
 
+// The orders that hold anyone, earliest release first.
+pub fn as_listed(orders: [Order]) -> List<Order> {
+  orders.filter(order => order.minutes() > 0).sorted_by(order => order.release_at)
+}
+
 // The limits that are tried, shortest first. The last is the longest hold that anyone could be
 // given, and the others are the whole hours below it.
 pub fn limits(given: Scenario) -> List<Limit> {
