@@ -39,25 +39,49 @@ pub spec fn group_watts(houses: Fleet, order: Order, minute: Int) -> Int {
   order.group.unit_watts * houses.running_in(order.group, order.hold(), minute)
 }
 
+// Each group's curve takes 11 KB until it's added, and a file may have a group for every house.
+const groups_at_once = 1024
+
 pub fn run(houses: Fleet, orders: [Order]) -> Outcome {
   proved require every order in orders { order.group.belongs_to(houses.scenario.houses) }
   claim if is_schedule(orders, houses.scenario.houses) { is_load_of(result.load, houses, orders) }
   claim result.longest_control == 0
     or any order in orders { result.longest_control <= order.minutes() }
 
-  var total = Outcome { load: load.zero() }
-  for at, part in parallel.map(orders, order => run_group(houses, order)) {
-    invariant every minute in 0..minutes_per_day {
-      total.load[minute] == orders[..at].sum(order => group_watts(houses, order, minute))
+  var total = Outcome { load: load.zero() }, done: Size = 0
+  while done < orders.size {
+    invariant done <= orders.size and every minute in 0..minutes_per_day {
+      total.load[minute] == orders[..done].sum(order => group_watts(houses, order, minute))
     }
 
-    load.add(edit total.load, part.load)
-    total.opt_outs += part.opt_outs
-    total.longest_control = max(total.longest_control, part.longest_control)
+    end = min(done + groups_at_once, orders.size)
+    total.add_groups(houses, orders[done..end])
+    done = end
   }
 
   proof if is_schedule(orders, houses.scenario.houses) { groups_add_up(total.load, houses, orders) }
   total
+}
+
+fn Outcome.add_groups(edit self, houses: Fleet, orders: [Order]) {
+  proved require every order in orders { order.group.belongs_to(houses.scenario.houses) }
+  claim every minute in 0..minutes_per_day {
+    @load[minute] == (old @load)[minute] + orders.sum(order => group_watts(houses, order, minute))
+  }
+
+  claim @longest_control == old @longest_control
+    or any order in orders { @longest_control <= order.minutes() }
+
+  for at, part in parallel.map(orders, order => run_group(houses, order)) {
+    invariant every minute in 0..minutes_per_day {
+      @load[minute]
+        == (old @load)[minute] + orders[..at].sum(order => group_watts(houses, order, minute))
+    }
+
+    load.add(edit @load, part.load)
+    @opt_outs += part.opt_outs
+    @longest_control = max(@longest_control, part.longest_control)
+  }
 }
 
 fn run_group(houses: Fleet, order: Order) -> Outcome {

@@ -39,6 +39,15 @@ test "a group may end before, at or after the end of a batch" {
   expect run(houses, orders) == plain.run(houses, orders)
 }
 
+test "no group is lost or run twice when there are more than are run at once" {
+  set_time_limit(120s)
+  houses = only(HouseType { ..samples.ranch(), count: groups_at_once + 1 }, 1)
+  given = houses.scenario
+  singly = group.divide(given.houses, 1)
+    .map(members => schedule.hold_until(members, given.program, 17 * 60))
+  expect run(houses, singly) == run(houses, hold_all(houses, 17 * 60))
+}
+
 test "the load falls at the raise, and every unit runs after a release all at once" {
   houses = only(HouseType { ..samples.ranch(), count: 100 }, 1)
   outcome = run(houses, hold_all(houses, 17 * 60))
