@@ -13,6 +13,14 @@ pub data Group {
   agreed_minutes: AgreedMinutes,
 }
 
+// A type's houses from `first` up to `end`.
+pub fn Group.new(kinds: [HouseType], kind: Size, first: Size, end: Size) -> Group {
+  require kind < kinds.size, first < end <= kinds[kind].count
+
+  HouseType { unit_watts, agreed_minutes, .. } = kinds[kind]
+  Group { kind, first, size: end - first, unit_watts, agreed_minutes }
+}
+
 // The number of the house after its last.
 pub fn Group.end(self) -> Int { @first + @size }
 
@@ -56,14 +64,7 @@ pub fn divide(kinds: [HouseType], size: HouseCount) -> List<Group> {
         }
       }
 
-      groups.push(Group {
-        kind,
-        first,
-        size: min(size, house_type.count - first),
-        unit_watts: house_type.unit_watts,
-        agreed_minutes: house_type.agreed_minutes,
-      })
-
+      groups.push(Group(kinds, kind, first, min(first + size, house_type.count)))
       first += size
     }
   }
