@@ -23,3 +23,108 @@ test "a name is written as the scenario has it, and quoted only where CSV needs 
   order = schedule.hold_until(group.divide(given.houses, 2)[1], given.program, 18 * 60)
   expect text(given, [order]) == "{top}16:00,18:00,3,4,{cell}\n"
 }
+
+// The rows that a file is understood to have, as they'd be written.
+fn understood(file: [u8], given: Scenario) -> Text {
+  text(given, parse(file, given)).trim_prefix(top)
+}
+
+test "any name reads back as it's written" (name: Text) {
+  var given = samples.street()
+  given.houses[0].name = each("", "\u{feff}", "\r", "\n\n", "\r\n \n", `",`) + name
+  order = schedule.hold_until(group.divide(given.houses, 2)[1], given.program, 18 * 60)
+  expect schedule.as_listed(parse(text(given, [order]), given)) == [order]
+}
+
+test "a row may use all of the window, its type's houses and its agreement" {
+  rows = "13:00,15:00,1,4,1970s ranch\n20:59,21:00,2,2,apartment\n"
+  expect understood(top + rows, samples.street()) == rows
+}
+
+test "names match whatever their case, spacing and invisible characters" {
+  name = each("1970S RANCH", " 1970s \u{a0}ranch ", "1970s ran\u{200b}ch", `"1970s ranch"`)
+  expect understood("{top}13:00,14:00,1,2,{name}", samples.street())
+    == "13:00,14:00,1,2,1970s ranch\n"
+}
+
+test "a byte-order mark, CR LF and blank lines are accepted" {
+  (mark, blank) = (each("", "\u{feff}"), each("", "\n", " \t\n\n"))
+  row = "13:00,14:00,1,2,apartment\n"
+  file = "{mark}{blank}{top}{blank}{row}{blank}".replace("\n", each("\n", "\r\n"))
+  expect understood(file, samples.street()) == row
+}
+
+test "a wrong or missing header is refused" {
+  (file, line) = each(
+    ("", 1),
+    ("\n\n", 1),
+    ("13:00,14:00,1,2,apartment\n", 1),
+    ("release,raise,first,last,type\n", 1),
+    ("raise,release,first,last,type,note\n", 1),
+    ("\nraise,release,first,last\n", 2),
+  )
+  expect parse(file, samples.street()) fails Refusal { line, problem: :bad_header }
+}
+
+test "the first row at fault is refused, with its line and what's wrong" {
+  given = samples.street()
+  outside = Problem.outside_window(given.program.earliest_raise, given.program.latest_release)
+  cases: List<(Text, Problem)> = [
+    ("13:00,14:00,1,2", :wrong_cell_count),
+    ("13:00,14:00,1,2,apartment,", :wrong_cell_count),
+    (`""`, :wrong_cell_count),
+    (",,,,", :bad_time),
+    (top.trim(), :bad_time),
+    ("13:00,24:00,1,2,apartment", :bad_time),
+    ("13:00,14:00,-1,2,apartment", :bad_number),
+    ("13:00,14:00,1, 2,apartment", :bad_number),
+    ("13:00,14:00,1,99999999999999999999,apartment", :bad_number),
+    (`13:00,14:00,1,2,"apartment`, :not_csv(:unclosed_quote)),
+    (`13:00,14:00,1,2,apart"ment`, :not_csv(:bare_quote)),
+    ("13:00,14:00,1,2,\"apart\nmen\"t", :not_csv(:text_after_quote)),
+    ("13:00,14:00,1,2,bungalow", :unknown_type("bungalow")),
+    ("13:00,14:00,2,1,apartment", :first_above_last),
+    ("13:00,14:00,0,2,apartment", :no_such_house(2)),
+    ("13:00,14:00,1,3,apartment", :no_such_house(2)),
+    ("13:00,14:00,1,9223372036854775807,apartment", :no_such_house(2)),
+    ("14:00,14:00,1,2,apartment", :release_not_after_raise),
+    ("14:00,13:59,1,2,apartment", :release_not_after_raise),
+    ("12:59,14:00,1,2,apartment", outside),
+    ("20:00,21:01,1,2,apartment", outside),
+    ("13:00,14:31,1,2,apartment", :too_long(90)),
+    ("19:00,20:00,1,2,1970S RANCH", :house_taken(2)),
+  ]
+
+  for (row, problem) in cases {
+    file = "\n{top}13:00,14:00,2,3,1970s ranch\r\n\r\n{row}\nalso wrong\n"
+    expect parse(file, given) fails Refusal { line: 5, problem }
+  }
+}
+
+test "a line break inside a name counts as a line" {
+  var given = samples.street()
+  given.houses[0].name = "old\nranch"
+  row = "13:00,14:00,1,1,\"old\nranch\"\n"
+  expect parse(top + row + row, given) fails Refusal { line: 4, problem: :house_taken(1) }
+}
+
+test "a row that isn't UTF-8 is malformed, and doesn't hide an earlier fault" {
+  given = samples.street()
+  row = concat(["13:00,14:00,1,1,caf", [0xe9]])
+  expect parse(concat([top, row]), given) fails Refusal {
+    line: 2,
+    problem: :not_csv(:invalid_utf8),
+  }
+
+  expect parse(concat([top, "x\n", row]), given) fails Refusal {
+    line: 2,
+    problem: :wrong_cell_count,
+  }
+}
+
+test "any bytes are read, or refused at one of their lines" (damage: [u8], at: u8) {
+  whole = "{top}13:00,14:00,1,2,\"apartment\"\n".into_bytes()
+  cut = Int(at) % whole.size
+  file = concat([whole[..cut], damage, whole[cut..]])
+  _ = parse(file, samples.street()) catch e { expect 1 <= e.line <= file.lines().size }
+}

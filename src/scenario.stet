@@ -85,7 +85,7 @@ pub type HouseTypes = List<HouseType>
 
 // What's left of a name for someone who reads it in the schedule's table, where case, spacing and
 // invisible characters don't count.
-fn name_as_read(name: Text) -> Text {
+pub fn name_as_read(name: Text) -> Text {
   var visible = ""
   for character in unicode.format_table([[name]], [:left]).chars {
     if not unicode.is_default_ignorable(character) { visible.push_char(character) }
