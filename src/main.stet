@@ -1,4 +1,4 @@
-// rebound [--csv | --orders] [--seed N] [SCENARIO]
+// rebound [--csv | --orders] [--replay FILE] [--seed N] [SCENARIO]
 //
 // Reads a scenario from the named file, or from standard input if there's none.
 import cli
@@ -7,34 +7,55 @@ import system
 import ./fleet { Fleet }
 import ./order_file
 import ./planner
+import ./replay
 import ./report
-import ./scenario
+import ./scenario { Scenario }
 
 // Plans a staggered release of air conditioners that avoids a second peak.
 data Options {
-  file: cli.File?,  // the weather, houses and program limits, as JSON (default: standard input)
-  seed: u32 = 1,    // draw another set of houses and occupants
-  csv: Bool,        // print only the load in each minute, as CSV
-  orders: Bool,     // print only the plan's schedule, as CSV
-} where not (orders and csv), "--orders can't be used with --csv"
+  file: cli.File?,    // the weather, houses and program limits, as JSON (default: standard input)
+  seed: u32 = 1,      // draw another set of houses and occupants
+  csv: Bool,          // print only the load in each minute, as CSV
+  orders: Bool,       // print only the plan's schedule, as CSV
+  replay: cli.File?,  // run the schedule in this CSV file, with no search
+}
+  where not (orders and csv), "--orders can't be used with --csv",
+    not (orders and replay is not none), "--orders can't be used with --replay"
 
-Options is cli.Cli { file as "SCENARIO", seed as "--seed N" }
+Options is cli.Cli {
+  file as "SCENARIO", seed as "--seed N", replay as "--replay FILE"
+}
 
 // The ways that a run can fail. Each one holds the message for the user.
-type Failure = invalid_scenario(Text) | read_failed(Text) | write_failed(Text)
+type Failure = invalid_input(Text) | read_failed(Text) | write_failed(Text)
 
-fn read_input(file: cli.File?) -> List<u8> { io.reader_or_stdin(file?.path()).read_all() }
+fn read_input(file: cli.File?) -> List<u8> {
+  io.reader_or_stdin(file?.path()).read_all() catch e { fail Failure.read_failed("{e}") }
+}
+
+fn plan_output(given: Scenario, options: Options) -> Text {
+  plan = planner.plan(Fleet(given, options.seed))
+  if options.orders { return order_file.text(given, plan.chosen.orders) }
+  if options.csv { return report.csv(plan) }
+  report.text(given, plan)
+}
+
+fn replay_output(given: Scenario, file: [u8], options: Options) -> Text {
+  orders = order_file.parse(file, given) catch e {
+    fail Failure.invalid_input("line {e.line} of the orders: {e.problem}")
+  }
+
+  replayed = replay.run(Fleet(given, options.seed), orders)
+  if options.csv { return report.replay_csv(replayed) }
+  report.replay_text(given, orders, replayed)
+}
 
 fn run(options: Options) {
-  input = read_input(options.file) catch e { fail Failure.read_failed("{e}") }
-  given = scenario.parse(input) catch e { fail Failure.invalid_scenario("{e}") }
-  plan = planner.plan(Fleet(given, options.seed))
-  output = if options.orders {
-    order_file.text(given, plan.chosen.orders)
-  } else if options.csv {
-    report.csv(plan)
-  } else {
-    report.text(given, plan)
+  input = read_input(options.file)
+  given = scenario.parse(input) catch e { fail Failure.invalid_input("{e}") }
+  output = match options.replay {
+    some(file) => replay_output(given, read_input(file), options)
+    none => plan_output(given, options)
   }
 
   io.with_stdout(printer => printer(output)) catch e {
@@ -51,7 +72,7 @@ fn main() -> u8 {
   options = cli.read<Options>("rebound") catch e { return cli.report(e) }
   run(options) catch failure {
     return match failure {
-      :invalid_scenario(message) => report_error(1, message)
+      :invalid_input(message) => report_error(1, message)
       :read_failed(message) => report_error(2, message)
       :write_failed(message) => report_error(3, message)
     }

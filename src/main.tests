@@ -1,7 +1,7 @@
 // These tests run the real main on a simulated machine.
 import crc
 import json
-import server/scenarios { CommandResult, run_command, start_command }
+import server/scenarios { CommandResult, run_command, start_command, write_file }
 import ./day { Time }
 import ./group
 import ./plain
@@ -257,9 +257,75 @@ test "--orders prints only the plan's schedule" with scenarios {
   })
 }
 
+const header = "raise,release,first,last,type\n"
+
+fn expect_replay(options: Str, given: Scenario, orders: Str, checksum: u32, start: Str) {
+  with_tool(() => {
+    write_file("orders.csv", orders)
+    result = run_command("--replay orders.csv {options}", input: json.encode(given))
+    expect result.exit_code == 0 and result.stdout.starts_with(start)
+    expect crc.crc32(0, result.stdout) == checksum
+  })
+}
+
+test "a plan's orders are replayed on heat that comes two hours late" with scenarios {
+  var late = village()
+  forecast = village().weather[1].outdoor_f
+  for hour in 0..24 { late.weather[1].outdoor_f[hour] = forecast[max(hour - 2, 0)] }
+  start = """
+    Peak load of 133 houses over the whole day
+    No control     382,600 W  at 16:23
+    This schedule  381,400 W  at 19:05  -0.3%
+    Houses asked: 133. Left alone: 0. Expected to opt out: 22. Longest control: 180 min.
+
+    Expected load, at the highest minute of each half hour
+    (# this schedule, | no control)
+    00:00  177,200 W  ##########################
+    """
+  expect_replay("", late, village_orders, 0x24591746, start)
+}
+
+test "a replay's CSV has the usual and the planned load" with scenarios {
+  rows = """
+    15:00,16:30,3,3,apartment
+    15:00,16:30,1,2,apartment
+    15:00,16:30,4,23,apartment
+    12:13,14:00,64,66,1970s ranch
+
+    """
+  start = "time,usual_watts,planned_watts\n00:00,124200,124200\n"
+  expect_replay("--csv --seed 2", village(), header + rows, 0x96d77c0a, start)
+}
+
+test "a file of orders is refused whole, with its first fault" with scenarios {
+  (rows, message) = each(
+    (
+      "18:00,18:30,20,40,1970s ranch\n12:00,12:30,1,20,apartment\n\n"
+        + "12:00,12:30,1,20,1970s ranch\n12:00,12:30,1,5,bungalow\n",
+      "line 5 of the orders: house 20 is already in an earlier row",
+    ),
+    (
+      "14:00,16:00,1,70,1970s ranch\n14:00,15:31,1,23,apartment\n",
+      "line 3 of the orders: the hold is longer than the 90 min that this type agreed to",
+    ),
+  )
+  with_tool(() => {
+    write_file("orders.csv", header + rows)
+    expect run_command("--replay orders.csv", input: json.encode(village()))
+      == CommandResult { exit_code: 1, stderr: "rebound: {message}\n" }
+  })
+}
+
+test "a file of orders that can't be read is exit 2" with scenarios {
+  with_tool(() => {
+    expect run_command("--replay x in.json")
+      == CommandResult { exit_code: 2, stderr: "rebound: \"x\": no such file or folder\n" }
+  })
+}
+
 test "options that don't go together are refused" with scenarios {
   with_tool(() => {
-    for options in ["--orders --csv"] {
+    for options in ["--orders --csv", "--orders --replay in.json"] {
       result = run_command("{options} in.json")
       expect result.exit_code == 2 and result.stdout == ""
       expect result.stderr.contains("can't be used with")

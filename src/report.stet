@@ -3,8 +3,10 @@ import unicode
 import ./day { Time, minutes_per_day }
 import ./load { Load }
 import ./planner { Plan }
+import ./replay { Replay }
 import ./scenario { Scenario }
 import ./schedule { Order }
+import ./simulation { Outcome }
 
 // The plan, for people.
 pub fn text(given: Scenario, plan: Plan) -> Text {
@@ -13,7 +15,22 @@ pub fn text(given: Scenario, plan: Plan) -> Text {
     sizes_tried(plan),
     holds_tried(plan),
     orders(given, plan),
-    chart(plan),
+    chart(plan.outcome.load, plan.usual, plan.together.load),
+  ]
+  sections.join("\n")
+}
+
+// A replay of these orders, for people.
+pub fn replay_text(given: Scenario, sent: [Order], replayed: Replay) -> Text {
+  Replay { usual, outcome } = replayed
+  rows: List<List<Text>> = [
+    peak_row("No control", usual, load.peak(usual)),
+    peak_row("This schedule", outcome.load, load.peak(usual)),
+  ]
+
+  sections = [
+    peak_table(given, rows) + houses_asked(given, sent, outcome),
+    chart(outcome.load, usual, none),
   ]
   sections.join("\n")
 }
@@ -27,13 +44,17 @@ fn peaks(given: Scenario, plan: Plan) -> Text {
     peak_row("This schedule", plan.outcome.load, usual),
   ]
 
-  var out = "Peak load of {given.house_count().with_noun("house", "houses")} over the whole day\n"
-  out.add(unicode.format_table(rows, [:left, :right, :left, :right]))
+  var out = peak_table(given, rows)
   if load.peak_minute(plan.outcome.load) < given.program.earliest_raise.minute {
     out.add("That peak comes before earliest_raise, so no schedule could be lower.\n")
   }
 
   out
+}
+
+fn peak_table(given: Scenario, rows: [List<Text>]) -> Text {
+  "Peak load of {given.house_count().with_noun("house", "houses")} over the whole day\n"
+    + unicode.format_table(rows, [:left, :right, :left, :right])
 }
 
 fn peak_row(title: Str, curve: Load, usual_peak: Int) -> List<Text> {
@@ -79,12 +100,16 @@ fn orders(given: Scenario, plan: Plan) -> Text {
 
   var rows: List<List<Text>> = [["raise", "release", "minutes", "houses", "type"]]
   for order in held { rows.push(order_row(given, order)) }
-  asked = held.sum(order => order.group.size)
   "Schedule, in groups of up to {plan.chosen.group_size.with_commas()}\n"
     + unicode.format_table(rows, [:left, :left, :right, :right])
-    + "Houses asked: {asked.with_commas()}. Left alone: {(given.house_count() - asked).with_commas()}. "
-    + "Expected to opt out: {plan.outcome.opt_outs.with_commas()}. "
-    + "Longest control: {plan.outcome.longest_control} min.\n"
+    + houses_asked(given, held, plan.outcome)
+}
+
+fn houses_asked(given: Scenario, sent: [Order], outcome: Outcome) -> Text {
+  asked = sent.sum(order => if order.minutes() > 0 { order.group.size } else { 0 })
+  "Houses asked: {asked.with_commas()}. Left alone: {(given.house_count() - asked).with_commas()}. "
+    + "Expected to opt out: {outcome.opt_outs.with_commas()}. "
+    + "Longest control: {outcome.longest_control} min.\n"
 }
 
 fn order_row(given: Scenario, order: Order) -> List<Text> {
@@ -102,17 +127,20 @@ const minutes_per_bar = 30
 const bar_width = 56
 
 // A bar shows the highest minute of its half hour, since an average would hide a short surge.
-fn chart(plan: Plan) -> Text {
-  top = max(load.peak(plan.usual), load.peak(plan.together.load))
+fn chart(planned: Load, usual: Load, together: Load?) -> Text {
+  top = max(load.peak(usual), load.peak(together else planned))
   var rows = List<List<Text>>()
   for start in 0..minutes_per_day by minutes_per_bar {
-    planned = highest(plan.outcome.load, start)
-    marks = bar(planned, highest(plan.usual, start), highest(plan.together.load, start), top)
-    rows.push(["{Time { minute: start }}", "{planned.with_commas()} W", marks])
+    watts = highest(planned, start)
+
+    // With no curve for the x, it's put at the end of the bar, where it isn't drawn.
+    marks = bar(watts, highest(usual, start), highest(together else planned, start), top)
+    rows.push(["{Time { minute: start }}", "{watts.with_commas()} W", marks])
   }
 
+  key = if together is none { "" } else { ", x all released together" }
   "Expected load, at the highest minute of each half hour\n"
-    + "(# this schedule, | no control, x all released together)\n"
+    + "(# this schedule, | no control{key})\n"
     + unicode.format_table(rows, [:left, :right])
 }
 
@@ -150,6 +178,15 @@ pub fn csv(plan: Plan) -> Text {
   var text = "time,usual_watts,together_watts,planned_watts\n"
   for minute, watts in plan.outcome.load {
     text.add("{Time { minute }},{plan.usual[minute]},{plan.together.load[minute]},{watts}\n")
+  }
+
+  text
+}
+
+pub fn replay_csv(replayed: Replay) -> Text {
+  var text = "time,usual_watts,planned_watts\n"
+  for minute, watts in replayed.outcome.load {
+    text.add("{Time { minute }},{replayed.usual[minute]},{watts}\n")
   }
 
   text
