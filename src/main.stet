@@ -1,15 +1,18 @@
-// rebound [--csv | --orders] [--replay FILE] [--seed N] [SCENARIO]
+// rebound [--csv | --orders] [--replay FILE] [--seed N] [--draws N] [SCENARIO]
 //
 // Reads a scenario from the named file, or from standard input if there's none.
 import cli
 import io
 import system
+import ./draws
 import ./fleet { Fleet }
 import ./order_file
 import ./planner
 import ./replay
 import ./report
 import ./scenario { Scenario }
+
+type DrawCount = Int where 1 <= it <= 1000
 
 // Plans a staggered release of air conditioners that avoids a second peak.
 data Options {
@@ -18,12 +21,20 @@ data Options {
   csv: Bool,          // print only the load in each minute, as CSV
   orders: Bool,       // print only the plan's schedule, as CSV
   replay: cli.File?,  // run the schedule in this CSV file, with no search
+  draws: DrawCount?,  // also run the schedule on N seeds, counting up from --seed
 }
   where not (orders and csv), "--orders can't be used with --csv",
-    not (orders and replay is not none), "--orders can't be used with --replay"
+    not (orders and replay is not none), "--orders can't be used with --replay",
+    not (orders and draws is not none), "--orders can't be used with --draws",
+    not (csv and draws is not none), "--draws can't be used with --csv",
+    Int(seed) + (draws else 1) - 1 <= u32.max_value(), "--draws would go past seed 4294967295"
 
 Options is cli.Cli {
-  file as "SCENARIO", seed as "--seed N", replay as "--replay FILE"
+  file as "SCENARIO", seed as "--seed N", replay as "--replay FILE", draws as "--draws N"
+}
+
+fn Options.seeds_to_draw(self) -> List<u32> {
+  List.filled_by(@draws else 0, at => u32(Int(@seed) + at))
 }
 
 // The ways that a run can fail. Each one holds the message for the user.
@@ -37,7 +48,7 @@ fn plan_output(given: Scenario, options: Options) -> Text {
   plan = planner.plan(Fleet(given, options.seed))
   if options.orders { return order_file.text(given, plan.chosen.orders) }
   if options.csv { return report.csv(plan) }
-  report.text(given, plan)
+  report.text(given, plan, draws.run(given, plan.chosen.orders, options.seeds_to_draw()))
 }
 
 fn replay_output(given: Scenario, file: [u8], options: Options) -> Text {
@@ -47,7 +58,7 @@ fn replay_output(given: Scenario, file: [u8], options: Options) -> Text {
 
   replayed = replay.run(Fleet(given, options.seed), orders)
   if options.csv { return report.replay_csv(replayed) }
-  report.replay_text(given, orders, replayed)
+  report.replay_text(given, orders, replayed, draws.run(given, orders, options.seeds_to_draw()))
 }
 
 fn run(options: Options) {

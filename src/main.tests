@@ -323,9 +323,78 @@ test "a file of orders that can't be read is exit 2" with scenarios {
   })
 }
 
+test "a file that's written by hand may be worse than no control, on every draw" with scenarios {
+  lines = [
+    "\u{feff}raise,release,first,last,type",
+    "19:30,21:00,23,23,APARTMENT",
+    "14:07,16:07,4,70,1970s  Ranch",
+    "",
+    `11:00,11:01,1,1,"1970s ranch"`,
+    `13:08,16:08,2,39,"two-story, ""new"""`,
+    "14:41,16:06,1,21,apartment",
+  ]
+  start = """
+    Peak load of 133 houses over the whole day
+    No control     399,900 W  at 16:03
+    This schedule  492,600 W  at 16:21  +23.2%
+    Houses asked: 128. Left alone: 5. Expected to opt out: 21. Longest control: 180 min.
+
+    Draws
+    seed  no control  this schedule  change  opt-outs
+       7   399,900 W      492,600 W  +23.2%        21
+       8   395,500 W      484,800 W  +22.6%        25
+    mean   397,700 W      488,700 W  +22.9%        23
+    Highest peak: 492,600 W, with seed 7.
+    """
+  expect_replay("--seed 7 --draws 2", village(), lines.join("\r\n"), 0x5dfc5c13, start)
+}
+
+test "a file with no rows changes nothing, even with the last seed" with scenarios {
+  start = """
+    Peak load of 133 houses over the whole day
+    No control     405,000 W  at 14:42
+    This schedule  405,000 W  at 14:42
+    Houses asked: 0. Left alone: 133. Expected to opt out: 0. Longest control: 0 min.
+
+    Draws
+          seed  no control  this schedule  change  opt-outs
+    4294967295   405,000 W      405,000 W                 0
+          mean   405,000 W      405,000 W                 0
+    """
+  expect_replay("--seed 4294967295 --draws 1", village(), header, 0xd188690f, start)
+}
+
+test "a plan is made for the first seed, and run on the others" with scenarios {
+  part = """
+    Draws
+    seed  no control  this schedule  change  opt-outs
+    1000   391,500 W      335,900 W  -14.2%        23
+    1001   401,200 W      344,400 W  -14.2%        24
+    1002   397,200 W      351,900 W  -11.4%        24
+    1003   394,100 W      352,700 W  -10.5%        24
+    mean   396,000 W      346,225 W  -12.6%        24
+    Highest peak: 352,700 W, with seed 1003.
+    """
+  expect_output("--seed 1000 --draws 4", json.encode(village()), 0x8320e664, part)
+}
+
+test "draws are refused outside 1 to 1,000, and past the last seed" with scenarios {
+  with_tool(() => {
+    for rest in ["0", "-1", "1001", "1.5", "2 --seed 4294967295", "1000 --seed 4294966297"] {
+      result = run_command("in.json --draws {rest}")
+      expect result.exit_code == 2 and result.stdout == "" and result.stderr.contains("--draws")
+    }
+  })
+}
+
 test "options that don't go together are refused" with scenarios {
   with_tool(() => {
-    for options in ["--orders --csv", "--orders --replay in.json"] {
+    for options in [
+      "--orders --csv",
+      "--orders --replay in.json",
+      "--orders --draws 1",
+      "--csv --draws 1",
+    ] {
       result = run_command("{options} in.json")
       expect result.exit_code == 2 and result.stdout == ""
       expect result.stderr.contains("can't be used with")

@@ -1,6 +1,7 @@
 // What the command prints.
 import unicode
 import ./day { Time, minutes_per_day }
+import ./draws { Draw, Figures }
 import ./load { Load }
 import ./planner { Plan }
 import ./replay { Replay }
@@ -9,29 +10,29 @@ import ./schedule { Order }
 import ./simulation { Outcome }
 
 // The plan, for people.
-pub fn text(given: Scenario, plan: Plan) -> Text {
-  sections = [
+pub fn text(given: Scenario, plan: Plan, drawn: [Draw] = []) -> Text {
+  var sections: List<Text> = [
     peaks(given, plan),
     sizes_tried(plan),
     holds_tried(plan),
     orders(given, plan),
-    chart(plan.outcome.load, plan.usual, plan.together.load),
   ]
+  if not drawn.is_empty() { sections.push(draw_table(drawn)) }
+  sections.push(chart(plan.outcome.load, plan.usual, plan.together.load))
   sections.join("\n")
 }
 
 // A replay of these orders, for people.
-pub fn replay_text(given: Scenario, sent: [Order], replayed: Replay) -> Text {
+pub fn replay_text(given: Scenario, sent: [Order], replayed: Replay, drawn: [Draw]) -> Text {
   Replay { usual, outcome } = replayed
   rows: List<List<Text>> = [
     peak_row("No control", usual, load.peak(usual)),
     peak_row("This schedule", outcome.load, load.peak(usual)),
   ]
 
-  sections = [
-    peak_table(given, rows) + houses_asked(given, sent, outcome),
-    chart(outcome.load, usual, none),
-  ]
+  var sections: List<Text> = [peak_table(given, rows) + houses_asked(given, sent, outcome)]
+  if not drawn.is_empty() { sections.push(draw_table(drawn)) }
+  sections.push(chart(outcome.load, usual, none))
   sections.join("\n")
 }
 
@@ -120,6 +121,26 @@ fn order_row(given: Scenario, order: Order) -> List<Text> {
     "{order.minutes()}",
     "{members.first + 1}-{members.first + members.size}",
     given.houses[members.kind].name,
+  ]
+}
+
+fn draw_table(drawn: [Draw]) -> Text {
+  var rows: List<List<Text>> = [["seed", "no control", "this schedule", "change", "opt-outs"]]
+  for draw in drawn { rows.push(draw_row("{draw.seed}", draw.figures)) }
+  rows.push(draw_row("mean", draws.mean(drawn)))
+  worst = drawn.min_by(draw => (-draw.figures.peak, draw.seed)) else panic("there's a draw")
+  "Draws\n"
+    + unicode.format_table(rows, [:right, :right, :right, :right, :right])
+    + "Highest peak: {worst.figures.peak.with_commas()} W, with seed {worst.seed}.\n"
+}
+
+fn draw_row(title: Str, figures: Figures) -> List<Text> {
+  [
+    title,
+    "{figures.usual_peak.with_commas()} W",
+    "{figures.peak.with_commas()} W",
+    change(figures.usual_peak, figures.peak),
+    figures.opt_outs.with_commas(),
   ]
 }
 

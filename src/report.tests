@@ -125,6 +125,25 @@ test "a schedule is printed just when its reader could tell every type from the 
   expect looks.size == 3
 }
 
+test "the mean's change is of the rounded peaks, and the lowest seed wins a tie" {
+  drawn = [(999, 20, 9, 1000), (1000, 10, 10, 1001), (1001, 8, 10, 1000), (1002, 11, 9, 1001)].map(
+    ((seed, usual_peak, peak, opt_outs)) => {
+      Draw { seed: u32(seed), figures: Figures { usual_peak, peak, opt_outs } }
+    }
+  )
+  expect draw_table(drawn) == """
+    Draws
+    seed  no control  this schedule  change  opt-outs
+     999        20 W            9 W  -55.0%     1,000
+    1000        10 W           10 W             1,001
+    1001         8 W           10 W  +25.0%     1,000
+    1002        11 W            9 W  -18.2%     1,001
+    mean        12 W           10 W  -16.7%     1,001
+    Highest peak: 10 W, with seed 1000.
+
+    """
+}
+
 test "the CSV has a row for every minute" {
   rows = csv(sample_plan(samples.street()))
   expect rows.lines().size == 1 + minutes_per_day
