@@ -14,7 +14,7 @@ pub fn run(given: Scenario, orders: [Order], seeds: [u32]) -> List<Draw> {
   proved require is_schedule(orders, given.houses)
 
   seeds.map(seed => {
-    replayed = replay.run(Fleet(given, seed), orders)
+    replayed = replay.run(Fleet(copy given, seed), orders)
     figures = Figures {
       usual_peak: load.peak(replayed.usual),
       peak: load.peak(replayed.outcome.load),
