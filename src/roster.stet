@@ -1,8 +1,9 @@
 // Makes a schedule out of orders that come in any order, and may leave houses out.
 import bitset { BitSet }
 import ./group { Group }
+import ./house
 import ./scenario { HouseType }
-import ./schedule { Order, hold_on, is_schedule }
+import ./schedule { Order, is_schedule }
 
 pub type Roster {
   pub readonly orders: List<Order> = [],
@@ -41,8 +42,22 @@ pub fn Roster.add(edit self, order: Order) {
     if is_taken(@taken, members.kind, number) { fail Taken { number } }
   }
 
+  prove every number in members.first..members.end() {
+    @orders.count(earlier => earlier.group.has(members.kind, number)) == 0
+  }
+
   @taken.grow_to(members.kind + 1, BitSet())
-  for number in members.first..members.end() { @taken[members.kind].add(number) }
+  for next in members.first..members.end() {
+    invariant every kind: Int {
+      every number: Int {
+        is_taken(@taken, kind, number)
+          == (is_taken(old @taken, kind, number) or (members.has(kind, number) and number < next))
+      }
+    }
+
+    @taken[members.kind].add(next)
+  }
+
   @orders.push(order)
 }
 
@@ -50,16 +65,26 @@ pub fn Roster.add(edit self, order: Order) {
 const largest_group = 800
 
 // Returns the orders, and then more that leave every other house alone.
-pub fn Roster.complete(take self, kinds: [HouseType]) -> List<Order> {
+pub fn Roster.complete(self, kinds: [HouseType]) -> List<Order> {
   proved require every order in @orders { order.group.belongs_to(kinds) }
   claim is_schedule(result, kinds)
   claim result.size >= @orders.size and result[..@orders.size] == @orders
-  claim every order in result[@orders.size..] { order.minutes() == 0 }
+  claim every order in result[@orders.size..] { order.hold() == house.no_hold }
 
   var orders = @orders
   for kind, house_type in kinds {
+    invariant every order in orders { order.group.belongs_to(kinds) }
+
     var first: Size = 0
     while first < house_type.count {
+      invariant every other in 0..kinds.size {
+        every number in 0..kinds[other].count {
+          is_done = other < kind or (other == kind and number < first)
+          orders.count(order => order.group.has(other, number))
+            == if is_done or is_taken(@taken, other, number) { 1 } else { 0 }
+        }
+      }
+
       if is_taken(@taken, kind, first) {
         first += 1
         continue

@@ -107,14 +107,28 @@ pub proof fn nobody_is_held(curve: [Int], houses: Fleet, orders: [Order]) {
   require is_load_of(curve, houses, orders), every order in orders { order.hold() == house.no_hold }
   claim is_load_of(curve, houses, [])
 
+  only_the_holds_matter(curve, houses, orders, [])
+}
+
+// Orders that give each house the same hold have the same load, however they're ordered or split.
+pub proof fn only_the_holds_matter(curve: [Int], houses: Fleet, orders: [Order], others: [Order]) {
+  require is_load_of(curve, houses, orders)
+  require every kind in 0..houses.scenario.houses.size {
+    every number in 0..houses.scenario.houses[kind].count {
+      hold_on(orders, kind, number) == hold_on(others, kind, number)
+    }
+  }
+
+  claim is_load_of(curve, houses, others)
+
   prove every minute in 0..minutes_per_day {
     every kind in 0..houses.scenario.houses.size {
-      type_watts(houses, orders, kind, minute) == type_watts(houses, [], kind, minute)
+      type_watts(houses, orders, kind, minute) == type_watts(houses, others, kind, minute)
     }
   } by {
     prove every number in 0..houses.scenario.houses[kind].count {
       house_watts(houses, orders, kind, number, minute)
-        == house_watts(houses, [], kind, number, minute)
+        == house_watts(houses, others, kind, number, minute)
     }
   }
 }
