@@ -41,11 +41,45 @@ any limit wins, then the fewest house-minutes, the fewest groups and the longest
 "Tried" table, each group size's row covers all the limits. "All released at" holds each type for
 all that it agreed to.
 
-It exits with 1 for a mistake in the scenario, 2 for a wrong option or a file that can't be read,
-and 3 if output was lost, or 141 if that's because a pipe was closed. On four cores with AVX-512,
-the example takes about 0.2 seconds, and the 300,000 houses of examples/city.json take about 1.6
-seconds and 48 MB. Both have three limits. Time grows with the number of limits, but even 23 of
-them add only about 30 MB. slow/ has scripts for that and for larger scenarios.
+It exits with 1 for a mistake in the scenario or the orders, 2 for a wrong option or a file that
+can't be read, and 3 if output was lost, or 141 if that's because a pipe was closed. On four cores
+with AVX-512, the example takes about 0.2 seconds, and the 300,000 houses of examples/city.json take
+about 1.6 seconds and 48 MB. Both have three limits. Time grows with the number of limits, but even
+23 of them add only about 30 MB. slow/ has scripts for that and for larger scenarios.
+
+## Saving and replaying a schedule
+    tmp/main --orders examples/austin.json > orders.csv  # just the plan's schedule
+    tmp/main --replay orders.csv new-forecast.json       # what those orders do, with no search
+    tmp/main --draws 20 examples/austin.json             # the plan's schedule, on seeds 1 to 20
+
+A file of orders is CSV, and may be written by hand:
+
+    raise,release,first,last,type
+    11:55,13:55,1,250,1970s ranch
+
+Rows come in any order, and each holds any run of one type's houses, at any minutes. Houses in no
+row are left alone. Names match whatever their case and spacing. The whole file is refused, with the
+line of the first row at fault, if the header is wrong, or a row is malformed, names a type or a
+house that the scenario doesn't have, doesn't release after it raises, leaves the window, is longer
+than its type agreed to, or has a house that an earlier row has.
+
+A replay reports its peak beside that of no control, even if it's worse, and then its opt-outs and
+its chart. With `--csv`, the columns are `time,usual_watts,planned_watts`.
+
+`--draws N`, from 1 to 1,000, runs the one schedule, planned or replayed, on N seeds counting up
+from `--seed`. The rest of the report uses the first alone. It adds this before the chart:
+
+    Draws
+    seed    no control  this schedule  change  opt-outs
+       1  25,560,400 W   20,963,600 W  -18.0%     1,638
+       2  25,577,900 W   21,198,400 W  -17.1%     1,626
+    mean  25,569,150 W   21,081,000 W  -17.6%     1,632
+    Highest peak: 21,198,400 W, with seed 2.
+
+`--draws` can't be used with `--csv`, nor `--orders` with `--csv`, `--replay` or `--draws`.
+
+Replaying the city's plan takes about 0.1 seconds, and as long again for each draw. With a row for
+each of its houses, that's about 1.5 seconds and 51 MB. Only a row of figures is kept from a draw.
 
 ## What the plan doesn't tell you
 - **The day ends at midnight.** Load after that isn't simulated or ranked, so with a late window and
@@ -55,6 +89,7 @@ them add only about 30 MB. slow/ has scripts for that and for larger scenarios.
 - **The expected load is one draw of the houses.** The schedule is fitted to that draw, so its cut
   is a little hopeful, and much more so for a small fleet. On other draws, the example's 18% is
   about 17%, but for 100 of its houses in groups of one, a cut of 23% was about 13%.
+  `--draws` shows this for your scenario.
 - **The load is air conditioners alone,** and only the last day is planned.
 - **The lowest peak is the lowest of those tried.** There are too many schedules to try them all.
 
@@ -129,16 +164,27 @@ with no staggering, under every limit:
   Nothing is said of the load after midnight.
 - The limits are just those described above. Each has a row, with the peak of a ranked schedule.
 
+**For a replay** (src/order_file.stet, src/roster.stet and src/replay.stet):
+
+- Whatever a file holds, if it's accepted then each house is in exactly one group, under its own
+  type's agreement, and every hold is inside the window. So the households' promises hold for it.
+- Once its cells are read, a row is accepted just when its houses exist and are in no earlier row,
+  and its hold is inside the window, at least a minute long and no longer than was agreed. Its order
+  is for just those houses and minutes.
+- The load of those orders, and of no control, is exactly the sum of the whole watts of the running
+  units in every minute, with each house counted once, for any seed. Orders that give each house the
+  same hold have the same load, however they're ordered or split.
+
 Those sums are of houses that each follow the plain rule alone, which are the same runs that the
 promises are about. So the proofs go through the lanes, the states kept from midnight, the fan with
 its own forms of opting out and the comfort limit, and the packed curves. The final run's lanes end
 the day in exactly those houses' states. The lemmas are in src/proofs/.
 
 **Where the proofs stop.** They begin with each minute's weather and each house as it's drawn, and
-end with the plan, before it's printed. They take `house.step` as the model of a house, and assume
-the claims of Stet's own libraries. They're about runs that finish, and don't rule out a panic. The
-prover also assumes that the two closures given to `Curves.add_block` return. Each only calls a
-function that's proved never to panic, `gather` or `Curves.read`.
+end with the plan or the replay, before it's printed. They take `house.step` as the model of a
+house, and assume the claims of Stet's own libraries. They're about runs that finish, and don't rule
+out a panic. The prover also assumes that the two closures given to `Curves.add_block` return. Each
+only calls a function that's proved never to panic, `gather` or `Curves.read`.
 
 **Checked on every run,** where a failure is a panic: that the groups which are joined into a larger
 one make up exactly its houses, and that no hold begins or ends before the one ahead of it. The
@@ -155,3 +201,7 @@ A slip there could miss a better schedule, but couldn't misstate a load. It can'
 anyway, so a lower peak may exist. With three or four groups and one limit, it found the best of all
 in 146 of 150 trials, and was at most about 2% above it. src/plain.tests has the slow versions that
 tests compare with.
+
+For a replay, these are only tested: writing the orders, and reading each of a file's rows into
+times, houses and a type, and so that a plan's own orders give its load and its opt-outs; the line
+and the reason in a refusal; and the table of draws.
