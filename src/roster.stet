@@ -42,10 +42,6 @@ pub fn Roster.add(edit self, order: Order) {
     if is_taken(@taken, members.kind, number) { fail Taken { number } }
   }
 
-  prove every number in members.first..members.end() {
-    @orders.count(earlier => earlier.group.has(members.kind, number)) == 0
-  }
-
   @taken.grow_to(members.kind + 1, BitSet())
   for next in members.first..members.end() {
     invariant every kind: Int {

@@ -50,6 +50,7 @@ pub fn run(houses: Fleet, orders: [Order]) -> Outcome {
 
   var total = Outcome { load: load.zero() }, done: Size = 0
   while done < orders.size {
+    // The total has the load of just the groups that are done.
     invariant done <= orders.size and every minute in 0..minutes_per_day {
       total.load[minute] == orders[..done].sum(order => group_watts(houses, order, minute))
     }

@@ -125,10 +125,5 @@ pub proof fn only_the_holds_matter(curve: [Int], houses: Fleet, orders: [Order],
     every kind in 0..houses.scenario.houses.size {
       type_watts(houses, orders, kind, minute) == type_watts(houses, others, kind, minute)
     }
-  } by {
-    prove every number in 0..houses.scenario.houses[kind].count {
-      house_watts(houses, orders, kind, number, minute)
-        == house_watts(houses, others, kind, number, minute)
-    }
   }
 }
