@@ -34,6 +34,19 @@ mv out on_all_cores
 expect_exit 0 env STET_CORES=1 "$PROGRAM" < austin.json
 diff on_all_cores out
 
+# The plan's own orders give its load in every minute.
+"$PROGRAM" --orders austin.json > orders.csv
+"$PROGRAM" --csv austin.json | cut -d, -f1,2,4 > planned
+expect_exit 0 "$PROGRAM" --replay orders.csv --csv < austin.json
+diff planned out
+
+# The most draws, ending at the last seed.
+sed 's/"count": [0-9]*/"count": 1/' austin.json > three.json
+head -n 1 orders.csv > nobody.csv
+expect_exit 0 "$PROGRAM" --replay nobody.csv --seed 4294966296 --draws 1000 three.json
+[ "$(grep -c '^429496' out)" = 1000 ]
+expect_text out '^4294967295 '
+
 echo '{}' > empty.json
 expect_exit 1 "$PROGRAM" empty.json
 expect_text err weather
