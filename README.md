@@ -202,6 +202,6 @@ anyway, so a lower peak may exist. With three or four groups and one limit, it f
 in 146 of 150 trials, and was at most about 2% above it. src/plain.tests has the slow versions that
 tests compare with.
 
-For a replay, these are only tested: writing the orders, and reading each of a file's rows into
-times, houses and a type, and so that a plan's own orders give its load and its opt-outs; the line
-and the reason in a refusal; and the table of draws.
+For a replay, these are only tested: writing the orders, reading a row's cells, and that no row is
+skipped, and so that a plan's own orders give its load and its opt-outs; the line and the reason in
+a refusal; and the table of draws.
