@@ -1,15 +1,19 @@
 # Notes
 
 ## Open questions about the spec
-- **Should a replay take a scenario that's too large to plan?** One with over 100,000 pairs of a
-  group and a release is refused with `--replay` too, though a replay keeps no curves for them. So
-  a scenario is valid or not whatever the options are. Raising `smallest_group` gets past that, and
-  changes nothing in a replay.
+- **What should happen when a shift takes a row out of the window?** The ticket allows any shift up
+  to 180 minutes, but rule 2 keeps every hold inside the window. So the whole file is refused, with
+  exit 1 and that row's line, as it would be if its times were retyped. The alternatives are to cut
+  such a hold short or to leave its houses alone, and neither is the saved schedule any more.
+- **Must a row be inside the window before it's moved, too?** Only its new times have to be, since
+  they're the ones that are run or sent out. So a shift can fit saved orders into a window that has
+  moved. The alternative is to refuse any file that would be refused with no shift.
 
 ## Rules that must always hold
 1. Once I opt out, the program leaves my thermostat alone.
 2. My thermostat is never controlled for more minutes than I agreed to, and no schedule asks for
-   more or leaves the window, whichever limit wins and whatever file is replayed.
+   more or leaves the window, whichever limit wins, whatever file is replayed and however far it's
+   shifted.
 3. The load in each minute is exactly the sum of the whole watts of the units that are running,
    with every house counted once, however a file's rows are ordered or split.
 4. The schedule that's planned has the lowest peak of those that were tried, over the entire day,
@@ -21,6 +25,8 @@
 8. No row of "Tried" or "Holds tried" shows a peak below the printed plan's. Another draw may.
 9. Replaying a plan's own orders, with the same scenario and seed, gives its load to the watt in
    every minute, and its opt-outs.
+10. A shift of 0 gives the same output as no shift.
+11. No shift changes the load with no control.
 
 ## Other rules
 - The day ends at midnight. Load after that isn't simulated or ranked, and may pass the plan's peak.
@@ -54,11 +60,13 @@
 - It's refused if two types of house have the same name, leaving aside case, spacing and characters
   that don't print, since the schedule says whom an order is for by that name.
 - It's also refused if it has over 100,000 pairs of a smallest group and a release time, counting
-  "left alone" as one, since that many load curves take up to 0.7 GB.
+  "left alone" as one, since that many load curves take up to 0.7 GB. That goes for a replay too.
 - In a file of orders, the header is the first line that isn't blank, and has just the five names,
   in lower case and in order. A line of only spaces or tabs is blank, but `,,,,` is malformed.
 - A row's times are HH:MM, as in a scenario, and its houses are plain digits, with no spaces around
   either. A row that isn't UTF-8 is malformed.
 - A row with a line break in a quoted name is reported at the line where it starts. A file with no
   header and no rows is reported at line 1.
+- A shift never wraps around midnight, and can't mend a time that isn't from 00:00 to 23:59.
+- `--orders` with `--replay` refuses just the files and scenarios that the replay would.
 - The options are checked first, then the scenario, and then the file of orders.
