@@ -19,12 +19,11 @@ data Options {
   file: cli.File?,    // the weather, houses and program limits, as JSON (default: standard input)
   seed: u32 = 1,      // draw another set of houses and occupants
   csv: Bool,          // print only the load in each minute, as CSV
-  orders: Bool,       // print only the plan's schedule, as CSV
+  orders: Bool,       // print only the schedule, as CSV
   replay: cli.File?,  // run the schedule in this CSV file, with no search
   draws: DrawCount?,  // also run the schedule on N seeds, counting up from --seed
 }
   where not (orders and csv), "--orders can't be used with --csv",
-    not (orders and replay is not none), "--orders can't be used with --replay",
     not (orders and draws is not none), "--orders can't be used with --draws",
     not (csv and draws is not none), "--draws can't be used with --csv",
     Int(seed) + (draws else 1) - 1 <= u32.max_value(), "--draws would go past seed 4294967295"
@@ -56,6 +55,7 @@ fn replay_output(given: Scenario, file: [u8], options: Options) -> Text {
     fail Failure.invalid_input("line {e.line} of the orders: {e.problem}")
   }
 
+  if options.orders { return order_file.text(given, orders) }
   replayed = replay.run(Fleet(given, options.seed), orders)
   if options.csv { return report.replay_csv(replayed) }
   report.replay_text(given, orders, replayed, draws.run(given, orders, options.seeds_to_draw()))

@@ -297,6 +297,54 @@ test "a replay's CSV has the usual and the planned load" with scenarios {
   expect_replay("--csv --seed 2", village(), header + rows, 0x96d77c0a, start)
 }
 
+// Four of the rows have the same release, and the last two could be joined.
+const untidy_orders = "\u{feff}raise,release,first,last,type\r\n"
+  + "15:07,16:37,1,23,Apartment\r\n"
+  + "14:10,16:37,11,40,\"two-story, \"\"new\"\"\"\r\n"
+  + "14:05,15:55,36,70,1970S  RANCH\r\n"
+  + "15:20,17:20,1,17,1970s ranch\r\n"
+  + "14:37,16:37,18,18,1970s ranch\r\n"
+  + "14:37,16:37,19,30,1970s ranch\r\n\r\n"
+
+fn replay_in_village(options: Str) -> CommandResult {
+  run_command("--replay orders.csv {options}", input: json.encode(village()))
+}
+
+test "--orders prints a file's own rows by release, with the scenario's names" with scenarios {
+  stdout = """
+    raise,release,first,last,type
+    14:05,15:55,36,70,1970s ranch
+    15:07,16:37,1,23,apartment
+    14:10,16:37,11,40,"two-story, ""new""\"
+    14:37,16:37,18,18,1970s ranch
+    14:37,16:37,19,30,1970s ranch
+    15:20,17:20,1,17,1970s ranch
+
+    """
+  with_tool(() => {
+    write_file("orders.csv", untidy_orders)
+    expect replay_in_village("--orders") == CommandResult { exit_code: 0, stdout }
+  })
+}
+
+test "a file that --orders printed is printed again as it is" with scenarios {
+  stdout = each(header, village_orders)
+  with_tool(() => {
+    write_file("orders.csv", stdout)
+    expect replay_in_village("--orders") == CommandResult { exit_code: 0, stdout }
+  })
+}
+
+test "a scenario that's too large to plan is refused in a replay too" with scenarios {
+  input = samples.street_json().replace(`"count": 4`, `"count": 40000`)
+  with_tool(() => {
+    write_file("orders.csv", header)
+    result = run_command("--replay orders.csv {each("", "--orders")}", input: input)
+    expect result.exit_code == 1 and result.stdout == ""
+    expect result.stderr.contains("over 100,000 pairs")
+  })
+}
+
 test "a file of orders is refused whole, with its first fault" with scenarios {
   (rows, message) = each(
     (
@@ -311,7 +359,7 @@ test "a file of orders is refused whole, with its first fault" with scenarios {
   )
   with_tool(() => {
     write_file("orders.csv", header + rows)
-    expect run_command("--replay orders.csv", input: json.encode(village()))
+    expect replay_in_village(each("", "--orders"))
       == CommandResult { exit_code: 1, stderr: "rebound: {message}\n" }
   })
 }
@@ -391,8 +439,9 @@ test "options that don't go together are refused" with scenarios {
   with_tool(() => {
     for options in [
       "--orders --csv",
-      "--orders --replay in.json",
       "--orders --draws 1",
+      "--orders --replay in.json --csv",
+      "--orders --replay in.json --draws 1",
       "--csv --draws 1",
     ] {
       result = run_command("{options} in.json")
