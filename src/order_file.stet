@@ -5,7 +5,7 @@ import ./day { Minute, Time }
 import ./group { Group }
 import ./roster { Roster }
 import ./scenario { Scenario, name_as_read }
-import ./schedule { Order, is_schedule }
+import ./schedule { Order, Shift, is_schedule }
 
 const header: List<Text> = ["raise", "release", "first", "last", "type"]
 
@@ -35,7 +35,7 @@ pub type Problem =
   | first_above_last
   | no_such_house(count: Int)
   | release_not_after_raise
-  | outside_window(earliest: Time, latest: Time)
+  | outside_window(earliest: Time, latest: Time, shift: Shift)
   | too_long(agreed_minutes: Int)
   | house_taken(Int)
 
@@ -51,7 +51,10 @@ pub Problem is Shown {
       :first_above_last => "first is above last"
       :no_such_house(count) => "this type only has houses 1 to {count}"
       :release_not_after_raise => "release must be after raise"
-      :outside_window(earliest, latest) => "the hold leaves the window, {earliest} to {latest}"
+      :outside_window(earliest, latest, shift) => {
+        moved = if shift == 0 { "" } else { ", when it's moved {schedule.shift_text(shift)}" }
+        "the hold leaves the window, {earliest} to {latest}{moved}"
+      }
       :too_long(agreed) => "the hold is longer than the {agreed} min that this type agreed to"
       :house_taken(number) => "house {number} is already in an earlier row"
     }
@@ -61,9 +64,10 @@ pub Problem is Shown {
 // `line` is where the first row at fault starts.
 pub data Refusal { line: Int, problem: Problem }
 
-// Returns an order for each row, and then more that leave the other houses alone.
-pub fn parse(file: [u8], given: Scenario) -> List<Order> {
-  // Whatever the file says, each house gets one order, within its agreement and the window.
+// Returns an order for each row, moved by the shift, and then more that leave the rest alone.
+pub fn parse(file: [u8], given: Scenario, shift: Shift = 0) -> List<Order> {
+  // Whatever the file and the shift, each house gets one order, within its agreement and the
+  // window.
   claim if succeeds {
     is_schedule(result, given.houses) and every order in result { order.keeps_to(given.program) }
   }
@@ -75,7 +79,7 @@ pub fn parse(file: [u8], given: Scenario) -> List<Order> {
       order.group.belongs_to(given.houses) and order.keeps_to(given.program)
     }
 
-    order = parse_row(cells, kinds).order(given)
+    order = parse_row(cells, kinds).order(given, shift)
     listed.add(order) catch taken { fail Problem.house_taken(taken.number + 1) }
   })
 
@@ -121,31 +125,33 @@ fn parse_row(cells: [Text], kinds: Map<Text, Size>) -> Row {
   }
 }
 
-fn Row.order(self, given: Scenario) -> Order {
+// It's the moved times that have to be inside the window, since they're the ones that are run.
+fn Row.order(self, given: Scenario, shift: Shift) -> Order {
   require @kind < given.houses.size
   claim succeeds
     == (1 <= @first <= @last <= given.houses[@kind].count
-      and given.program.earliest_raise.minute <= @raise_at
-      and @release_at <= given.program.latest_release.minute
+      and given.program.earliest_raise.minute <= @raise_at + shift
+      and @release_at + shift <= given.program.latest_release.minute
       and 0 < @release_at - @raise_at <= given.houses[@kind].agreed_minutes)
 
-  // The order holds just the row's houses, for just its minutes.
+  // The order holds just the row's houses, for just its minutes once they're moved.
   claim if succeeds {
-    (result.raise_at, result.release_at) == (@raise_at, @release_at)
+    (result.raise_at, result.release_at) == (@raise_at + shift, @release_at + shift)
       and (result.group.kind, result.group.first + 1, result.group.end()) == (@kind, @first, @last)
   }
 
   kind = given.houses[@kind]
   (earliest, latest) = (given.program.earliest_raise, given.program.latest_release)
-  minutes = @release_at - @raise_at
+  (raise_at, release_at) = (@raise_at + shift, @release_at + shift)
+  minutes = release_at - raise_at
   if @first > @last { fail Problem.first_above_last }
   if @first < 1 or @last > kind.count { fail Problem.no_such_house(kind.count) }
   if minutes <= 0 { fail Problem.release_not_after_raise }
-  if @raise_at < earliest.minute or @release_at > latest.minute {
-    fail Problem.outside_window(earliest, latest)
+  if raise_at < earliest.minute or release_at > latest.minute {
+    fail Problem.outside_window(earliest, latest, shift)
   }
 
   if minutes > kind.agreed_minutes { fail Problem.too_long(kind.agreed_minutes) }
   members = Group(given.houses, @kind, @first - 1, @last)
-  schedule.hold_until(members, given.program, @release_at, limit: minutes)
+  schedule.hold_until(members, given.program, release_at, limit: minutes)
 }

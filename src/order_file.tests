@@ -1,3 +1,4 @@
+import random
 import ./group
 import ./samples
 
@@ -25,8 +26,8 @@ test "a name is written as the scenario has it, and quoted only where CSV needs 
 }
 
 // The rows that a file is understood to have, as they'd be written.
-fn understood(file: [u8], given: Scenario) -> Text {
-  text(given, parse(file, given)).trim_prefix(top)
+fn understood(file: [u8], given: Scenario, shift: Shift = 0) -> Text {
+  text(given, parse(file, given, shift)).trim_prefix(top)
 }
 
 test "any name reads back as it's written" (name: Text) {
@@ -68,7 +69,7 @@ test "a wrong or missing header is refused" {
 
 test "the first row at fault is refused, with its line and what's wrong" {
   given = samples.street()
-  outside = Problem.outside_window(given.program.earliest_raise, given.program.latest_release)
+  outside = Problem.outside_window(given.program.earliest_raise, given.program.latest_release, 0)
   cases: List<(Text, Problem)> = [
     ("13:00,14:00,1,2", :wrong_cell_count),
     ("13:00,14:00,1,2,apartment,", :wrong_cell_count),
@@ -127,4 +128,63 @@ test "any bytes are read, or refused at one of their lines" (damage: [u8], at: u
   cut = Int(at) % whole.size
   file = concat([whole[..cut], damage, whole[cut..]])
   _ = parse(file, samples.street()) catch e { expect 1 <= e.line <= file.lines().size }
+}
+
+fn expect_outside(file: [u8], given: Scenario, shift: Shift, line: Int) {
+  problem =
+    Problem.outside_window(given.program.earliest_raise, given.program.latest_release, shift)
+  expect parse(file, given, shift) fails Refusal { line, problem }
+}
+
+test "a shift may take a row to either end of the window, but not a minute past it" {
+  given = samples.street()
+  file = "{top}19:00,20:15,1,2,apartment\n13:30,15:30,1,4,1970s ranch\n"
+  expect understood(file, given, 45) == "14:15,16:15,1,4,1970s ranch\n19:45,21:00,1,2,apartment\n"
+  expect understood(file, given, -30) == "13:00,15:00,1,4,1970s ranch\n18:30,19:45,1,2,apartment\n"
+  expect_outside(file, given, 46, line: 2)
+  expect_outside(file, given, -31, line: 3)
+}
+
+test "a shift may bring a row into the window" {
+  (row, shift, moved) =
+    each(("10:00,11:00", 180, "13:00,14:00"), ("23:00,23:59", -179, "20:01,21:00"))
+  expect understood("{top}{row},1,2,apartment", samples.street(), shift)
+    == "{moved},1,2,apartment\n"
+}
+
+test "a shift doesn't wrap around midnight" {
+  var given = samples.street()
+  given.program.earliest_raise = Time { minute: 0 }
+  given.program.latest_release = Time { minute: 23 * 60 }
+  (row, shift) = each(("22:00,23:00", 180), ("22:00,23:00", 60), ("00:00,00:30", each(-1, -180)))
+  expect_outside("{top}{row},1,2,apartment", given, shift, line: 2)
+}
+
+test "a shift gives just what retyping every time would" (seed: u32, shift: Shift) {
+  given = samples.street()
+  var rng = random.new(seed), saved = "{top}", retyped = "{top}"
+  for _ in 0..rng.below(5) {
+    raise_at = 12 * 60 + rng.below(7 * 60)
+    times = [raise_at, raise_at + rng.below(100)]
+    (house, kind) = (1 + rng.below(4), given.houses[rng.below(3)])
+    for minute in times {
+      saved.add("{Time { minute }},")
+      retyped.add("{Time { minute: minute + shift }},")
+    }
+
+    saved.add("{house},{house},{kind.name}\n")
+    retyped.add("{house},{house},{kind.name}\n")
+  }
+
+  expected = parse(retyped, given) catch e {
+    if e.problem is :outside_window(_, _, _) {
+      expect_outside(saved, given, shift, e.line)
+    } else {
+      expect parse(saved, given, shift) fails Refusal { line: e.line, problem: e.problem }
+    }
+
+    return
+  }
+
+  expect parse(saved, given, shift) == expected
 }

@@ -9,6 +9,13 @@ pub type Limit = Int where 0 <= it <= day.minutes_per_day
 
 pub const no_limit: Limit = day.minutes_per_day
 
+// How many minutes later a saved schedule is run, or earlier if it's negative.
+pub type Shift = Int where -180 <= it <= 180
+
+pub fn shift_text(shift: Shift) -> Text {
+  "{shift.abs()} min {if shift < 0 { "earlier" } else { "later" }}"
+}
+
 // The group's thermostats are raised from the start of one minute until the start of the other.
 pub type Order {
   pub readonly group: Group,
