@@ -1,4 +1,4 @@
-// rebound [--csv | --orders] [--replay FILE] [--seed N] [--draws N] [SCENARIO]
+// rebound [--csv | --orders] [--replay FILE [--shift N]] [--seed N] [--draws N] [SCENARIO]
 //
 // Reads a scenario from the named file, or from standard input if there's none.
 import cli
@@ -11,6 +11,7 @@ import ./planner
 import ./replay
 import ./report
 import ./scenario { Scenario }
+import ./schedule { Shift }
 
 type DrawCount = Int where 1 <= it <= 1000
 
@@ -21,15 +22,21 @@ data Options {
   csv: Bool,          // print only the load in each minute, as CSV
   orders: Bool,       // print only the schedule, as CSV
   replay: cli.File?,  // run the schedule in this CSV file, with no search
+  shift: Shift?,      // move the file's orders N minutes later, or earlier if N is negative
   draws: DrawCount?,  // also run the schedule on N seeds, counting up from --seed
 }
   where not (orders and csv), "--orders can't be used with --csv",
     not (orders and draws is not none), "--orders can't be used with --draws",
     not (csv and draws is not none), "--draws can't be used with --csv",
+    shift is none or replay is not none, "--shift can only be used with --replay",
     Int(seed) + (draws else 1) - 1 <= u32.max_value(), "--draws would go past seed 4294967295"
 
 Options is cli.Cli {
-  file as "SCENARIO", seed as "--seed N", replay as "--replay FILE", draws as "--draws N"
+  file as "SCENARIO",
+  seed as "--seed N",
+  replay as "--replay FILE",
+  shift as "--shift N",
+  draws as "--draws N"
 }
 
 fn Options.seeds_to_draw(self) -> List<u32> {
@@ -51,14 +58,16 @@ fn plan_output(given: Scenario, options: Options) -> Text {
 }
 
 fn replay_output(given: Scenario, file: [u8], options: Options) -> Text {
-  orders = order_file.parse(file, given) catch e {
+  shift = options.shift else 0
+  orders = order_file.parse(file, given, shift) catch e {
     fail Failure.invalid_input("line {e.line} of the orders: {e.problem}")
   }
 
   if options.orders { return order_file.text(given, orders) }
   replayed = replay.run(Fleet(given, options.seed), orders)
   if options.csv { return report.replay_csv(replayed) }
-  report.replay_text(given, orders, replayed, draws.run(given, orders, options.seeds_to_draw()))
+  drawn = draws.run(given, orders, options.seeds_to_draw())
+  report.replay_text(given, orders, shift, replayed, drawn)
 }
 
 fn run(options: Options) {

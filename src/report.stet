@@ -6,7 +6,7 @@ import ./load { Load }
 import ./planner { Plan }
 import ./replay { Replay }
 import ./scenario { Scenario }
-import ./schedule { Order }
+import ./schedule { Order, Shift }
 import ./simulation { Outcome }
 
 // The plan, for people.
@@ -22,15 +22,23 @@ pub fn text(given: Scenario, plan: Plan, drawn: [Draw] = []) -> Text {
   sections.join("\n")
 }
 
-// A replay of these orders, for people.
-pub fn replay_text(given: Scenario, sent: [Order], replayed: Replay, drawn: [Draw]) -> Text {
+// A replay of these orders, for people. They've already been moved by the shift.
+pub fn replay_text(
+  given: Scenario,
+  sent: [Order],
+  shift: Shift,
+  replayed: Replay,
+  drawn: [Draw],
+) -> Text {
   Replay { usual, outcome } = replayed
   rows: List<List<Text>> = [
     peak_row("No control", usual, load.peak(usual)),
     peak_row("This schedule", outcome.load, load.peak(usual)),
   ]
 
-  var sections: List<Text> = [peak_table(given, rows) + houses_asked(given, sent, outcome)]
+  var summary = peak_table(given, rows) + houses_asked(given, sent, outcome)
+  if shift != 0 { summary.add("Orders moved {schedule.shift_text(shift)}.\n") }
+  var sections: List<Text> = [summary]
   if not drawn.is_empty() { sections.push(draw_table(drawn)) }
   sections.push(chart(outcome.load, usual, none))
   sections.join("\n")
