@@ -22,6 +22,13 @@ mean  25,569,150 W   21,081,000 W  -17.6%     1,632
 Highest peak: 21,198,400 W, with seed 2.'
 [ "$actual" = "$expected" ] || { echo "the example's replay is: $actual"; exit 1; }
 
+# When the last day's temperatures come an hour late, the orders do better 45 minutes later.
+for pair in '0 -6.8%' '45 -14.8%'; do
+  actual=$(sed 's/\[86, \(.*\), 88\]/[87, 86, \1]/' "$example" |
+    "$PROGRAM" --replay "$rows" --shift "${pair% *}" | awk 'NR == 3 { print $NF }')
+  [ "$actual" = "${pair#* }" ] || { echo "a shift of ${pair% *} gives $actual"; exit 1; }
+done
+
 # The city's plan, with a row for each of its 300,000 houses.
 "$PROGRAM" --orders "$city" | awk -F, -v OFS=, '
   NR == 1 { print; next }
@@ -31,3 +38,8 @@ Highest peak: 21,198,400 W, with seed 2.'
 planned=$("$PROGRAM" --csv "$city" | cut -d, -f1,2,4 | cksum)
 replayed=$("$PROGRAM" --csv --replay "$rows" "$city" | cksum)
 [ "$replayed" = "$planned" ] || { echo "the replay's load isn't the plan's"; exit 1; }
+
+# Moving those rows and moving them back neither joins nor reorders them.
+restored=$("$PROGRAM" --replay "$rows" --shift -1 --orders "$city" |
+  "$PROGRAM" --replay /dev/stdin --shift 1 --orders "$city" | cksum)
+[ "$restored" = "$(cksum < "$rows")" ] || { echo "the city's rows didn't come back"; exit 1; }

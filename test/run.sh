@@ -40,6 +40,14 @@ diff on_all_cores out
 expect_exit 0 "$PROGRAM" --replay orders.csv --csv < austin.json
 diff planned out
 
+# Orders that were moved and saved give the load of the shift itself, and can be moved back.
+"$PROGRAM" --replay orders.csv --shift -7 --orders austin.json > moved.csv
+"$PROGRAM" --replay orders.csv --shift -7 --csv austin.json > shifted
+expect_exit 0 "$PROGRAM" --replay moved.csv --csv austin.json
+diff shifted out
+expect_exit 0 "$PROGRAM" --replay moved.csv --shift 7 --orders austin.json
+diff orders.csv out
+
 # The most draws, ending at the last seed.
 sed 's/"count": [0-9]*/"count": 1/' austin.json > three.json
 head -n 1 orders.csv > nobody.csv
