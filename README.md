@@ -76,10 +76,27 @@ from `--seed`. The rest of the report uses the first alone. It adds this before 
     mean  25,569,150 W   21,081,000 W  -17.6%     1,632
     Highest peak: 21,198,400 W, with seed 2.
 
-`--draws` can't be used with `--csv`, nor `--orders` with `--csv`, `--replay` or `--draws`.
+`--draws` can't be used with `--csv`, nor `--orders` with `--csv` or `--draws`.
 
 Replaying the city's plan takes about 0.1 seconds, and as long again for each draw. With a row for
 each of its houses, that's about 1.5 seconds and 51 MB. Only a row of figures is kept from a draw.
+
+## Moving a saved schedule
+    tmp/main --replay orders.csv --shift 45 new-forecast.json  # the same orders, 45 minutes later
+    tmp/main --replay orders.csv --shift -30 --orders new-forecast.json > earlier.csv
+
+`--shift N` needs `--replay`, and takes any whole number of minutes from -180 to 180. It moves each
+row's raise and release together, and the weather stays where it is. `--csv` and `--draws` use the
+moved schedule. Unless N is 0, the report has a line such as "Orders moved 45 min later." below
+"Houses asked". If the example's temperatures come an hour late, its orders cut the peak by 6.8%,
+and by 14.8% when they're 45 minutes later.
+
+It's the moved times that have to be inside the window. If a row's aren't, the whole file is
+refused with that row's line, just as if the times had been retyped. No hold is cut short to fit.
+
+With `--replay`, `--orders` prints only the file's rows, at their new times if there's a shift, and
+with the scenario's own names. The earliest release comes first, and equal releases keep the file's
+order. Rows are never joined or split, and the file isn't changed.
 
 ## What the plan doesn't tell you
 - **The day ends at midnight.** Load after that isn't simulated or ranked, so with a late window and
@@ -166,14 +183,16 @@ with no staggering, under every limit:
 
 **For a replay** (src/order_file.stet, src/roster.stet and src/replay.stet):
 
-- Whatever a file holds, if it's accepted then each house is in exactly one group, under its own
-  type's agreement, and every hold is inside the window. So the households' promises hold for it.
+- Whatever a file holds and however far it's shifted, if it's accepted then each house is in exactly
+  one group, under its own type's agreement, and every hold is inside the window. So the households'
+  promises hold for it.
 - Once its cells are read, a row is accepted just when its houses exist and are in no earlier row,
-  and its hold is inside the window, at least a minute long and no longer than was agreed. Its order
-  is for just those houses and minutes.
+  and its moved hold is inside the window, at least a minute long and no longer than was agreed. Its
+  order is for just those houses, with its raise and release both moved by the shift.
 - The load of those orders, and of no control, is exactly the sum of the whole watts of the running
   units in every minute, with each house counted once, for any seed. Orders that give each house the
-  same hold have the same load, however they're ordered or split.
+  same hold have the same load, however they're ordered or split. The load of no control doesn't
+  depend on the orders, so no shift changes it.
 
 Those sums are of houses that each follow the plain rule alone, which are the same runs that the
 promises are about. So the proofs go through the lanes, the states kept from midnight, the fan with
@@ -204,4 +223,5 @@ tests compare with.
 
 For a replay, these are only tested: writing the orders, reading a row's cells, and that no row is
 skipped, and so that a plan's own orders give its load and its opt-outs; the line and the reason in
-a refusal; and the table of draws.
+a refusal; the table of draws; that every row gets the shift that `--shift` gives, and the report's
+line about it; and that a shift of 0 prints the same as no shift.
