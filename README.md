@@ -156,8 +156,13 @@ done again for each limit, and only the best schedule is kept from one to the ne
 is run again from midnight, with the plain rule for its held minutes (src/planner.stet).
 
 ## What's proved
+The proofs are about the simulated houses, which each follow the rule for a minute in `house.step`.
+They begin with each minute's weather and each house as it's drawn, and end before anything is
+printed. Reading the options, the scenario and a row's cells is only tested. So is all printing,
+including the rows that `--orders` prints to be sent out.
+
 **For each household** (src/promises.stet), from the first minute of weather to the end of the
-planned day, and so across midnight, a raise and a release:
+planned day:
 
 - The program changes nothing in my house after I opt out, or outside my order's raise and release.
 - My order is no longer than my type of house agreed to, and the program changes something in no
@@ -166,62 +171,60 @@ planned day, and so across midnight, a raise and a release:
 - At the comfort limit or above, my unit does what my own thermostat would have it do. A small or
   resting unit can still let the air pass the limit, and a raise makes that likelier.
 
-**For the plan** (`plan` in src/planner.stet), which ranks the search's proposals and the schedules
-with no staggering, under every limit:
+**For the plan** (`plan` in src/planner.stet). A schedule is *ranked* if it's one of those that the
+plan is chosen from.
 
-- In every schedule that's ranked, each house is in exactly one group, under its own type's
-  agreement as the scenario gives it. Every hold is inside the program's window, and ends by 23:00.
-- Each of those schedules' loads, in every minute of the day, is exactly the sum of the whole watts
-  of the running units, over all of the scenario's houses. So is the load of the chosen schedule's
-  final run.
+- In every ranked schedule, each house is in exactly one group, under its own type's agreement.
+  Every hold is inside the window, and ends by 23:00.
+- The load of every ranked schedule, in every minute of the day, is exactly the sum of the whole
+  watts of the running units, over all of the scenario's houses.
 - "No control" is that sum with nobody held. "All released at" gives every group the same release,
-  after as long a hold as its agreement and the window allow. Both are among those ranked.
-- The chosen schedule has the lowest peak of those ranked, over all 1,440 minutes, so no minute of
-  it is above the peak of "No control". No group size's lowest peak is below it, and no limit's.
-  Nothing is said of the load after midnight.
-- The limits are just those described above. Each has a row, with the peak of a ranked schedule.
+  after as long a hold as its agreement and the window allow. Both are ranked.
+- The chosen schedule has the lowest peak of those ranked, from midnight to midnight. So it never
+  passes the peak of "No control", and no row of "Tried" or "Holds tried" shows a lower one. That's
+  only for the weather and the seed that it was planned with. On others, or with a shift, it may be
+  worse than no control.
+- "Holds tried" has a row for just the limits described above, each with a ranked schedule's peak.
 
 **For a replay** (src/order_file.stet, src/roster.stet and src/replay.stet):
 
 - Whatever a file holds and however far it's shifted, if it's accepted then each house is in exactly
   one group, under its own type's agreement, and every hold is inside the window. So the households'
   promises hold for it.
-- Once its cells are read, a row is accepted just when its houses exist and are in no earlier row,
-  and its moved hold is inside the window, at least a minute long and no longer than was agreed. Its
-  order is for just those houses, with its raise and release both moved by the shift.
-- The load of those orders, and of no control, is exactly the sum of the whole watts of the running
-  units in every minute, with each house counted once, for any seed. Orders that give each house the
-  same hold have the same load, however they're ordered or split. The load of no control doesn't
-  depend on the orders, so no shift changes it.
+- A row passes its checks just when its houses exist and are in no earlier row, and its moved hold
+  is inside the window, at least a minute long and no longer than was agreed. It then gives an order
+  for just those houses, with its raise and release both moved by the shift. It's only tested that
+  every row is checked with the shift that you gave, that a row which fails refuses the whole file,
+  and that a row which passes ends up in the schedule.
+- The load of the schedule, and of no control, is exactly the sum of the whole watts of the running
+  units in every minute, with each house counted once, for any seed.
+- Orders that give each house the same hold have the same load, however they're ordered or split.
+- The load of no control doesn't depend on the orders, so no shift changes it.
 
-Those sums are of houses that each follow the plain rule alone, which are the same runs that the
-promises are about. So the proofs go through the lanes, the states kept from midnight, the fan with
-its own forms of opting out and the comfort limit, and the packed curves. The final run's lanes end
-the day in exactly those houses' states. The lemmas are in src/proofs/.
+These proofs cover the fast loops in "How it works", as well as the plain rule. Their lemmas are in
+src/proofs/. They don't rule out a panic. They assume the claims of Stet's own libraries, and that
+the two closures given to `Curves.add_block` return. Each of those only calls a function that's
+proved never to panic.
 
-**Where the proofs stop.** They begin with each minute's weather and each house as it's drawn, and
-end with the plan or the replay, before it's printed. They take `house.step` as the model of a
-house, and assume the claims of Stet's own libraries. They're about runs that finish, and don't rule
-out a panic. The prover also assumes that the two closures given to `Curves.add_block` return. Each
-only calls a function that's proved never to panic, `gather` or `Curves.read`.
+**Checked whenever a plan is made,** where a failure is a panic: that groups which are joined into a
+larger one make up exactly its houses, and that a group's later choices never raise or release it
+earlier. The chosen schedule is also run again and its load compared, though that's proved to match.
 
-**Checked on every run,** where a failure is a panic: that the groups which are joined into a larger
-one make up exactly its houses, and that no hold begins or ends before the one ahead of it. The
-chosen curve is also compared with the final run's, though they're proved to be the same.
+**Only tested,** besides reading and printing:
 
-**Only tested:** reading the scenario; turning its days into minutes of weather, and its types into
-buildings and thermostats; the heat flow, and when occupants opt out; which release "All released
-at" uses; the numbers of opt-outs and of schedules, each size's and each limit's lowest peak and the
-longest control; ties between limits; that a limit tries just what's tried for agreements cut to it,
-so that cutting them all to the same whole hours never gives a lower peak; and printing, where a
-test reads the printed schedule back and simulates it. The search is only tested too, including that
-its estimates never hide a best choice, and that the best schedule it passes is among those ranked.
-A slip there could miss a better schedule, but couldn't misstate a load. It can't try every schedule
-anyway, so a lower peak may exist. With three or four groups and one limit, it found the best of all
-in 146 of 150 trials, and was at most about 2% above it. src/plain.tests has the slow versions that
-tests compare with.
+- The model: turning hourly weather into minutes, and types into buildings and thermostats; how far
+  a thermostat is raised; the heat flow; and when occupants opt out.
+- The report's other figures: which release "All released at" uses, the numbers of houses asked, of
+  opt-outs and of schedules, the longest control, each size's and each limit's own lowest peak, and
+  the table of draws.
+- Ties between limits, and that cutting every agreement to the same whole hours never gives a lower
+  peak.
+- The search, including that its estimates never hide a best choice, and that the schedules it finds
+  are ranked. A slip there could miss a better schedule, but couldn't misstate a load. It can't try
+  every schedule anyway. With three or four groups and one limit, it found the best of all in 146 of
+  150 trials, and was at most about 2% above it.
+- That replaying a plan's own orders gives its load and its opt-outs, that a shift of 0 prints the
+  same as no shift, and the line and the reason in a refusal.
 
-For a replay, these are only tested: writing the orders, reading a row's cells, and that no row is
-skipped, and so that a plan's own orders give its load and its opt-outs; the line and the reason in
-a refusal; the table of draws; that every row gets the shift that `--shift` gives, and the report's
-line about it; and that a shift of 0 prints the same as no shift.
+One test reads the printed schedule back and simulates it. src/plain.tests has the slow versions
+that tests compare with.
