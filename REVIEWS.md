@@ -68,3 +68,60 @@ These gaps are settled already, and are as README.md says:
   quotes, commas and line breaks. Damaged JSON, and a full or closed output.
 - 30 million houses near the limit of 100,000 pairs (at most 57 s and 546 MB), 50,000 types, a year
   of weather, and 1,000 draws.
+
+## 2027-01-09, second review, at 28fb26a
+No new bug. Both bugs above are still there, and more inputs show them than are listed.
+
+### More cases of the bugs above
+**2. Planning is also slow when the window opens too late to lower the peak much.**
+
+    sed 's/11:00/14:00/; s/21:00/23:00/; s/"agreed_minutes": [0-9]*/"agreed_minutes": 540/
+      s/"smallest_group": 250/"smallest_group": 75, "step_minutes": 1/' examples/austin.json | tmp/main
+
+- Right answer: no longer than with the window opening at 11:00, which has a third more releases to
+  try and takes 16 s on four cores.
+- What it did: took 55 s, with no zero in the scenario. Units that are too small for the heat do the
+  same: with 480-minute agreements, one-minute steps and groups of 100, halving every `cooling_w`
+  takes the example from 8 s to 31 s.
+
+**1. Invisible marks of text direction count in a name, as a tab does.** Text that's pasted from
+another program can have them.
+
+    sed 's/new two-story/apartment\\u202c/' examples/austin.json | tmp/main --orders
+
+- Right answer: exit 1, since NOTES.md leaves aside "characters that don't print".
+- What it did: exit 0, with 180-minute orders for what reads as `apartment`, a type that agreed to
+  90. U+2068 with U+2069, U+2028 and U+0085 are accepted too. The other way round, a row whose name
+  ends in U+202C is refused as an unknown type, though one that ends in U+200E matches.
+
+### For the owner to decide
+- **With no variation, the houses cycle in step, and the plan is fitted to that.** Give the example's
+  types `"variation_percent": 0, "thermostat_spread_f": 0`, as a forecaster who knows neither might.
+  "No control" goes from 25.6 MW to 34.5 MW, and the plan shows a cut of 20.8%. `--draws 20` agrees,
+  at 20.3%. But those orders *raise* the peak by 9.3% on the example's own houses, and by 2.6% on
+  houses that vary by just 1%. Nothing warns of this.
+- **When control can't help, houses are still asked, to trim the noise of one draw.** With
+  `sed 's/21:00/12:00/' examples/city.json`, the window closes three hours before the peak, and the
+  plan asks 62,500 houses for a cut of 0.3%. On 17 of the next 19 seeds it's worse than no control.
+  README.md calls a cut "a little hopeful", but here all of it is luck, in a large fleet.
+- **One type's agreeing to more can still spoil the plan,** since a schedule has one limit for all.
+  Give the example `smallest_group` 4000, and the ranches 240 minutes. If the two-story houses agree
+  to 30, the cut is 6.5%, and if they agree to 60 it's 5.1%, though the first orders are still
+  allowed and replay at 6.5%. The worst that I saw was 3.8% against 1.2%, with three groups.
+- **An option that's given twice keeps its last value, with no message.** So
+  `--replay a.csv --replay b.csv --orders` prints just b.csv's rows to send out, and exits 0.
+- **A type's name may be empty, or only invisible characters.** Its orders then name nobody, as in
+  `11:55,13:55,1,250,`. An escape sequence in a name also goes into `--orders` as it is.
+
+### What I tried
+- The search's quality, on 318 random scenarios. A longer step, a narrower window or larger groups
+  never did better by more than 0.6% of the usual peak. In 30 more plans I replayed the orders with
+  each row left out in turn, and only one row of them all was needless.
+- The report's figures that are only tested, on 40 scenarios. Each row of "Draws" matched its own
+  replay, as did the means, and the chart's watts matched `--csv`. "All released at" had the right
+  time, and the load of the same orders written by hand.
+- The model across its ranges, one field at a time, with cold days, heavy walls, and 1 to 20 days
+  of weather. Among 288 houses of nearby seeds and types, no two had the same day.
+- 265 sets of odd names through `--orders` and back, nulls, repeated fields and odd numbers in a
+  scenario, joined files, and files of 300,000 rows that were reversed, or had an unclosed quote or
+  a repeat in the last row. The example's report was the same with `STET_CORES` at 2, 3, 7 and 64.
