@@ -572,6 +572,30 @@ test "options that don't go together are refused" with scenarios {
   })
 }
 
+test "an option that takes a value is refused if it's given twice" with scenarios {
+  (option, options) = each(
+    ("--replay", "--replay a.csv --replay b.csv --orders"),
+    ("--replay", "--replay a.csv --replay=a.csv"),
+    ("--seed", "--seed 2 --seed=2"),
+    ("--seed", "--seed 1 --csv --seed 2"),
+    ("--shift", "--shift 0 --replay a.csv --shift -5"),
+    ("--draws", "--draws 1 --draws 1"),
+  )
+  with_tool(() => {
+    write_file("a.csv", "{header}14:05,15:55,1,4,1970s ranch\n")
+    write_file("b.csv", "{header}15:07,16:37,1,2,apartment\n")
+    expect run_command("{options} in.json")
+      == CommandResult { exit_code: 2, stderr: "rebound: {option} was given twice (see --help)\n" }
+  })
+}
+
+test "a flag may be given twice" with scenarios {
+  flag = each("--csv", "--orders")
+  with_tool(() => {
+    expect run_command("{flag} {flag} in.json") == run_command("{flag} in.json")
+  })
+}
+
 test "each kind of mistake has its exit code" with scenarios {
   with_tool(() => {
     expect run_command("", input: "\{}")
