@@ -27,6 +27,7 @@
    every minute, and its opt-outs.
 10. A shift of 0 gives the same output as no shift.
 11. No shift changes the load with no control.
+12. An option's value is never silently replaced by another.
 
 ## Other rules
 - The day ends at midnight. Load after that isn't simulated or ranked, and may pass the plan's peak.
@@ -69,4 +70,6 @@
   header and no rows is reported at line 1.
 - A shift never wraps around midnight, and can't mend a time that isn't from 00:00 to 23:59.
 - `--orders` with `--replay` refuses just the files and scenarios that the replay would.
+- An option that takes a value is refused if it's given twice, even with equal values. A flag, such
+  as `--csv`, may be repeated.
 - The options are checked first, then the scenario, and then the file of orders.

@@ -76,7 +76,8 @@ from `--seed`. The rest of the report uses the first alone. It adds this before 
     mean  25,569,150 W   21,081,000 W  -17.6%     1,632
     Highest peak: 21,198,400 W, with seed 2.
 
-`--draws` can't be used with `--csv`, nor `--orders` with `--csv` or `--draws`.
+`--draws` can't be used with `--csv`, nor `--orders` with `--csv` or `--draws`. An option that
+takes a value can only be given once, so a replay has just one file.
 
 Replaying the city's plan takes about 0.1 seconds, and as long again for each draw. With a row for
 each of its houses, that's about 1.5 seconds and 51 MB. Only a row of figures is kept from a draw.
