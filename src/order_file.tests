@@ -48,6 +48,18 @@ test "names match whatever their case, spacing and invisible characters" {
     == "13:00,14:00,1,2,1970s ranch\n"
 }
 
+test "a name's kind of spacing and marks of direction never change which type it names" (
+  seed: u32,
+) {
+  var rng = random.new(seed), given = samples.street()
+  names = ["big caf\u{e9}", "bigcafe\u{301}", "big ca f\u{e9}"]
+  for kind, name in names { given.houses[kind].name = samples.respelled(name, edit rng) }
+  for kind, name in names {
+    row = "13:00,14:00,1,2,\"{samples.respelled(name, edit rng)}\""
+    expect parse(top + row, given)[0].group.kind == kind
+  }
+}
+
 test "a byte-order mark, CR LF and blank lines are accepted" {
   (mark, blank) = (each("", "\u{feff}"), each("", "\n", " \t\n\n"))
   row = "13:00,14:00,1,2,apartment\n"
