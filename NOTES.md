@@ -28,6 +28,7 @@
 10. A shift of 0 gives the same output as no shift.
 11. No shift changes the load with no control.
 12. An option's value is never silently replaced by another.
+13. A name's kind of spacing, and its marks of direction, never change which type it names.
 
 ## Other rules
 - The day ends at midnight. Load after that isn't simulated or ranked, and may pass the plan's peak.
@@ -58,8 +59,12 @@
 - The same scenario and seed give the same output, on any number of cores.
 - A scenario is refused if it has an unknown field, a number outside its range in src/scenario.stet,
   or air or walls with a time constant under three minutes.
-- It's refused if two types of house have the same name, leaving aside case, spacing and characters
-  that don't print, since the schedule says whom an order is for by that name.
+- When names are compared, any run of white space, including tabs and line breaks, is one space, or
+  nothing at either end. Case, other control characters, marks of direction and other invisible
+  characters don't count.
+- A scenario is refused if a type's name is then empty or the same as another's, since the schedule
+  says whom an order is for by that name. It's also refused if two are the same as the report prints
+  them, with U+FFFD for a tab or an escape. In a row, U+FFFD only matches itself.
 - It's also refused if it has over 100,000 pairs of a smallest group and a release time, counting
   "left alone" as one, since that many load curves take up to 0.7 GB. That goes for a replay too.
 - In a file of orders, the header is the first line that isn't blank, and has just the five names,

@@ -58,10 +58,11 @@ A file of orders is CSV, and may be written by hand:
     11:55,13:55,1,250,1970s ranch
 
 Rows come in any order, and each holds any run of one type's houses, at any minutes. Houses in no
-row are left alone. Names match whatever their case and spacing. The whole file is refused, with the
-line of the first row at fault, if the header is wrong, or a row is malformed, names a type or a
-house that the scenario doesn't have, doesn't release after it raises, leaves the window, is longer
-than its type agreed to, or has a house that an earlier row has.
+row are left alone. Names match whatever their case and spacing: a tab or a line break counts as a
+space, and other control characters and marks of text direction count as nothing. The whole file is
+refused, with the line of the first row at fault, if the header is wrong, or a row is malformed,
+names a type or a house that the scenario doesn't have, doesn't release after it raises, leaves the
+window, is longer than its type agreed to, or has a house that an earlier row has.
 
 A replay reports its peak beside that of no control, even if it's worse, and then its opt-outs and
 its chart. With `--csv`, the columns are `time,usual_watts,planned_watts`.
@@ -121,7 +122,7 @@ day is planned, and any before it heat the walls.
 
 | Field | Meaning |
 |-|-|
-| `name`, `count` | What the schedule calls the type, which no other may share, and how many houses it has |
+| `name`, `count` | What the schedule calls the type, which can't be blank or read the same as another's, and how many houses it has |
 | `unit_watts`, `cooling_w` | The whole watts that a running unit draws, and the heat that it removes |
 | `thermostat_f` | The occupants' setting. Each house's is within `thermostat_spread_f` (2) of it |
 | `deadband_f` (1.5) | The gap between where the unit stops and where it starts |

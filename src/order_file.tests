@@ -14,7 +14,6 @@ test "a name is written as the scenario has it, and quoted only where CSV needs 
   (name, cell) = each(
     (" Big\tRanch ", " Big\tRanch "),
     ("=1+1", "=1+1"),
-    ("", ""),
     ("a,b", `"a,b"`),
     (`a"b`, `"a""b"`),
     ("a\r\nb", "\"a\r\nb\""),
@@ -30,7 +29,7 @@ fn understood(file: [u8], given: Scenario, shift: Shift = 0) -> Text {
   text(given, parse(file, given, shift)).trim_prefix(top)
 }
 
-test "any name reads back as it's written" (name: Text) {
+test "any name reads back as it's written" (name: scenario.TypeName) {
   var given = samples.street()
   given.houses[0].name = each("", "\u{feff}", "\r", "\n\n", "\r\n \n", `",`) + name
   order = schedule.hold_until(group.divide(given.houses, 2)[1], given.program, 18 * 60)

@@ -88,30 +88,34 @@ test "a day with no load has an empty schedule and an empty chart" {
   expect report.contains("Control no houses") and report.ends_with("23:30  0 W\n")
 }
 
-// The names on each line look the same in a terminal, and unlike those on any other line.
-const look_alikes: List<List<Text>> = [
-  ["ranch", "ranch ", "ranch\u{a0}", "ran\u{200b}ch", "\u{200e}ranch"],
-  ["ranch 2", "ranch\u{a0}2", "ranch \u{200b}2"],
-  ["ranch2"],
-  ["ranch\t2", "ranch\n2", "ranch\u{202e}2", "ranch\u{fffd}2"],
-  ["caf\u{e9}", "cafe\u{301}"],
-  ["cafe"],
-  ["", " ", "\u{200b}"],
+// Each has how it reads in a file of orders, how it looks in the report, and some names that do so.
+const look_alikes: List<(Text, Text, List<Text>)> = [
+  ("ranch", "ranch", ["ranch", "ranch ", "ranch\u{a0}", "ran\u{200b}ch", "\u{200e}ranch"]),
+  ("ranch 2", "ranch 2", ["ranch 2", "ranch\u{a0}2", "ranch \u{200b}2"]),
+  ("ranch 2", "ranch?2", ["ranch\t2", "ranch\n2"]),
+  ("ranch2", "ranch2", ["ranch2"]),
+  ("ranch2", "ranch?2", ["ranch\u{202e}2", "ranch\u{1b}2"]),
+  ("ranch?2", "ranch?2", ["ranch\u{fffd}2"]),
+  ("café", "café", ["caf\u{e9}", "cafe\u{301}"]),
+  ("cafe", "cafe", ["cafe"]),
+  ("", "", ["", " ", "\u{200b}"]),
 ]
 
 test "a schedule is printed just when its reader could tell every type from the others" (
   seed: u32,
 ) {
-  var rng = random.new(seed), input = samples.street_json(), looks = Set<Int>()
+  var rng = random.new(seed), input = samples.street_json()
+  var readings = Set<Text>(), looks = Set<Text>()
   for kind in samples.street().houses {
-    look = rng.below(look_alikes.size)
-    name = look_alikes[look][rng.below(look_alikes[look].size)]
-    input = input.replace("\"{kind.name}\"", json.encode(name))
+    (reading, look, names) = look_alikes[rng.below(look_alikes.size)]
+    input = input.replace("\"{kind.name}\"", json.encode(names[rng.below(names.size)]))
+    readings.add(reading)
     looks.add(look)
   }
 
+  are_clear = readings.size == 3 and looks.size == 3 and not readings.has("")
   given = scenario.parse(input) catch _ {
-    expect looks.size < 3
+    expect not are_clear
     return
   }
 
@@ -122,7 +126,7 @@ test "a schedule is printed just when its reader could tell every type from the 
     .map(members => schedule.hold_until(members, given.program, 14 * 60))
   rows = orders(given, plan).lines().filter(row => row.starts_with("13:00")).map(row => "{row}")
   expect rows.size == 3 and Set.of(rows).size == 3
-  expect looks.size == 3
+  expect are_clear
 }
 
 test "the mean's change is of the rounded peaks, and the lowest seed wins a tie" {

@@ -22,9 +22,16 @@ pub fn ranch() -> HouseType { street().houses[0] }
 // These are from Unicode's own lists: White_Space, and then Bidi_Control and the other controls.
 const white_space = "\t\n\u{b}\u{c}\r \u{85}\u{a0}\u{1680}\u{2000}\u{2001}\u{2002}\u{2003}\u{2004}"
   + "\u{2005}\u{2006}\u{2007}\u{2008}\u{2009}\u{200a}\u{2028}\u{2029}\u{202f}\u{205f}\u{3000}"
+
 const unseen = [
-  (0x61c, 0x61c), (0x200e, 0x200f), (0x202a, 0x202e), (0x2066, 0x2069),
-  (0x00, 0x08), (0x0e, 0x1f), (0x7f, 0x84), (0x86, 0x9f),
+  (0x61c, 0x61c),
+  (0x200e, 0x200f),
+  (0x202a, 0x202e),
+  (0x2066, 0x2069),
+  (0x00, 0x08),
+  (0x0e, 0x1f),
+  (0x7f, 0x84),
+  (0x86, 0x9f),
 ]
 
 // The name with other white space for each space, and perhaps at its ends, and with marks of

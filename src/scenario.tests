@@ -43,3 +43,8 @@ test "no spelling lets a type take another's name, or go without one" (seed: u32
     expect refusal(`"apartment"`, json.encode(samples.respelled(name, edit rng))).contains(reason)
   }
 }
+
+test "names that read differently are refused if the report prints them alike" {
+  input = austin.replace("new two-story", `a\tb`).replace("apartment", each(`a\u0001b`, `a\ufffdb`))
+  expect parse(input) fails _
+}
