@@ -667,3 +667,30 @@ test "a reader that goes away ends the tool with 141" with scenarios {
     expect process.wait_for_exit(1m) == 141
   })
 }
+
+fn in_step_warning(name: Str) -> Text {
+  "rebound: warning: the houses of type \"{name}\" are so alike that they will cycle in step, "
+    + "as real ones don't. Check its variation_percent and thermostat_spread_f\n"
+}
+
+test "houses that are nearly identical get a warning" with scenarios {
+  var given = village()
+  given.houses[0].agreed_minutes = 0
+  for kind, (variation, spread) in [(1.0, 0.0), (0.0, 0.5), (0.9, 0.4)] {
+    given.houses[kind].variation_percent = variation
+    given.houses[kind].thermostat_spread_f = spread
+  }
+
+  stdout = """
+    raise,release,first,last,type
+    12:00,13:30,1,20,apartment
+    13:30,16:30,1,20,"two-story, ""new""\"
+    16:00,17:30,21,23,apartment
+    15:30,18:30,21,40,"two-story, ""new""\"
+
+    """
+  with_tool(() => {
+    expect run_command("--orders", input: json.encode(given))
+      == CommandResult { exit_code: 0, stdout, stderr: in_step_warning("apartment") }
+  })
+}
