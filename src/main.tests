@@ -1,6 +1,7 @@
 // These tests run the real main on a simulated machine.
 import crc
 import json
+import random
 import server/scenarios { CommandResult, run_command, start_command, write_file }
 import ./day { Time }
 import ./group
@@ -674,6 +675,7 @@ fn in_step_warning(name: Str) -> Text {
 }
 
 test "houses that are nearly identical get a warning" with scenarios {
+  set_time_limit(120s)
   var given = village()
   given.houses[0].agreed_minutes = 0
   for kind, (variation, spread) in [(1.0, 0.0), (0.0, 0.5), (0.9, 0.4)] {
@@ -692,5 +694,39 @@ test "houses that are nearly identical get a warning" with scenarios {
   with_tool(() => {
     expect run_command("--orders", input: json.encode(given))
       == CommandResult { exit_code: 0, stdout, stderr: in_step_warning("apartment") }
+  })
+}
+
+// The street, where each type has one house or two, and varies by nothing, by just enough or by a
+// hair less. Also returns the names of the types that would cycle in step.
+fn any_street(edit rng: random.Rng) -> (Scenario, List<Text>) {
+  var given = samples.street(), in_step = List<Text>()
+  given.weather = [given.weather[1]]
+  given.program.step_minutes = 240
+  for edit kind in given.houses {
+    (count, variation, spread) = (1 + rng.below(2), rng.below(3), rng.below(3))
+    kind.count = count
+    kind.agreed_minutes = 60
+    kind.variation_percent = [0.0, 0.999, 1.0][variation]
+    kind.thermostat_spread_f = [0.0, 0.499, 0.5][spread]
+    if count == 2 and variation != 2 and spread != 2 { in_step.push(kind.name) }
+  }
+
+  (given, in_step)
+}
+
+test "every form of output has a warning for just the first type that would cycle in step" (
+  seed: u32,
+) with scenarios {
+  var rng = random.new(seed)
+  (given, in_step) = any_street(edit rng)
+  stderr = in_step.first().map(name => in_step_warning(name)) else ""
+  options = ["", "--replay orders.csv"][rng.below(2)]
+  form = ["", "--csv", "--orders", "--draws 1"][rng.below(4)]
+  with_tool(() => {
+    write_file("orders.csv", header)
+    result = run_command("{options} {form}", input: json.encode(given))
+    expect result.exit_code == 0 and result.stderr == stderr
+    expect result.stdout != "" and not result.stdout.contains("warning")
   })
 }
