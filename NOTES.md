@@ -29,6 +29,7 @@
 11. No shift changes the load with no control.
 12. An option's value is never silently replaced by another.
 13. A name's kind of spacing, and its marks of direction, never change which type it names.
+14. A warning never changes standard output or the exit code.
 
 ## Other rules
 - The day ends at midnight. Load after that isn't simulated or ranked, and may pass the plan's peak.
@@ -78,3 +79,5 @@
 - An option that takes a value is refused if it's given twice, even with equal values. A flag, such
   as `--csv`, may be repeated.
 - The options are checked first, then the scenario, and then the file of orders.
+- Warnings are printed before the output, so a run whose output is then lost still has them. They
+  escape a name's control characters, as an error does.

@@ -100,6 +100,17 @@ With `--replay`, `--orders` prints only the file's rows, at their new times if t
 with the scenario's own names. The earliest release comes first, and equal releases keep the file's
 order. Rows are never joined or split, and the file isn't changed.
 
+## Warnings
+A warning is one line on standard error that begins `rebound: warning:`, whichever form of output
+you asked for. It changes neither that output nor the exit code, and a refused run has none.
+
+- **Houses that will cycle in step,** as real ones don't. A plan or a replay names the first type of
+  two or more houses whose `variation_percent` is under 1 and whose `thermostat_spread_f` is under
+  0.5. With both at 0, the example's plan promises a 20.8% cut, but its orders raise the peak by
+  9.3% on the example's own houses.
+
+The thresholds are rules of thumb, so a plan with no warning may still mislead.
+
 ## What the plan doesn't tell you
 - **The day ends at midnight.** Load after that isn't simulated or ranked, so with a late window and
   a hot night it may pass the printed peak. Some evening scenarios pass it by 10%.

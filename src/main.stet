@@ -12,6 +12,7 @@ import ./replay
 import ./report
 import ./scenario { Scenario }
 import ./schedule { Shift }
+import ./warnings
 
 type DrawCount = Int where 1 <= it <= 1000
 
@@ -78,8 +79,16 @@ fn run(options: Options) {
     none => plan_output(given, options)
   }
 
+  // Nothing can be refused from here on. Warnings come first, since `| head` may end the run early.
+  warn(warnings.about_houses(given.houses))
   io.with_stdout(printer => printer(output)) catch e {
     fail Failure.write_failed("the output is incomplete: {e.text()}")
+  }
+}
+
+fn warn(warning: Text?) {
+  if warning is some(message) {
+    Log.line("rebound: warning: {system.unquoted_line(message)}")
   }
 }
 

@@ -730,3 +730,32 @@ test "every form of output has a warning for just the first type that would cycl
     expect result.stdout != "" and not result.stdout.contains("warning")
   })
 }
+
+// Two of these are in step, and the first has a line break in its name.
+fn identical_houses() -> Text {
+  var given = samples.street()
+  given.houses[1].name = "new\ntwo-story"
+  for edit kind in given.houses[1..] {
+    kind.variation_percent = 0.0
+    kind.thermostat_spread_f = 0.0
+  }
+
+  json.encode(given)
+}
+
+test "a warning is one line, whatever the type's name" with scenarios {
+  with_tool(() => {
+    write_file("orders.csv", header)
+    expect run_command("--replay orders.csv --orders", input: identical_houses())
+      == CommandResult { exit_code: 0, stdout: header, stderr: in_step_warning(`new\x0atwo-story`) }
+  })
+}
+
+test "a refused run has no warning" with scenarios {
+  (options, exit_code) =
+    each(("--replay in.json", 1), ("--replay missing.csv", 2), ("--seed 1 --seed 1", 2))
+  with_tool(() => {
+    result = run_command(options, input: identical_houses())
+    expect result.exit_code == u8(exit_code) and not result.stderr.contains("warning")
+  })
+}

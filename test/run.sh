@@ -55,6 +55,16 @@ expect_exit 0 "$PROGRAM" --replay nobody.csv --seed 4294966296 --draws 1000 thre
 [ "$(grep -c '^429496' out)" = 1000 ]
 expect_text out '^4294967295 '
 
+# A warning changes neither the output nor the exit code, even if it can't be written.
+sed 's/"count": [0-9]*/"count": 2, "variation_percent": 0, "thermostat_spread_f": 0/' \
+  austin.json > alike.json
+expect_exit 0 "$PROGRAM" --replay nobody.csv alike.json
+expect_text err '^rebound: warning: .*1970s ranch'
+"$PROGRAM" --replay nobody.csv alike.json > unwarned 2> /dev/full
+diff out unwarned
+"$PROGRAM" --replay nobody.csv alike.json > unwarned 2>&-
+diff out unwarned
+
 echo '{}' > empty.json
 expect_exit 1 "$PROGRAM" empty.json
 expect_text err weather
