@@ -759,3 +759,28 @@ test "a refused run has no warning" with scenarios {
     expect result.exit_code == u8(exit_code) and not result.stderr.contains("warning")
   })
 }
+
+const luck_warning =
+  "rebound: warning: this plan cuts the peak by less than 1%, which may be luck. "
+    + "Use --draws to try it on other seeds\n"
+
+test "a plan that asks houses for almost no cut gets a warning" with scenarios {
+  set_time_limit(120s)
+  var given = village()
+  for edit kind in given.houses { kind.count *= 20 }
+  given.program.latest_release = Time { minute: 12 * 60 }
+  given.program.smallest_group = 200
+  stdout = """
+    raise,release,first,last,type
+    11:00,11:30,1001,1200,1970s ranch
+    11:00,11:30,1,200,"two-story, ""new""\"
+    11:00,11:30,401,600,"two-story, ""new""\"
+    11:00,11:30,201,400,apartment
+    11:00,12:00,401,460,apartment
+
+    """
+  with_tool(() => {
+    expect run_command("--orders", input: json.encode(given))
+      == CommandResult { exit_code: 0, stdout, stderr: luck_warning }
+  })
+}
