@@ -784,3 +784,43 @@ test "a plan that asks houses for almost no cut gets a warning" with scenarios {
       == CommandResult { exit_code: 0, stdout, stderr: luck_warning }
   })
 }
+
+// Twelve apartments that draw 100 W each, beside two identical houses whose units never stop.
+fn steady_street(steady_watts: scenario.UnitWatts) -> Text {
+  var given = scenario.parse(one_day([(0, 2, 0), (2, 12, 60)], ("13:00", "19:00"), 6, 60))
+  given.houses[0] = scenario.HouseType {
+    ..given.houses[0],
+    unit_watts: steady_watts,
+    cooling_w: 0.0,
+    variation_percent: 0.0,
+    thermostat_spread_f: 0.0,
+  }
+
+  given.houses[1].unit_watts = 100
+  json.encode(given)
+}
+
+test "a plan may be luck just when it asks houses for less than 1%, and a replay never is"
+    with scenarios {
+  set_time_limit(120s)
+  (seed, steady_watts, usual_peak, cut, second_warning) = each(
+    (5, 4399, 9998, 100, ""),
+    (5, 4400, 10_000, 100, ""),
+    (5, 4401, 10_002, 100, luck_warning),
+    (1, 4401, 10_002, 0, ""),
+  )
+  (input, first_warning) = (steady_street(steady_watts), in_step_warning("1970s ranch"))
+  with_tool(() => {
+    for form in ["", "--csv", "--orders", "--draws 1"] {
+      planned = run_command("--seed {seed} {form}", input: input)
+      expect planned.exit_code == 0 and not planned.stdout.contains("warning")
+      expect planned.stderr == first_warning + second_warning
+      if form == "--orders" { write_file("orders.csv", planned.stdout) }
+    }
+
+    replayed = run_command("--seed {seed} --replay orders.csv --csv", input: input)
+    expect replayed.stderr == first_warning
+    expect column(replayed.stdout, 1).max() == usual_peak
+    expect column(replayed.stdout, 2).max() == usual_peak - cut
+  })
+}
