@@ -108,8 +108,13 @@ you asked for. It changes neither that output nor the exit code, and a refused r
   two or more houses whose `variation_percent` is under 1 and whose `thermostat_spread_f` is under
   0.5. With both at 0, the example's plan promises a 20.8% cut, but its orders raise the peak by
   9.3% on the example's own houses.
+- **A cut that may be luck.** The plan asks some houses, and cuts the peak by less than 1% of the
+  peak with no control, going by exact watts. Try it with `--draws`. If the city's window closes at
+  12:00, its 0.3% cut is worse than no control on 17 of the next 19 seeds. A replay never has this
+  warning.
 
-The thresholds are rules of thumb, so a plan with no warning may still mislead.
+If both apply, they come in that order. The thresholds are rules of thumb, so a plan with no warning
+may still mislead.
 
 ## What the plan doesn't tell you
 - **The day ends at midnight.** Load after that isn't simulated or ranked, so with a late window and

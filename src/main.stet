@@ -7,7 +7,7 @@ import system
 import ./draws
 import ./fleet { Fleet }
 import ./order_file
-import ./planner
+import ./planner { Plan }
 import ./replay
 import ./report
 import ./scenario { Scenario }
@@ -51,8 +51,7 @@ fn read_input(file: cli.File?) -> List<u8> {
   io.reader_or_stdin(file?.path()).read_all() catch e { fail Failure.read_failed("{e}") }
 }
 
-fn plan_output(given: Scenario, options: Options) -> Text {
-  plan = planner.plan(Fleet(given, options.seed))
+fn plan_output(given: Scenario, plan: Plan, options: Options) -> Text {
   if options.orders { return order_file.text(given, plan.chosen.orders) }
   if options.csv { return report.csv(plan) }
   report.text(given, plan, draws.run(given, plan.chosen.orders, options.seeds_to_draw()))
@@ -74,13 +73,19 @@ fn replay_output(given: Scenario, file: [u8], options: Options) -> Text {
 fn run(options: Options) {
   input = read_input(options.file)
   given = scenario.parse(input) catch e { fail Failure.invalid_input("{e}") }
+  var plan_warning: Text? = none
   output = match options.replay {
     some(file) => replay_output(given, read_input(file), options)
-    none => plan_output(given, options)
+    none => {
+      plan = planner.plan(Fleet(given, options.seed))
+      plan_warning = warnings.about_plan(plan)
+      plan_output(given, plan, options)
+    }
   }
 
   // Nothing can be refused from here on. Warnings come first, since `| head` may end the run early.
   warn(warnings.about_houses(given.houses))
+  warn(plan_warning)
   io.with_stdout(printer => printer(output)) catch e {
     fail Failure.write_failed("the output is incomplete: {e.text()}")
   }

@@ -807,7 +807,7 @@ test "a plan may be luck just when it asks houses for less than 1%, and a replay
     (5, 4399, 9998, 100, ""),
     (5, 4400, 10_000, 100, ""),
     (5, 4401, 10_002, 100, luck_warning),
-    (1, 4401, 10_002, 0, ""),
+    (1, 4401, 9902, 0, ""),
   )
   (input, first_warning) = (steady_street(steady_watts), in_step_warning("1970s ranch"))
   with_tool(() => {
