@@ -1,0 +1,40 @@
+#!/bin/sh
+# Checks that planning isn't much slower when there's little to gain, with an optimized build on a
+# quiet machine: PROGRAM=tmp/main slow/least_gain.sh
+# Tuning mustn't change the checksums of its output.
+set -eu
+
+example="$(dirname "$0")/../examples/austin.json"
+status=0
+
+# Plans the example after editing it with sed, checks the output, and sets `ms` to the time taken.
+plan() {
+  start=$(date +%s%N)
+  actual=$(sed "$3" "$example" | "$PROGRAM" 2> /dev/null | cksum)
+  ms=$((($(date +%s%N) - start) / 1000000))
+  [ "$actual" = "$2" ] || { echo "$1: expected $2, but got $actual"; status=1; }
+}
+
+quick() {
+  plan "$@"
+  quick_ms=$ms quick_edit=$3
+  echo "$1: $ms ms"
+}
+
+# One more edit to the last quick scenario may take it half as long again.
+variant() {
+  plan "$1" "$2" "$quick_edit; $3"
+  echo "  $1: $ms ms"
+  [ $((2 * ms)) -le $((3 * quick_ms)) ] || { echo "  that's too slow"; status=1; }
+}
+
+quick 'groups of 13' '3757424337 40665' 's/"smallest_group": 250/"smallest_group": 13/'
+variant 'the ranches agree to no minutes' '106748988 25996' 's/"agreed_minutes": 120/"agreed_minutes": 0/'
+variant 'no raise' '2644855307 3610' 's/"raise_f": 4/"raise_f": 0/'
+
+quick 'one-minute steps' '3784190470 10056' \
+  's/21:00/23:00/; s/"agreed_minutes": [0-9]*/"agreed_minutes": 540/
+    s/"smallest_group": 250/"smallest_group": 75, "step_minutes": 1/'
+variant 'the window opens late' '363952320 4055' 's/11:00/14:00/'
+
+exit $status
