@@ -31,6 +31,16 @@ variant() {
 quick 'groups of 13' '3757424337 40665' 's/"smallest_group": 250/"smallest_group": 13/'
 variant 'the ranches agree to no minutes' '106748988 25996' 's/"agreed_minutes": 120/"agreed_minutes": 0/'
 variant 'no raise' '2644855307 3610' 's/"raise_f": 4/"raise_f": 0/'
+variant 'nobody agrees to any' '413504089 3556' 's/"agreed_minutes": [0-9]*/"agreed_minutes": 0/'
+variant 'a raise that few units notice' '2969090638 22359' 's/"raise_f": 4/"raise_f": 0.001/'
+variant 'a comfort limit below most thermostats' '645705921 11166' \
+  's/"max_indoor_f": 82/"max_indoor_f": 73/'
+variant 'undersized units' '2176708692 5489' 's/12300/6150/; s/14000/7000/; s/5900/2950/'
+variant 'units that never stop' '4249676640 4795' 's/"cooling_w": [0-9]*/"cooling_w": 0/'
+variant 'units that never start' '2323176864 1729' 's/"thermostat_f": 7[0-9]/"thermostat_f": 110/'
+variant 'the window closes before the peak' '1314719303 39572' 's/11:00/02:00/; s/21:00/12:00/'
+variant 'the window opens near the peak' '687847986 5234' 's/11:00/14:00/; s/21:00/23:00/'
+variant 'the window opens after the peak' '3260118697 3269' 's/11:00/17:00/; s/21:00/23:00/'
 
 quick 'one-minute steps' '3784190470 10056' \
   's/21:00/23:00/; s/"agreed_minutes": [0-9]*/"agreed_minutes": 540/
