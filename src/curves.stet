@@ -33,6 +33,7 @@ pub type Curves {
   starts: [u32; blocks + 1],  // Where each block's packs begin.
   packs: List<Pack>,
   highest: [u32; blocks] = [0; blocks],  // No count in the block is above this.
+  repeats: List<Bool>,                   // Whether each choice has an earlier one's curve.
 }
   claim @choices == @raises.size + 1 and @houses <= field_of(0, @per_word).mask
   claim @starts[blocks] == @packs.size
@@ -123,6 +124,7 @@ pub fn Curves.new(members: Group, raises: [Int]) -> Curves {
     per_word,
     starts,
     packs: List.filled(starts[blocks], [0; span]),
+    repeats: List.filled_by(raises.size + 1, choice => choice > 0),
   }
 }
 
@@ -203,6 +205,8 @@ pub simd fn Curves.add_houses(edit self, running: Counts) {
 
     @highest[block] += highest
   }
+
+  @repeats = @find_repeats()
 }
 
 inline fn gather(running: Counts, choice: Size, block: Block) -> Pack {
@@ -252,6 +256,8 @@ pub simd fn Curves.add_part(edit self, part: Curves) {
     _ = @add_block(block, choice => part.read(block, fields[choice]))
     @highest[block] += part.highest[block]
   }
+
+  @repeats = @find_repeats()
 }
 
 // The choice whose counts a block has for this one.

@@ -93,3 +93,27 @@ test "the screen keeps the best choice, even if single precision can't tell it f
   costs = List.filled_by(9, at => plain.excess(others, plain.load_of(offered, at), 400_000_000))
   expect costs.find_min_by(cost => cost) is some(best) and screen.contenders.has(best)
 }
+
+test "a choice that repeats another's curve only contends if it's the current one" {
+  // Each choice adds a unit for one minute, or for none. They all tie, as nothing passes the level.
+  (minutes, current, contenders) = each(
+    ([-1, -1, -1, -1, -1, -1], 0, "[0]"),
+    ([-1, -1, -1, -1, -1, -1], 4, "[0, 4]"),
+    ([-1, 700, 700, -1, 701, 1439], 0, "[0, 1, 4, 5]"),
+    ([-1, 700, 700, -1, 701, 701], 2, "[0, 1, 2, 4]"),
+  )
+  raises = List.filled(5, 700)
+  var part = Curves(group_of(1), raises), whole = Curves(group_of(300), raises), screen = Screen()
+  part.add_houses(plain.counts_of(6, (choice, minute) => if minute == minutes[choice] {
+    1
+  } else {
+    0
+  }))
+
+  whole.add_part(part)
+  for offered in [part, whole] {
+    screen.set(plain.load_of(offered, current), 50_000)
+    screen.run(offered, current)
+    expect "{screen.contenders}" == contenders
+  }
+}

@@ -104,3 +104,37 @@ test "a search proposes the best schedule that it has ever been at" (seed: u32) 
   expect best_of(menus, search(menus, number, shakes))
     == best_of(menus, plain.search(menus, number, shakes))
 }
+
+// Menus whose choices share three curves. Their first part is the same, and may have the peak.
+fn tied_menus(edit rng: random.Rng) -> List<Menu> {
+  var menus = any_menus(edit rng)
+  (parting, morning) = (21 * 60 + rng.below(170), rng.below(3))
+  for edit offered in menus {
+    (size, choices) = (min(offered.group.size, 60_000), offered.curves.choices)
+    offered.group.size = size
+    raises = List.filled_by(choices - 1, at => offered.order(at + 1).raise_at)
+    shapes = List.filled_by(choices, _ => rng.below(3))
+    late = List.filled_by(3 * 24, _ => u16(size - rng.below(3)))
+    offered.curves = curves.Curves(offered.group, raises)
+    offered.curves.add_houses(plain.counts_of(choices, (choice, minute) => {
+      if minute >= parting {
+        late[24 * shapes[choice] + minute / 20 % 24]
+      } else {
+        u16(if minute % 300 < 40 { size - morning } else { size / 2 })
+      }
+    }))
+  }
+
+  menus
+}
+
+test "a draft settles just as it would with exact costs, however its choices tie" (seed: u32) {
+  var rng = random.new(seed), screen = Screen()
+  menus = tied_menus(edit rng)
+  var draft = Draft(menus)
+  draft.shake(menus, 3, edit rng)
+  var trail: plain.Trail = [draft.picks]
+  plain.settle(menus, edit trail)
+  draft.settle(menus, edit screen)
+  expect draft.picks == plain.end_of(trail)
+}

@@ -61,6 +61,23 @@ inline fn Curves.after_move(
   watts
 }
 
+// A hold often changes nothing, or just what the one before it does. Other repeats aren't found.
+fn Curves.find_repeats(self) -> List<Bool> {
+  List.filled_by(@choices, choice => {
+    choice > 0 and (@are_same(choice, 0) or @are_same(choice, choice - 1))
+  })
+}
+
+// Any difference nearly always lasts until midnight, so this looks from there back.
+simd fn Curves.are_same(self, choice: Size, other: Size) -> Bool {
+  (one, another) = (field_of(choice, @per_word), field_of(other, @per_word))
+  for block in reverse 0..blocks {
+    if @read(block, one) != @read(block, another) { return false }
+  }
+
+  true
+}
+
 // Estimates the excess of all of a group's choices in single precision, which is many times quicker
 // than `excess_after`, and nearly always leaves only one that could be the best.
 pub type Screen {
@@ -78,9 +95,17 @@ pub simd fn Screen.set(edit self, total: Load, level: Int) {
   for minute in 0..minutes_per_day { @above[minute] = F32(total[minute] - level) }
 }
 
-// Leaves `contenders` with every choice that has the least excess, and perhaps others, in order.
+// Leaves `contenders` with every choice that has the least excess, and perhaps others, in order. It
+// leaves out a repeat unless that's the current choice, since the earlier one would win their tie.
 pub simd fn Screen.run(edit self, offered: Curves, current: Size) {
   simd512.enable()
+  @contenders.clear()
+  if not offered.repeats[1..].has(false) {
+    @contenders.push(0)
+    if current != 0 { @contenders.push(current) }
+    return
+  }
+
   size = offered.choices.round_up(offered.per_word).round_up(width)
   @sums.grow_to(size * width, 0.0)
   @halves.grow_to(size * width / 2, 0.0)
@@ -113,11 +138,11 @@ pub simd fn Screen.run(edit self, offered: Curves, current: Size) {
   }
 
   limit = offered.doubt_above(lowest)
-  @contenders.clear()
   for first in 0..size by width {
     var found: u64 = masks.bitmask_x16(k => sums[first + k] <= limit)
     while found != 0 {
-      @contenders.push(first + masks.first_set_bit(found))
+      choice = first + masks.first_set_bit(found)
+      if choice == current or not offered.repeats[choice] { @contenders.push(choice) }
       found = masks.clear_first_set_bit(found)
     }
   }
