@@ -8,7 +8,7 @@ part shaving, proofs/curves
 import masks
 import cpu/simd512
 import ./counts { Counts }
-import ./day { minutes_per_day }
+import ./day { Minute, minutes_per_day }
 import ./fast_step { Row, larger, width }
 import ./group { Group }
 import ./load { Load }

@@ -61,8 +61,12 @@ test "a move's total, peak and excess agree with plain sums" (seed: u32, level: 
   offered.add_to(edit moved, choice)
   costs =
     List.filled_by(offered.choices, at => plain.excess(others, plain.load_of(offered, at), level))
-  expect offered.peak_after(total, current, choice) == moved.max()
-  expect offered.excess_after(total, current, choice, level) == costs[choice]
+  (peak, minute) = offered.peak_after(total, current, choice)
+  expect peak == moved.max() and moved[minute] == peak
+  any_minute = rng.below(minutes_per_day)
+  expect offered.load_after(total, current, choice, any_minute) == moved[any_minute]
+  expect offered.excesses_after(total, current, [choice], level) == [costs[choice]]
+  expect offered.excesses_after(total, current, [0, 1, 2, 3, 4], level) == costs
 
   screen.set(total, level)
   screen.run(offered, current)
@@ -72,6 +76,22 @@ test "a move's total, peak and excess agree with plain sums" (seed: u32, level: 
 
   expect offered.apply_move(edit total, current, choice) == moved.max()
   expect total == moved
+}
+
+test "the excess is exact when only some of the day is near the level" (seed: u32) {
+  var rng = random.new(seed)
+  (size, raises) = ([7, 1000, 60_000][rng.below(3)], [100, 660, 665, 700, 900, 901, 1300, 1400])
+  counts = any_counts(edit rng, size, raises)
+  var offered = Curves(group_of(size), raises)
+  offered.add_houses(plain.counts_of(offered.choices, (choice, minute) => counts[choice][minute]))
+  var others = load.zero()
+  for _ in 0..rng.below(20) { others[rng.below(minutes_per_day)] = rng.below(1 << 33) }
+  (current, level) = (rng.below(offered.choices), 50_000 * size - 1 + rng.below(3))
+  var total: Load = copy others
+  offered.add_to(edit total, current)
+  choices = List.filled_by(offered.choices, at => Size(at)).filter(_ => rng.below(2) == 0)
+  expect offered.excesses_after(total, current, choices, level)
+    == choices.map(at => plain.excess(others, plain.load_of(offered, at), level))
 }
 
 test "the screen keeps the best choice, even if single precision can't tell it from another" {

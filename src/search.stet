@@ -141,20 +141,28 @@ fn Draft.improve(
   }
 }
 
-// Of choices with the same peak it takes the shortest, so that nobody is kept warm for nothing.
+// Of choices with the same peak it takes the earliest, whose hold is never longer than a later
+// one's, so that nobody is kept warm for nothing.
 fn least_peak(offered: Menu, total: Load, current: Size, contenders: [Size]) -> Size {
-  best = contenders.min_by(pick => {
-    (offered.curves.peak_after(total, current, pick), offered.order(pick).minutes())
-  })
+  var best = contenders[0], lowest = offered.curves.peak_after(total, current, best)
+  for pick in contenders[1..] {
+    // Most choices are no better in that one minute, so their whole day needn't be added up.
+    (peak, minute) = lowest
+    if offered.curves.load_after(total, current, pick, minute) >= peak { continue }
+    found = offered.curves.peak_after(total, current, pick)
+    if found.0 < peak { (best, lowest) = (pick, found) }
+  }
 
-  best else panic("the current choice is a contender")
+  best
 }
 
 // A tie goes to the current choice, and then to the earliest.
 fn least_excess(offered: Menu, total: Load, current: Size, contenders: [Size], level: Int) -> Size {
-  best = contenders.min_by(pick => {
-    (offered.curves.excess_after(total, current, pick, level), pick != current)
-  })
+  costs = offered.curves.excesses_after(total, current, contenders, level)
+  var best: Size = 0
+  for at, pick in contenders {
+    if costs[at] < costs[best] or (costs[at] == costs[best] and pick == current) { best = at }
+  }
 
-  best else panic("the best choice is a contender")
+  contenders[best]
 }
