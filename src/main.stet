@@ -52,6 +52,8 @@ fn read_input(file: cli.File?) -> List<u8> {
 }
 
 fn plan_output(given: Scenario, plan: Plan, options: Options) -> Text {
+  proved require schedule.is_schedule(plan.chosen.orders, given.houses)
+
   if options.orders { return order_file.text(given, plan.chosen.orders) }
   if options.csv { return report.csv(plan) }
   report.text(given, plan, draws.run(given, plan.chosen.orders, options.seeds_to_draw()))
