@@ -1,13 +1,7 @@
 # Notes
 
 ## Open questions about the spec
-- **What should happen when a shift takes a row out of the window?** The ticket allows any shift up
-  to 180 minutes, but rule 2 keeps every hold inside the window. So the whole file is refused, with
-  exit 1 and that row's line, as it would be if its times were retyped. The alternatives are to cut
-  such a hold short or to leave its houses alone, and neither is the saved schedule any more.
-- **Must a row be inside the window before it's moved, too?** Only its new times have to be, since
-  they're the ones that are run or sent out. So a shift can fit saved orders into a window that has
-  moved. The alternative is to refuse any file that would be refused with no shift.
+None.
 
 ## Rules that must always hold
 1. Once I opt out, the program leaves my thermostat alone.

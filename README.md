@@ -45,7 +45,9 @@ It exits with 1 for a mistake in the scenario or the orders, 2 for a wrong optio
 can't be read, and 3 if output was lost, or 141 if that's because a pipe was closed. On four cores
 with AVX-512, the example takes about 0.2 seconds, and the 300,000 houses of examples/city.json take
 about 1.6 seconds and 48 MB. Both have three limits. Time grows with the number of limits, but even
-23 of them add only about 30 MB. slow/ has scripts for that and for larger scenarios.
+23 of them add only about 30 MB. Planning takes about as long, or less, when there's little to gain,
+as with a late window or houses that agreed to 0 minutes. slow/ has scripts for those cases and for
+larger scenarios.
 
 ## Saving and replaying a schedule
     tmp/main --orders examples/austin.json > orders.csv  # just the plan's schedule
@@ -237,6 +239,8 @@ earlier. The chosen schedule is also run again and its load compared, though tha
 - The report's other figures: which release "All released at" uses, the numbers of houses asked, of
   opt-outs and of schedules, the longest control, each size's and each limit's own lowest peak, and
   the table of draws.
+- Which names count as the same, that an option's second value is refused, when a warning is given,
+  and that it changes nothing else.
 - Ties between limits, and that cutting every agreement to the same whole hours never gives a lower
   peak.
 - The search, including that its estimates never hide a best choice, and that the schedules it finds
