@@ -52,8 +52,10 @@ test "a name's kind of spacing and marks of direction never change which type it
 ) {
   var rng = random.new(seed), given = samples.street()
   names = ["big caf\u{e9}", "bigcafe\u{301}", "big ca f\u{e9}"]
-  for kind, name in names { given.houses[kind].name = samples.respelled(name, edit rng) }
   for kind, name in names {
+    // The others are left plain, since the report could print two respelled names alike.
+    for other, plain_name in names { given.houses[other].name = plain_name }
+    given.houses[kind].name = samples.respelled(name, edit rng)
     row = "13:00,14:00,1,2,\"{samples.respelled(name, edit rng)}\""
     expect parse(top + row, given)[0].group.kind == kind
   }

@@ -45,6 +45,7 @@ test "no spelling lets a type take another's name, or go without one" (seed: u32
 }
 
 test "names that read differently are refused if the report prints them alike" {
-  input = austin.replace("new two-story", `a\tb`).replace("apartment", each(`a\u0001b`, `a\ufffdb`))
+  (spaced, other) = (each(`a\tb`, `a\u2029b`), each(`a\u0001b`, `a\u2068b`, `a\ufffdb`))
+  input = austin.replace("new two-story", spaced).replace("apartment", other)
   expect parse(input) fails _
 }
