@@ -1,16 +1,29 @@
 # rebound
 
 When a utility raises volunteers' thermostats in a heat wave, the load falls, and then surges as
-every unit restarts together. `rebound` follows each house through the day a minute at a time, tries
-lengths of hold, group sizes and release times, and prints the schedule with the lowest peak and its
-load curve.
+every air conditioner restarts together. `rebound` is a command for the utility's forecasters, which
+plans a staggered release that avoids that second peak. It reads a *scenario*, which is a JSON file
+of the weather, the types of house and the program's comfort limits, and follows each house through
+the day a minute at a time. It then prints the schedule with the lowest peak of those that it tried,
+and the load to expect.
+
+A schedule is a list of *orders*. Each raises one group's thermostats and later releases them, and
+the time between is a *hold*. The houses are drawn at random from their types, by a *seed*.
+
+It's proved that no simulated house is controlled after opting out or for longer than it agreed to,
+that the load is exactly the sum of the running units' watts, and that the plan has the lowest peak
+of the schedules that are ranked. The model of a house, the search, and all reading and printing are
+only tested. "What's proved" below has the details.
+
+## Making a plan
+Run these from the project's top folder.
 
     stet build                              # writes tmp/main
     tmp/main examples/austin.json           # the plan. With no file, it reads standard input
     tmp/main --csv examples/austin.json     # just the watts in each minute
     tmp/main --seed 2 examples/austin.json  # other houses and occupants, of the same types
 
-Part of that plan:
+Here is part of the first plan:
 
     Peak load of 10,000 houses over the whole day
     No control             25,560,400 W  at 15:15
@@ -34,25 +47,35 @@ Part of that plan:
     15:30  20,936,400 W  #############################x###      |
     16:00  20,729,700 W  #################################      |               x
 
-An agreement is the most that may be asked for, so shorter holds are tried too. The last limit is
-the longest `agreed_minutes`, or the window's length if that's less, and the others are the whole
-hours below it. A type that agreed to less than a limit keeps its own figure. The lowest peak under
-any limit wins, then the fewest house-minutes, the fewest groups and the longest limit. In the
-"Tried" table, each group size's row covers all the limits. "All released at" holds each type for
-all that it agreed to.
+"All released at" is only for comparison. It shows what happens without staggering, when each type
+is held for all that it agreed to.
 
-It exits with 1 for a mistake in the scenario or the orders, 2 for a wrong option or a file that
-can't be read, and 3 if output was lost, or 141 if that's because a pipe was closed. On four cores
-with AVX-512, the example takes about 0.2 seconds, and the 300,000 houses of examples/city.json take
-about 1.6 seconds and 48 MB. Both have three limits. Time grows with the number of limits, but even
-23 of them add only about 30 MB. Planning takes about as long, or less, when there's little to gain,
-as with a late window or houses that agreed to 0 minutes. slow/ has scripts for those cases and for
-larger scenarios.
+An agreement is the most that may be asked for, so the command tries several *limits* on the length
+of a hold. The last limit is the longest `agreed_minutes`, or the length of the window for control
+if that's less, and the others are the whole hours below it. A type that agreed to less than a limit
+keeps its own figure. The report also has a table called "Tried", with a row for each group size
+that covers all the limits.
+
+The schedule with the lowest peak under any limit wins. A tie goes to the one that asks for the
+fewest house-minutes, then to the one with the fewest groups, and then to the longest limit. So if
+nothing lowers the peak, nobody is controlled.
+
+The command exits with 1 for a mistake in the scenario or the orders, 2 for a wrong option or a file
+that can't be read, and 3 if output was lost, or 141 if that's because a pipe was closed.
+
+On four cores with AVX-512, the example takes about 0.2 seconds, and the 300,000 houses of
+examples/city.json take about 1.6 seconds and 48 MB. Both have three limits. Time grows with the
+number of limits, but even 23 of them add only about 30 MB. Planning takes about as long, or less,
+when there's little to gain, as with a late window or houses that agreed to 0 minutes. slow/ has
+scripts for those cases and for larger scenarios.
 
 ## Saving and replaying a schedule
+You can save a plan's orders, and see what they would do under a new forecast. examples/late.json is
+the example with the planned day's temperatures coming an hour late.
+
     tmp/main --orders examples/austin.json > orders.csv  # just the plan's schedule
-    tmp/main --replay orders.csv new-forecast.json       # what those orders do, with no search
-    tmp/main --draws 20 examples/austin.json             # the plan's schedule, on seeds 1 to 20
+    tmp/main --replay orders.csv examples/late.json      # what those orders do, with no search
+    tmp/main --draws 2 examples/austin.json              # the plan's schedule, on seeds 1 and 2
 
 A file of orders is CSV, and may be written by hand:
 
@@ -85,15 +108,26 @@ takes a value can only be given once, so a replay has just one file.
 Replaying the city's plan takes about 0.1 seconds, and as long again for each draw. With a row for
 each of its houses, that's about 1.5 seconds and 51 MB. Only a row of figures is kept from a draw.
 
+Take care with a file of orders in these three ways:
+
+- **A file that's cut short at the end of a row is taken as whole.** The houses of the missing rows
+  are left alone. The first 20 of the example's 40 rows raise the peak by 6.4%.
+- **Redirecting `--orders` onto the file that's being replayed loses it,** because the shell empties
+  the file before the command reads it. Write to another name.
+- **Names go into `--orders` as they are,** even `=1+1`, which a spreadsheet may take for a formula,
+  or one with an escape sequence, which a terminal may act on.
+
 ## Moving a saved schedule
-    tmp/main --replay orders.csv --shift 45 new-forecast.json  # the same orders, 45 minutes later
-    tmp/main --replay orders.csv --shift -30 --orders new-forecast.json > earlier.csv
+These use the orders.csv that was saved above.
+
+    tmp/main --replay orders.csv --shift 45 examples/late.json  # the same orders, 45 minutes later
+    tmp/main --replay orders.csv --shift -30 --orders examples/late.json > earlier.csv
 
 `--shift N` needs `--replay`, and takes any whole number of minutes from -180 to 180. It moves each
 row's raise and release together, and the weather stays where it is. `--csv` and `--draws` use the
 moved schedule. Unless N is 0, the report has a line such as "Orders moved 45 min later." below
-"Houses asked". If the example's temperatures come an hour late, its orders cut the peak by 6.8%,
-and by 14.8% when they're 45 minutes later.
+"Houses asked". In examples/late.json, the example's orders cut the peak by 6.8%, and by 14.8% when
+they're 45 minutes later.
 
 It's the moved times that have to be inside the window. If a row's aren't, the whole file is
 refused with that row's line, just as if the times had been retyped. No hold is cut short to fit.
@@ -106,11 +140,11 @@ order. Rows are never joined or split, and the file isn't changed.
 A warning is one line on standard error that begins `rebound: warning:`, whichever form of output
 you asked for. It changes neither that output nor the exit code, and a refused run has none.
 
-- **Houses that will cycle in step,** as real ones don't. A plan or a replay names the first type of
+- **The houses will cycle in step,** as real ones don't. A plan or a replay names the first type of
   two or more houses whose `variation_percent` is under 1 and whose `thermostat_spread_f` is under
   0.5. With both at 0, the example's plan promises a 20.8% cut, but its orders raise the peak by
   9.3% on the example's own houses.
-- **A cut that may be luck.** The plan asks some houses, and cuts the peak by less than 1% of the
+- **The cut may be luck.** The plan asks some houses, and cuts the peak by less than 1% of the
   peak with no control, going by exact watts. Try it with `--draws`. If the city's window closes at
   12:00, its 0.3% cut is worse than no control on 17 of the next 19 seeds. A replay never has this
   warning.
@@ -123,15 +157,19 @@ may still mislead.
   a hot night it may pass the printed peak. Some evening scenarios pass it by 10%.
 - **The comfort limit bounds the thermostat, and not the air.** A unit that stops still takes its
   whole rest. With 30-minute rests, a raise can take a house 3 °F past the limit.
-- **The expected load is one draw of the houses.** The schedule is fitted to that draw, so its cut
-  is a little hopeful, and much more so for a small fleet. On other draws, the example's 18% is
-  about 17%, but for 100 of its houses in groups of one, a cut of 23% was about 13%.
-  `--draws` shows this for your scenario.
-- **The load is air conditioners alone,** and only the last day is planned.
+- **The expected load is one draw of the houses and their occupants,** which every schedule meets.
+  The plan is fitted to that draw, so its cut is a little hopeful, and much more so for a small
+  fleet. On other draws, the example's 18% is about 17%, but for 100 of its houses in groups of one,
+  a cut of 23% was about 13%. `--draws` shows this for your scenario.
+- **Houses are drawn by their type's place in the list,** so reordering the types acts like another
+  seed. Orders still find their types by name, but they then meet other houses.
+- **The load is air conditioners alone.** Only the last day is planned, with no control before it.
 - **The lowest peak is the lowest of those tried.** There are too many schedules to try them all.
+- **A schedule has one limit for all types,** so one type's agreeing to more can give a worse plan.
 
 ## The scenario
-A JSON file, like examples/austin.json, whose figures are made up. Temperatures are in °F.
+A scenario is a JSON file like examples/austin.json, whose figures are made up. Temperatures are in
+°F.
 
 `weather` is a list of days, each with 24 hourly values of `outdoor_f` and `sun_w_per_m2`. The last
 day is planned, and any before it heat the walls.
@@ -158,7 +196,7 @@ day is planned, and any before it heat the walls.
 |-|-|
 | `raise_f` | How far thermostats are raised |
 | `max_indoor_f` | The comfort limit, which no thermostat is raised past |
-| `earliest_raise`, `latest_release` | The window for control, as "HH:MM". It ends by 23:00 |
+| `earliest_raise`, `latest_release` | The window for control, as "HH:MM". It ends by 23:00, which leaves an hour for the surge |
 | `step_minutes` (5) | The time between the releases that are tried |
 | `smallest_group` | The first group size to try. It's doubled until each type is one group |
 

@@ -3,6 +3,7 @@
 set -eu
 
 example="$(dirname "$0")/../examples/austin.json"
+late="$(dirname "$0")/../examples/late.json"
 city="$(dirname "$0")/../examples/city.json"
 rows=$(mktemp)
 trap 'rm "$rows"' EXIT
@@ -24,10 +25,14 @@ Highest peak: 21,198,400 W, with seed 2.'
 
 # When the last day's temperatures come an hour late, the orders do better 45 minutes later.
 for pair in '0 -6.8%' '45 -14.8%'; do
-  actual=$(sed 's/\[86, \(.*\), 88\]/[87, 86, \1]/' "$example" |
-    "$PROGRAM" --replay "$rows" --shift "${pair% *}" | awk 'NR == 3 { print $NF }')
+  actual=$("$PROGRAM" --replay "$rows" --shift "${pair% *}" "$late" | awk 'NR == 3 { print $NF }')
   [ "$actual" = "${pair#* }" ] || { echo "a shift of ${pair% *} gives $actual"; exit 1; }
 done
+
+# A file that's cut short at the end of a row is taken as whole.
+actual=$(head -n 21 "$rows" |
+  "$PROGRAM" --replay /dev/stdin "$example" | awk 'NR == 3 { print $NF }')
+[ "$actual" = +6.4% ] || { echo "the first 20 rows give $actual"; exit 1; }
 
 # The city's plan, with a row for each of its 300,000 houses.
 "$PROGRAM" --orders "$city" | awk -F, -v OFS=, '
