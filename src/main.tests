@@ -6,7 +6,10 @@ import server/scenarios { CommandResult, run_command, start_command, write_file 
 import ./day { Time }
 import ./group
 import ./plain
-import ./samples
+import ./samples {
+  apartments, header_line, minute_of, one_day, ranches, two_stories, untidy_orders, village,
+  village_orders,
+}
 import ./schedule { Order }
 import ./scenario { Scenario }
 
@@ -32,8 +35,6 @@ test "the report's peak is the highest minute of the curve" with scenarios {
     expect run_command("--csv in.json").stdout != curve
   })
 }
-
-fn minute_of(time: Str) -> Int { Time.read(time)?.minute else panic("it's a time") }
 
 fn column(csv: Str, at: Size) -> List<Int> {
   csv.lines()[1..].map(row => row.split(',').get(at)?.to_int() else panic("it's a number"))
@@ -88,30 +89,6 @@ test "houses that follow the printed schedule draw the printed load" with scenar
   })
 }
 
-// The example's last day. Each of `kinds` is one of its types, with a count and agreed minutes.
-fn one_day(
-  kinds: [(Int, Int, Int)],
-  window: (Str, Str),
-  smallest_group: Int,
-  step_minutes: Int,
-) -> Text {
-  var given = samples.street()
-  given.weather = [given.weather[1]]
-  given.houses = kinds.map(((kind, count, agreed_minutes)) => {
-    scenario.HouseType { ..samples.street().houses[kind], count, agreed_minutes }
-  })
-
-  given.program = scenario.Program {
-    ..given.program,
-    earliest_raise: Time { minute: minute_of(window.0) },
-    latest_release: Time { minute: minute_of(window.1) },
-    smallest_group,
-    step_minutes,
-  }
-
-  json.encode(given)
-}
-
 // The checksum is of the whole output, and `part` shows what the case is about.
 fn expect_output(options: Str, input: Str, checksum: u32, part: Str) {
   with_tool(() => {
@@ -123,7 +100,15 @@ fn expect_output(options: Str, input: Str, checksum: u32, part: Str) {
 
 test "a type that agreed to less than the limit keeps its own figure" with scenarios {
   set_time_limit(120s)
-  input = one_day([(0, 60, 45), (1, 120, 500), (2, 40, 150)], ("11:00", "21:00"), 20, 60)
+  given = one_day(
+    [
+      ranches(count: 60, agreed_minutes: 45),
+      two_stories(count: 120, agreed_minutes: 500),
+      apartments(count: 40, agreed_minutes: 150),
+    ],
+    smallest_group: 20,
+    step_minutes: 60,
+  )
   part = """
     Holds tried
     longest hold  lowest peak
@@ -152,11 +137,17 @@ test "a type that agreed to less than the limit keeps its own figure" with scena
     15:00  21:00        360    41-60  new two-story
     Houses asked: 220. Left alone: 0. Expected to opt out: 57. Longest control: 360 min.
     """
-  expect_output("", input, 0x2d38b447, part)
+  expect_output("", json.encode(given), 0x2d38b447, part)
 }
 
 test "the last limit is the window, if everyone agreed to more" with scenarios {
-  input = one_day([(0, 90, 1440)], ("12:00", "17:20"), 30, 40)
+  given = one_day(
+    [ranches(count: 90, agreed_minutes: 1440)],
+    smallest_group: 30,
+    step_minutes: 40,
+    earliest_raise: "12:00",
+    latest_release: "17:20",
+  )
   part = """
     Holds tried
     longest hold  lowest peak
@@ -167,11 +158,17 @@ test "the last limit is the window, if everyone agreed to more" with scenarios {
          300 min    322,500 W
          320 min    322,500 W
     """
-  expect_output("", input, 0x556b43e4, part)
+  expect_output("", json.encode(given), 0x556b43e4, part)
 }
 
 test "of limits with the same peak, the one that asks for fewer minutes wins" with scenarios {
-  input = one_day([(1, 120, 180)], ("13:30", "19:00"), 10, 30)
+  given = one_day(
+    [two_stories(count: 120, agreed_minutes: 180)],
+    smallest_group: 10,
+    step_minutes: 30,
+    earliest_raise: "13:30",
+    latest_release: "19:00",
+  )
   part = """
     Holds tried
     longest hold  lowest peak
@@ -186,11 +183,17 @@ test "of limits with the same peak, the one that asks for fewer minutes wins" wi
     15:30  17:30        120   41-50  new two-story
     Houses asked: 30. Left alone: 90. Expected to opt out: 2. Longest control: 120 min.
     """
-  expect_output("", input, 0xd228617f, part)
+  expect_output("", json.encode(given), 0xd228617f, part)
 }
 
 test "the last limit needn't be a whole hour" with scenarios {
-  input = one_day([(0, 80, 150)], ("13:30", "19:00"), 20, 30)
+  given = one_day(
+    [ranches(count: 80, agreed_minutes: 150)],
+    smallest_group: 20,
+    step_minutes: 30,
+    earliest_raise: "13:30",
+    latest_release: "19:00",
+  )
   part = """
     Holds tried
     longest hold  lowest peak
@@ -198,58 +201,39 @@ test "the last limit needn't be a whole hour" with scenarios {
          120 min    275,200 W
          150 min    275,200 W
     """
-  expect_output("", input, 0x5ed4faaf, part)
+  expect_output("", json.encode(given), 0x5ed4faaf, part)
 }
 
 test "an agreement of one hour is the only limit" with scenarios {
-  input = one_day([(0, 80, 60), (2, 40, 30)], ("11:00", "21:00"), 20, 60)
+  given = one_day(
+    [ranches(count: 80, agreed_minutes: 60), apartments(count: 40, agreed_minutes: 30)],
+    smallest_group: 20,
+    step_minutes: 60,
+  )
   part = """
     Holds tried
     longest hold  lowest peak
           60 min    323,200 W
     """
-  expect_output("", input, 0xf5a2488a, part)
+  expect_output("", json.encode(given), 0xf5a2488a, part)
 }
 
 test "so is an agreement of no minutes" with scenarios {
-  input = one_day([(2, 20, 0)], ("11:00", "21:00"), 10, 60)
+  given = one_day([apartments(count: 20, agreed_minutes: 0)], smallest_group: 10, step_minutes: 60)
   part = """
     Holds tried
     longest hold  lowest peak
            0 min     34,200 W
     """
-  expect_output("", input, 0x72525635, part)
+  expect_output("", json.encode(given), 0x72525635, part)
 }
 
 test "the CSV shows the winning plan" with scenarios {
-  input = one_day([(1, 90, 600)], ("11:00", "21:00"), 30, 60)
+  given =
+    one_day([two_stories(count: 90, agreed_minutes: 600)], smallest_group: 30, step_minutes: 60)
   part = "\n16:00,230100,218400,187200\n"
-  expect_output("--csv --seed 2", input, 0xcdc2daf8, part)
+  expect_output("--csv --seed 2", json.encode(given), 0xcdc2daf8, part)
 }
-
-// The example with 133 houses, and a name that CSV has to quote.
-fn village() -> Scenario {
-  var given = samples.street()
-  for kind, count in [70, 40, 23] { given.houses[kind].count = count }
-  given.houses[1].name = `two-story, "new"`
-  given.program.earliest_raise = Time { minute: 11 * 60 }
-  given.program.smallest_group = 20
-  given.program.step_minutes = 30
-  given
-}
-
-const village_orders = """
-  raise,release,first,last,type
-  12:30,14:00,1,20,apartment
-  13:30,15:30,61,70,1970s ranch
-  14:30,16:00,21,23,apartment
-  14:30,16:30,21,40,1970s ranch
-  13:30,16:30,21,40,"two-story, ""new""\"
-  15:30,17:30,41,60,1970s ranch
-  16:30,18:30,1,20,1970s ranch
-  17:00,20:00,1,20,"two-story, ""new""\"
-
-  """
 
 test "--orders prints only the plan's schedule" with scenarios {
   with_tool(() => {
@@ -257,8 +241,6 @@ test "--orders prints only the plan's schedule" with scenarios {
       == CommandResult { exit_code: 0, stdout: village_orders }
   })
 }
-
-const header = "raise,release,first,last,type\n"
 
 fn expect_replay(options: Str, given: Scenario, orders: Str, checksum: u32, start: Str) {
   with_tool(() => {
@@ -295,17 +277,8 @@ test "a replay's CSV has the usual and the planned load" with scenarios {
 
     """
   start = "time,usual_watts,planned_watts\n00:00,124200,124200\n"
-  expect_replay("--csv --seed 2", village(), header + rows, 0x96d77c0a, start)
+  expect_replay("--csv --seed 2", village(), header_line + rows, 0x96d77c0a, start)
 }
-
-// Four of the rows have the same release, and the last two could be joined.
-const untidy_orders = "\u{feff}raise,release,first,last,type\r\n"
-  + "15:07,16:37,1,23,Apartment\r\n"
-  + "14:10,16:37,11,40,\"two-story, \"\"new\"\"\"\r\n"
-  + "14:05,15:55,36,70,1970S  RANCH\r\n"
-  + "15:20,17:20,1,17,1970s ranch\r\n"
-  + "14:37,16:37,18,18,1970s ranch\r\n"
-  + "14:37,16:37,19,30,1970s ranch\r\n\r\n"
 
 fn replay_in_village(options: Str) -> CommandResult {
   run_command("--replay orders.csv {options}", input: json.encode(village()))
@@ -329,7 +302,7 @@ test "--orders prints a file's own rows by release, with the scenario's names" w
 }
 
 test "a file that --orders printed is printed again as it is" with scenarios {
-  stdout = each(header, village_orders)
+  stdout = each(header_line, village_orders)
   with_tool(() => {
     write_file("orders.csv", stdout)
     expect replay_in_village("--orders") == CommandResult { exit_code: 0, stdout }
@@ -339,7 +312,7 @@ test "a file that --orders printed is printed again as it is" with scenarios {
 test "a scenario that's too large to plan is refused in a replay too" with scenarios {
   input = samples.street_json().replace(`"count": 4`, `"count": 40000`)
   with_tool(() => {
-    write_file("orders.csv", header)
+    write_file("orders.csv", header_line)
     result = run_command("--replay orders.csv {each("", "--orders")}", input: input)
     expect result.exit_code == 1 and result.stdout == ""
     expect result.stderr.contains("over 100,000 pairs")
@@ -359,7 +332,7 @@ test "a file of orders is refused whole, with its first fault" with scenarios {
     ),
   )
   with_tool(() => {
-    write_file("orders.csv", header + rows)
+    write_file("orders.csv", header_line + rows)
     expect replay_in_village(each("", "--orders"))
       == CommandResult { exit_code: 1, stderr: "rebound: {message}\n" }
   })
@@ -410,7 +383,7 @@ test "a file with no rows changes nothing, even with the last seed" with scenari
     4294967295   405,000 W      405,000 W                 0
           mean   405,000 W      405,000 W                 0
     """
-  expect_replay("--seed 4294967295 --draws 1", village(), header, 0xd188690f, start)
+  expect_replay("--seed 4294967295 --draws 1", village(), header_line, 0xd188690f, start)
 }
 
 test "a plan's orders are moved later, for heat that comes an hour late" with scenarios {
@@ -467,7 +440,7 @@ test "a shift of 0 isn't reported" with scenarios {
 
 test "a shift of 0 gives the same output as no shift" with scenarios {
   with_tool(() => {
-    write_file("orders.csv", each(untidy_orders, "{header}10:59,12:00,1,2,apartment\n"))
+    write_file("orders.csv", each(untidy_orders, "{header_line}10:59,12:00,1,2,apartment\n"))
     options = each("", "--csv", "--orders", "--draws 1")
     expect replay_in_village("--shift 0 {options}") == replay_in_village(options)
   })
@@ -517,7 +490,7 @@ test "orders that a shift takes out of the window are neither run nor printed" w
 
 test "a shift is refused outside -180 to 180, and without a replay" with scenarios {
   with_tool(() => {
-    write_file("orders.csv", header)
+    write_file("orders.csv", header_line)
     for rest in [
       "181 --replay orders.csv",
       "-181 --replay orders.csv",
@@ -583,8 +556,8 @@ test "an option that takes a value is refused if it's given twice" with scenario
     ("--draws", "--draws 1 --draws 1"),
   )
   with_tool(() => {
-    write_file("a.csv", "{header}14:05,15:55,1,4,1970s ranch\n")
-    write_file("b.csv", "{header}15:07,16:37,1,2,apartment\n")
+    write_file("a.csv", "{header_line}14:05,15:55,1,4,1970s ranch\n")
+    write_file("b.csv", "{header_line}15:07,16:37,1,2,apartment\n")
     expect run_command("{options} in.json")
       == CommandResult { exit_code: 2, stderr: "rebound: {option} was given twice (see --help)\n" }
   })
@@ -656,7 +629,7 @@ test "a row's name matches with any white space or marks of direction" with scen
 
     """
   with_tool(() => {
-    write_file("orders.csv", header + rows)
+    write_file("orders.csv", header_line + rows)
     expect replay_in_village("--orders") == CommandResult { exit_code: 0, stdout }
   })
 }
@@ -724,7 +697,7 @@ test "every form of output has a warning for just the first type that would cycl
   options = ["", "--replay orders.csv"][rng.below(2)]
   form = ["", "--csv", "--orders", "--draws 1"][rng.below(4)]
   with_tool(() => {
-    write_file("orders.csv", header)
+    write_file("orders.csv", header_line)
     result = run_command("{options} {form}", input: json.encode(given))
     expect result.exit_code == 0 and result.stderr == stderr
     expect result.stdout != "" and not result.stdout.contains("warning")
@@ -745,9 +718,12 @@ fn identical_houses() -> Text {
 
 test "a warning is one line, whatever the type's name" with scenarios {
   with_tool(() => {
-    write_file("orders.csv", header)
-    expect run_command("--replay orders.csv --orders", input: identical_houses())
-      == CommandResult { exit_code: 0, stdout: header, stderr: in_step_warning(`new\x0atwo-story`) }
+    write_file("orders.csv", header_line)
+    expect run_command("--replay orders.csv --orders", input: identical_houses()) == CommandResult {
+      exit_code: 0,
+      stdout: header_line,
+      stderr: in_step_warning(`new\x0atwo-story`),
+    }
   })
 }
 
@@ -787,7 +763,13 @@ test "a plan that asks houses for almost no cut gets a warning" with scenarios {
 
 // Twelve apartments that draw 100 W each, beside two identical houses whose units never stop.
 fn steady_street(steady_watts: scenario.UnitWatts) -> Text {
-  var given = scenario.parse(one_day([(0, 2, 0), (2, 12, 60)], ("13:00", "19:00"), 6, 60))
+  var given = one_day(
+    [ranches(count: 2, agreed_minutes: 0), apartments(count: 12, agreed_minutes: 60)],
+    smallest_group: 6,
+    step_minutes: 60,
+    earliest_raise: "13:00",
+    latest_release: "19:00",
+  )
   given.houses[0] = scenario.HouseType {
     ..given.houses[0],
     unit_watts: steady_watts,

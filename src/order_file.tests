@@ -1,13 +1,11 @@
 import random
 import ./group
-import ./samples
-
-const top = "raise,release,first,last,type\n"
+import ./samples { header_line }
 
 test "a schedule that holds nobody is just the header" {
   given = samples.street()
   orders = group.divide(given.houses, 2).map(members => schedule.leave_alone(members))
-  expect text(given, orders) == top
+  expect text(given, orders) == header_line
 }
 
 test "a name is written as the scenario has it, and quoted only where CSV needs it" {
@@ -21,12 +19,12 @@ test "a name is written as the scenario has it, and quoted only where CSV needs 
   var given = samples.street()
   given.houses[0].name = name
   order = schedule.hold_until(group.divide(given.houses, 2)[1], given.program, 18 * 60)
-  expect text(given, [order]) == "{top}16:00,18:00,3,4,{cell}\n"
+  expect text(given, [order]) == "{header_line}16:00,18:00,3,4,{cell}\n"
 }
 
 // The rows that a file is understood to have, as they'd be written.
 fn understood(file: [u8], given: Scenario, shift: Shift = 0) -> Text {
-  text(given, parse(file, given, shift)).trim_prefix(top)
+  text(given, parse(file, given, shift)).trim_prefix(header_line)
 }
 
 test "any name reads back as it's written" (name: scenario.TypeName) {
@@ -38,12 +36,12 @@ test "any name reads back as it's written" (name: scenario.TypeName) {
 
 test "a row may use all of the window, its type's houses and its agreement" {
   rows = "13:00,15:00,1,4,1970s ranch\n20:59,21:00,2,2,apartment\n"
-  expect understood(top + rows, samples.street()) == rows
+  expect understood(header_line + rows, samples.street()) == rows
 }
 
 test "names match whatever their case, spacing and invisible characters" {
   name = each("1970S RANCH", " 1970s \u{a0}ranch ", "1970s ran\u{200b}ch", `"1970s ranch"`)
-  expect understood("{top}13:00,14:00,1,2,{name}", samples.street())
+  expect understood("{header_line}13:00,14:00,1,2,{name}", samples.street())
     == "13:00,14:00,1,2,1970s ranch\n"
 }
 
@@ -57,14 +55,14 @@ test "a name's kind of spacing and marks of direction never change which type it
     for other, plain_name in names { given.houses[other].name = plain_name }
     given.houses[kind].name = samples.respelled(name, edit rng)
     row = "13:00,14:00,1,2,\"{samples.respelled(name, edit rng)}\""
-    expect parse(top + row, given)[0].group.kind == kind
+    expect parse(header_line + row, given)[0].group.kind == kind
   }
 }
 
 test "a byte-order mark, CR LF and blank lines are accepted" {
   (mark, blank) = (each("", "\u{feff}"), each("", "\n", " \t\n\n"))
   row = "13:00,14:00,1,2,apartment\n"
-  file = "{mark}{blank}{top}{blank}{row}{blank}".replace("\n", each("\n", "\r\n"))
+  file = "{mark}{blank}{header_line}{blank}{row}{blank}".replace("\n", each("\n", "\r\n"))
   expect understood(file, samples.street()) == row
 }
 
@@ -88,7 +86,7 @@ test "the first row at fault is refused, with its line and what's wrong" {
     ("13:00,14:00,1,2,apartment,", :wrong_cell_count),
     (`""`, :wrong_cell_count),
     (",,,,", :bad_time),
-    (top.trim(), :bad_time),
+    (header_line.trim(), :bad_time),
     ("13:00,24:00,1,2,apartment", :bad_time),
     ("13:00,14:00,-1,2,apartment", :bad_number),
     ("13:00,14:00,1, 2,apartment", :bad_number),
@@ -110,7 +108,7 @@ test "the first row at fault is refused, with its line and what's wrong" {
   ]
 
   for (row, problem) in cases {
-    file = "\n{top}13:00,14:00,2,3,1970s ranch\r\n\r\n{row}\nalso wrong\n"
+    file = "\n{header_line}13:00,14:00,2,3,1970s ranch\r\n\r\n{row}\nalso wrong\n"
     expect parse(file, given) fails Refusal { line: 5, problem }
   }
 }
@@ -119,25 +117,25 @@ test "a line break inside a name counts as a line" {
   var given = samples.street()
   given.houses[0].name = "old\nranch"
   row = "13:00,14:00,1,1,\"old\nranch\"\n"
-  expect parse(top + row + row, given) fails Refusal { line: 4, problem: :house_taken(1) }
+  expect parse(header_line + row + row, given) fails Refusal { line: 4, problem: :house_taken(1) }
 }
 
 test "a row that isn't UTF-8 is malformed, and doesn't hide an earlier fault" {
   given = samples.street()
   row = concat(["13:00,14:00,1,1,caf", [0xe9]])
-  expect parse(concat([top, row]), given) fails Refusal {
+  expect parse(concat([header_line, row]), given) fails Refusal {
     line: 2,
     problem: :not_csv(:invalid_utf8),
   }
 
-  expect parse(concat([top, "x\n", row]), given) fails Refusal {
+  expect parse(concat([header_line, "x\n", row]), given) fails Refusal {
     line: 2,
     problem: :wrong_cell_count,
   }
 }
 
 test "any bytes are read, or refused at one of their lines" (damage: [u8], at: u8) {
-  whole = "{top}13:00,14:00,1,2,\"apartment\"\n".into_bytes()
+  whole = "{header_line}13:00,14:00,1,2,\"apartment\"\n".into_bytes()
   cut = Int(at) % whole.size
   file = concat([whole[..cut], damage, whole[cut..]])
   _ = parse(file, samples.street()) catch e { expect 1 <= e.line <= file.lines().size }
@@ -151,7 +149,7 @@ fn expect_outside(file: [u8], given: Scenario, shift: Shift, line: Int) {
 
 test "a shift may take a row to either end of the window, but not a minute past it" {
   given = samples.street()
-  file = "{top}19:00,20:15,1,2,apartment\n13:30,15:30,1,4,1970s ranch\n"
+  file = "{header_line}19:00,20:15,1,2,apartment\n13:30,15:30,1,4,1970s ranch\n"
   expect understood(file, given, 45) == "14:15,16:15,1,4,1970s ranch\n19:45,21:00,1,2,apartment\n"
   expect understood(file, given, -30) == "13:00,15:00,1,4,1970s ranch\n18:30,19:45,1,2,apartment\n"
   expect_outside(file, given, 46, line: 2)
@@ -161,7 +159,7 @@ test "a shift may take a row to either end of the window, but not a minute past 
 test "a shift may bring a row into the window" {
   (row, shift, moved) =
     each(("10:00,11:00", 180, "13:00,14:00"), ("23:00,23:59", -179, "20:01,21:00"))
-  expect understood("{top}{row},1,2,apartment", samples.street(), shift)
+  expect understood("{header_line}{row},1,2,apartment", samples.street(), shift)
     == "{moved},1,2,apartment\n"
 }
 
@@ -170,12 +168,12 @@ test "a shift doesn't wrap around midnight" {
   given.program.earliest_raise = Time { minute: 0 }
   given.program.latest_release = Time { minute: 23 * 60 }
   (row, shift) = each(("22:00,23:00", 180), ("22:00,23:00", 60), ("00:00,00:30", each(-1, -180)))
-  expect_outside("{top}{row},1,2,apartment", given, shift, line: 2)
+  expect_outside("{header_line}{row},1,2,apartment", given, shift, line: 2)
 }
 
 test "a shift gives just what retyping every time would" (seed: u32, shift: Shift) {
   given = samples.street()
-  var rng = random.new(seed), saved = "{top}", retyped = "{top}"
+  var rng = random.new(seed), saved = "{header_line}", retyped = "{header_line}"
   for _ in 0..rng.below(5) {
     raise_at = 12 * 60 + rng.below(7 * 60)
     times = [raise_at, raise_at + rng.below(100)]

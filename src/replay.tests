@@ -4,9 +4,7 @@ import ./group { Group }
 import ./order_file
 import ./plain
 import ./planner
-import ./samples
-
-const header = "raise,release,first,last,type\n"
+import ./samples { header_line }
 
 test "a replay is the sum of its houses, however the rows are ordered or split" (seed: u32) {
   var given = samples.street(), rng = random.new(seed)
@@ -37,7 +35,7 @@ test "a replay is the sum of its houses, however the rows are ordered or split" 
   }
 
   for rows in [whole, split] {
-    expect run(houses, order_file.parse(header + rows.join("\n"), given)) == expected
+    expect run(houses, order_file.parse(header_line + rows.join("\n"), given)) == expected
   }
 }
 
