@@ -13,8 +13,34 @@ import ./samples {
 import ./schedule { Order }
 import ./scenario { Scenario }
 
+// A machine whose file in.json has the street.
 fn with_tool(scene: fn()) {
   scenarios.run(main, autostart: false, files: [("in.json", samples.street_json())], scene)
+}
+
+// One run on a machine of its own, with the scenario on standard input.
+fn run_tool(options: Str, given: Scenario, orders: Str = header_line) -> CommandResult {
+  var result: CommandResult? = none
+  with_tool(() => {
+    write_file("orders.csv", orders)
+    result = run_command(options, input: json.encode(given))
+  })
+
+  result else panic("the scene has run")
+}
+
+fn run_replay(options: Str, given: Scenario, orders: Str) -> CommandResult {
+  run_tool("--replay orders.csv {options}", given, orders)
+}
+
+// The checksum is of the whole output, and `part` shows what the case is about.
+fn expect_output(result: CommandResult, checksum: u32, part: Str) {
+  expect result.exit_code == 0 and result.stdout.contains(part)
+  expect crc.crc32(0, result.stdout) == checksum
+}
+
+fn column(csv: Str, at: Size) -> List<Int> {
+  csv.lines()[1..].map(row => row.split(',').get(at)?.to_int() else panic("it's a number"))
 }
 
 test "a scenario is read from a file or from standard input" with scenarios {
@@ -34,10 +60,6 @@ test "the report's peak is the highest minute of the curve" with scenarios {
     expect report.lines()[3].words().get(2) == (watts.max() else 0).with_commas()
     expect run_command("--csv in.json").stdout != curve
   })
-}
-
-fn column(csv: Str, at: Size) -> List<Int> {
-  csv.lines()[1..].map(row => row.split(',').get(at)?.to_int() else panic("it's a number"))
 }
 
 // Reads a report's schedule as a household would, and returns an order for each house.
@@ -89,15 +111,6 @@ test "houses that follow the printed schedule draw the printed load" with scenar
   })
 }
 
-// The checksum is of the whole output, and `part` shows what the case is about.
-fn expect_output(options: Str, input: Str, checksum: u32, part: Str) {
-  with_tool(() => {
-    result = run_command(options, input: input)
-    expect result.exit_code == 0 and result.stdout.contains(part)
-    expect crc.crc32(0, result.stdout) == checksum
-  })
-}
-
 test "a type that agreed to less than the limit keeps its own figure" with scenarios {
   set_time_limit(120s)
   given = one_day(
@@ -137,7 +150,7 @@ test "a type that agreed to less than the limit keeps its own figure" with scena
     15:00  21:00        360    41-60  new two-story
     Houses asked: 220. Left alone: 0. Expected to opt out: 57. Longest control: 360 min.
     """
-  expect_output("", json.encode(given), 0x2d38b447, part)
+  expect_output(run_tool("", given), 0x2d38b447, part)
 }
 
 test "the last limit is the window, if everyone agreed to more" with scenarios {
@@ -158,7 +171,7 @@ test "the last limit is the window, if everyone agreed to more" with scenarios {
          300 min    322,500 W
          320 min    322,500 W
     """
-  expect_output("", json.encode(given), 0x556b43e4, part)
+  expect_output(run_tool("", given), 0x556b43e4, part)
 }
 
 test "of limits with the same peak, the one that asks for fewer minutes wins" with scenarios {
@@ -183,7 +196,7 @@ test "of limits with the same peak, the one that asks for fewer minutes wins" wi
     15:30  17:30        120   41-50  new two-story
     Houses asked: 30. Left alone: 90. Expected to opt out: 2. Longest control: 120 min.
     """
-  expect_output("", json.encode(given), 0xd228617f, part)
+  expect_output(run_tool("", given), 0xd228617f, part)
 }
 
 test "the last limit needn't be a whole hour" with scenarios {
@@ -201,7 +214,7 @@ test "the last limit needn't be a whole hour" with scenarios {
          120 min    275,200 W
          150 min    275,200 W
     """
-  expect_output("", json.encode(given), 0x5ed4faaf, part)
+  expect_output(run_tool("", given), 0x5ed4faaf, part)
 }
 
 test "an agreement of one hour is the only limit" with scenarios {
@@ -215,7 +228,7 @@ test "an agreement of one hour is the only limit" with scenarios {
     longest hold  lowest peak
           60 min    323,200 W
     """
-  expect_output("", json.encode(given), 0xf5a2488a, part)
+  expect_output(run_tool("", given), 0xf5a2488a, part)
 }
 
 test "so is an agreement of no minutes" with scenarios {
@@ -225,37 +238,25 @@ test "so is an agreement of no minutes" with scenarios {
     longest hold  lowest peak
            0 min     34,200 W
     """
-  expect_output("", json.encode(given), 0x72525635, part)
+  expect_output(run_tool("", given), 0x72525635, part)
 }
 
 test "the CSV shows the winning plan" with scenarios {
   given =
     one_day([two_stories(count: 90, agreed_minutes: 600)], smallest_group: 30, step_minutes: 60)
   part = "\n16:00,230100,218400,187200\n"
-  expect_output("--csv --seed 2", json.encode(given), 0xcdc2daf8, part)
+  expect_output(run_tool("--csv --seed 2", given), 0xcdc2daf8, part)
 }
 
 test "--orders prints only the plan's schedule" with scenarios {
-  with_tool(() => {
-    expect run_command("--orders", input: json.encode(village()))
-      == CommandResult { exit_code: 0, stdout: village_orders }
-  })
-}
-
-fn expect_replay(options: Str, given: Scenario, orders: Str, checksum: u32, start: Str) {
-  with_tool(() => {
-    write_file("orders.csv", orders)
-    result = run_command("--replay orders.csv {options}", input: json.encode(given))
-    expect result.exit_code == 0 and result.stdout.starts_with(start)
-    expect crc.crc32(0, result.stdout) == checksum
-  })
+  expect run_tool("--orders", village()) == CommandResult { exit_code: 0, stdout: village_orders }
 }
 
 test "a plan's orders are replayed on heat that comes two hours late" with scenarios {
   var late = village()
   forecast = village().weather[1].outdoor_f
   for hour in 0..24 { late.weather[1].outdoor_f[hour] = forecast[max(hour - 2, 0)] }
-  start = """
+  part = """
     Peak load of 133 houses over the whole day
     No control     382,600 W  at 16:23
     This schedule  381,400 W  at 19:05  -0.3%
@@ -265,7 +266,7 @@ test "a plan's orders are replayed on heat that comes two hours late" with scena
     (# this schedule, | no control)
     00:00  177,200 W  ##########################
     """
-  expect_replay("", late, village_orders, 0x24591746, start)
+  expect_output(run_replay("", late, village_orders), 0x24591746, part)
 }
 
 test "a replay's CSV has the usual and the planned load" with scenarios {
@@ -276,12 +277,8 @@ test "a replay's CSV has the usual and the planned load" with scenarios {
     12:13,14:00,64,66,1970s ranch
 
     """
-  start = "time,usual_watts,planned_watts\n00:00,124200,124200\n"
-  expect_replay("--csv --seed 2", village(), header_line + rows, 0x96d77c0a, start)
-}
-
-fn replay_in_village(options: Str) -> CommandResult {
-  run_command("--replay orders.csv {options}", input: json.encode(village()))
+  part = "time,usual_watts,planned_watts\n00:00,124200,124200\n"
+  expect_output(run_replay("--csv --seed 2", village(), header_line + rows), 0x96d77c0a, part)
 }
 
 test "--orders prints a file's own rows by release, with the scenario's names" with scenarios {
@@ -295,18 +292,12 @@ test "--orders prints a file's own rows by release, with the scenario's names" w
     15:20,17:20,1,17,1970s ranch
 
     """
-  with_tool(() => {
-    write_file("orders.csv", untidy_orders)
-    expect replay_in_village("--orders") == CommandResult { exit_code: 0, stdout }
-  })
+  expect run_replay("--orders", village(), untidy_orders) == CommandResult { exit_code: 0, stdout }
 }
 
 test "a file that --orders printed is printed again as it is" with scenarios {
   stdout = each(header_line, village_orders)
-  with_tool(() => {
-    write_file("orders.csv", stdout)
-    expect replay_in_village("--orders") == CommandResult { exit_code: 0, stdout }
-  })
+  expect run_replay("--orders", village(), stdout) == CommandResult { exit_code: 0, stdout }
 }
 
 test "a scenario that's too large to plan is refused in a replay too" with scenarios {
@@ -331,11 +322,8 @@ test "a file of orders is refused whole, with its first fault" with scenarios {
       "line 3 of the orders: the hold is longer than the 90 min that this type agreed to",
     ),
   )
-  with_tool(() => {
-    write_file("orders.csv", header_line + rows)
-    expect replay_in_village(each("", "--orders"))
-      == CommandResult { exit_code: 1, stderr: "rebound: {message}\n" }
-  })
+  expect run_replay(each("", "--orders"), village(), header_line + rows)
+    == CommandResult { exit_code: 1, stderr: "rebound: {message}\n" }
 }
 
 test "a file of orders that can't be read is exit 2" with scenarios {
@@ -355,7 +343,7 @@ test "a file that's written by hand may be worse than no control, on every draw"
     `13:08,16:08,2,39,"two-story, ""new"""`,
     "14:41,16:06,1,21,apartment",
   ]
-  start = """
+  part = """
     Peak load of 133 houses over the whole day
     No control     399,900 W  at 16:03
     This schedule  492,600 W  at 16:21  +23.2%
@@ -368,11 +356,11 @@ test "a file that's written by hand may be worse than no control, on every draw"
     mean   397,700 W      488,700 W  +22.9%        23
     Highest peak: 492,600 W, with seed 7.
     """
-  expect_replay("--seed 7 --draws 2", village(), lines.join("\r\n"), 0x5dfc5c13, start)
+  expect_output(run_replay("--seed 7 --draws 2", village(), lines.join("\r\n")), 0x5dfc5c13, part)
 }
 
 test "a file with no rows changes nothing, even with the last seed" with scenarios {
-  start = """
+  part = """
     Peak load of 133 houses over the whole day
     No control     405,000 W  at 14:42
     This schedule  405,000 W  at 14:42
@@ -383,7 +371,7 @@ test "a file with no rows changes nothing, even with the last seed" with scenari
     4294967295   405,000 W      405,000 W                 0
           mean   405,000 W      405,000 W                 0
     """
-  expect_replay("--seed 4294967295 --draws 1", village(), header_line, 0xd188690f, start)
+  expect_output(run_replay("--seed 4294967295 --draws 1", village(), header_line), 0xd188690f, part)
 }
 
 test "a plan's orders are moved later, for heat that comes an hour late" with scenarios {
@@ -392,7 +380,7 @@ test "a plan's orders are moved later, for heat that comes an hour late" with sc
     87, 86, 84, 83, 82, 81, 80, 80, 81, 84, 88, 92,
     96, 99, 102, 105, 107, 108, 106, 103, 99, 95, 92, 90,
   ]
-  start = """
+  part = """
     Peak load of 133 houses over the whole day
     No control     384,400 W  at 17:21
     This schedule  356,800 W  at 19:01  -7.2%
@@ -401,11 +389,11 @@ test "a plan's orders are moved later, for heat that comes an hour late" with sc
 
     Expected load, at the highest minute of each half hour
     """
-  expect_replay("--shift 45", late, village_orders, 0x7a934c88, start)
+  expect_output(run_replay("--shift 45", late, village_orders), 0x7a934c88, part)
 }
 
 test "orders that are moved earlier are run on every draw" with scenarios {
-  start = """
+  part = """
     Peak load of 133 houses over the whole day
     No control     399,900 W  at 16:03
     This schedule  453,500 W  at 16:26  +13.4%
@@ -418,16 +406,20 @@ test "orders that are moved earlier are run on every draw" with scenarios {
        8   395,500 W      449,200 W  +13.6%        24
     mean   397,700 W      451,350 W  +13.5%        22
     """
-  expect_replay("--shift -30 --seed 7 --draws 2", village(), untidy_orders, 0x3e724e97, start)
+  expect_output(
+    run_replay("--shift -30 --seed 7 --draws 2", village(), untidy_orders),
+    0x3e724e97,
+    part,
+  )
 }
 
 test "a shift may be less than a step, and the CSV keeps its columns" with scenarios {
-  start = "time,usual_watts,planned_watts\n00:00,125100,125100\n"
-  expect_replay("--shift 1 --csv", village(), untidy_orders, 0xd15e9fd2, start)
+  part = "time,usual_watts,planned_watts\n00:00,125100,125100\n"
+  expect_output(run_replay("--shift 1 --csv", village(), untidy_orders), 0xd15e9fd2, part)
 }
 
 test "a shift of 0 isn't reported" with scenarios {
-  start = """
+  part = """
     Peak load of 133 houses over the whole day
     No control     401,600 W  at 14:56
     This schedule  460,500 W  at 16:56  +14.7%
@@ -435,26 +427,22 @@ test "a shift of 0 isn't reported" with scenarios {
 
     Expected load, at the highest minute of each half hour
     """
-  expect_replay("--shift 0", village(), untidy_orders, 0x31c4e2d2, start)
+  expect_output(run_replay("--shift 0", village(), untidy_orders), 0x31c4e2d2, part)
 }
 
 test "a shift of 0 gives the same output as no shift" with scenarios {
-  with_tool(() => {
-    write_file("orders.csv", each(untidy_orders, "{header_line}10:59,12:00,1,2,apartment\n"))
-    options = each("", "--csv", "--orders", "--draws 1")
-    expect replay_in_village("--shift 0 {options}") == replay_in_village(options)
-  })
+  orders = each(untidy_orders, "{header_line}10:59,12:00,1,2,apartment\n")
+  options = each("", "--csv", "--orders", "--draws 1")
+  expect run_replay("--shift 0 {options}", village(), orders)
+    == run_replay(options, village(), orders)
 }
 
 test "a shift changes the schedule's load, but not the load with no control" with scenarios {
-  with_tool(() => {
-    write_file("orders.csv", untidy_orders)
-    unmoved = replay_in_village("--csv").stdout
-    for shift in [-180, 7, 180] {
-      moved = replay_in_village("--csv --shift {shift}").stdout
-      expect column(moved, 1) == column(unmoved, 1) and column(moved, 2) != column(unmoved, 2)
-    }
-  })
+  unmoved = run_replay("--csv", village(), untidy_orders).stdout
+  for shift in [-180, 7, 180] {
+    moved = run_replay("--csv --shift {shift}", village(), untidy_orders).stdout
+    expect column(moved, 1) == column(unmoved, 1) and column(moved, 2) != column(unmoved, 2)
+  }
 }
 
 test "--orders prints the moved rows, and leaves the file as it is" with scenarios {
@@ -470,7 +458,8 @@ test "--orders prints the moved rows, and leaves the file as it is" with scenari
     """
   with_tool(() => {
     write_file("orders.csv", untidy_orders)
-    expect replay_in_village("--shift -180 --orders") == CommandResult { exit_code: 0, stdout }
+    expect run_command("--replay orders.csv --shift -180 --orders", input: json.encode(village()))
+      == CommandResult { exit_code: 0, stdout }
     expect scenarios.read_file("orders.csv") == untidy_orders
   })
 }
@@ -479,13 +468,10 @@ test "orders that a shift takes out of the window are neither run nor printed" w
   (shift, line, moved) = each((61, 9, "61 min later"), (-91, 2, "91 min earlier"))
   stderr = "rebound: line {line} of the orders: "
     + "the hold leaves the window, 11:00 to 21:00, when it's moved {moved}\n"
-  with_tool(() => {
-    write_file("orders.csv", village_orders)
-    for options in ["", "--csv", "--orders", "--draws 2"] {
-      expect replay_in_village("--shift {shift} {options}")
-        == CommandResult { exit_code: 1, stderr }
-    }
-  })
+  for options in ["", "--csv", "--orders", "--draws 2"] {
+    expect run_replay("--shift {shift} {options}", village(), village_orders)
+      == CommandResult { exit_code: 1, stderr }
+  }
 }
 
 test "a shift is refused outside -180 to 180, and without a replay" with scenarios {
@@ -518,7 +504,7 @@ test "a plan is made for the first seed, and run on the others" with scenarios {
     mean   396,000 W      346,225 W  -12.6%        24
     Highest peak: 352,700 W, with seed 1003.
     """
-  expect_output("--seed 1000 --draws 4", json.encode(village()), 0x8320e664, part)
+  expect_output(run_tool("--seed 1000 --draws 4", village()), 0x8320e664, part)
 }
 
 test "draws are refused outside 1 to 1,000, and past the last seed" with scenarios {
@@ -628,10 +614,8 @@ test "a row's name matches with any white space or marks of direction" with scen
     15:20,17:20,1,17,1970s ranch
 
     """
-  with_tool(() => {
-    write_file("orders.csv", header_line + rows)
-    expect replay_in_village("--orders") == CommandResult { exit_code: 0, stdout }
-  })
+  expect run_replay("--orders", village(), header_line + rows)
+    == CommandResult { exit_code: 0, stdout }
 }
 
 test "a reader that goes away ends the tool with 141" with scenarios {
@@ -664,10 +648,8 @@ test "houses that are nearly identical get a warning" with scenarios {
     15:30,18:30,21,40,"two-story, ""new""\"
 
     """
-  with_tool(() => {
-    expect run_command("--orders", input: json.encode(given))
-      == CommandResult { exit_code: 0, stdout, stderr: in_step_warning("apartment") }
-  })
+  expect run_tool("--orders", given)
+    == CommandResult { exit_code: 0, stdout, stderr: in_step_warning("apartment") }
 }
 
 // The street, where each type has one house or two, and varies by nothing, by just enough or by a
@@ -696,16 +678,13 @@ test "every form of output has a warning for just the first type that would cycl
   stderr = in_step.first().map(name => in_step_warning(name)) else ""
   options = ["", "--replay orders.csv"][rng.below(2)]
   form = ["", "--csv", "--orders", "--draws 1"][rng.below(4)]
-  with_tool(() => {
-    write_file("orders.csv", header_line)
-    result = run_command("{options} {form}", input: json.encode(given))
-    expect result.exit_code == 0 and result.stderr == stderr
-    expect result.stdout != "" and not result.stdout.contains("warning")
-  })
+  result = run_tool("{options} {form}", given)
+  expect result.exit_code == 0 and result.stderr == stderr
+  expect result.stdout != "" and not result.stdout.contains("warning")
 }
 
 // Two of these are in step, and the first has a line break in its name.
-fn identical_houses() -> Text {
+fn identical_houses() -> Scenario {
   var given = samples.street()
   given.houses[1].name = "new\ntwo-story"
   for edit kind in given.houses[1..] {
@@ -713,27 +692,22 @@ fn identical_houses() -> Text {
     kind.thermostat_spread_f = 0.0
   }
 
-  json.encode(given)
+  given
 }
 
 test "a warning is one line, whatever the type's name" with scenarios {
-  with_tool(() => {
-    write_file("orders.csv", header_line)
-    expect run_command("--replay orders.csv --orders", input: identical_houses()) == CommandResult {
-      exit_code: 0,
-      stdout: header_line,
-      stderr: in_step_warning(`new\x0atwo-story`),
-    }
-  })
+  expect run_replay("--orders", identical_houses(), header_line) == CommandResult {
+    exit_code: 0,
+    stdout: header_line,
+    stderr: in_step_warning(`new\x0atwo-story`),
+  }
 }
 
 test "a refused run has no warning" with scenarios {
   (options, exit_code) =
     each(("--replay in.json", 1), ("--replay missing.csv", 2), ("--seed 1 --seed 1", 2))
-  with_tool(() => {
-    result = run_command(options, input: identical_houses())
-    expect result.exit_code == u8(exit_code) and not result.stderr.contains("warning")
-  })
+  result = run_tool(options, identical_houses())
+  expect result.exit_code == u8(exit_code) and not result.stderr.contains("warning")
 }
 
 const luck_warning =
@@ -755,14 +729,11 @@ test "a plan that asks houses for almost no cut gets a warning" with scenarios {
     11:00,12:00,401,460,apartment
 
     """
-  with_tool(() => {
-    expect run_command("--orders", input: json.encode(given))
-      == CommandResult { exit_code: 0, stdout, stderr: luck_warning }
-  })
+  expect run_tool("--orders", given) == CommandResult { exit_code: 0, stdout, stderr: luck_warning }
 }
 
 // Twelve apartments that draw 100 W each, beside two identical houses whose units never stop.
-fn steady_street(steady_watts: scenario.UnitWatts) -> Text {
+fn steady_street(steady_watts: scenario.UnitWatts) -> Scenario {
   var given = one_day(
     [ranches(count: 2, agreed_minutes: 0), apartments(count: 12, agreed_minutes: 60)],
     smallest_group: 6,
@@ -779,7 +750,7 @@ fn steady_street(steady_watts: scenario.UnitWatts) -> Text {
   }
 
   given.houses[1].unit_watts = 100
-  json.encode(given)
+  given
 }
 
 test "a plan may be luck just when it asks houses for less than 1%, and a replay never is"
@@ -791,18 +762,17 @@ test "a plan may be luck just when it asks houses for less than 1%, and a replay
     (5, 4401, 10_002, 100, luck_warning),
     (1, 4401, 9902, 0, ""),
   )
-  (input, first_warning) = (steady_street(steady_watts), in_step_warning("1970s ranch"))
-  with_tool(() => {
-    for form in ["", "--csv", "--orders", "--draws 1"] {
-      planned = run_command("--seed {seed} {form}", input: input)
-      expect planned.exit_code == 0 and not planned.stdout.contains("warning")
-      expect planned.stderr == first_warning + second_warning
-      if form == "--orders" { write_file("orders.csv", planned.stdout) }
-    }
+  (given, first_warning) = (steady_street(steady_watts), in_step_warning("1970s ranch"))
+  var orders = ""
+  for form in ["", "--csv", "--orders", "--draws 1"] {
+    planned = run_tool("--seed {seed} {form}", given)
+    expect planned.exit_code == 0 and not planned.stdout.contains("warning")
+    expect planned.stderr == first_warning + second_warning
+    if form == "--orders" { orders = planned.stdout }
+  }
 
-    replayed = run_command("--seed {seed} --replay orders.csv --csv", input: input)
-    expect replayed.stderr == first_warning
-    expect column(replayed.stdout, 1).max() == usual_peak
-    expect column(replayed.stdout, 2).max() == usual_peak - cut
-  })
+  replayed = run_replay("--seed {seed} --csv", given, orders)
+  expect replayed.stderr == first_warning
+  expect column(replayed.stdout, 1).max() == usual_peak
+  expect column(replayed.stdout, 2).max() == usual_peak - cut
 }
