@@ -5,12 +5,6 @@ import ./samples
 import ./schedule
 import ./day
 
-fn total_peak(menus: [Menu], picks: [Size]) -> Int {
-  var total = load.zero()
-  for at, pick in picks { menus[at].curves.add_to(edit total, pick) }
-  load.peak(total)
-}
-
 // Three groups, which are few enough to try every schedule.
 fn small_menus(seed: u32) -> List<Menu> {
   var given = samples.street()
@@ -19,34 +13,6 @@ fn small_menus(seed: u32) -> List<Menu> {
   given.program.earliest_raise = day.Time { minute: 11 * 60 }
   given.program.step_minutes = 90
   menu.simulate_all(Fleet(given, seed), schedule.no_limit)
-}
-
-test "on a small fleet, the search finds the best of all schedules" {
-  menus = small_menus(each(1, 2, 3))
-  choices = menus[0].curves.choices
-  var lowest = Int.max_value()
-  for n in 0..choices.pow(3) {
-    lowest =
-      min(lowest, total_peak(menus, [n % choices, n / choices % choices, n / choices / choices]))
-  }
-
-  expect lowest < total_peak(menus, [0, 0, 0])
-  expect propose(menus).map(picks => total_peak(menus, picks)).min() == lowest
-}
-
-test "a group is left alone if holding it wouldn't lower the peak" {
-  var menus = small_menus(1)
-  raises = List.filled_by(menus[0].curves.choices - 1, at => menus[0].order(at + 1).raise_at)
-  var spiked = curves.Curves(group.Group { ..menus[0].group, size: 330 }, raises)
-  spiked.add_part(menus[0].curves)
-  spiked.add_houses(plain.counts_of(spiked.choices, (_, minute) => if minute == 3 * 60 {
-    300
-  } else {
-    0
-  }))
-
-  menus[0].curves = spiked
-  expect propose(menus).all(picks => picks == [0, 0, 0])
 }
 
 // Menus with made-up curves, which are often equal or differ by a single unit.
@@ -69,40 +35,6 @@ fn any_menus(edit rng: random.Rng) -> List<Menu> {
 
     Menu { group: members, program, limit: schedule.no_limit, curves: made }
   })
-}
-
-test "a draft settles just as it does when every choice is costed exactly" (seed: u32) {
-  var rng = random.new(seed), screen = Screen()
-  menus = any_menus(edit rng)
-  var draft = Draft(menus)
-  draft.shake(menus, 3, edit rng)
-  var trail: plain.Trail = [draft.picks]
-  plain.settle(menus, edit trail)
-  expected = plain.end_of(trail)
-  draft.settle(menus, edit screen)
-  expect draft.picks == expected
-  expect draft.total == plain.total_of(menus, expected)
-}
-
-// The lowest peak of any of the schedules, and the fewest house-minutes that give it.
-fn best_of(menus: [Menu], schedules: [Picks]) -> (Int, Int)? {
-  Set.of(schedules)
-    .map(picks => {
-      var minutes = 0
-      for at, pick in picks {
-        minutes += menus[at].group.size * menus[at].order(pick).minutes()
-      }
-
-      (total_peak(menus, picks), minutes)
-    })
-    .min()
-}
-
-test "a search proposes the best schedule that it has ever been at" (seed: u32) {
-  var rng = random.new(seed)
-  (menus, number, shakes) = (any_menus(edit rng), rng.below(searches), rng.below(3))
-  expect best_of(menus, search(menus, number, shakes))
-    == best_of(menus, plain.search(menus, number, shakes))
 }
 
 // Menus whose choices share three curves. Their first part is the same, and may have the peak.
@@ -128,13 +60,74 @@ fn tied_menus(edit rng: random.Rng) -> List<Menu> {
   menus
 }
 
-test "a draft settles just as it would with exact costs, however its choices tie" (seed: u32) {
-  var rng = random.new(seed), screen = Screen()
-  menus = tied_menus(edit rng)
-  var draft = Draft(menus)
+// The lowest peak of any of the schedules, and the fewest house-minutes that give it.
+fn best_of(menus: [Menu], schedules: [Picks]) -> (Int, Int)? {
+  Set.of(schedules)
+    .map(picks => {
+      var minutes = 0
+      for at, pick in picks {
+        minutes += menus[at].group.size * menus[at].order(pick).minutes()
+      }
+
+      (load.peak(plain.total_of(menus, picks)), minutes)
+    })
+    .min()
+}
+
+fn expect_exact_settling(menus: [Menu], edit rng: random.Rng) {
+  var draft = Draft(menus), screen = Screen()
   draft.shake(menus, 3, edit rng)
   var trail: plain.Trail = [draft.picks]
   plain.settle(menus, edit trail)
+  expected = plain.end_of(trail)
   draft.settle(menus, edit screen)
-  expect draft.picks == plain.end_of(trail)
+  expect draft.picks == expected
+  expect draft.total == plain.total_of(menus, expected)
+}
+
+test "on a small fleet, the search finds the best of all schedules" {
+  menus = small_menus(each(1, 2, 3))
+  choices = menus[0].curves.choices
+  var lowest = Int.max_value()
+  for n in 0..choices.pow(3) {
+    picks: Picks = [n % choices, n / choices % choices, n / choices / choices]
+    lowest = min(lowest, load.peak(plain.total_of(menus, picks)))
+  }
+
+  expect lowest < load.peak(plain.total_of(menus, [0, 0, 0]))
+  expect propose(menus).map(picks => load.peak(plain.total_of(menus, picks))).min() == lowest
+}
+
+test "a group is left alone if holding it wouldn't lower the peak" {
+  var menus = small_menus(1)
+  raises = List.filled_by(menus[0].curves.choices - 1, at => menus[0].order(at + 1).raise_at)
+  var spiked = curves.Curves(group.Group { ..menus[0].group, size: 330 }, raises)
+  spiked.add_part(menus[0].curves)
+  spiked.add_houses(plain.counts_of(spiked.choices, (_, minute) => if minute == 3 * 60 {
+    300
+  } else {
+    0
+  }))
+
+  menus[0].curves = spiked
+  expect propose(menus).all(picks => picks == [0, 0, 0])
+}
+
+test "a draft settles just as it does when every choice is costed exactly" (seed: u32) {
+  var rng = random.new(seed)
+  menus = any_menus(edit rng)
+  expect_exact_settling(menus, edit rng)
+}
+
+test "a draft settles just as it would with exact costs, however its choices tie" (seed: u32) {
+  var rng = random.new(seed)
+  menus = tied_menus(edit rng)
+  expect_exact_settling(menus, edit rng)
+}
+
+test "a search proposes the best schedule that it has ever been at" (seed: u32) {
+  var rng = random.new(seed)
+  (menus, number, shakes) = (any_menus(edit rng), rng.below(searches), rng.below(3))
+  expect best_of(menus, search(menus, number, shakes))
+    == best_of(menus, plain.search(menus, number, shakes))
 }
