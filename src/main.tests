@@ -151,7 +151,7 @@ test "two types of house can't share a name" with scenarios {
   })
 }
 
-test "nor can they have names that read the same" with scenarios {
+test "two types of house can't have names that read the same" with scenarios {
   var given = village()
   given.houses[1].name = "renamed"
   name = each(`apartment\t`, `apartment\u202c`, `1970s\tranch`, `\u2068apart\u0001ment\u2069\u202c`)

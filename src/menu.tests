@@ -25,7 +25,7 @@ test "each choice has the load that its order gets when it's simulated from midn
   expect_simulated_loads(houses, menus)
 }
 
-test "so does each choice for a merged group" {
+test "each choice for a merged group has the load that's simulated from midnight" {
   var given = samples.street()
   given.houses[0].count = 7
   given.program.step_minutes = 240
@@ -37,7 +37,7 @@ test "so does each choice for a merged group" {
   expect_simulated_loads(houses, menus)
 }
 
-test "and for a group that's simulated in parts" {
+test "a group that's simulated in parts has the loads that it has when it's simulated whole" {
   var given = samples.street()
   given.weather = [given.weather[1]]
   given.houses = [scenario.HouseType { ..samples.ranch(), count: max_part + 1 }]

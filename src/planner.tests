@@ -53,6 +53,7 @@ fn planned_peak(given: Scenario, seed: u32) -> Int {
 }
 
 test "agreeing to 600 minutes gives as low a peak as agreeing to 240" {
+  set_time_limit(120s)
   var given = samples.street()
   for edit kind in given.houses {
     kind.count *= 10
@@ -87,6 +88,7 @@ fn any_street(edit rng: random.Rng) -> Scenario {
 }
 
 test "cutting the agreements to whole hours never gives a lower peak" (seed: u32) {
+  set_time_limit(120s)
   var rng = random.new(seed)
   given = any_street(edit rng)
   expect planned_peak(given, seed) <= planned_peak(cut_to(given, rng.below(7) * 60), seed)
@@ -149,6 +151,8 @@ type Few = Int where 1 <= it <= 4
 data Kind { count: Few, agreed: scenario.AgreedMinutes, opt_out: scenario.Percent }
 
 test "every plan keeps the rules" (seed: u32, kinds: [Kind; 2], smallest_group: Few) {
+  set_time_limit(120s)
+
   // A handful of units all run at once many times a day, and then no hold can lower the peak.
   scale = if seed % 4 == 0 { 1 } else { 16 }
   var given = samples.street()

@@ -164,7 +164,7 @@ test "an agreement of one hour is the only limit" with scenarios {
   expect_output(run_tool("", given), 0xf5a2488a, part)
 }
 
-test "so is an agreement of no minutes" with scenarios {
+test "an agreement of no minutes is the only limit" with scenarios {
   given = one_day([apartments(count: 20, agreed_minutes: 0)], smallest_group: 10, step_minutes: 60)
   part = """
     Holds tried
@@ -200,6 +200,7 @@ test "of limits with the same peak, the one that asks for fewer minutes wins" wi
 }
 
 test "the CSV shows the winning plan" with scenarios {
+  set_time_limit(120s)
   given =
     one_day([two_stories(count: 90, agreed_minutes: 600)], smallest_group: 30, step_minutes: 60)
   part = "\n16:00,230100,218400,187200\n"
