@@ -126,6 +126,14 @@ test "each kind of mistake has its exit code" with scenarios {
   })
 }
 
+test "a misspelled field in a type of house is refused, and named" with scenarios {
+  input = samples.street_json().replace(`"count": 2,`, `"count": 2, "rest_minute": 10,`)
+  with_tool(() => {
+    result = run_command("", input: input)
+    expect result.exit_code == 1 and result.stdout == "" and result.stderr.contains("rest_minute ")
+  })
+}
+
 test "a file of orders that can't be read is exit 2" with scenarios {
   with_tool(() => {
     expect run_command("--replay x in.json")
@@ -161,6 +169,17 @@ test "two types of house can't have names that read the same" with scenarios {
         exit_code: 1,
         stderr: "rebound: \"houses\": each type needs its own name, for the schedule to tell them apart\n",
       }
+  })
+}
+
+test "a tab and an escape, which the report prints alike, can't tell two types apart"
+    with scenarios {
+  input = samples.street_json()
+    .replace("1970s ranch", `ranch\t2`)
+    .replace("new two-story", `ranch\u001b2`)
+  with_tool(() => {
+    result = run_command("", input: input)
+    expect result.exit_code == 1 and result.stdout == "" and result.stderr.contains("its own name")
   })
 }
 

@@ -54,6 +54,16 @@ pub fn one_day(
   Scenario { weather: [example.weather[1]], houses, program }
 }
 
+// The example with 61 houses.
+pub fn hamlet() -> Scenario {
+  var given = street()
+  for kind, count in [30, 20, 11] { given.houses[kind].count = count }
+  given.program.earliest_raise = Time { minute: 11 * 60 }
+  given.program.smallest_group = 10
+  given.program.step_minutes = 30
+  given
+}
+
 // The example with 133 houses, and a name that CSV has to quote.
 pub fn village() -> Scenario {
   var given = street()

@@ -5,7 +5,9 @@ import ../fleet { Fleet }
 import ../group
 import ../main { column, expect_output, run_tool, with_tool }
 import ../plain
-import ../samples { apartments, minute_of, one_day, ranches, two_stories, village, village_orders }
+import ../samples {
+  apartments, hamlet, minute_of, one_day, ranches, two_stories, village, village_orders,
+}
 import ../scenario { Scenario }
 import ../schedule { Order }
 
@@ -197,6 +199,49 @@ test "of limits with the same peak, the one that asks for fewer minutes wins" wi
     Houses asked: 30. Left alone: 90. Expected to opt out: 2. Longest control: 120 min.
     """
   expect_output(run_tool("", given), 0xd228617f, part)
+}
+
+test "nobody is controlled if no hold lowers the peak" with scenarios {
+  var given = hamlet()
+  given.houses = [two_stories(count: 60, agreed_minutes: 200)]
+  given.program.latest_release = Time { minute: minute_of("15:10") }
+  given.program.smallest_group = 100
+  given.program.step_minutes = 45
+  part = """
+    Peak load of 60 houses over the whole day
+    No control             183,300 W  at 14:39
+    All released at 15:10  230,100 W  at 15:44  +25.5%
+    This schedule          183,300 W  at 14:39
+
+    Tried
+    group size  groups  schedules  lowest peak
+           100       1         28    183,300 W
+
+    Holds tried
+    longest hold  lowest peak
+          60 min    183,300 W
+         120 min    183,300 W
+         180 min    183,300 W
+         200 min    183,300 W
+
+    Schedule
+    Control no houses, as nothing that was tried lowers the peak.
+    """
+  expect_output(run_tool("--seed 29", given), 0xdd7bac7e, part)
+}
+
+test "a day that's too cold for any unit to run has a peak of 0 W" with scenarios {
+  var given =
+    one_day([apartments(count: 1, agreed_minutes: 90)], smallest_group: 10, step_minutes: 120)
+  given.weather = [scenario.WeatherDay { outdoor_f: [40.0; 24], sun_w_per_m2: [0.0; 24] }]
+  part = """
+    Peak load of 1 house over the whole day
+    No control             0 W  at 00:00
+    All released at 13:00  0 W  at 00:00
+    This schedule          0 W  at 00:00
+    That peak comes before earliest_raise, so no schedule could be lower.
+    """
+  expect_output(run_tool("", given), 0xdaf6cf40, part)
 }
 
 test "the CSV shows the winning plan" with scenarios {

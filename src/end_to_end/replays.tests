@@ -1,7 +1,9 @@
 // What the command prints for a file of orders.
+import json
 import server/scenarios { CommandResult, run_command, write_file }
 import ../main { expect_output, run_replay, with_tool }
-import ../samples { header_line, untidy_orders, village, village_orders }
+import ../samples { hamlet, header_line, untidy_orders, village, village_orders }
+import ../scenario { HouseType }
 
 test "a plan's orders are replayed on heat that comes two hours late" with scenarios {
   var late = village()
@@ -61,6 +63,32 @@ test "a file with no rows changes nothing, even with the last seed" with scenari
   expect_output(run_replay("--seed 4294967295 --draws 1", village(), header_line), 0xd188690f, part)
 }
 
+test "a replay follows each type's own rest, deadband and opt-outs, on a third day" with scenarios {
+  var given = hamlet()
+  given.weather.push(given.weather[1])
+  for edit degrees in given.weather[2].outdoor_f { degrees += 1.0 }
+  given.program.max_indoor_f = 78.0
+  given.houses = [
+    HouseType { ..given.houses[0], opt_out_percent: 0.0, rest_minutes: 30 },
+    HouseType { ..given.houses[1], opt_out_percent: 100.0, rest_minutes: 0, deadband_f: 0.0 },
+    HouseType { ..given.houses[2], deadband_f: 4.0, variation_percent: 50.0 },
+  ]
+
+  rows = """
+    14:00,16:00,1,30,1970s ranch
+    14:10,17:10,1,20,new two-story
+    15:00,16:30,2,11,apartment
+
+    """
+  part = """
+    Peak load of 61 houses over the whole day
+    No control     194,800 W  at 14:59
+    This schedule  206,600 W  at 16:30  +6.1%
+    Houses asked: 60. Left alone: 1. Expected to opt out: 20. Longest control: 120 min.
+    """
+  expect_output(run_replay("", given, header_line + rows), 0x29b25805, part)
+}
+
 test "a replay's CSV has the usual and the planned load" with scenarios {
   rows = """
     15:00,16:30,3,3,apartment
@@ -113,6 +141,22 @@ test "a scenario that's too large to plan is refused in a replay too" with scena
   with_tool(() => {
     write_file("orders.csv", header_line)
     result = run_command("--replay orders.csv {each("", "--orders")}", input: input)
+    expect result.exit_code == 1 and result.stdout == ""
+    expect result.stderr.contains("over 100,000 pairs")
+  })
+}
+
+test "a replay is refused at one group past the 100,000 pairs" with scenarios {
+  var given = hamlet()
+  given.houses.truncate(1)
+  given.houses[0].count = 826
+  given.program.step_minutes = 5
+  given.program.smallest_group = 1
+  expect run_replay("--orders", given, header_line).exit_code == 0
+  with_tool(() => {
+    write_file("orders.csv", header_line)
+    input = json.encode(given).replace(`"count":826`, `"count":827`)
+    result = run_command("--replay orders.csv --orders", input: input)
     expect result.exit_code == 1 and result.stdout == ""
     expect result.stderr.contains("over 100,000 pairs")
   })

@@ -2,7 +2,7 @@
 import json
 import server/scenarios { CommandResult, run_command, write_file }
 import ../main { column, expect_output, run_replay, with_tool }
-import ../samples { header_line, untidy_orders, village, village_orders }
+import ../samples { hamlet, header_line, untidy_orders, village, village_orders }
 
 test "a plan's orders are moved later, for heat that comes an hour late" with scenarios {
   var late = village()
@@ -102,4 +102,20 @@ test "orders that a shift takes out of the window are neither run nor printed" w
     expect run_replay("--shift {shift} {options}", village(), village_orders)
       == CommandResult { exit_code: 1, stderr }
   }
+}
+
+test "a shift may move rows to both ends of the window, and keeps its warning" with scenarios {
+  var given = hamlet()
+  given.houses[1].variation_percent = 0.0
+  given.houses[1].thermostat_spread_f = 0.0
+  orders = "{header_line}18:00,20:00,1,30,1970s ranch\n10:00,11:30,1,11,apartment\n"
+  result = run_replay("--shift 60 --orders --orders", given, orders)
+  expect result.exit_code == 0 and result.stderr.contains("new two-story")
+  expect result.stdout == "{header_line}11:00,12:30,1,11,apartment\n19:00,21:00,1,30,1970s ranch\n"
+}
+
+test "a shift that brings one row into the window is refused for another's leaving" with scenarios {
+  orders = "{header_line}10:00,11:30,1,11,apartment\n18:00,20:00,1,30,1970s ranch\n"
+  result = run_replay("--shift 61 --orders", hamlet(), orders)
+  expect result.exit_code == 1 and result.stdout == "" and result.stderr.contains("line 3 ")
 }
