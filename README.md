@@ -208,7 +208,7 @@ under every release time at once (src/fan.stet), so that any schedule's load is 
 (src/menu.stet), which are kept as packed counts of running units (src/curves.stet).
 
 A search moves one group's release at a time (src/search.stet). It estimates every choice in single
-precision, and costs exactly those that are too close to call (src/shaving.stet). When there's
+precision, and costs exactly those that are too close to call (src/moves.stet). When there's
 little to gain, that's most of them, so it skips choices that repeat another's curve, and the parts
 of the day that can't matter. It proposes the schedules that it settles on, and the best that it
 passed on the way. The curves and the search are done again for each limit, and only the best

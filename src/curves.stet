@@ -3,7 +3,7 @@
 // raised it has the usual curve, which is the first, so that part of it isn't kept.
 //
 // The day is cut into blocks, and all the choices' counts for a block lie together.
-part shaving, proofs/curves
+part moves, repeats, screen, proofs/curves
 
 import masks
 import cpu/simd512
@@ -33,7 +33,7 @@ pub type Curves {
   starts: [u32; blocks + 1],  // Where each block's packs begin.
   packs: List<Pack>,
   highest: [u32; blocks] = [0; blocks],  // No count in the block is above this.
-  repeats: List<Bool>,                   // Whether each choice has an earlier one's curve.
+  repeats: List<Bool>,                   // Whether each choice has the first or previous curve.
 }
   claim @choices == @raises.size + 1 and @houses <= field_of(0, @per_word).mask
   claim @starts[blocks] == @packs.size
