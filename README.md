@@ -208,12 +208,12 @@ under every release time at once (src/fan.stet), so that any schedule's load is 
 (src/menu.stet), which are kept as packed counts of running units (src/curves.stet).
 
 A search moves one group's release at a time (src/search.stet). It estimates every choice in single
-precision, and costs exactly those that are too close to call (src/moves.stet). When there's
-little to gain, that's most of them, so it skips choices that repeat another's curve, and the parts
-of the day that can't matter. It proposes the schedules that it settles on, and the best that it
-passed on the way. The curves and the search are done again for each limit, and only the best
-schedule is kept from one to the next. The best of all is run again from midnight, with the plain
-rule for its held minutes (src/planner.stet).
+precision (src/screen.stet), and costs exactly those that are too close to call (src/moves.stet).
+When there's little to gain, that's most of them, so it skips choices that repeat the first or the
+previous one's curve (src/repeats.stet), and the parts of the day that can't matter. It proposes the
+schedules that it settles on, and the best that it passed on the way. The curves and the search are
+done again for each limit, and only the best schedule is kept from one to the next. The best of all
+is run again from midnight, with the plain rule for its held minutes (src/planner.stet).
 
 ## What's proved
 The proofs are about the simulated houses, which each follow the rule for a minute in `house.step`.

@@ -9,6 +9,9 @@ fn Curves.find_repeats(self) -> List<Bool> {
   })
 }
 
+// No hold changes anything, as when the group agreed to no minutes.
+inline fn Curves.are_all_alike(self) -> Bool { not @repeats[1..].has(false) }
+
 // Any difference nearly always lasts until midnight, so this looks from there back.
 simd fn Curves.are_same(self, choice: Size, other: Size) -> Bool {
   (one, another) = (field_of(choice, @per_word), field_of(other, @per_word))

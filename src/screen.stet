@@ -4,8 +4,8 @@ part of curves
 
 pub type Screen {
   above: [F32; minutes_per_day] = [0.0; minutes_per_day],  // The total load, less the level.
-  sums: List<F32> = [],                                    // A row of partial sums for each choice.
-  halves: List<F32> = [],
+  sums: List<F32> = [],  // A row of partial sums for each choice, and then the estimates.
+  halves: List<F32> = [],  // Room for `add_up_rows` to work in.
   pub readonly contenders: List<Size> = [],
 }
 
@@ -22,12 +22,23 @@ pub simd fn Screen.set(edit self, total: Load, level: Int) {
 pub simd fn Screen.run(edit self, offered: Curves, current: Size) {
   simd512.enable()
   @contenders.clear()
-  if not offered.repeats[1..].has(false) {
-    @contenders.push(0)
-    if current != 0 { @contenders.push(current) }
-    return
+  if offered.are_all_alike() {
+    @keep_first_and(current)
+  } else {
+    size = @estimate(offered, current)
+    @keep_closest(offered, current, size)
   }
+}
 
+// When every other choice repeats the first, these contend whatever their estimates would be.
+inline fn Screen.keep_first_and(edit self, current: Size) {
+  @contenders.push(0)
+  if current != 0 { @contenders.push(current) }
+}
+
+// Leaves each choice's estimate at the start of `sums`, padded with infinities to a whole number of
+// vectors, and returns that size.
+inline fn Screen.estimate(edit self, offered: Curves, current: Size) -> Size {
   size = offered.choices.round_up(offered.per_word).round_up(width)
   @sums.grow_to(size * width, 0.0)
   @halves.grow_to(size * width / 2, 0.0)
@@ -41,16 +52,31 @@ pub simd fn Screen.run(edit self, offered: Curves, current: Size) {
     else => offered.sum_squares(@above, current, 4, edit sums)
   }
 
-  add_pairs(sums, edit @halves[..8 * size])
-  add_pairs(@halves[..8 * size], edit sums[..4 * size])
-  add_pairs(sums[..4 * size], edit @halves[..2 * size])
-  add_pairs(@halves[..2 * size], edit sums[..size])
+  add_up_rows(edit sums, edit @halves, size)
   sums[offered.choices..size].fill(F32.infinity())
+  size
+}
 
-  var least = [F32.infinity(); width]
+// Keeps the choices whose estimates are too close to the lowest to rule them out.
+inline fn Screen.keep_closest(edit self, offered: Curves, current: Size, size: Size) {
+  estimates = @sums[..size]
+  limit = offered.doubt_above(lowest_of(estimates))
   for first in 0..size by width {
+    var found: u64 = masks.bitmask_x16(k => estimates[first + k] <= limit)
+    while found != 0 {
+      choice = first + masks.first_set_bit(found)
+      if choice == current or not offered.repeats[choice] { @contenders.push(choice) }
+      found = masks.clear_first_set_bit(found)
+    }
+  }
+}
+
+// The estimates fill whole vectors, so each lane finds its own lowest first.
+inline fn lowest_of(estimates: [F32]) -> F32 {
+  var least = [F32.infinity(); width]
+  for first in 0..estimates.size by width {
     for k in 0..width {
-      least[k] = if sums[first + k] < least[k] { sums[first + k] } else { least[k] }
+      least[k] = if estimates[first + k] < least[k] { estimates[first + k] } else { least[k] }
     }
   }
 
@@ -59,15 +85,7 @@ pub simd fn Screen.run(edit self, offered: Curves, current: Size) {
     lowest = if estimate < lowest { estimate } else { lowest }
   }
 
-  limit = offered.doubt_above(lowest)
-  for first in 0..size by width {
-    var found: u64 = masks.bitmask_x16(k => sums[first + k] <= limit)
-    while found != 0 {
-      choice = first + masks.first_set_bit(found)
-      if choice == current or not offered.repeats[choice] { @contenders.push(choice) }
-      found = masks.clear_first_set_bit(found)
-    }
-  }
+  lowest
 }
 
 // Returns the highest estimate that the best choice could have, if the lowest is `lowest`.
@@ -79,6 +97,16 @@ pub simd fn Screen.run(edit self, offered: Curves, current: Size) {
 fn Curves.doubt_above(self, lowest: F32) -> F32 {
   root = (F64(lowest).sqrt() + F64(@houses * @unit_watts) / 65_536.0) * (1.0 + 1.0 / 131_072.0)
   F32(root * root)
+}
+
+// Leaves the total of each row of 16 lanes at the start of `sums`. Adding neighbors halves every
+// row at once, in whole vectors, so four passes take a row from 16 items to 8, 4, 2 and 1. They go
+// back and forth between the two lists, and `doubt_above` counts them as four of its additions.
+inline fn add_up_rows(edit sums: [F32], edit halves: [F32], rows: Size) {
+  add_pairs(sums[..16 * rows], edit halves[..8 * rows])
+  add_pairs(halves[..8 * rows], edit sums[..4 * rows])
+  add_pairs(sums[..4 * rows], edit halves[..2 * rows])
+  add_pairs(halves[..2 * rows], edit sums[..rows])
 }
 
 inline fn add_pairs(items: [F32], edit sums: [F32]) {
