@@ -7,7 +7,7 @@ import system
 import ./draws
 import ./fleet { Fleet }
 import ./order_file
-import ./planner { Plan }
+import ./planner
 import ./replay
 import ./report
 import ./scenario { Scenario }
@@ -51,51 +51,57 @@ fn read_input(file: cli.File?) -> List<u8> {
   io.reader_or_stdin(file?.path()).read_all() catch e { fail Failure.read_failed("{e}") }
 }
 
-fn plan_output(given: Scenario, plan: Plan, options: Options) -> Text {
-  proved require schedule.is_schedule(plan.chosen.orders, given.houses)
+// What a run prints, once nothing more can be refused.
+data Answer { output: Text, warnings: List<Text> }
 
-  if options.orders { return order_file.text(given, plan.chosen.orders) }
-  if options.csv { return report.csv(plan) }
-  report.text(given, plan, draws.run(given, plan.chosen.orders, options.seeds_to_draw()))
+fn answer_with_plan(given: Scenario, options: Options) -> Answer {
+  plan = planner.plan(Fleet(given, options.seed))
+  orders = plan.chosen.orders
+  output = if options.orders {
+    order_file.text(given, orders)
+  } else if options.csv {
+    report.plan_csv(plan)
+  } else {
+    report.plan_text(given, plan, draws.run(given, orders, options.seeds_to_draw()))
+  }
+
+  Answer { output, warnings: warnings.for_plan(given, plan) }
 }
 
-fn replay_output(given: Scenario, file: [u8], options: Options) -> Text {
+fn answer_with_replay(given: Scenario, file: [u8], options: Options) -> Answer {
   shift = options.shift else 0
   orders = order_file.parse(file, given, shift) catch e {
     fail Failure.invalid_input("line {e.line} of the orders: {e.problem}")
   }
 
-  if options.orders { return order_file.text(given, orders) }
-  replayed = replay.run(Fleet(given, options.seed), orders)
-  if options.csv { return report.replay_csv(replayed) }
-  drawn = draws.run(given, orders, options.seeds_to_draw())
-  report.replay_text(given, orders, shift, replayed, drawn)
+  output = if options.orders {
+    order_file.text(given, orders)
+  } else if options.csv {
+    report.replay_csv(replay.run(Fleet(given, options.seed), orders))
+  } else {
+    replayed = replay.run(Fleet(given, options.seed), orders)
+    drawn = draws.run(given, orders, options.seeds_to_draw())
+    report.replay_text(given, orders, shift, replayed, drawn)
+  }
+
+  Answer { output, warnings: warnings.for_replay(given) }
 }
 
 fn run(options: Options) {
   input = read_input(options.file)
   given = scenario.parse(input) catch e { fail Failure.invalid_input("{e}") }
-  var plan_warning: Text? = none
-  output = match options.replay {
-    some(file) => replay_output(given, read_input(file), options)
-    none => {
-      plan = planner.plan(Fleet(given, options.seed))
-      plan_warning = warnings.about_plan(plan)
-      plan_output(given, plan, options)
-    }
+  answer = match options.replay {
+    some(file) => answer_with_replay(given, read_input(file), options)
+    none => answer_with_plan(given, options)
   }
 
-  // Nothing can be refused from here on. Warnings come first, since `| head` may end the run early.
-  warn(warnings.about_houses(given.houses))
-  warn(plan_warning)
-  io.with_stdout(printer => printer(output)) catch e {
+  // Warnings come first, since `| head` may end the run early.
+  for warning in answer.warnings {
+    Log.line("rebound: warning: {system.unquoted_line(warning)}")
+  }
+
+  io.with_stdout(printer => printer(answer.output)) catch e {
     fail Failure.write_failed("the output is incomplete: {e.text()}")
-  }
-}
-
-fn warn(warning: Text?) {
-  if warning is some(message) {
-    Log.line("rebound: warning: {system.unquoted_line(message)}")
   }
 }
 

@@ -10,7 +10,7 @@ import ./schedule { Order, Shift }
 import ./simulation { Outcome }
 
 // The plan, for people.
-pub fn text(given: Scenario, plan: Plan, drawn: [Draw] = []) -> Text {
+pub fn plan_text(given: Scenario, plan: Plan, drawn: [Draw] = []) -> Text {
   var sections: List<Text> = [
     peaks(given, plan),
     sizes_tried(plan),
@@ -203,7 +203,7 @@ fn cells(watts: Int, top: Int) -> Int {
 }
 
 // The load in every minute, for other programs.
-pub fn csv(plan: Plan) -> Text {
+pub fn plan_csv(plan: Plan) -> Text {
   var text = "time,usual_watts,together_watts,planned_watts\n"
   for minute, watts in plan.outcome.load {
     text.add("{Time { minute }},{plan.usual[minute]},{plan.together.load[minute]},{watts}\n")

@@ -46,7 +46,7 @@ fn sample_plan(given: Scenario) -> Plan {
 
 test "the report has the peaks, the sizes and holds tried, the schedule and the curve" {
   given = samples.street()
-  lines = text(given, sample_plan(given)).lines().map(line => "{line}")
+  lines = plan_text(given, sample_plan(given)).lines().map(line => "{line}")
   expect lines[..21].join("\n") == """
     Peak load of 10 houses over the whole day
     No control              4,000 W  at 15:00
@@ -83,7 +83,7 @@ test "a day with no load has an empty schedule and an empty chart" {
   plan.together.load = load.zero()
   plan.outcome.load = load.zero()
   plan.chosen.orders = plan.chosen.orders.map(order => schedule.leave_alone(order.group))
-  report = text(given, plan)
+  report = plan_text(given, plan)
   expect report.contains("That peak comes before earliest_raise")
   expect report.contains("Control no houses") and report.ends_with("23:30  0 W\n")
 }
@@ -149,7 +149,7 @@ test "the mean's change is of the rounded peaks, and the lowest seed wins a tie"
 }
 
 test "the CSV has a row for every minute" {
-  rows = csv(sample_plan(samples.street()))
+  rows = plan_csv(sample_plan(samples.street()))
   expect rows.lines().size == 1 + minutes_per_day
   expect rows.starts_with("time,usual_watts,together_watts,planned_watts\n00:00,1000,1000,1000\n")
   expect rows.contains("\n15:00,4000,1000,1000\n") and rows.contains("\n15:29,1000,1000,3000\n")
