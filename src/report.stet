@@ -9,17 +9,26 @@ import ./scenario { Scenario }
 import ./schedule { Order, Shift }
 import ./simulation { Outcome }
 
+// The curves that the chart and the CSV compare. Only a plan has one for "All released at".
+data Loads { usual: Load, together: Load?, planned: Load }
+
+fn Loads.of_plan(plan: Plan) -> Loads {
+  Loads { usual: plan.usual, together: plan.together.load, planned: plan.outcome.load }
+}
+
+fn Loads.of_replay(replayed: Replay) -> Loads {
+  Loads { usual: replayed.usual, together: none, planned: replayed.outcome.load }
+}
+
 // The plan, for people.
 pub fn plan_text(given: Scenario, plan: Plan, drawn: [Draw] = []) -> Text {
-  var sections: List<Text> = [
+  sections: List<Text> = [
     peaks(given, plan),
     sizes_tried(plan),
     holds_tried(plan),
     orders(given, plan),
   ]
-  if not drawn.is_empty() { sections.push(draw_table(drawn)) }
-  sections.push(chart(plan.outcome.load, plan.usual, plan.together.load))
-  sections.join("\n")
+  with_draws_and_chart(sections, drawn, Loads.of_plan(plan))
 }
 
 // A replay of these orders, for people. They've already been moved by the shift.
@@ -38,9 +47,12 @@ pub fn replay_text(
 
   var summary = peak_table(given, rows) + houses_asked(given, sent, outcome)
   if shift != 0 { summary.add("Orders moved {schedule.shift_text(shift)}.\n") }
-  var sections: List<Text> = [summary]
+  with_draws_and_chart([summary], drawn, Loads.of_replay(replayed))
+}
+
+fn with_draws_and_chart(take sections: List<Text>, drawn: [Draw], loads: Loads) -> Text {
   if not drawn.is_empty() { sections.push(draw_table(drawn)) }
-  sections.push(chart(outcome.load, usual, none))
+  sections.push(chart(loads))
   sections.join("\n")
 }
 
@@ -156,20 +168,26 @@ const minutes_per_bar = 30
 const bar_width = 56
 
 // A bar shows the highest minute of its half hour, since an average would hide a short surge.
-fn chart(planned: Load, usual: Load, together: Load?) -> Text {
-  top = max(load.peak(usual), load.peak(together else planned))
+fn chart(loads: Loads) -> Text {
+  Loads { usual, together, planned } = loads
+  var top = max(load.peak(usual), load.peak(planned)), key = "# this schedule, | no control"
+  if together is some(curve) {
+    top = max(top, load.peak(curve))
+    key.add(", x all released together")
+  }
+
   var rows = List<List<Text>>()
   for start in 0..minutes_per_day by minutes_per_bar {
     watts = highest(planned, start)
-
-    // With no curve for the x, it's put at the end of the bar, where it isn't drawn.
-    marks = bar(watts, highest(usual, start), highest(together else planned, start), top)
+    marks = bar(
+      cells(watts, top),
+      cells(highest(usual, start), top),
+      together.map(curve => cells(highest(curve, start), top)),
+    )
     rows.push(["{Time { minute: start }}", "{watts.with_commas()} W", marks])
   }
 
-  key = if together is none { "" } else { ", x all released together" }
-  "Expected load, at the highest minute of each half hour\n"
-    + "(# this schedule, | no control{key})\n"
+  "Expected load, at the highest minute of each half hour\n({key})\n"
     + unicode.format_table(rows, [:left, :right])
 }
 
@@ -178,14 +196,13 @@ fn highest(curve: Load, start: Int) -> Int {
 }
 
 // The marks for comparison are only drawn where they differ from the bar.
-fn bar(planned: Int, usual: Int, together: Int, top: Int) -> Text {
-  (end, usual_end, together_end) = (cells(planned, top), cells(usual, top), cells(together, top))
+fn bar(end: Int, usual_end: Int, together_end: Int?) -> Text {
   var out = ""
-  for cell in 1..=max(end, max(usual_end, together_end)) {
+  for cell in 1..=max(end, max(usual_end, together_end else 0)) {
     out.add(
-      if cell == usual_end and usual_end != end {
+      if cell == usual_end and cell != end {
         "|"
-      } else if cell == together_end and together_end != end {
+      } else if cell == together_end and cell != end {
         "x"
       } else if cell <= end {
         "#"
@@ -202,20 +219,19 @@ fn cells(watts: Int, top: Int) -> Int {
   if watts == 0 { 0 } else { (watts * bar_width).ceil_div(top) }
 }
 
+pub fn plan_csv(plan: Plan) -> Text { csv(Loads.of_plan(plan)) }
+
+pub fn replay_csv(replayed: Replay) -> Text { csv(Loads.of_replay(replayed)) }
+
 // The load in every minute, for other programs.
-pub fn plan_csv(plan: Plan) -> Text {
-  var text = "time,usual_watts,together_watts,planned_watts\n"
-  for minute, watts in plan.outcome.load {
-    text.add("{Time { minute }},{plan.usual[minute]},{plan.together.load[minute]},{watts}\n")
-  }
-
-  text
-}
-
-pub fn replay_csv(replayed: Replay) -> Text {
-  var text = "time,usual_watts,planned_watts\n"
-  for minute, watts in replayed.outcome.load {
-    text.add("{Time { minute }},{replayed.usual[minute]},{watts}\n")
+fn csv(loads: Loads) -> Text {
+  var text = "time,usual_watts"
+  if loads.together is not none { text.add(",together_watts") }
+  text.add(",planned_watts\n")
+  for minute, watts in loads.planned {
+    text.add("{Time { minute }},{loads.usual[minute]}")
+    if loads.together is some(curve) { text.add(",{curve[minute]}") }
+    text.add(",{watts}\n")
   }
 
   text
