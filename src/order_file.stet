@@ -5,7 +5,7 @@ import ./day { Minute, Time }
 import ./group { Group }
 import ./roster { Roster }
 import ./scenario { Scenario, name_as_read }
-import ./schedule { Order, Shift, is_schedule }
+import ./schedule { Order, PrintedOrder, Shift, is_schedule }
 
 const header: List<Text> = ["raise", "release", "first", "last", "type"]
 
@@ -13,13 +13,8 @@ pub fn text(given: Scenario, orders: [Order]) -> Text {
   var out = csv.Writer.for_programs(',', line_ending: :lf)
   out.write_row(header)
   for order in schedule.as_listed(orders) {
-    out.write_row([
-      "{Time { minute: order.raise_at }}",
-      "{Time { minute: order.release_at }}",
-      "{order.group.first + 1}",
-      "{order.group.end()}",
-      given.houses[order.group.kind].name,
-    ])
+    PrintedOrder { raise, release, first, last, name } = order.as_printed(given.houses)
+    out.write_row(["{raise}", "{release}", "{first}", "{last}", name])
   }
 
   out.take_text()

@@ -6,7 +6,7 @@ import ./load { Load }
 import ./planner { Plan }
 import ./replay { Replay }
 import ./scenario { Scenario }
-import ./schedule { Order, Shift }
+import ./schedule { Order, PrintedOrder, Shift }
 import ./simulation { Outcome }
 
 // The curves that the chart and the CSV compare. Only a plan has one for "All released at".
@@ -134,14 +134,8 @@ fn houses_asked(given: Scenario, sent: [Order], outcome: Outcome) -> Text {
 }
 
 fn order_row(given: Scenario, order: Order) -> List<Text> {
-  members = order.group
-  [
-    "{Time { minute: order.raise_at }}",
-    "{Time { minute: order.release_at }}",
-    "{order.minutes()}",
-    "{members.first + 1}-{members.first + members.size}",
-    given.houses[members.kind].name,
-  ]
+  PrintedOrder { raise, release, first, last, name } = order.as_printed(given.houses)
+  ["{raise}", "{release}", "{order.minutes()}", "{first}-{last}", name]
 }
 
 fn draw_table(drawn: [Draw]) -> Text {

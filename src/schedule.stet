@@ -1,5 +1,5 @@
 // What the utility tells its groups. A schedule is a list of orders, with one for each group.
-import ./day { Minute }
+import ./day { Minute, Time }
 import ./group { Group }
 import ./house { Hold }
 import ./scenario { HouseType, Program, Scenario }
@@ -74,6 +74,19 @@ pub spec fn hold_on(orders: [Order], kind: Int, number: Int) -> Hold {
 // The orders that hold anyone, earliest release first.
 pub fn as_listed(orders: [Order]) -> List<Order> {
   orders.filter(order => order.minutes() > 0).sorted_by(order => order.release_at)
+}
+
+// An order as people read it, in the report or in a file. Houses count from 1 there.
+pub data PrintedOrder { raise: Time, release: Time, first: Int, last: Int, name: Str }
+
+pub fn Order.as_printed(self, kinds: [HouseType]) -> PrintedOrder {
+  PrintedOrder {
+    raise: Time { minute: @raise_at },
+    release: Time { minute: @release_at },
+    first: @group.first + 1,
+    last: @group.end(),
+    name: kinds[@group.kind].name,
+  }
 }
 
 // The limits that are tried, shortest first. The last is the longest hold that anyone could be
