@@ -25,7 +25,7 @@ type Pack = [u32; span]
 type PerWord = Int where 1 <= it <= 4
 
 pub type Curves {
-  pub readonly choices: Size,
+  pub readonly choice_count: Size,
   pub readonly raises: ProofOnly<List<Int>>,  // When each choice after the first is raised.
   pub readonly houses: HouseCount,
   pub readonly unit_watts: UnitWatts,
@@ -35,7 +35,7 @@ pub type Curves {
   highest: [u32; blocks] = [0; blocks],  // No count in the block is above this.
   repeats: List<Bool>,                   // Whether each choice has the first or previous curve.
 }
-  claim @choices == @raises.size + 1 and @houses <= field_of(0, @per_word).mask
+  claim @choice_count == @raises.size + 1 and @houses <= field_of(0, @per_word).mask
   claim @starts[blocks] == @packs.size
   claim every later in 0..=blocks {
     every block in 0..later { @starts[block] < @starts[later] }
@@ -93,7 +93,7 @@ pub fn Curves.new(members: Group, raises: [Int]) -> Curves {
   require raises.is_sorted()
   claim result.raises == raises
   claim result.houses == members.size and result.unit_watts == members.unit_watts
-  claim every choice in 0..result.choices {
+  claim every choice in 0..result.choice_count {
     every minute in 0..minutes_per_day { result.count(choice, minute) == 0 }
   }
 
@@ -117,7 +117,7 @@ pub fn Curves.new(members: Group, raises: [Int]) -> Curves {
   }
 
   Curves {
-    choices: raises.size + 1,
+    choice_count: raises.size + 1,
     raises: proof_only(raises),
     houses: members.size,
     unit_watts: members.unit_watts,
@@ -145,7 +145,7 @@ inline fn field_of(choice: Size, per_word: PerWord) -> Field {
 
 inline fn Curves.read(self, block: Block, field: Field) -> Pack {
   claim never panics
-  claim every choice in 0..@choices {
+  claim every choice in 0..@choice_count {
     if field == field_of(choice, @per_word) {
       every k in 0..span { result[k] == @count(choice, block * span + k) }
     }
@@ -171,23 +171,23 @@ pub spec fn Curves.is_like(self, other: Curves) -> Bool {
 
 // Adds some of the group's houses.
 pub simd fn Curves.add_houses(edit self, running: Counts) {
-  require @choices <= running.stride
+  require @choice_count <= running.stride
   proved require branches_off(@raises, (choice, minute) => running.count(choice, minute))
-  proved require every choice in 0..@choices {
+  proved require every choice in 0..@choice_count {
     every minute in 0..minutes_per_day {
       @count(choice, minute) + running.count(choice, minute) <= @houses
     }
   }
 
   claim @is_like(old self)
-  claim every choice in 0..@choices {
+  claim every choice in 0..@choice_count {
     every minute in 0..minutes_per_day {
       @count(choice, minute) == (old self).count(choice, minute) + running.count(choice, minute)
     }
   }
 
   for block in 0..blocks {
-    invariant every choice in 0..@choices {
+    invariant every choice in 0..@choice_count {
       every minute in 0..minutes_per_day {
         @count(choice, minute)
           == (old self).count(choice, minute)
@@ -197,7 +197,7 @@ pub simd fn Curves.add_houses(edit self, running: Counts) {
 
     spec before = self
     highest = @add_block(block, choice => gather(running, choice, block))
-    prove every choice in 0..@choices {
+    prove every choice in 0..@choice_count {
       every minute in block * span..(block + 1) * span {
         @count(choice, minute) == before.count(choice, minute) + running.count(choice, minute)
       }
@@ -227,25 +227,25 @@ inline fn gather(running: Counts, choice: Size, block: Block) -> Pack {
 
 // Adds the curves of a part of the group.
 pub simd fn Curves.add_part(edit self, part: Curves) {
-  require part.choices == @choices
+  require part.choice_count == @choice_count
   proved require branches_off(@raises, (choice, minute) => part.count(choice, minute))
-  proved require every choice in 0..@choices {
+  proved require every choice in 0..@choice_count {
     every minute in 0..minutes_per_day {
       @count(choice, minute) + part.count(choice, minute) <= @houses
     }
   }
 
   claim @is_like(old self)
-  claim every choice in 0..@choices {
+  claim every choice in 0..@choice_count {
     every minute in 0..minutes_per_day {
       @count(choice, minute) == (old self).count(choice, minute) + part.count(choice, minute)
     }
   }
 
   simd512.enable()
-  fields = List.filled_by(@choices, choice => field_of(choice, part.per_word))
+  fields = List.filled_by(@choice_count, choice => field_of(choice, part.per_word))
   for block in 0..blocks {
-    invariant every choice in 0..@choices {
+    invariant every choice in 0..@choice_count {
       every minute in 0..minutes_per_day {
         @count(choice, minute)
           == (old self).count(choice, minute)
@@ -263,7 +263,7 @@ pub simd fn Curves.add_part(edit self, part: Curves) {
 // The choice whose counts a block has for this one.
 spec fn Curves.kept_as(self, block: Block, choice: Size) -> Size {
   claim result == choice or result == 0
-  claim if result != choice and choice < @choices { @raises[choice - 1] >= (block + 1) * span }
+  claim if result != choice and choice < @choice_count { @raises[choice - 1] >= (block + 1) * span }
 
   if choice / @per_word < @starts[block + 1] - @starts[block] { choice } else { 0 }
 }
@@ -271,14 +271,14 @@ spec fn Curves.kept_as(self, block: Block, choice: Size) -> Size {
 // Returns the highest count that was added.
 inline fn Curves.add_block(edit self, block: Block, counts_of: fn(Size) -> Pack) -> u32 {
   // Otherwise a count could spill into the next one in its word.
-  proved require every choice in 0..@choices {
+  proved require every choice in 0..@choice_count {
     every k in 0..span {
       @count(choice, block * span + k) + counts_of(choice)[k] <= @houses
     }
   }
 
   claim @is_like(old self)
-  claim every choice in 0..@choices {
+  claim every choice in 0..@choice_count {
     every minute in 0..minutes_per_day {
       @count(choice, minute)
         == (old self).count(choice, minute)
@@ -290,8 +290,12 @@ inline fn Curves.add_block(edit self, block: Block, counts_of: fn(Size) -> Pack)
     }
   }
 
-  highest =
-    add_to_packs(edit @packs[@starts[block]..@starts[block + 1]], @choices, @per_word, counts_of)
+  highest = add_to_packs(
+    edit @packs[@starts[block]..@starts[block + 1]],
+    @choice_count,
+    @per_word,
+    counts_of,
+  )
   prove every other in 0..blocks {
     other == block or @packs_of(other) == (old self).packs_of(other)
   }
@@ -301,18 +305,18 @@ inline fn Curves.add_block(edit self, block: Block, counts_of: fn(Size) -> Pack)
 
 inline fn add_to_packs(
   edit packs: [Pack],
-  choices: Size,
+  choice_count: Size,
   per_word: PerWord,
   counts_of: fn(Size) -> Pack,
 ) -> u32 {
-  proved require packs.size > 0 and choices > 0
-  proved require every choice in 0..choices {
+  proved require packs.size > 0 and choice_count > 0
+  proved require every choice in 0..choice_count {
     every k in 0..span {
       count_among(packs, per_word, choice, k) + counts_of(choice)[k] <= field_of(0, per_word).mask
     }
   }
 
-  claim every choice in 0..choices {
+  claim every choice in 0..choice_count {
     every k in 0..span {
       count_among(packs, per_word, choice, k)
         == count_among(old packs, per_word, choice, k)
@@ -322,7 +326,7 @@ inline fn add_to_packs(
 
   var highest: u32 = 0
   for at in 0..packs.size {
-    invariant every choice in 0..choices {
+    invariant every choice in 0..choice_count {
       if choice / per_word < at {
         every k in 0..span {
           count_in(packs[choice / per_word][k], choice % per_word, per_word)
@@ -332,7 +336,8 @@ inline fn add_to_packs(
       }
     }
 
-    highest = max(highest, add_to_pack(edit packs[at], at * per_word, choices, per_word, counts_of))
+    highest =
+      max(highest, add_to_pack(edit packs[at], at * per_word, choice_count, per_word, counts_of))
   }
 
   highest
@@ -342,11 +347,11 @@ inline fn add_to_packs(
 inline fn add_to_pack(
   edit words: Pack,
   first: Size,
-  choices: Size,
+  choice_count: Size,
   per_word: PerWord,
   counts_of: fn(Size) -> Pack,
 ) -> u32 {
-  spec used = min(per_word, choices - first)
+  spec used = min(per_word, choice_count - first)
   proved require every j in 0..used {
     every k in 0..span {
       count_in(words[k], j, per_word) + counts_of(first + j)[k] <= field_of(0, per_word).mask
@@ -362,7 +367,7 @@ inline fn add_to_pack(
 
   var highest: u32 = 0
   for j in 0..per_word {
-    counts = counts_of(if first + j < choices { first + j } else { 0 })
+    counts = counts_of(if first + j < choice_count { first + j } else { 0 })
     for running in counts { highest = max(highest, running) }
     add_counts(edit words, counts, j, per_word)
   }
@@ -387,7 +392,7 @@ inline fn add_counts(edit words: Pack, counts: Pack, place: Size, per_word: PerW
 
 // Adds a choice's watts to `total`.
 pub simd fn Curves.add_to(self, edit total: [Int], choice: Size) {
-  require choice < @choices, total.size == minutes_per_day
+  require choice < @choice_count, total.size == minutes_per_day
   claim every minute in 0..minutes_per_day {
     total[minute] == (old total)[minute] + @unit_watts * @count(choice, minute)
   }

@@ -38,7 +38,7 @@ test "curves read back as the sum of their parts, at every width" {
   for size in sizes {
     counts = any_counts(edit rng, size, raises)
     var part = Curves(group_of(size), raises)
-    part.add_houses(plain.counts_of(part.choices, (choice, minute) => counts[choice][minute]))
+    part.add_houses(plain.counts_of(part.choice_count, (choice, minute) => counts[choice][minute]))
     whole.add_part(part)
     for choice, row in counts {
       load.add(edit expected[choice], row.map(count => 50_000 * Int(count)))
@@ -53,14 +53,18 @@ test "a move's total, peak and excess agree with plain sums" (seed: u32, level: 
   (size, raises) = ([7, 1000, 60_000][rng.below(3)], [100, 660, 665, 1300])
   counts = any_counts(edit rng, size, raises)
   var offered = Curves(group_of(size), raises), screen = Screen()
-  offered.add_houses(plain.counts_of(offered.choices, (choice, minute) => counts[choice][minute]))
+  offered.add_houses(
+    plain.counts_of(offered.choice_count, (choice, minute) => counts[choice][minute])
+  )
   others = List.filled_by(minutes_per_day, _ => rng.below(1 << 33))
-  (current, choice) = (rng.below(offered.choices), rng.below(offered.choices))
+  (current, choice) = (rng.below(offered.choice_count), rng.below(offered.choice_count))
   var total: Load = copy others, moved: Load = copy others
   offered.add_to(edit total, current)
   offered.add_to(edit moved, choice)
-  costs =
-    List.filled_by(offered.choices, at => plain.excess(others, plain.load_of(offered, at), level))
+  costs = List.filled_by(
+    offered.choice_count,
+    at => plain.excess(others, plain.load_of(offered, at), level),
+  )
   (peak, minute) = offered.peak_after(total, current, choice)
   expect peak == moved.max() and moved[minute] == peak
   any_minute = rng.below(minutes_per_day)
@@ -83,13 +87,15 @@ test "the excess is exact when only some of the day is near the level" (seed: u3
   (size, raises) = ([7, 1000, 60_000][rng.below(3)], [100, 660, 665, 700, 900, 901, 1300, 1400])
   counts = any_counts(edit rng, size, raises)
   var offered = Curves(group_of(size), raises)
-  offered.add_houses(plain.counts_of(offered.choices, (choice, minute) => counts[choice][minute]))
+  offered.add_houses(
+    plain.counts_of(offered.choice_count, (choice, minute) => counts[choice][minute])
+  )
   var others = load.zero()
   for _ in 0..rng.below(20) { others[rng.below(minutes_per_day)] = rng.below(1 << 33) }
-  (current, level) = (rng.below(offered.choices), 50_000 * size - 1 + rng.below(3))
+  (current, level) = (rng.below(offered.choice_count), 50_000 * size - 1 + rng.below(3))
   var total: Load = copy others
   offered.add_to(edit total, current)
-  choices = List.filled_by(offered.choices, at => Size(at)).filter(_ => rng.below(2) == 0)
+  choices = List.filled_by(offered.choice_count, at => Size(at)).filter(_ => rng.below(2) == 0)
   expect offered.excesses_after(total, current, choices, level)
     == choices.map(at => plain.excess(others, plain.load_of(offered, at), level))
 }
@@ -101,7 +107,7 @@ test "the screen keeps the best choice, even if single precision can't tell it f
   var offered = Curves(group_of(1000), List.filled(8, 0))
   offered.add_houses(
     plain.counts_of(
-      offered.choices,
+      offered.choice_count,
       (choice, minute) => usual[(minute + 77 * choice) % minutes_per_day],
     )
   )

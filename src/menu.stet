@@ -20,12 +20,12 @@ import ./weather { Weather }
 // The choices are numbered as in `schedule.possible_order`, so the first leaves the group alone.
 pub data Menu { group: Group, program: Program, limit: Limit, curves: Curves }
 
-pub fn Menu.order(self, pick: Size) -> Order {
-  schedule.possible_order(@group, @program, @limit, pick)
+pub fn Menu.order(self, choice: Size) -> Order {
+  schedule.possible_order(@group, @program, @limit, choice)
 }
 
-pub spec fn Menu.hold(self, pick: Int) -> Hold {
-  possible_hold(min(@group.agreed_minutes, @limit), @program, pick)
+pub spec fn Menu.hold(self, choice: Int) -> Hold {
+  possible_hold(min(@group.agreed_minutes, @limit), @program, choice)
 }
 
 // It has room for the curves of the group's choices, under the scenario's program and the limit.
@@ -35,16 +35,16 @@ pub spec fn Menu.is_for(self, houses: Fleet, limit: Limit) -> Bool {
     and @limit == limit
     and @curves.houses == @group.size
     and @curves.unit_watts == @group.unit_watts
-    and @curves.choices == schedule.order_count(@program)
+    and @curves.choice_count == schedule.order_count(@program)
     and every at in 0..@curves.raises.size { @curves.raises[at] == @hold(at + 1).raise_at }
 }
 
 // Each curve counts the units that run under its choice, of the group's houses below `end`.
 pub spec fn Menu.counts_below(self, houses: Fleet, end: Int) -> Bool {
-  every pick in 0..@curves.choices {
+  every choice in 0..@curves.choice_count {
     every minute in 0..minutes_per_day {
-      @curves.count(pick, minute)
-        == houses.running_from(@group.kind, @group.first, end, @hold(pick), minute)
+      @curves.count(choice, minute)
+        == houses.running_from(@group.kind, @group.first, end, @hold(choice), minute)
     }
   }
 }

@@ -4,10 +4,10 @@ import ./simulation
 
 fn expect_simulated_loads(houses: Fleet, menus: [Menu]) {
   for offered in menus {
-    for pick in 0..offered.curves.choices {
-      order = offered.order(pick)
+    for choice in 0..offered.curves.choice_count {
+      order = offered.order(choice)
       expect order.group == offered.group
-      expect plain.load_of(offered.curves, pick) == simulation.run(houses, [order]).load
+      expect plain.load_of(offered.curves, choice) == simulation.run(houses, [order]).load
     }
   }
 }
@@ -21,7 +21,7 @@ test "each choice has the load that its order gets when it's simulated from midn
   given.program.step_minutes = 100
   houses = Fleet(given, 1)
   menus = simulate_all(houses, each(120, schedule.no_limit))
-  expect menus.map(offered => offered.curves.choices) == [6]
+  expect menus.map(offered => offered.curves.choice_count) == [6]
   expect_simulated_loads(houses, menus)
 }
 

@@ -37,9 +37,9 @@ pub fn run(houses: Fleet, orders: [Order]) -> Outcome {
 }
 
 // `count(choice, minute)` is how many units run.
-pub fn counts_of(choices: Size, count: fn(Size, Int) -> u16) -> Counts {
-  rows = List.filled_by(1440 * choices, at => count(at % choices, at / choices))
-  Counts { morning: [], rows, stride: choices }
+pub fn counts_of(choice_count: Size, count: fn(Size, Int) -> u16) -> Counts {
+  rows = List.filled_by(1440 * choice_count, at => count(at % choice_count, at / choice_count))
+  Counts { morning: [], rows, stride: choice_count }
 }
 
 pub fn load_of(offered: Curves, choice: Size) -> Load {
@@ -48,9 +48,9 @@ pub fn load_of(offered: Curves, choice: Size) -> Load {
   curve
 }
 
-pub fn total_of(menus: [Menu], picks: [Size]) -> Load {
+pub fn total_of(menus: [Menu], choices: [Size]) -> Load {
   var total = load.zero()
-  for at, offered in menus { load.add(edit total, load_of(offered.curves, picks[at])) }
+  for at, offered in menus { load.add(edit total, load_of(offered.curves, choices[at])) }
   total
 }
 
@@ -87,11 +87,11 @@ pub fn search(menus: [Menu], number: Int, shakes: Size) -> Trail {
 }
 
 fn shake(menus: [Menu], moves: Size, edit rng: random.Rng, edit trail: Trail) {
-  var picks = end_of(trail)
+  var choices = end_of(trail)
   for _ in 0..moves {
     at = rng.below(menus.size)
-    picks[at] = rng.below(menus[at].curves.choices)
-    trail.push(picks)
+    choices[at] = rng.below(menus[at].curves.choice_count)
+    trail.push(choices)
   }
 }
 
@@ -112,10 +112,10 @@ pub fn settle(menus: [Menu], edit trail: Trail) {
   }
 
   make_passes(menus, edit trail, (offered, loads, others, _) => {
-    costs = List.filled_by(loads.size, pick => {
+    costs = List.filled_by(loads.size, choice => {
       var total = copy others
-      load.add(edit total, loads[pick])
-      (load.peak(total), offered.order(pick).minutes())
+      load.add(edit total, loads[choice])
+      (load.peak(total), offered.order(choice).minutes())
     })
 
     costs.find_min_by(cost => cost) else panic("a menu has a choice")
@@ -123,18 +123,19 @@ pub fn settle(menus: [Menu], edit trail: Trail) {
 }
 
 fn make_passes(menus: [Menu], edit trail: Trail, choose: fn(Menu, [Load], Load, Size) -> Size) {
-  loads =
-    menus.map(offered => List.filled_by(offered.curves.choices, at => load_of(offered.curves, at)))
-  var picks = end_of(trail)
+  loads = menus.map(
+    offered => List.filled_by(offered.curves.choice_count, at => load_of(offered.curves, at))
+  )
+  var choices = end_of(trail)
   for _ in 0..10 {
-    before = copy picks
+    before = copy choices
     for at, offered in menus {
-      var others = total_of(menus, picks)
-      for minute, watts in loads[at][picks[at]] { others[minute] -= watts }
-      picks[at] = choose(offered, loads[at], others, picks[at])
-      trail.push(picks)
+      var others = total_of(menus, choices)
+      for minute, watts in loads[at][choices[at]] { others[minute] -= watts }
+      choices[at] = choose(offered, loads[at], others, choices[at])
+      trail.push(choices)
     }
 
-    if picks == before { return }
+    if choices == before { return }
   }
 }

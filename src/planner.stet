@@ -9,7 +9,7 @@ import ./menu { Menu }
 import ./ranking { Candidate }
 import ./scenario { HouseCount, Program, Scenario }
 import ./schedule { Limit, Order, is_schedule, no_limit, possible_hold }
-import ./search { Picks }
+import ./search { Choices }
 import ./simulation { Outcome, group_watts, is_load_of }
 
 // What came of one group size.
@@ -56,14 +56,14 @@ pub fn plan(houses: Fleet) -> Plan {
   claim is_load_of(result.usual, houses, [])
 
   // "All released at" gives every group the same release, after as long a hold as it may have.
-  claim any pick in 1..schedule.order_count(houses.scenario.program) {
-    all_get(result.together.orders, houses.scenario.program, no_limit, pick)
+  claim any choice in 1..schedule.order_count(houses.scenario.program) {
+    all_get(result.together.orders, houses.scenario.program, no_limit, choice)
   }
 
   // Doing nothing is tried, and so is each release for everyone at once.
-  claim every pick in 0..schedule.order_count(houses.scenario.program) {
-    pick < result.tried.size
-      and all_get(result.tried[pick].orders, houses.scenario.program, no_limit, pick)
+  claim every choice in 0..schedule.order_count(houses.scenario.program) {
+    choice < result.tried.size
+      and all_get(result.tried[choice].orders, houses.scenario.program, no_limit, choice)
   }
 
   // The plan never causes a second peak that's higher than the one it was meant to avoid.
@@ -78,10 +78,10 @@ pub fn plan(houses: Fleet) -> Plan {
   together = copy unstaggered[release_after_peak(unstaggered, usual)]
 
   spec first = uncut.tried
-  prove every pick in 0..schedule.order_count(houses.scenario.program) {
-    all_get(first[pick].orders, houses.scenario.program, no_limit, pick)
+  prove every choice in 0..schedule.order_count(houses.scenario.program) {
+    all_get(first[choice].orders, houses.scenario.program, no_limit, choice)
   } by {
-    the_last_limit_cuts_nothing(first[pick], houses, uncut.limit, pick)
+    the_last_limit_cuts_nothing(first[choice], houses, uncut.limit, choice)
   }
 
   var standings = Standings(uncut)
@@ -111,8 +111,8 @@ data Round { limit: Limit, tried: List<Candidate>, tallies: List<Tally> }
 fn try_limit(houses: Fleet, limit: Limit) -> Round {
   spec program = houses.scenario.program
   claim result.limit == limit and every other in result.tried { is_honest(other, houses) }
-  claim every pick in 0..schedule.order_count(program) {
-    pick < result.tried.size and all_get(result.tried[pick].orders, program, limit, pick)
+  claim every choice in 0..schedule.order_count(program) {
+    choice < result.tried.size and all_get(result.tried[choice].orders, program, limit, choice)
   }
 
   claim every row in result.tallies {
@@ -125,7 +125,10 @@ fn try_limit(houses: Fleet, limit: Limit) -> Round {
   for size in sizes {
     if size > given.program.smallest_group { menus = menu.merge(menus, houses, limit, size) }
     staggered.append(
-      parallel.map(staggered_picks(menus), picks => assemble(menus, size, picks, houses, limit))
+      parallel.map(
+        staggered_choices(menus),
+        choices => assemble(menus, size, choices, houses, limit),
+      )
     )
   }
 
@@ -182,14 +185,19 @@ fn Standings.add(edit self, take shorter: Standings) {
   }
 }
 
-proof fn the_last_limit_cuts_nothing(candidate: Candidate, houses: Fleet, limit: Limit, pick: Int) {
+proof fn the_last_limit_cuts_nothing(
+  candidate: Candidate,
+  houses: Fleet,
+  limit: Limit,
+  choice: Int,
+) {
   spec program = houses.scenario.program
 
-  require is_honest(candidate, houses), all_get(candidate.orders, program, limit, pick)
+  require is_honest(candidate, houses), all_get(candidate.orders, program, limit, choice)
   require limit == program.latest_release.minute - program.earliest_raise.minute
     or every kind in houses.scenario.houses { kind.agreed_minutes <= limit }
 
-  claim all_get(candidate.orders, program, no_limit, pick)
+  claim all_get(candidate.orders, program, no_limit, choice)
 }
 
 proof fn a_schedule_has_one_load(candidate: Candidate, curve: Load, houses: Fleet) {
@@ -198,9 +206,9 @@ proof fn a_schedule_has_one_load(candidate: Candidate, curve: Load, houses: Flee
 }
 
 // Every group gets the same one of its possible orders.
-pub spec fn all_get(orders: [Order], program: Program, limit: Limit, pick: Int) -> Bool {
+pub spec fn all_get(orders: [Order], program: Program, limit: Limit, choice: Int) -> Bool {
   every order in orders {
-    order.hold() == possible_hold(min(order.group.agreed_minutes, limit), program, pick)
+    order.hold() == possible_hold(min(order.group.agreed_minutes, limit), program, choice)
   }
 }
 
@@ -213,13 +221,13 @@ fn try_unstaggered(
 ) -> List<Candidate> {
   proved require menu.are_right(menus, houses, limit)
   claim result.size == schedule.order_count(houses.scenario.program)
-  claim every pick in 0..result.size {
-    is_honest(result[pick], houses)
-      and all_get(result[pick].orders, houses.scenario.program, limit, pick)
+  claim every choice in 0..result.size {
+    is_honest(result[choice], houses)
+      and all_get(result[choice].orders, houses.scenario.program, limit, choice)
   }
 
-  parallel.filled_by(schedule.order_count(houses.scenario.program), pick => {
-    assemble(menus, size, all_pick(menus, pick), houses, limit)
+  parallel.filled_by(schedule.order_count(houses.scenario.program), choice => {
+    assemble(menus, size, same_choice(menus, choice), houses, limit)
   })
 }
 
@@ -236,8 +244,10 @@ pub fn group_sizes(given: Scenario) -> List<HouseCount> {
 }
 
 // The search's proposals, without repeats, or any that give every group the same release.
-fn staggered_picks(menus: [Menu]) -> List<Picks> {
-  Set.of(search.propose(menus)).keys().filter(picks => picks.any(pick => pick != picks[0]))
+fn staggered_choices(menus: [Menu]) -> List<Choices> {
+  Set.of(search.propose(menus))
+    .keys()
+    .filter(choices => choices.any(choice => choice != choices[0]))
 }
 
 fn tally(
@@ -261,21 +271,21 @@ fn tally(
   }
 }
 
-fn all_pick(menus: [Menu], pick: Size) -> Picks { List.filled(menus.size, pick) }
+fn same_choice(menus: [Menu], choice: Size) -> Choices { List.filled(menus.size, choice) }
 
 // Only the claims read the fleet and the limit.
 fn assemble(
   menus: [Menu],
   group_size: HouseCount,
-  picks: [Size],
+  choices: [Size],
   _houses: Fleet,
   _limit: Limit,
 ) -> Candidate {
-  require picks.size == menus.size
+  require choices.size == menus.size
   claim if menu.are_right(menus, _houses, _limit) { is_honest(result, _houses) }
   claim result.orders.size == menus.size and every at in 0..menus.size {
     result.orders[at].group == menus[at].group
-      and result.orders[at].hold() == menus[at].hold(picks[at])
+      and result.orders[at].hold() == menus[at].hold(choices[at])
   }
 
   var candidate = Candidate { group_size, orders: [], load: load.zero() }
@@ -284,7 +294,7 @@ fn assemble(
     invariant every done in 0..at {
       order = candidate.orders[done]
       order.group == menus[done].group
-        and order.hold() == menus[done].hold(picks[done])
+        and order.hold() == menus[done].hold(choices[done])
         and order.keeps_to(menus[done].program)
     }
 
@@ -294,11 +304,11 @@ fn assemble(
       }
     }
 
-    order = offered.order(picks[at])
-    offered.curves.add_to(edit candidate.load, picks[at])
+    order = offered.order(choices[at])
+    offered.curves.add_to(edit candidate.load, choices[at])
     prove if menu.are_right(menus, _houses, _limit) {
       every minute in 0..minutes_per_day {
-        offered.curves.unit_watts * offered.curves.count(picks[at], minute)
+        offered.curves.unit_watts * offered.curves.count(choices[at], minute)
           == group_watts(_houses, order, minute)
       }
     } by {

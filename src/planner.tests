@@ -197,8 +197,8 @@ test "each size's tally counts the unstaggered schedules and other proposals, un
       houses = Fleet(cut_to(given, limit), 1)
       menus = menu.simulate_all(houses, no_limit)
       var proposals = Set.of(search.propose(menus))
-      for pick in 0..5 { proposals.add(all_pick(menus, pick)) }
-      peaks += proposals.map(picks => load.peak(plain.total_of(menus, picks)))
+      for choice in 0..5 { proposals.add(same_choice(menus, choice)) }
+      peaks += proposals.map(choices => load.peak(plain.total_of(menus, choices)))
       expect tally.groups == menus.size
     }
 

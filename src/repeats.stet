@@ -4,7 +4,7 @@ part of curves
 // A hold often changes nothing, or just what the one before it does. So each choice is only
 // compared with the first and the previous one, and other repeats aren't found.
 fn Curves.find_repeats(self) -> List<Bool> {
-  List.filled_by(@choices, choice => {
+  List.filled_by(@choice_count, choice => {
     choice > 0 and (@are_same(choice, 0) or @are_same(choice, choice - 1))
   })
 }

@@ -115,10 +115,10 @@ pub fn order_count(program: Program) -> Size {
 }
 
 // The hold of each order that's tried, for houses that may be held for these minutes.
-pub spec fn possible_hold(minutes: Int, program: Program, pick: Int) -> Hold {
-  if pick <= 0 or pick >= order_count(program) { return house.no_hold }
+pub spec fn possible_hold(minutes: Int, program: Program, choice: Int) -> Hold {
+  if choice <= 0 or choice >= order_count(program) { return house.no_hold }
   release_at =
-    program.latest_release.minute - (order_count(program) - 1 - pick) * program.step_minutes
+    program.latest_release.minute - (order_count(program) - 1 - choice) * program.step_minutes
   raise_at = max(release_at - max(minutes, 0), program.earliest_raise.minute)
   if release_at < raise_at { return house.no_hold }
   Hold { raise_at, release_at }
@@ -126,13 +126,13 @@ pub spec fn possible_hold(minutes: Int, program: Program, pick: Int) -> Hold {
 
 // The first order that's tried for a group leaves it alone, and the rest have each release in turn.
 // The releases are counted back from the latest, which is always tried.
-pub fn possible_order(members: Group, program: Program, limit: Limit, pick: Size) -> Order {
-  require pick < order_count(program)
+pub fn possible_order(members: Group, program: Program, limit: Limit, choice: Size) -> Order {
+  require choice < order_count(program)
   claim result.group == members and result.keeps_to(program)
-  claim result.hold() == possible_hold(min(members.agreed_minutes, limit), program, pick)
+  claim result.hold() == possible_hold(min(members.agreed_minutes, limit), program, choice)
 
-  if pick == 0 { return leave_alone(members) }
-  steps_back = order_count(program) - 1 - pick
+  if choice == 0 { return leave_alone(members) }
+  steps_back = order_count(program) - 1 - choice
   release_at = program.latest_release.minute - steps_back * program.step_minutes
   hold_until(members, program, release_at, limit)
 }

@@ -39,7 +39,7 @@ inline fn Screen.keep_first_and(edit self, current: Size) {
 // Leaves each choice's estimate at the start of `sums`, padded with infinities to a whole number of
 // vectors, and returns that size.
 inline fn Screen.estimate(edit self, offered: Curves, current: Size) -> Size {
-  size = offered.choices.round_up(offered.per_word).round_up(width)
+  size = offered.choice_count.round_up(offered.per_word).round_up(width)
   @sums.grow_to(size * width, 0.0)
   @halves.grow_to(size * width / 2, 0.0)
 
@@ -53,7 +53,7 @@ inline fn Screen.estimate(edit self, offered: Curves, current: Size) -> Size {
   }
 
   add_up_rows(edit sums, edit @halves, size)
-  sums[offered.choices..size].fill(F32.infinity())
+  sums[offered.choice_count..size].fill(F32.infinity())
   size
 }
 
@@ -166,7 +166,7 @@ inline fn Curves.sum_squares(
     }
   }
 
-  copy_first_row(edit sums, started, @choices)
+  copy_first_row(edit sums, started, @choice_count)
 }
 
 // Choices that haven't been raised have the same sums as the first.

@@ -28,7 +28,7 @@ fn any_menus(edit rng: random.Rng) -> List<Menu> {
     spread = [1, 2, size / 3][rng.below(3)]
     hourly = List.filled_by(24 * (raises.size + 1), _ => u16(size * 2 / 3 - rng.below(spread)))
     var made = curves.Curves(members, raises)
-    made.add_houses(plain.counts_of(made.choices, (choice, minute) => {
+    made.add_houses(plain.counts_of(made.choice_count, (choice, minute) => {
       curve = if choice > 0 and minute >= raises[choice - 1] { choice } else { 0 }
       hourly[24 * curve + minute / 60] / if minute < 14 * 60 { 2 } else { 1 }
     }))
@@ -42,13 +42,13 @@ fn tied_menus(edit rng: random.Rng) -> List<Menu> {
   var menus = any_menus(edit rng)
   (parting, morning) = (21 * 60 + rng.below(170), rng.below(3))
   for edit offered in menus {
-    (size, choices) = (min(offered.group.size, 60_000), offered.curves.choices)
+    (size, choice_count) = (min(offered.group.size, 60_000), offered.curves.choice_count)
     offered.group.size = size
-    raises = List.filled_by(choices - 1, at => offered.order(at + 1).raise_at)
-    shapes = List.filled_by(choices, _ => rng.below(3))
+    raises = List.filled_by(choice_count - 1, at => offered.order(at + 1).raise_at)
+    shapes = List.filled_by(choice_count, _ => rng.below(3))
     late = List.filled_by(3 * 24, _ => u16(size - rng.below(3)))
     offered.curves = curves.Curves(offered.group, raises)
-    offered.curves.add_houses(plain.counts_of(choices, (choice, minute) => {
+    offered.curves.add_houses(plain.counts_of(choice_count, (choice, minute) => {
       if minute >= parting {
         late[24 * shapes[choice] + minute / 20 % 24]
       } else {
@@ -61,15 +61,15 @@ fn tied_menus(edit rng: random.Rng) -> List<Menu> {
 }
 
 // The lowest peak of any of the schedules, and the fewest house-minutes that give it.
-fn best_of(menus: [Menu], schedules: [Picks]) -> (Int, Int)? {
+fn best_of(menus: [Menu], schedules: [Choices]) -> (Int, Int)? {
   Set.of(schedules)
-    .map(picks => {
+    .map(choices => {
       var minutes = 0
-      for at, pick in picks {
-        minutes += menus[at].group.size * menus[at].order(pick).minutes()
+      for at, choice in choices {
+        minutes += menus[at].group.size * menus[at].order(choice).minutes()
       }
 
-      (load.peak(plain.total_of(menus, picks)), minutes)
+      (load.peak(plain.total_of(menus, choices)), minutes)
     })
     .min()
 }
@@ -77,40 +77,40 @@ fn best_of(menus: [Menu], schedules: [Picks]) -> (Int, Int)? {
 fn expect_exact_settling(menus: [Menu], edit rng: random.Rng) {
   var draft = Draft(menus), screen = Screen()
   draft.shake(menus, 3, edit rng)
-  var trail: plain.Trail = [draft.picks]
+  var trail: plain.Trail = [draft.choices]
   plain.settle(menus, edit trail)
   expected = plain.end_of(trail)
   draft.settle(menus, edit screen)
-  expect draft.picks == expected
+  expect draft.choices == expected
   expect draft.total == plain.total_of(menus, expected)
 }
 
 test "on a small fleet, the search finds the best of all schedules" {
   menus = small_menus(each(1, 2, 3))
-  choices = menus[0].curves.choices
+  count = menus[0].curves.choice_count
   var lowest = Int.max_value()
-  for n in 0..choices.pow(3) {
-    picks: Picks = [n % choices, n / choices % choices, n / choices / choices]
-    lowest = min(lowest, load.peak(plain.total_of(menus, picks)))
+  for n in 0..count.pow(3) {
+    choices: Choices = [n % count, n / count % count, n / count / count]
+    lowest = min(lowest, load.peak(plain.total_of(menus, choices)))
   }
 
   expect lowest < load.peak(plain.total_of(menus, [0, 0, 0]))
-  expect propose(menus).map(picks => load.peak(plain.total_of(menus, picks))).min() == lowest
+  expect propose(menus).map(choices => load.peak(plain.total_of(menus, choices))).min() == lowest
 }
 
 test "a group is left alone if holding it wouldn't lower the peak" {
   var menus = small_menus(1)
-  raises = List.filled_by(menus[0].curves.choices - 1, at => menus[0].order(at + 1).raise_at)
+  raises = List.filled_by(menus[0].curves.choice_count - 1, at => menus[0].order(at + 1).raise_at)
   var spiked = curves.Curves(group.Group { ..menus[0].group, size: 330 }, raises)
   spiked.add_part(menus[0].curves)
-  spiked.add_houses(plain.counts_of(spiked.choices, (_, minute) => if minute == 3 * 60 {
+  spiked.add_houses(plain.counts_of(spiked.choice_count, (_, minute) => if minute == 3 * 60 {
     300
   } else {
     0
   }))
 
   menus[0].curves = spiked
-  expect propose(menus).all(picks => picks == [0, 0, 0])
+  expect propose(menus).all(choices => choices == [0, 0, 0])
 }
 
 test "a draft settles just as it does when every choice is costed exactly" (seed: u32) {

@@ -111,24 +111,31 @@ proof fn curves_can_be_added(houses: Fleet, whole: Menu, first: Int, end: Int) {
   require whole.is_for(houses, whole.limit), whole.counts_below(houses, first)
   require whole.group.first <= first <= end <= whole.group.end()
 
-  claim every pick in 1..whole.curves.choices {
+  claim every choice in 1..whole.curves.choice_count {
     every minute in 0..minutes_per_day {
-      if minute < whole.curves.raises[pick - 1] {
-        houses.running_from(kind, first, end, whole.hold(pick), minute)
+      if minute < whole.curves.raises[choice - 1] {
+        houses.running_from(kind, first, end, whole.hold(choice), minute)
           == houses.running_from(kind, first, end, whole.hold(0), minute)
       }
     }
   } by {
-    fleet.usual_until_raised(houses, kind, first, whole.hold(pick), minute)
+    fleet.usual_until_raised(houses, kind, first, whole.hold(choice), minute)
   }
 
-  claim every pick in 0..whole.curves.choices {
+  claim every choice in 0..whole.curves.choice_count {
     every minute in 0..minutes_per_day {
-      whole.curves.count(pick, minute)
-          + houses.running_from(kind, first, end, whole.hold(pick), minute)
+      whole.curves.count(choice, minute)
+          + houses.running_from(kind, first, end, whole.hold(choice), minute)
         <= whole.curves.houses
     }
   } by {
-    fleet.no_more_run_than_there_are(houses, kind, whole.group.first, end, whole.hold(pick), minute)
+    fleet.no_more_run_than_there_are(
+      houses,
+      kind,
+      whole.group.first,
+      end,
+      whole.hold(choice),
+      minute,
+    )
   }
 }
