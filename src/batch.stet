@@ -1,5 +1,5 @@
-// Houses of one type side by side, one in each SIMD lane. Each field of a house is a row with an
-// item for every lane.
+// Houses of one type side by side, one in each SIMD lane. Each field of a house is an array with
+// an item for every lane.
 part coasting, proofs/batch
 
 import masks
@@ -17,10 +17,10 @@ pub const lanes = vectors * width
 pub type Lane = Int where 0 <= it < lanes
 pub type Vector = Int where 0 <= it < vectors
 
-type Row = [F32; lanes]
+type BatchFloats = [F32; lanes]
 
-// Bools, at the width of the other rows, so that the vector code doesn't have to repack them.
-type Flags = [u32; lanes]
+// Bools, at the width of the floats, so that the vector code doesn't have to repack them.
+type BatchFlags = [u32; lanes]
 
 // A lane with no house stays at 0 °F, so it never starts its unit.
 const never_reached: F32 = 1000.0
@@ -28,30 +28,30 @@ const never_reached: F32 = 1000.0
 type Houses {
   unit_watts: Watts,
   rest_minutes: Minutes,
-  air_from_outdoor: Row = [0.0; lanes],
-  air_from_wall: Row = [0.0; lanes],
-  wall_from_air: Row = [0.0; lanes],
-  wall_from_outdoor: Row = [0.0; lanes],
-  indoor_heat: Row = [0.0; lanes],
-  sun_heat: Row = [0.0; lanes],
-  cooling: Row = [0.0; lanes],
+  air_from_outdoor: BatchFloats = [0.0; lanes],
+  air_from_wall: BatchFloats = [0.0; lanes],
+  wall_from_air: BatchFloats = [0.0; lanes],
+  wall_from_outdoor: BatchFloats = [0.0; lanes],
+  indoor_heat: BatchFloats = [0.0; lanes],
+  sun_heat: BatchFloats = [0.0; lanes],
+  cooling: BatchFloats = [0.0; lanes],
   watts: [Watts; lanes] = [0; lanes],
-  own_off_at: Row = [0.0; lanes],
-  own_on_at: Row = [never_reached; lanes],
-  raised_off_at: Row = [0.0; lanes],
-  raised_on_at: Row = [never_reached; lanes],
-  comfort_limit: Row = [0.0; lanes],
+  own_off_at: BatchFloats = [0.0; lanes],
+  own_on_at: BatchFloats = [never_reached; lanes],
+  raised_off_at: BatchFloats = [0.0; lanes],
+  raised_on_at: BatchFloats = [never_reached; lanes],
+  comfort_limit: BatchFloats = [0.0; lanes],
   agreed_minutes: [Minutes; lanes] = [0; lanes],
 }
 
 type States {
-  air: Row = [0.0; lanes],
-  wall: Row = [0.0; lanes],
-  is_running: Flags = [0; lanes],
+  air: BatchFloats = [0.0; lanes],
+  wall: BatchFloats = [0.0; lanes],
+  is_running: BatchFlags = [0; lanes],
   rest_left: [Minutes; lanes] = [0; lanes],
   minutes_controlled: [Minutes; lanes] = [0; lanes],
-  patience: Row = [0.0; lanes],
-  has_opted_out: Flags = [0; lanes],
+  patience: BatchFloats = [0.0; lanes],
+  has_opted_out: BatchFlags = [0; lanes],
 }
 
 inline fn Houses.get(self, lane: Lane) -> House {

@@ -4,7 +4,7 @@ fn between(edit rng: random.Rng, low: F64, high: F64) -> F32 {
   F32(low + (high - low) * rng.float())
 }
 
-// Every field has its own value, so that two rows can't be swapped unnoticed.
+// Every field has its own value, so that two arrays can't be swapped unnoticed.
 fn any_house(edit rng: random.Rng, watts: Watts, rest_minutes: Minutes) -> House {
   House {
     building: Building {

@@ -3,13 +3,13 @@
 // branches.
 part of fan
 
-data Temperatures { air: Row = [0.0; width], wall: Row = [0.0; width] }
+data Temperatures { air: VectorFloats = [0.0; width], wall: VectorFloats = [0.0; width] }
 
 // Each list has an item for each branch, with the trunk first.
 data Branches {
   temperatures: List<Temperatures>,
-  patience: List<Row>,  // Occupants have opted out once it's zero or less.
-  is_warm: List<u16>,   // The thermostat calls for cooling in the coming minute.
+  patience: List<VectorFloats>,  // Occupants have opted out once it's zero or less.
+  is_warm: List<u16>,            // The thermostat calls for cooling in the coming minute.
   is_running: List<u16>,
   is_resting: List<u16>,
   stops: List<List<u16>>,  // A ring of the units that stopped, in each of the last `rest_minutes`.
@@ -247,7 +247,7 @@ inline fn Branches.run(
 }
 
 // A thermostat calls for cooling when the air is at or above one of these.
-data Thresholds { keep_running: Row = [0.0; width], start: Row = [0.0; width] }
+data Thresholds { keep_running: VectorFloats = [0.0; width], start: VectorFloats = [0.0; width] }
 
 inline fn has(mask: u16, lane: masks.Lane16) -> Bool {
   claim result == has_bit(mask, lane)
@@ -296,14 +296,19 @@ fn when_held(home: House, own: F32, raised: F32) -> F32 {
 }
 
 // Returns the thermostats that call for cooling in a minute that isn't held.
-inline fn Limits.read_own(self, air: Row, is_running: u16) -> u16 {
+inline fn Limits.read_own(self, air: VectorFloats, is_running: u16) -> u16 {
   claim @is_own_reading(air, is_running, result)
 
   masks.bitmask_x16(k => air[k] >= @own.at(k, is_running))
 }
 
 // The same in a held minute, which tries the occupants' patience.
-inline fn Limits.read_held(self, air: Row, is_running: u16, edit patience: Row) -> u16 {
+inline fn Limits.read_held(
+  self,
+  air: VectorFloats,
+  is_running: u16,
+  edit patience: VectorFloats,
+) -> u16 {
   claim @is_held_reading(air, is_running, result, old patience, patience)
 
   var threshold = [F32(0); width]
@@ -390,7 +395,7 @@ inline fn pass_minute(
   first_held: Size,
   is_running: [u16],
   edit temperatures: [Temperatures],
-  edit patience: [Row],
+  edit patience: [VectorFloats],
   edit is_warm: [u16],
 ) {
   require released <= first_held <= is_running.size, temperatures.size == is_running.size
@@ -433,7 +438,7 @@ inline fn pass_minute(
 }
 
 // The degrees that a minute adds to each house's air, with its unit off and on.
-data Heat { idle: Row = [0.0; width], cooled: Row = [0.0; width] }
+data Heat { idle: VectorFloats = [0.0; width], cooled: VectorFloats = [0.0; width] }
 
 inline fn Heat.new(houses: Batch, vector: Vector, weather: Weather) -> Heat {
   claim result.is_for(houses, vector, weather)
@@ -456,7 +461,7 @@ inline fn Temperatures.flow(
   is_running: u16,
   heat: Heat,
   weather: Weather,
-) -> Row {
+) -> VectorFloats {
   proved require heat.is_for(houses, vector, weather)
   claim is_flow(houses, vector, weather, is_running, old self, self) and identical(result, @air)
 

@@ -62,12 +62,12 @@ inline fn Batch.coast(edit self, minutes: [Weather], is_counted: Bool, edit load
   now.save(edit @states, @houses.rest_minutes)
 }
 
-fn Houses.keep_running_at(self) -> Row {
+fn Houses.keep_running_at(self) -> BatchFloats {
   claim every lane in 0..lanes { identical(result[lane], just_above(@own_off_at[lane])) }
 
-  var row = [F32(0); lanes]
-  for lane in 0..lanes { row[lane] = just_above(@own_off_at[lane]) }
-  row
+  var thresholds = [F32(0); lanes]
+  for lane in 0..lanes { thresholds[lane] = just_above(@own_off_at[lane]) }
+  thresholds
 }
 
 // What changes in a house that's left alone. Its unit runs if the air is at or above `threshold`.
@@ -103,10 +103,10 @@ inline fn Coaster.next(self, home: House, keep_running_at: F32, weather: Weather
 
 // A Coaster for each lane, a vector at a time.
 data Coasting {
-  air: [fast_step.Row; vectors] = [[0.0; width]; vectors],
-  wall: [fast_step.Row; vectors] = [[0.0; width]; vectors],
+  air: [fast_step.VectorFloats; vectors] = [[0.0; width]; vectors],
+  wall: [fast_step.VectorFloats; vectors] = [[0.0; width]; vectors],
   rest: [[i32; width]; vectors] = [[0; width]; vectors],
-  threshold: [fast_step.Row; vectors] = [[0.0; width]; vectors],
+  threshold: [fast_step.VectorFloats; vectors] = [[0.0; width]; vectors],
 }
 
 inline fn Coasting.at(self, v: Vector, k: masks.Lane16) -> Coaster {
@@ -128,7 +128,7 @@ inline fn Coasting.put(edit self, v: Vector, k: masks.Lane16, coaster: Coaster) 
   (@rest[v][k], @threshold[v][k]) = (coaster.rest, coaster.threshold)
 }
 
-inline fn Coasting.new(start: Batch, keep_running_at: Row) -> Coasting {
+inline fn Coasting.new(start: Batch, keep_running_at: BatchFloats) -> Coasting {
   proved require every lane in 0..lanes {
     identical(keep_running_at[lane], just_above(start.house(lane).own.off_at))
   }
@@ -156,7 +156,12 @@ inline fn Coasting.new(start: Batch, keep_running_at: Row) -> Coasting {
 }
 
 // Takes every lane through a minute, and returns how many units ran in it.
-inline fn Coasting.pass(edit self, houses: Houses, keep_running_at: Row, weather: Weather) -> Int {
+inline fn Coasting.pass(
+  edit self,
+  houses: Houses,
+  keep_running_at: BatchFloats,
+  weather: Weather,
+) -> Int {
   claim every lane in 0..lanes {
     identical(
       @get(lane),

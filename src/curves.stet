@@ -9,7 +9,7 @@ import masks
 import cpu/simd512
 import ./counts { Counts }
 import ./day { Minute, minutes_per_day }
-import ./fast_step { Row, larger, width }
+import ./fast_step { larger, width }
 import ./group { Group }
 import ./load { Load }
 import ./scenario { HouseCount, UnitWatts }
@@ -76,7 +76,7 @@ spec fn count_in(word: u32, place: Int, per_word: PerWord) -> Int {
   claim result >= 0
 
   field = field_of(place, per_word)
-  (word >> field.shift) & field.mask
+  (word >> field.first_bit) & field.mask
 }
 
 // Each choice has the first one's counts until it's raised.
@@ -135,12 +135,12 @@ fn per_word_for(houses: HouseCount) -> PerWord {
 }
 
 // Where a choice's count is in its word.
-data Field { pack: Size, shift: Shift, mask: u32 }
-type Shift = Int where 0 <= it < 32
+data Field { pack: Size, first_bit: BitPosition, mask: u32 }
+type BitPosition = Int where 0 <= it < 32
 
 inline fn field_of(choice: Size, per_word: PerWord) -> Field {
   bits = 32 / per_word
-  Field { pack: choice / per_word, shift: choice % per_word * bits, mask: u32((1 << bits) - 1) }
+  Field { pack: choice / per_word, first_bit: choice % per_word * bits, mask: u32((1 << bits) - 1) }
 }
 
 inline fn Curves.read(self, block: Block, field: Field) -> Pack {
@@ -152,15 +152,15 @@ inline fn Curves.read(self, block: Block, field: Field) -> Pack {
   }
 
   pack = @starts[block] + field.pack
-  (at, shift) = if pack < @starts[block + 1] {
-    (pack, field.shift)
+  (at, first_bit) = if pack < @starts[block + 1] {
+    (pack, field.first_bit)
   } else {
     (Int(@starts[block]), 0)
   }
 
   words = @packs[at]
   var counts = [u32(0); span]
-  for k in 0..span { counts[k] = (words[k] >> shift) & field.mask }
+  for k in 0..span { counts[k] = (words[k] >> first_bit) & field.mask }
   counts
 }
 

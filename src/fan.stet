@@ -14,7 +14,7 @@ import cpu/simd512
 import ./batch { Batch, Vector, is_vacant }
 import ./counts { Counts }
 import ./day { Minute, minutes_per_day }
-import ./fast_step { Row, just_above, larger, width }
+import ./fast_step { VectorFloats, just_above, larger, width }
 import ./house { Hold, House, State, no_hold }
 import ./weather { Weather }
 

@@ -6,7 +6,7 @@ import ./weather { Weather }
 // The houses that one vector holds.
 pub const width = 16
 
-pub type Row = [F32; width]
+pub type VectorFloats = [F32; width]
 
 // The degrees that a minute of people, appliances and sunshine adds to the air.
 pub inline fn gains(building: Building, weather: Weather) -> F32 {

@@ -149,13 +149,13 @@ inline fn Curves.sum_squares(
       for j in 0..per_word {
         // A count is left where it is in its word, and the watts are scaled down to match.
         field = field_of(j, per_word)
-        scaled = watts / F32(1 << field.shift)
+        scaled = watts / F32(1 << field.first_bit)
         first = (at * per_word + j) * width
         var row = [F32(0); width]
         for k in 0..width { row[k] = rows[first + k] }
         for start in 0..span by width {
           for k in 0..width {
-            count = F32(words[start + k] & (field.mask << field.shift))
+            count = F32(words[start + k] & (field.mask << field.first_bit))
             over = larger(scaled.mul_add(count, others[start + k]), 0.0)
             row[k] = over.mul_add(over, row[k])
           }

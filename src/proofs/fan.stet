@@ -38,18 +38,18 @@ spec fn is_flow(
   }
 }
 
-spec fn Limits.is_own_reading(self, air: Row, is_running: u16, is_warm: u16) -> Bool {
+spec fn Limits.is_own_reading(self, air: VectorFloats, is_running: u16, is_warm: u16) -> Bool {
   opaque
   every k in 0..width { has_bit(is_warm, k) == (air[k] >= @own.at(k, is_running)) }
 }
 
 spec fn Limits.is_held_reading(
   self,
-  air: Row,
+  air: VectorFloats,
   is_running: u16,
   is_warm: u16,
-  before: Row,
-  after: Row,
+  before: VectorFloats,
+  after: VectorFloats,
 ) -> Bool {
   opaque
   every k in 0..width {
@@ -108,18 +108,24 @@ spec fn Course.has_stops(
   }
 }
 
-spec fn Course.has_patience(self, hold: Hold, minute: Int, patience: Row) -> Bool {
+spec fn Course.has_patience(self, hold: Hold, minute: Int, patience: VectorFloats) -> Bool {
   opaque
   every k in 0..width { is_patience(patience[k], @house(k), @state(hold, k, minute)) }
 }
 
-spec fn Course.has_first_patience(self, patience: Row) -> Bool {
+spec fn Course.has_first_patience(self, patience: VectorFloats) -> Bool {
   opaque
   every k in 0..width { identical(patience[k], @start(k).patience) }
 }
 
 // Reading the thermostats for a held minute has already taken that minute's patience.
-spec fn Course.has_reading(self, hold: Hold, minute: Int, is_warm: u16, patience: Row) -> Bool {
+spec fn Course.has_reading(
+  self,
+  hold: Hold,
+  minute: Int,
+  is_warm: u16,
+  patience: VectorFloats,
+) -> Bool {
   opaque
   (not asks(hold, minute) or @has_patience(hold, minute + 1, patience)) and every k in 0..width {
     has_bit(is_warm, k) == calls_for_cooling(@house(k), @state(hold, k, minute), asks(hold, minute))
@@ -285,7 +291,7 @@ proof fn alike_so_far(course: Course, a: Hold, b: Hold, minute: Int) {
 proof fn read_alike(course: Course, a: Hold, b: Hold, minute: Int) {
   require minute >= course.opening, agree_before(course, a, b, minute + 1)
   claim every is_warm: u16 {
-    every patience: Row {
+    every patience: VectorFloats {
       if course.has_reading(a, minute, is_warm, patience) {
         course.has_reading(b, minute, is_warm, patience)
       }
@@ -306,7 +312,7 @@ proof fn own_settings_are_read(
   now: Temperatures,
   is_running: u16,
   is_warm: u16,
-  patience: Row,
+  patience: VectorFloats,
 ) {
   require limits.are_for(course), not asks(hold, minute)
   require course.has_heat(hold, minute, now), course.has_units(hold, minute, is_running)
@@ -323,8 +329,8 @@ proof fn held_settings_are_read(
   now: Temperatures,
   is_running: u16,
   is_warm: u16,
-  before: Row,
-  after: Row,
+  before: VectorFloats,
+  after: VectorFloats,
 ) {
   require course.suits(layout), limits.are_for(course), 0 <= b < layout.holds.size
   require minute >= course.opening, asks(layout.holds[b], minute)
@@ -375,7 +381,7 @@ proof fn starts_as_the_trunk(
   hold: Hold,
   minute: Int,
   is_warm: u16,
-  patience: Row,
+  patience: VectorFloats,
 ) {
   require course.suits(layout), course.opening <= minute == hold.raise_at
   require course.has_first_patience(patience),
