@@ -34,14 +34,14 @@ inline fn Branches.plant(
   edit self,
   houses: Batch,
   vector: Vector,
-  limits: Limits,
+  thermostats: Thermostats,
   layout: Layout,
   course: ProofOnly<Course>,
 ) {
   proved require @fit(layout)
     and course.is_of(houses, vector)
     and course.suits(layout)
-    and limits.are_for(course)
+    and thermostats.are_for(course)
   claim @track(course, layout, Front { raised: layout.stem, released: 1 }, layout.opening, 0)
 
   first = vector * width
@@ -53,10 +53,10 @@ inline fn Branches.plant(
 
   is_running = masks.bitmask_x16(k => houses.state(first + k).is_running)
   is_resting = masks.bitmask_x16(k => houses.state(first + k).rest_left > 0) & ~is_running
-  is_warm = limits.read_own(now.air, is_running)
+  is_warm = thermostats.read_own(now.air, is_running)
   prove course.has_first_patience(patience)
   proof own_settings_are_read(
-    course, no_hold, layout.opening, limits, now, is_running, is_warm, patience,
+    course, no_hold, layout.opening, thermostats, now, is_running, is_warm, patience,
   )
   (@temperatures[0], @patience[0]) = (now, patience)
   (@is_running[0], @is_resting[0], @is_warm[0]) = (is_running, is_resting, is_warm)
@@ -88,12 +88,12 @@ inline fn Branches.branch_off(
   edit self,
   front: Front,
   layout: Layout,
-  limits: Limits,
+  thermostats: Thermostats,
   now: ProofOnly<Int>,
   slot: ProofOnly<Size>,
   course: ProofOnly<Course>,
 ) {
-  proved require course.suits(layout) and limits.are_for(course) and now >= layout.opening
+  proved require course.suits(layout) and thermostats.are_for(course) and now >= layout.opening
   proved require front.has_reached(layout, now) and @track(course, layout, front, now, slot)
   proved require front.raised < layout.holds.size and layout.holds[front.raised].raise_at == now
   claim @track(course, layout, Front { ..front, raised: front.raised + 1 }, now, slot)
@@ -106,13 +106,13 @@ inline fn Branches.branch_off(
   if hold.release_at > hold.raise_at {
     spec before = @patience[branch]
     @is_warm[branch] =
-      limits.read_held(@temperatures[0].air, @is_running[0], edit @patience[branch])
+      thermostats.read_held(@temperatures[0].air, @is_running[0], edit @patience[branch])
     proof held_settings_are_read(
       course,
       layout,
       branch,
       now,
-      limits,
+      thermostats,
       @temperatures[0],
       @is_running[0],
       @is_warm[branch],
@@ -146,7 +146,7 @@ inline fn Branches.run(
   edit self,
   houses: Batch,
   vector: Vector,
-  limits: Limits,
+  thermostats: Thermostats,
   today: weather.Day,
   layout: Layout,
   front: Front,
@@ -158,7 +158,7 @@ inline fn Branches.run(
   first_counts: ProofOnly<List<u16>>,
 ) {
   proved require course.is_of(houses, vector) and identical(course.today, today)
-  proved require course.suits(layout) and limits.are_for(course)
+  proved require course.suits(layout) and thermostats.are_for(course)
   proved require layout.opening <= from <= until <= minutes_per_day
   proved require every minute in from..until { front.is_ready_for(layout, minute) }
   proved require @track(course, layout, front, from, slot)
@@ -202,7 +202,7 @@ inline fn Branches.run(
     pass_minute(
       houses,
       vector,
-      limits,
+      thermostats,
       today[minute],
       released,
       first_held,
@@ -222,7 +222,7 @@ inline fn Branches.run(
           course,
           hold,
           minute + 1,
-          limits,
+          thermostats,
           @temperatures[b],
           @is_running[b],
           @is_warm[b],
@@ -234,7 +234,7 @@ inline fn Branches.run(
           layout,
           b,
           minute + 1,
-          limits,
+          thermostats,
           @temperatures[b],
           @is_running[b],
           @is_warm[b],
@@ -259,9 +259,10 @@ inline fn Thresholds.at(self, lane: masks.Lane16, is_running: u16) -> F32 {
   if has(is_running, lane) { @keep_running[lane] } else { @start[lane] }
 }
 
-data Limits { own: Thresholds = Thresholds {}, held: Thresholds = Thresholds {} }
+// Each house's thresholds under its own setting, and while it's held.
+data Thermostats { own: Thresholds = Thresholds {}, held: Thresholds = Thresholds {} }
 
-spec fn Limits.fit(self, k: masks.Lane16, home: House) -> Bool {
+spec fn Thermostats.fit(self, k: masks.Lane16, home: House) -> Bool {
   keep_running = just_above(home.own.off_at)
   identical(@own.keep_running[k], keep_running)
     and identical(@own.start[k], home.own.on_at)
@@ -272,20 +273,20 @@ spec fn Limits.fit(self, k: masks.Lane16, home: House) -> Bool {
     and identical(@held.start[k], when_held(home, home.own.on_at, home.raised.on_at))
 }
 
-fn Limits.new(houses: Batch, vector: Vector) -> Limits {
+fn Thermostats.new(houses: Batch, vector: Vector) -> Thermostats {
   claim every k in 0..width { result.fit(k, houses.house(vector * width + k)) }
 
-  var limits = Limits {}
+  var thermostats = Thermostats {}
   for k in 0..width {
     home = houses.house(vector * width + k)
     keep_running = just_above(home.own.off_at)
-    limits.own.keep_running[k] = keep_running
-    limits.own.start[k] = home.own.on_at
-    limits.held.keep_running[k] = when_held(home, keep_running, just_above(home.raised.off_at))
-    limits.held.start[k] = when_held(home, home.own.on_at, home.raised.on_at)
+    thermostats.own.keep_running[k] = keep_running
+    thermostats.own.start[k] = home.own.on_at
+    thermostats.held.keep_running[k] = when_held(home, keep_running, just_above(home.raised.off_at))
+    thermostats.held.start[k] = when_held(home, home.own.on_at, home.raised.on_at)
   }
 
-  limits
+  thermostats
 }
 
 // The house's own setting applies from the comfort limit up, and the raised one, which is never
@@ -296,14 +297,14 @@ fn when_held(home: House, own: F32, raised: F32) -> F32 {
 }
 
 // Returns the thermostats that call for cooling in a minute that isn't held.
-inline fn Limits.read_own(self, air: VectorFloats, is_running: u16) -> u16 {
+inline fn Thermostats.read_own(self, air: VectorFloats, is_running: u16) -> u16 {
   claim @is_own_reading(air, is_running, result)
 
   masks.bitmask_x16(k => air[k] >= @own.at(k, is_running))
 }
 
 // The same in a held minute, which tries the occupants' patience.
-inline fn Limits.read_held(
+inline fn Thermostats.read_held(
   self,
   air: VectorFloats,
   is_running: u16,
@@ -389,7 +390,7 @@ inline fn switch(
 inline fn pass_minute(
   houses: Batch,
   vector: Vector,
-  limits: Limits,
+  thermostats: Thermostats,
   weather: Weather,
   released: Size,
   first_held: Size,
@@ -402,13 +403,13 @@ inline fn pass_minute(
   require patience.size == is_running.size, is_warm.size == is_running.size
   claim every b in 0..released {
     is_flow(houses, vector, weather, is_running[b], (old temperatures)[b], temperatures[b])
-      and limits.is_own_reading(temperatures[b].air, is_running[b], is_warm[b])
+      and thermostats.is_own_reading(temperatures[b].air, is_running[b], is_warm[b])
       and identical(patience[b], (old patience)[b])
   }
 
   claim every b in first_held..is_running.size {
     is_flow(houses, vector, weather, is_running[b], (old temperatures)[b], temperatures[b])
-      and limits.is_held_reading(
+      and thermostats.is_held_reading(
         temperatures[b].air,
         is_running[b],
         is_warm[b],
@@ -427,13 +428,13 @@ inline fn pass_minute(
 
     mask = is_running[branch]
     air = temperatures[branch].flow(houses, vector, mask, heat, weather)
-    is_warm[branch] = limits.read_held(air, mask, edit patience[branch])
+    is_warm[branch] = thermostats.read_held(air, mask, edit patience[branch])
   }
 
   for branch in 0..released {
     mask = is_running[branch]
     air = temperatures[branch].flow(houses, vector, mask, heat, weather)
-    is_warm[branch] = limits.read_own(air, mask)
+    is_warm[branch] = thermostats.read_own(air, mask)
   }
 }
 

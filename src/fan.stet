@@ -238,8 +238,8 @@ pub simd fn Fan.add(edit self, houses: Batch, vector: Vector, today: weather.Day
 
   simd512.enable()
   layout = @layout
-  limits = Limits(houses, vector)
-  @branches.plant(houses, vector, limits, layout, proof_only(course))
+  thermostats = Thermostats(houses, vector)
+  @branches.plant(houses, vector, thermostats, layout, proof_only(course))
   var front = Front { raised: layout.stem, released: 1 }, slot: Size = 0, now: Int = layout.opening
   while now < minutes_per_day {
     invariant layout.opening <= now <= minutes_per_day and front.has_reached(layout, now)
@@ -248,14 +248,14 @@ pub simd fn Fan.add(edit self, houses: Batch, vector: Vector, today: weather.Day
     invariant @branches.track(course, layout, front, now, slot)
       and course.is_counted(layout, old @counts, @counts, now)
 
-    @branches.catch_up(edit front, layout, limits, now, proof_only(slot), proof_only(course))
+    @branches.catch_up(edit front, layout, thermostats, now, proof_only(slot), proof_only(course))
 
     // Until the next raise or release, every minute is the same work.
     until = front.next_change(layout)
     @branches.run(
       houses,
       vector,
-      limits,
+      thermostats,
       today,
       layout,
       front,
@@ -324,17 +324,17 @@ inline fn Branches.catch_up(
   edit self,
   edit front: Front,
   layout: Layout,
-  limits: Limits,
+  thermostats: Thermostats,
   now: Minute,
   slot: ProofOnly<Size>,
   course: ProofOnly<Course>,
 ) {
-  proved require course.suits(layout) and limits.are_for(course) and now >= layout.opening
+  proved require course.suits(layout) and thermostats.are_for(course) and now >= layout.opening
   proved require front.has_reached(layout, now) and @track(course, layout, front, now, slot)
   claim front.is_ready_for(layout, now) and @track(course, layout, front, now, slot)
 
   while layout.raise_of(front.raised) == now {
-    @branch_off(front, layout, limits, proof_only(now), slot, course)
+    @branch_off(front, layout, thermostats, proof_only(now), slot, course)
     front.raised += 1
   }
 

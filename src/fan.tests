@@ -54,9 +54,9 @@ test "each branch counts what its houses do by themselves" (
   }
 
   // The second time shows that nothing is left over from the first.
-  var branches = Fan(holds, opening, kind.rest_minutes)
-  for _ in 0..2 { branches.add(houses, 1, today) }
-  counted = branches.finish(List.filled(opening, 0))
+  var fan = Fan(holds, opening, kind.rest_minutes)
+  for _ in 0..2 { fan.add(houses, 1, today) }
+  counted = fan.finish(List.filled(opening, 0))
 
   all_holds: List<Hold> = [house.no_hold] + holds
   for branch, hold in all_holds {

@@ -135,8 +135,8 @@ fn count_running(houses: Fleet, limit: Limit, members: Group) -> Counts {
 
   holds = holds_for(members, houses.scenario.program, limit)
   opening = holds[0].raise_at
-  var branches = Fan(holds, opening, houses.scenario.houses[members.kind].rest_minutes)
-  spec layout = branches.layout
+  var fan = Fan(holds, opening, houses.scenario.houses[members.kind].rest_minutes)
+  spec layout = fan.layout
   prove every choice in 0..layout.holds.size {
     layout.holds[choice] == possible_hold(min(members.agreed_minutes, limit), program, choice)
   }
@@ -153,12 +153,12 @@ fn count_running(houses: Fleet, limit: Limit, members: Group) -> Counts {
 
     invariant every choice in 0..layout.holds.size {
       every minute in opening..minutes_per_day {
-        branches.total(choice, minute)
+        fan.total(choice, minute)
           == houses.running_from(members.kind, members.first, done, layout.holds[choice], minute)
       }
     }
 
-    add_batch(houses, members, start, edit morning, edit branches)
+    add_batch(houses, members, start, edit morning, edit fan)
     start += lanes
   }
 
@@ -177,12 +177,12 @@ fn count_running(houses: Fleet, limit: Limit, members: Group) -> Counts {
     }
   }
 
-  branches.finish(running)
+  fan.finish(running)
 }
 
 // Adds a batch of the group's houses, from `start` on. `morning` is in watts.
-fn add_batch(houses: Fleet, members: Group, start: Size, edit morning: [Int], edit branches: Fan) {
-  spec layout = old branches.layout
+fn add_batch(houses: Fleet, members: Group, start: Size, edit morning: [Int], edit fan: Fan) {
+  spec layout = old fan.layout
   spec first = members.first + start
   spec end = min(first + lanes, members.end())
   proved require members.belongs_to(houses.scenario.houses) and morning.size == layout.opening
@@ -191,7 +191,7 @@ fn add_batch(houses: Fleet, members: Group, start: Size, edit morning: [Int], ed
     hold.release_at - hold.raise_at <= members.agreed_minutes
   }
 
-  claim identical(branches.layout, layout)
+  claim identical(fan.layout, layout)
   claim every minute in 0..morning.size {
     morning[minute]
       == (old morning)[minute]
@@ -200,8 +200,8 @@ fn add_batch(houses: Fleet, members: Group, start: Size, edit morning: [Int], ed
 
   claim every choice in 0..layout.holds.size {
     every minute in layout.opening..minutes_per_day {
-      branches.total(choice, minute)
-        == (old branches).total(choice, minute)
+      fan.total(choice, minute)
+        == (old fan).total(choice, minute)
           + houses.running_from(members.kind, first, end, layout.holds[choice], minute)
     }
   }
@@ -230,8 +230,8 @@ fn add_batch(houses: Fleet, members: Group, start: Size, edit morning: [Int], ed
   for vector in 0..vectors {
     invariant every choice in 0..layout.holds.size {
       every minute in layout.opening..minutes_per_day {
-        branches.total(choice, minute)
-          == (old branches).total(choice, minute)
+        fan.total(choice, minute)
+          == (old fan).total(choice, minute)
             + running_below(midnight, vector * width, houses.today, layout.holds[choice], minute)
       }
     }
@@ -248,7 +248,7 @@ fn add_batch(houses: Fleet, members: Group, start: Size, edit morning: [Int], ed
       a_course_is_the_next_lanes(course, midnight, layout.holds[choice], width, minute)
     }
 
-    branches.add(batch, vector, houses.today)
+    fan.add(batch, vector, houses.today)
   }
 
   prove every choice in 0..layout.holds.size {

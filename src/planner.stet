@@ -13,7 +13,7 @@ import ./search { Choices }
 import ./simulation { Outcome, group_watts, is_load_of }
 
 // What came of one group size.
-pub data Tally { group_size: HouseCount, groups: Size, schedules: Size, lowest_peak: Int }
+pub data SizeTally { group_size: HouseCount, groups: Size, schedules: Size, lowest_peak: Int }
 
 // What came of one limit.
 pub data LimitTally { limit: Limit, lowest_peak: Int }
@@ -22,7 +22,7 @@ pub data Plan {
   usual: Load,          // With no house controlled.
   together: Candidate,  // With no staggering, for comparison.
   tried: ProofOnly<List<Candidate>>,
-  tallies: List<Tally>,
+  size_tallies: List<SizeTally>,
   limit_tallies: List<LimitTally>,  // Shortest first.
   chosen: Candidate,
   outcome: Outcome,
@@ -43,7 +43,7 @@ pub fn plan(houses: Fleet) -> Plan {
   claim every other in result.tried { load.peak(result.outcome.load) <= load.peak(other.load) }
 
   // Neither of the report's tables shows a peak that's lower than the plan's.
-  claim every row in result.tallies { load.peak(result.outcome.load) <= row.lowest_peak }
+  claim every row in result.size_tallies { load.peak(result.outcome.load) <= row.lowest_peak }
   claim every row in result.limit_tallies { load.peak(result.outcome.load) <= row.lowest_peak }
 
   // Every limit has its row, which shows the peak of a schedule that was ranked.
@@ -92,7 +92,7 @@ pub fn plan(houses: Fleet) -> Plan {
     standings.add(Standings(try_limit(houses, limits[at])))
   }
 
-  Standings { tried, tallies, limit_tallies, best: chosen } = take standings
+  Standings { tried, size_tallies, limit_tallies, best: chosen } = take standings
 
   // The chosen schedule is run again from midnight, which also counts its opt-outs.
   outcome = simulation.run(houses, chosen.orders)
@@ -102,11 +102,11 @@ pub fn plan(houses: Fleet) -> Plan {
   prove outcome.load == chosen.load by { a_schedule_has_one_load(chosen, outcome.load, houses) }
   if outcome.load != chosen.load { panic("a schedule's load is the sum of its groups' loads") }
 
-  Plan { usual, together, tried, tallies, limit_tallies, chosen, outcome }
+  Plan { usual, together, tried, size_tallies, limit_tallies, chosen, outcome }
 }
 
 // All that's tried under one limit, beginning with the unstaggered schedules.
-data Round { limit: Limit, tried: List<Candidate>, tallies: List<Tally> }
+data Round { limit: Limit, tried: List<Candidate>, size_tallies: List<SizeTally> }
 
 fn try_limit(houses: Fleet, limit: Limit) -> Round {
   spec program = houses.scenario.program
@@ -115,7 +115,7 @@ fn try_limit(houses: Fleet, limit: Limit) -> Round {
     choice < result.tried.size and all_get(result.tried[choice].orders, program, limit, choice)
   }
 
-  claim every row in result.tallies {
+  claim every row in result.size_tallies {
     any other in result.tried { load.peak(other.load) == row.lowest_peak }
   }
 
@@ -135,28 +135,28 @@ fn try_limit(houses: Fleet, limit: Limit) -> Round {
   // The unstaggered schedules' loads are the same for any size of group, and the largest would win
   // the tie.
   var tried = try_unstaggered(houses, limit, menus, sizes[sizes.size - 1])
-  tallies = sizes.map(size => tally(given, size, tried, staggered))
+  size_tallies = sizes.map(size => size_tally(given, size, tried, staggered))
   tried.append(staggered)
-  Round { limit, tried, tallies }
+  Round { limit, tried, size_tallies }
 }
 
 // What's kept of one or more rounds. Only the best schedule is, so that memory doesn't grow with
 // the number of limits.
 type Standings {
   tried: ProofOnly<List<Candidate>>,
-  tallies: List<Tally>,
+  size_tallies: List<SizeTally>,
   limit_tallies: List<LimitTally>,
   best: Candidate,
 }
   claim @tried.has(@best)
   claim every other in @tried { load.peak(@best.load) <= load.peak(other.load) }
-  claim every row in @tallies { load.peak(@best.load) <= row.lowest_peak }
+  claim every row in @size_tallies { load.peak(@best.load) <= row.lowest_peak }
   claim every row in @limit_tallies {
     any other in @tried { load.peak(other.load) == row.lowest_peak }
   }
 
 fn Standings.new(take round: Round) -> Standings {
-  proved require every row in round.tallies {
+  proved require every row in round.size_tallies {
     any other in round.tried { load.peak(other.load) == row.lowest_peak }
   }
 
@@ -165,7 +165,7 @@ fn Standings.new(take round: Round) -> Standings {
   best = ranking.best(round.tried)
   Standings {
     tried: proof_only(round.tried),
-    tallies: round.tallies,
+    size_tallies: round.size_tallies,
     limit_tallies: [LimitTally { limit: round.limit, lowest_peak: load.peak(best.load) }],
     best,
   }
@@ -179,9 +179,9 @@ fn Standings.add(edit self, take shorter: Standings) {
   @tried = proof_only(@tried + shorter.tried)
   @best = ranking.best([@best, shorter.best])
   @limit_tallies = shorter.limit_tallies + @limit_tallies
-  for at, more in shorter.tallies {
-    @tallies[at].schedules += more.schedules
-    @tallies[at].lowest_peak = min(@tallies[at].lowest_peak, more.lowest_peak)
+  for at, more in shorter.size_tallies {
+    @size_tallies[at].schedules += more.schedules
+    @size_tallies[at].lowest_peak = min(@size_tallies[at].lowest_peak, more.lowest_peak)
   }
 }
 
@@ -250,12 +250,12 @@ fn staggered_choices(menus: [Menu]) -> List<Choices> {
     .filter(choices => choices.any(choice => choice != choices[0]))
 }
 
-fn tally(
+fn size_tally(
   given: Scenario,
   size: HouseCount,
   unstaggered: [Candidate],
   staggered: [Candidate],
-) -> Tally {
+) -> SizeTally {
   claim any other in unstaggered + staggered { load.peak(other.load) == result.lowest_peak }
 
   var peaks = unstaggered.map(candidate => load.peak(candidate.load))
@@ -263,7 +263,7 @@ fn tally(
     if candidate.group_size == size { peaks.push(load.peak(candidate.load)) }
   }
 
-  Tally {
+  SizeTally {
     group_size: size,
     groups: group.divide(given.houses, size).size,
     schedules: peaks.size,

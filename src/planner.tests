@@ -112,7 +112,7 @@ test "a plan is the best of those for the agreements cut to each limit, and the 
   some(expected) = best else panic("there's a limit")
   expect made.limit_tallies == rows and made.outcome.load == expected.load
   expect made.chosen.orders.map(order => order.hold()) == expected.orders.map(order => order.hold())
-  expect made.tallies.map(row => row.lowest_peak).min() == load.peak(expected.load)
+  expect made.size_tallies.map(row => row.lowest_peak).min() == load.peak(expected.load)
 }
 
 test "nobody is held if it can't help" {
@@ -137,11 +137,11 @@ test "of two limits that tie in everything, the longer wins" {
   var (early, late) = (load.zero(), load.zero())
   (early[900], late[960]) = (1000, 1000)
   longer = Candidate { group_size: 2, orders: alone, load: late }
-  var standings = Standings(Round { limit: 120, tried: [longer], tallies: [] })
+  var standings = Standings(Round { limit: 120, tried: [longer], size_tallies: [] })
   standings.add(Standings(Round {
     limit: 60,
     tried: [Candidate { ..longer, load: early }],
-    tallies: [],
+    size_tallies: [],
   }))
 
   expect standings.best == longer
@@ -189,8 +189,8 @@ test "each size's tally counts the unstaggered schedules and other proposals, un
   given.program.smallest_group = 20
   given.program.step_minutes = 120
   made = plan(Fleet(given, 1))
-  expect made.tallies.map(tally => tally.group_size) == [20, 40]
-  for tally in made.tallies {
+  expect made.size_tallies.map(tally => tally.group_size) == [20, 40]
+  for tally in made.size_tallies {
     given.program.smallest_group = tally.group_size
     var peaks = List<Int>()
     for limit in [60, 120, 180] {

@@ -92,7 +92,7 @@ fn change(from: Int, to: Int) -> Text {
 
 fn sizes_tried(plan: Plan) -> Text {
   var rows: List<List<Text>> = [["group size", "groups", "schedules", "lowest peak"]]
-  for tally in plan.tallies {
+  for tally in plan.size_tallies {
     rows.push([
       tally.group_size.with_commas(),
       tally.groups.with_commas(),

@@ -31,9 +31,9 @@ fn sample_plan(given: Scenario) -> Plan {
     usual,
     together,
     tried: proof_only([chosen, together]),
-    tallies: [
-      planner.Tally { group_size: 2, groups: 5, schedules: 2, lowest_peak: 3000 },
-      planner.Tally { group_size: 4, groups: 3, schedules: 1, lowest_peak: 56_000 },
+    size_tallies: [
+      planner.SizeTally { group_size: 2, groups: 5, schedules: 2, lowest_peak: 3000 },
+      planner.SizeTally { group_size: 4, groups: 3, schedules: 1, lowest_peak: 56_000 },
     ],
     limit_tallies: [
       planner.LimitTally { limit: 60, lowest_peak: 3500 },

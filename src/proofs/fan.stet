@@ -6,7 +6,7 @@ spec fn Course.is_of(self, houses: Batch, vector: Int) -> Bool {
   identical(@houses, houses) and @vector == vector
 }
 
-spec fn Limits.are_for(self, course: Course) -> Bool {
+spec fn Thermostats.are_for(self, course: Course) -> Bool {
   every k in 0..width { @fit(k, course.house(k)) }
 }
 
@@ -38,12 +38,12 @@ spec fn is_flow(
   }
 }
 
-spec fn Limits.is_own_reading(self, air: VectorFloats, is_running: u16, is_warm: u16) -> Bool {
+spec fn Thermostats.is_own_reading(self, air: VectorFloats, is_running: u16, is_warm: u16) -> Bool {
   opaque
   every k in 0..width { has_bit(is_warm, k) == (air[k] >= @own.at(k, is_running)) }
 }
 
-spec fn Limits.is_held_reading(
+spec fn Thermostats.is_held_reading(
   self,
   air: VectorFloats,
   is_running: u16,
@@ -308,15 +308,15 @@ proof fn own_settings_are_read(
   course: Course,
   hold: Hold,
   minute: Int,
-  limits: Limits,
+  thermostats: Thermostats,
   now: Temperatures,
   is_running: u16,
   is_warm: u16,
   patience: VectorFloats,
 ) {
-  require limits.are_for(course), not asks(hold, minute)
+  require thermostats.are_for(course), not asks(hold, minute)
   require course.has_heat(hold, minute, now), course.has_units(hold, minute, is_running)
-  require limits.is_own_reading(now.air, is_running, is_warm)
+  require thermostats.is_own_reading(now.air, is_running, is_warm)
   claim course.has_reading(hold, minute, is_warm, patience)
 }
 
@@ -325,19 +325,19 @@ proof fn held_settings_are_read(
   layout: Layout,
   b: Int,
   minute: Int,
-  limits: Limits,
+  thermostats: Thermostats,
   now: Temperatures,
   is_running: u16,
   is_warm: u16,
   before: VectorFloats,
   after: VectorFloats,
 ) {
-  require course.suits(layout), limits.are_for(course), 0 <= b < layout.holds.size
+  require course.suits(layout), thermostats.are_for(course), 0 <= b < layout.holds.size
   require minute >= course.opening, asks(layout.holds[b], minute)
   require course.has_heat(layout.holds[b], minute, now),
     course.has_units(layout.holds[b], minute, is_running)
   require course.has_patience(layout.holds[b], minute, before)
-  require limits.is_held_reading(now.air, is_running, is_warm, before, after)
+  require thermostats.is_held_reading(now.air, is_running, is_warm, before, after)
   claim course.has_reading(layout.holds[b], minute, is_warm, after)
 
   hold = layout.holds[b]
