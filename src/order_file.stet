@@ -148,5 +148,5 @@ fn Row.order(self, given: Scenario, shift: Shift) -> Order {
 
   if minutes > kind.agreed_minutes { fail Problem.too_long(kind.agreed_minutes) }
   members = Group(given.houses, @kind, @first - 1, @last)
-  schedule.hold_until(members, given.program, release_at, limit: minutes)
+  schedule.hold_between(members, raise_at, release_at)
 }

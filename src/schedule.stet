@@ -29,6 +29,13 @@ pub Order is Equal
 
 pub fn leave_alone(members: Group) -> Order { Order { group: members, raise_at: 0, release_at: 0 } }
 
+// Holds the group for just these minutes.
+pub fn hold_between(members: Group, raise_at: Minute, release_at: Minute) -> Order {
+  proved require 0 <= release_at - raise_at <= members.agreed_minutes
+
+  Order { group: members, raise_at, release_at }
+}
+
 // Raises the group as early as its agreement, the limit and the program's window allow.
 pub fn hold_until(
   members: Group,

@@ -1,5 +1,5 @@
 // Shows that each of a fan's branches follows the plain rule. The first half says what the fan's
-// masks and rows stand for, and the second that each of its moves keeps that true.
+// masks and floats stand for, and the second that each of its moves keeps that true.
 part of fan
 
 spec fn Course.is_of(self, houses: Batch, vector: Int) -> Bool {
