@@ -187,10 +187,10 @@ spec fn States.watts_now(self, houses: Houses, lane: Int) -> Int {
   if 0 <= lane < lanes and @get(lane).is_running { houses.get(lane).watts } else { 0 }
 }
 
-// Steps every lane through a minute, and returns the watts of the units that ran in it.
-inline fn States.step(edit self, houses: Houses, weather: Weather, is_asked: Bool) -> i32 {
+// Steps every lane through a held minute, and returns the watts of the units that ran in it.
+inline fn States.step_held(edit self, houses: Houses, weather: Weather) -> i32 {
   claim every lane in 0..lanes {
-    identical(@get(lane), house.step(houses.get(lane), (old self).get(lane), weather, is_asked))
+    identical(@get(lane), house.step(houses.get(lane), (old self).get(lane), weather, true))
   }
 
   claim result == range_list(0, lanes).sum(lane => @watts_now(houses, lane))
@@ -201,7 +201,7 @@ inline fn States.step(edit self, houses: Houses, weather: Weather, is_asked: Boo
     invariant 0 <= watts <= lane * max_unit_watts
     invariant watts == range_list(0, lane).sum(done => @watts_now(houses, done))
 
-    next = house.step(houses.get(lane), @get(lane), weather, is_asked)
+    next = house.step(houses.get(lane), @get(lane), weather, true)
     @put(lane, next)
     watts += if next.is_running { houses.watts[lane] } else { 0 }
   }
@@ -220,20 +220,22 @@ pub fn Batch.run(edit self, minutes: [Weather], hold: Hold, edit load: [Int]) {
 
   raise = min(hold.raise_at, minutes.size)
   release = hold.release_at.clamp(raise, minutes.size)
-  throughout = Hold { raise_at: 0, release_at: release - raise }
 
   proof resumes(self, old self, minutes, hold, 0, raise, no_hold)
   @run_alone(minutes[..raise], edit load[..raise])
 
-  proof resumes(self, old self, minutes, hold, raise, release, throughout)
-  @run_plainly(minutes[raise..release], throughout, edit load[raise..release])
+  proof resumes(self, old self, minutes, hold, raise, release, throughout(release - raise))
+  @run_held(minutes[raise..release], edit load[raise..release])
 
   proof resumes(self, old self, minutes, hold, release, minutes.size, no_hold)
   @run_alone(minutes[release..], edit load[release..])
 }
 
-// Does what `run` does, by `house.step` itself.
-simd fn Batch.run_plainly(edit self, minutes: [Weather], hold: Hold, edit load: [Int]) {
+spec fn throughout(minutes: Size) -> Hold { Hold { raise_at: 0, release_at: minutes } }
+
+// Runs minutes that are all held, by `house.step` itself.
+simd fn Batch.run_held(edit self, minutes: [Weather], edit load: [Int]) {
+  spec hold = throughout(minutes.size)
   require load.size == minutes.size
   claim @follows(old self, minutes, hold, minutes.size)
   claim every at in 0..minutes.size {
@@ -249,13 +251,7 @@ simd fn Batch.run_plainly(edit self, minutes: [Weather], hold: Hold, edit load: 
       )
     }
 
-    // With a literal, each copy of the loop leaves out the work that it doesn't need.
-    watts = if hold.covers(at) {
-      @states.step(@houses, weather, true)
-    } else {
-      @states.step(@houses, weather, false)
-    }
-
+    watts = @states.step_held(@houses, weather)
     proof units_draw_alike(old self, @states, minutes, hold, at, lanes)
     load[at] += watts
   }
