@@ -1,5 +1,7 @@
 // The parts of `house.step`, in the forms that take the fewest vector instructions. They round in
 // exactly the same way.
+part proofs/fast_step
+
 import ./house { Building }
 import ./weather { Weather }
 
@@ -37,17 +39,4 @@ pub inline fn just_above(off_at: F32) -> F32 {
 // This is one instruction, as it ignores NaNs, and no temperature is one.
 pub inline fn larger(a: F32, b: F32) -> F32 {
   if a > b { a } else { b }
-}
-
-// A mask's ones carry on a count of the lanes before `first`.
-pub proof fn ones_are_counted(mask: u16, first: Int, is_set: fn(Int) -> Bool) {
-  require first >= 0, every k in 0..width { has_bit(mask, k) == is_set(first + k) }
-  claim range_list(0, first + width).count(is_set)
-    == range_list(0, first).count(is_set) + mask.count_ones()
-
-  prove mask.count_ones() == range_list(0, width).count(k => has_bit(mask, k))
-  prove every n in 0..=width {
-    range_list(0, first + n).count(is_set)
-      == range_list(0, first).count(is_set) + range_list(0, n).count(k => has_bit(mask, k))
-  }
 }

@@ -1,5 +1,7 @@
 // Tries each limit on the holds, each group size and its release times, and keeps the schedule with
 // the lowest peak.
+part proofs/planner
+
 import parallel
 import ./day { minutes_per_day }
 import ./fleet { Fleet }
@@ -124,17 +126,12 @@ fn try_limit(houses: Fleet, limit: Limit) -> Round {
   sizes = group_sizes(given)
   for size in sizes {
     if size > given.program.smallest_group { menus = menu.merge(menus, houses, limit, size) }
-    staggered.append(
-      parallel.map(
-        staggered_choices(menus),
-        choices => assemble(menus, size, choices, houses, limit),
-      )
-    )
+    staggered.append(try_staggered(menus, size, proof_only(houses), proof_only(limit)))
   }
 
   // The unstaggered schedules' loads are the same for any size of group, and the largest would win
   // the tie.
-  var tried = try_unstaggered(houses, limit, menus, sizes[sizes.size - 1])
+  var tried = try_unstaggered(menus, sizes[sizes.size - 1], proof_only(houses), proof_only(limit))
   size_tallies = sizes.map(size => size_tally(given, size, tried, staggered))
   tried.append(staggered)
   Round { limit, tried, size_tallies }
@@ -185,26 +182,6 @@ fn Standings.add(edit self, take shorter: Standings) {
   }
 }
 
-proof fn the_last_limit_cuts_nothing(
-  candidate: Candidate,
-  houses: Fleet,
-  limit: Limit,
-  choice: Int,
-) {
-  spec program = houses.scenario.program
-
-  require is_honest(candidate, houses), all_get(candidate.orders, program, limit, choice)
-  require limit == program.latest_release.minute - program.earliest_raise.minute
-    or every kind in houses.scenario.houses { kind.agreed_minutes <= limit }
-
-  claim all_get(candidate.orders, program, no_limit, choice)
-}
-
-proof fn a_schedule_has_one_load(candidate: Candidate, curve: Load, houses: Fleet) {
-  require is_honest(candidate, houses), is_load_of(curve, houses, candidate.orders)
-  claim curve == candidate.load
-}
-
 // Every group gets the same one of its possible orders.
 pub spec fn all_get(orders: [Order], program: Program, limit: Limit, choice: Int) -> Bool {
   every order in orders {
@@ -212,12 +189,27 @@ pub spec fn all_get(orders: [Order], program: Program, limit: Limit, choice: Int
   }
 }
 
-// The first of these leaves every group alone, and the rest have each release in turn.
-fn try_unstaggered(
-  houses: Fleet,
-  limit: Limit,
+// The search's proposals, without repeats, or any that give every group the same release.
+fn try_staggered(
   menus: [Menu],
   size: HouseCount,
+  houses: ProofOnly<Fleet>,
+  limit: ProofOnly<Limit>,
+) -> List<Candidate> {
+  proved require menu.are_right(menus, houses, limit)
+  claim every other in result { is_honest(other, houses) }
+
+  proposals = Set.of(search.propose(menus)).keys()
+  staggered = proposals.filter(choices => choices.any(choice => choice != choices[0]))
+  parallel.map(staggered, choices => assemble(menus, size, choices, houses, limit))
+}
+
+// The first of these leaves every group alone, and the rest have each release in turn.
+fn try_unstaggered(
+  menus: [Menu],
+  size: HouseCount,
+  houses: ProofOnly<Fleet>,
+  limit: ProofOnly<Limit>,
 ) -> List<Candidate> {
   proved require menu.are_right(menus, houses, limit)
   claim result.size == schedule.order_count(houses.scenario.program)
@@ -226,7 +218,7 @@ fn try_unstaggered(
       and all_get(result[choice].orders, houses.scenario.program, limit, choice)
   }
 
-  parallel.filled_by(schedule.order_count(houses.scenario.program), choice => {
+  parallel.filled_by(menus[0].curves.choice_count, choice => {
     assemble(menus, size, same_choice(menus, choice), houses, limit)
   })
 }
@@ -241,13 +233,6 @@ pub fn group_sizes(given: Scenario) -> List<HouseCount> {
   }
 
   sizes
-}
-
-// The search's proposals, without repeats, or any that give every group the same release.
-fn staggered_choices(menus: [Menu]) -> List<Choices> {
-  Set.of(search.propose(menus))
-    .keys()
-    .filter(choices => choices.any(choice => choice != choices[0]))
 }
 
 fn size_tally(
@@ -273,16 +258,15 @@ fn size_tally(
 
 fn same_choice(menus: [Menu], choice: Size) -> Choices { List.filled(menus.size, choice) }
 
-// Only the claims read the fleet and the limit.
 fn assemble(
   menus: [Menu],
   group_size: HouseCount,
   choices: [Size],
-  _houses: Fleet,
-  _limit: Limit,
+  houses: ProofOnly<Fleet>,
+  limit: ProofOnly<Limit>,
 ) -> Candidate {
   require choices.size == menus.size
-  claim if menu.are_right(menus, _houses, _limit) { is_honest(result, _houses) }
+  claim if menu.are_right(menus, houses, limit) { is_honest(result, houses) }
   claim result.orders.size == menus.size and every at in 0..menus.size {
     result.orders[at].group == menus[at].group
       and result.orders[at].hold() == menus[at].hold(choices[at])
@@ -298,28 +282,28 @@ fn assemble(
         and order.keeps_to(menus[done].program)
     }
 
-    invariant if menu.are_right(menus, _houses, _limit) {
+    invariant if menu.are_right(menus, houses, limit) {
       every minute in 0..minutes_per_day {
-        candidate.load[minute] == candidate.orders.sum(order => group_watts(_houses, order, minute))
+        candidate.load[minute] == candidate.orders.sum(order => group_watts(houses, order, minute))
       }
     }
 
     order = offered.order(choices[at])
     offered.curves.add_to(edit candidate.load, choices[at])
-    prove if menu.are_right(menus, _houses, _limit) {
+    prove if menu.are_right(menus, houses, limit) {
       every minute in 0..minutes_per_day {
         offered.curves.unit_watts * offered.curves.count(choices[at], minute)
-          == group_watts(_houses, order, minute)
+          == group_watts(houses, order, minute)
       }
     } by {
-      prove offered.is_right(_houses, _limit)
+      prove offered.is_right(houses, limit)
     }
 
     candidate.orders.push(order)
   }
 
-  proof if menu.are_right(menus, _houses, _limit) {
-    simulation.groups_add_up(candidate.load, _houses, candidate.orders)
+  proof if menu.are_right(menus, houses, limit) {
+    simulation.groups_add_up(candidate.load, houses, candidate.orders)
   }
 
   candidate

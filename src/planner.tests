@@ -254,7 +254,8 @@ test "every curve that's tried is right, in any window" (
 
 test "everyone's release is the first that's an hour after the usual peak, or else the latest" {
   houses = Fleet(samples.street(), 1)
-  offered = try_unstaggered(houses, no_limit, menu.simulate_all(houses, no_limit), 2)
+  menus = menu.simulate_all(houses, no_limit)
+  offered = try_unstaggered(menus, 2, proof_only(houses), proof_only(no_limit))
   (peak, release) = each((0, 14 * 60), (15 * 60, 16 * 60), (15 * 60 + 1, 17 * 60), (1439, 21 * 60))
   var usual = load.zero()
   usual[peak] = 1
