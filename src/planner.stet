@@ -64,8 +64,9 @@ pub fn plan(houses: Fleet) -> Plan {
 
   // Doing nothing is tried, and so is each release for everyone at once.
   claim every choice in 0..schedule.order_count(houses.scenario.program) {
-    choice < result.tried.size
-      and all_get(result.tried[choice].orders, houses.scenario.program, no_limit, choice)
+    any other in result.tried {
+      all_get(other.orders, houses.scenario.program, no_limit, choice)
+    }
   }
 
   // The plan never causes a second peak that's higher than the one it was meant to avoid.
@@ -74,17 +75,10 @@ pub fn plan(houses: Fleet) -> Plan {
   // The longest limit cuts no hold short, so its round has the schedules for comparison.
   limits = schedule.limits(houses.scenario)
   uncut = try_limit(houses, limits[limits.size - 1])
-  usual = copy uncut.tried[0].load
-  proof simulation.nobody_is_held(usual, houses, uncut.tried[0].orders)
-  unstaggered = uncut.tried[..schedule.order_count(houses.scenario.program)]
-  together = copy unstaggered[release_after_peak(unstaggered, usual)]
-
-  spec first = uncut.tried
-  prove every choice in 0..schedule.order_count(houses.scenario.program) {
-    all_get(first[choice].orders, houses.scenario.program, no_limit, choice)
-  } by {
-    the_last_limit_cuts_nothing(first[choice], houses, uncut.limit, choice)
-  }
+  usual = copy uncut.tried.no_control.load
+  together = release_after_peak(uncut.tried.unstaggered, usual)
+  proof simulation.nobody_is_held(usual, houses, uncut.tried.no_control.orders)
+  proof the_last_limit_cuts_nothing(uncut.tried, houses, uncut.limit)
 
   var standings = Standings(uncut)
   for at in reverse 0..limits.size - 1 {
@@ -107,33 +101,52 @@ pub fn plan(houses: Fleet) -> Plan {
   Plan { usual, together, tried, size_tallies, limit_tallies, chosen, outcome }
 }
 
-// All that's tried under one limit, beginning with the unstaggered schedules.
-data Round { limit: Limit, tried: List<Candidate>, size_tallies: List<SizeTally> }
+// The schedules that are ranked under one limit.
+data Tried {
+  no_control: Candidate,
+  unstaggered: List<Candidate>,  // Every group has the same release, for each release in turn.
+  staggered: List<Candidate>,
+}
+
+spec fn Tried.all(self) -> List<Candidate> { [@no_control] + @unstaggered + @staggered }
+
+// "No control" leaves every group alone, and each release has an unstaggered schedule.
+spec fn Tried.has_comparisons(self, program: Program, limit: Limit) -> Bool {
+  all_get(@no_control.orders, program, limit, 0)
+    and @unstaggered.size == schedule.order_count(program) - 1
+    and every at in 0..@unstaggered.size {
+      all_get(@unstaggered[at].orders, program, limit, at + 1)
+    }
+}
+
+// What came of one limit, before it's ranked.
+data Round { limit: Limit, tried: Tried, size_tallies: List<SizeTally> }
 
 fn try_limit(houses: Fleet, limit: Limit) -> Round {
-  spec program = houses.scenario.program
-  claim result.limit == limit and every other in result.tried { is_honest(other, houses) }
-  claim every choice in 0..schedule.order_count(program) {
-    choice < result.tried.size and all_get(result.tried[choice].orders, program, limit, choice)
-  }
-
+  claim result.limit == limit and every other in result.tried.all() { is_honest(other, houses) }
+  claim result.tried.has_comparisons(houses.scenario.program, limit)
   claim every row in result.size_tallies {
-    any other in result.tried { load.peak(other.load) == row.lowest_peak }
+    any other in result.tried.all() { load.peak(other.load) == row.lowest_peak }
   }
 
   given = houses.scenario
   var menus = menu.simulate_all(houses, limit), staggered = List<Candidate>()
   sizes = group_sizes(given)
   for size in sizes {
+    invariant every other in staggered { is_honest(other, houses) }
+
     if size > given.program.smallest_group { menus = menu.merge(menus, houses, limit, size) }
     staggered.append(try_staggered(menus, size, proof_only(houses), proof_only(limit)))
   }
 
-  // The unstaggered schedules' loads are the same for any size of group, and the largest would win
-  // the tie.
-  var tried = try_unstaggered(menus, sizes[sizes.size - 1], proof_only(houses), proof_only(limit))
-  size_tallies = sizes.map(size => size_tally(given, size, tried, staggered))
-  tried.append(staggered)
+  // The other schedules' loads are the same for any size of group, and the largest would win the
+  // tie.
+  largest = sizes[sizes.size - 1]
+  no_control =
+    assemble(menus, largest, same_choice(menus, 0), proof_only(houses), proof_only(limit))
+  unstaggered = try_unstaggered(menus, largest, proof_only(houses), proof_only(limit))
+  tried = Tried { no_control, unstaggered, staggered }
+  size_tallies = sizes.map(size => size_tally(given, size, tried))
   Round { limit, tried, size_tallies }
 }
 
@@ -154,16 +167,20 @@ type Standings {
 
 fn Standings.new(take round: Round) -> Standings {
   proved require every row in round.size_tallies {
-    any other in round.tried { load.peak(other.load) == row.lowest_peak }
+    any other in round.tried.all() { load.peak(other.load) == row.lowest_peak }
   }
 
-  claim result.tried == round.tried and result.limit_tallies.map(row => row.limit) == [round.limit]
+  claim result.tried == round.tried.all()
+    and result.limit_tallies.map(row => row.limit) == [round.limit]
 
-  best = ranking.best(round.tried)
+  Round { limit, tried, size_tallies } = take round
+  Tried { no_control, unstaggered, staggered } = take tried
+  candidates = [no_control] + unstaggered + staggered
+  best = ranking.best(candidates)
   Standings {
-    tried: proof_only(round.tried),
-    size_tallies: round.size_tallies,
-    limit_tallies: [LimitTally { limit: round.limit, lowest_peak: load.peak(best.load) }],
+    tried: proof_only(candidates),
+    size_tallies,
+    limit_tallies: [LimitTally { limit, lowest_peak: load.peak(best.load) }],
     best,
   }
 }
@@ -204,7 +221,7 @@ fn try_staggered(
   parallel.map(staggered, choices => assemble(menus, size, choices, houses, limit))
 }
 
-// The first of these leaves every group alone, and the rest have each release in turn.
+// Gives every group the same release, for each release in turn.
 fn try_unstaggered(
   menus: [Menu],
   size: HouseCount,
@@ -212,14 +229,14 @@ fn try_unstaggered(
   limit: ProofOnly<Limit>,
 ) -> List<Candidate> {
   proved require menu.are_right(menus, houses, limit)
-  claim result.size == schedule.order_count(houses.scenario.program)
-  claim every choice in 0..result.size {
-    is_honest(result[choice], houses)
-      and all_get(result[choice].orders, houses.scenario.program, limit, choice)
+  claim result.size == schedule.order_count(houses.scenario.program) - 1
+  claim every at in 0..result.size {
+    is_honest(result[at], houses)
+      and all_get(result[at].orders, houses.scenario.program, limit, at + 1)
   }
 
-  parallel.filled_by(menus[0].curves.choice_count, choice => {
-    assemble(menus, size, same_choice(menus, choice), houses, limit)
+  parallel.filled_by(menus[0].curves.choice_count - 1, at => {
+    assemble(menus, size, same_choice(menus, at + 1), houses, limit)
   })
 }
 
@@ -235,16 +252,12 @@ pub fn group_sizes(given: Scenario) -> List<HouseCount> {
   sizes
 }
 
-fn size_tally(
-  given: Scenario,
-  size: HouseCount,
-  unstaggered: [Candidate],
-  staggered: [Candidate],
-) -> SizeTally {
-  claim any other in unstaggered + staggered { load.peak(other.load) == result.lowest_peak }
+fn size_tally(given: Scenario, size: HouseCount, tried: Tried) -> SizeTally {
+  claim any other in tried.all() { load.peak(other.load) == result.lowest_peak }
 
-  var peaks = unstaggered.map(candidate => load.peak(candidate.load))
-  for candidate in staggered {
+  var peaks = tried.unstaggered.map(candidate => load.peak(candidate.load))
+  peaks.push(load.peak(tried.no_control.load))
+  for candidate in tried.staggered {
     if candidate.group_size == size { peaks.push(load.peak(candidate.load)) }
   }
 
@@ -310,12 +323,11 @@ fn assemble(
 }
 
 // What a utility does without a plan: it holds through the usual peak, and lets go an hour later.
-fn release_after_peak(unstaggered: [Candidate], usual: Load) -> Size {
-  claim if unstaggered.size > 1 and every order in unstaggered[0].orders { order.release_at == 0 } {
-    result > 0
-  }
+fn release_after_peak(unstaggered: [Candidate], usual: Load) -> Candidate {
+  require unstaggered.size > 0
+  claim unstaggered.has(result)
 
   wanted = load.peak_minute(usual) + 60
-  unstaggered.find_where(candidate => candidate.orders[0].release_at >= wanted)
-    else unstaggered.size - 1
+  unstaggered.first_where(candidate => candidate.orders[0].release_at >= wanted)
+    else unstaggered[unstaggered.size - 1]
 }

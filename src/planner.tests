@@ -48,6 +48,11 @@ fn cut_to(given: Scenario, minutes: scenario.AgreedMinutes) -> Scenario {
   cut
 }
 
+fn all_tried(houses: Fleet, limit: Limit) -> List<Candidate> {
+  tried = try_limit(houses, limit).tried
+  [tried.no_control] + tried.unstaggered + tried.staggered
+}
+
 fn planned_peak(given: Scenario, seed: u32) -> Int {
   load.peak(plan(Fleet(given, seed)).outcome.load)
 }
@@ -104,7 +109,7 @@ test "a plan is the best of those for the agreements cut to each limit, and the 
   var best: Candidate? = none, rows = List<LimitTally>()
   for limit in 0..=last {
     if limit != last and (limit == 0 or limit % 60 != 0) { continue }
-    tried = try_limit(Fleet(cut_to(given, limit), seed), no_limit).tried
+    tried = all_tried(Fleet(cut_to(given, limit), seed), no_limit)
     rows.push(LimitTally { limit, lowest_peak: load.peak(ranking.best(tried).load) })
     best = ranking.best(if best is some(shorter) { tried + [shorter] } else { tried })
   }
@@ -132,18 +137,18 @@ test "nobody is held if it can't help" {
   expect made.chosen.house_minutes() == 0 and made.chosen.load == made.usual
 }
 
+fn standings_of(limit: Limit, only: Candidate) -> Standings {
+  tried = Tried { no_control: only, unstaggered: [], staggered: [] }
+  Standings(Round { limit, tried, size_tallies: [] })
+}
+
 test "of two limits that tie in everything, the longer wins" {
   alone = [schedule.leave_alone(group.divide(samples.street().houses, 2)[0])]
   var (early, late) = (load.zero(), load.zero())
   (early[900], late[960]) = (1000, 1000)
   longer = Candidate { group_size: 2, orders: alone, load: late }
-  var standings = Standings(Round { limit: 120, tried: [longer], size_tallies: [] })
-  standings.add(Standings(Round {
-    limit: 60,
-    tried: [Candidate { ..longer, load: early }],
-    size_tallies: [],
-  }))
-
+  var standings = standings_of(120, longer)
+  standings.add(standings_of(60, Candidate { ..longer, load: early }))
   expect standings.best == longer
 }
 
@@ -171,7 +176,7 @@ test "every plan keeps the rules" (seed: u32, kinds: [Kind; 2], smallest_group: 
   peak = made.outcome.load.max() else 0
   expect made.usual.any(watts => watts >= peak) and made.together.load.any(watts => watts >= peak)
   limits = schedule.limits(given)
-  tried = try_limit(houses, limits[seed % limits.size]).tried
+  tried = all_tried(houses, limits[seed % limits.size])
   expect tried.all(other => other.load.any(watts => watts >= peak))
   for at, kind in kinds {
     orders = made.chosen.orders.filter(order => order.group.kind == at)
@@ -242,7 +247,7 @@ test "every curve that's tried is right, in any window" (
 
   houses = Fleet(given, seed)
   limits = schedule.limits(given)
-  for other in try_limit(houses, limits[seed % limits.size]).tried {
+  for other in all_tried(houses, limits[seed % limits.size]) {
     expect other.load == plain.run(houses, other.orders).load
   }
 
@@ -259,9 +264,7 @@ test "everyone's release is the first that's an hour after the usual peak, or el
   (peak, release) = each((0, 14 * 60), (15 * 60, 16 * 60), (15 * 60 + 1, 17 * 60), (1439, 21 * 60))
   var usual = load.zero()
   usual[peak] = 1
-  expect offered[release_after_peak(offered, usual)].orders.all(
-    order => order.release_at == release
-  )
+  expect release_after_peak(offered, usual).orders.all(order => order.release_at == release)
 }
 
 test "if the window ends at the usual peak, everyone's release is the latest, after a whole hold" {

@@ -1,19 +1,15 @@
 // Lemmas for the claims on a plan.
 part of planner
 
-proof fn the_last_limit_cuts_nothing(
-  candidate: Candidate,
-  houses: Fleet,
-  limit: Limit,
-  choice: Int,
-) {
+proof fn the_last_limit_cuts_nothing(tried: Tried, houses: Fleet, limit: Limit) {
   spec program = houses.scenario.program
 
-  require is_honest(candidate, houses), all_get(candidate.orders, program, limit, choice)
+  require tried.has_comparisons(program, limit)
+  require every other in tried.all() { is_honest(other, houses) }
   require limit == program.latest_release.minute - program.earliest_raise.minute
     or every kind in houses.scenario.houses { kind.agreed_minutes <= limit }
 
-  claim all_get(candidate.orders, program, no_limit, choice)
+  claim tried.has_comparisons(program, no_limit)
 }
 
 proof fn a_schedule_has_one_load(candidate: Candidate, curve: Load, houses: Fleet) {
