@@ -3,8 +3,9 @@ import csv
 import system
 import ./day { Minute, Time }
 import ./group { Group }
+import ./names
 import ./roster { Roster }
-import ./scenario { Scenario, name_as_read }
+import ./scenario { Scenario }
 import ./schedule { Order, PrintedOrder, Shift, is_schedule }
 
 const header: List<Text> = ["raise", "release", "first", "last", "type"]
@@ -68,7 +69,7 @@ pub fn parse(file: [u8], given: Scenario, shift: Shift = 0) -> List<Order> {
   }
 
   var kinds = Map<Text, Size>(), listed = Roster()
-  for kind, house_type in given.houses { kinds[name_as_read(house_type.name)] = kind }
+  for kind, house_type in given.houses { kinds[names.as_read(house_type.name)] = kind }
   each_row(file, cells => {
     invariant every order in listed.orders {
       order.group.belongs_to(given.houses) and order.keeps_to(given.program)
@@ -116,7 +117,7 @@ fn parse_row(cells: [Text], kinds: Map<Text, Size>) -> Row {
     release_at: Time.read(release)?.minute else fail Problem.bad_time,
     first: first.parse_digits(10) else fail Problem.bad_number,
     last: last.parse_digits(10) else fail Problem.bad_number,
-    kind: kinds.get(name_as_read(name)) else fail Problem.unknown_type(name),
+    kind: kinds.get(names.as_read(name)) else fail Problem.unknown_type(name),
   }
 }
 

@@ -27,7 +27,7 @@ fn understood(file: [u8], given: Scenario, shift: Shift = 0) -> Text {
   text(given, parse(file, given, shift)).trim_prefix(header_line)
 }
 
-test "any name reads back as it's written" (name: scenario.TypeName) {
+test "any name reads back as it's written" (name: names.TypeName) {
   var given = samples.street()
   given.houses[0].name = each("", "\u{feff}", "\r", "\n\n", "\r\n \n", `",`) + name
   order = schedule.hold_until(group.divide(given.houses, 2)[1], given.program, 18 * 60)
@@ -49,10 +49,10 @@ test "a name's kind of spacing and marks of direction never change which type it
   seed: u32,
 ) {
   var rng = random.new(seed), given = samples.street()
-  names = ["big caf\u{e9}", "bigcafe\u{301}", "big ca f\u{e9}"]
-  for kind, name in names {
+  spellings = ["big caf\u{e9}", "bigcafe\u{301}", "big ca f\u{e9}"]
+  for kind, name in spellings {
     // The others are left plain, since the report could print two respelled names alike.
-    for other, plain_name in names { given.houses[other].name = plain_name }
+    for other, plain_name in spellings { given.houses[other].name = plain_name }
     given.houses[kind].name = samples.respelled(name, edit rng)
     row = "13:00,14:00,1,2,\"{samples.respelled(name, edit rng)}\""
     expect parse(header_line + row, given)[0].group.kind == kind

@@ -3,6 +3,7 @@ import unicode
 import ./day { Time, minutes_per_day }
 import ./draws { Draw, Figures }
 import ./load { Load }
+import ./names
 import ./planner { Plan }
 import ./replay { Replay }
 import ./scenario { Scenario }
@@ -133,9 +134,10 @@ fn houses_asked(given: Scenario, sent: [Order], outcome: Outcome) -> Text {
     + "Longest control: {outcome.longest_control} min.\n"
 }
 
+// A scenario's names are checked to be distinct in just the form that's printed here.
 fn order_row(given: Scenario, order: Order) -> List<Text> {
   PrintedOrder { raise, release, first, last, name } = order.as_printed(given.houses)
-  ["{raise}", "{release}", "{order.minutes()}", "{first}-{last}", name]
+  ["{raise}", "{release}", "{order.minutes()}", "{first}-{last}", names.in_report(name)]
 }
 
 fn draw_table(drawn: [Draw]) -> Text {

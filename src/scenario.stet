@@ -1,8 +1,8 @@
 // What a forecaster supplies: the weather, the mix of houses and the program's limits. Every number
 // is checked here, as it's read. Temperatures are in degrees Fahrenheit, and heat is in watts.
 import json { Json }
-import unicode
 import ./day { Time }
+import ./names { TypeName }
 
 pub const max_unit_watts = 50_000
 pub const max_houses_of_a_type = 10_000_000
@@ -23,10 +23,6 @@ pub type UnitWatts = Int where 1 <= it <= max_unit_watts
 pub type RestMinutes = Int where 0 <= it <= 30
 pub type AgreedMinutes = Int where 0 <= it <= day.minutes_per_day
 pub type StepMinutes = Int where 1 <= it <= day.minutes_per_day
-
-pub type TypeName = Text
-  where not name_as_read(it).is_empty(),
-    "can't be blank, as the schedule says whom an order is for by name"
 
 // Each list has a value for every hour, from 00:00 to 23:00.
 pub data WeatherDay { outdoor_f: [Outdoor; 24], sun_w_per_m2: [Sunshine; 24] }
@@ -84,28 +80,8 @@ pub type WeatherDays = List<WeatherDay> where it.size > 0, "needs at least one d
 
 pub type HouseTypes = List<HouseType>
   where it.size > 0, "needs at least one type of house",
-    have_own_names(it), "each type needs its own name, for the schedule to tell them apart"
-
-// A file of orders has the names as they are, and the report has them as a table prints them.
-fn have_own_names(kinds: [HouseType]) -> Bool {
-  Set.of(kinds.map(kind => name_as_read(kind.name))).size == kinds.size
-    and Set.of(kinds.map(kind => name_as_read(in_a_table(kind.name)))).size == kinds.size
-}
-
-// A table shows U+FFFD for a tab and for an escape alike.
-fn in_a_table(name: Text) -> Text { unicode.format_table([[name]], [:left]) }
-
-// What's left of a name for someone who reads it. Any run of white space is one space, and case,
-// other control characters and invisible ones, such as marks of direction, don't count.
-pub fn name_as_read(name: Text) -> Text {
-  var visible = ""
-  for character in name.chars {
-    is_unseen = unicode.category(character) is :control or unicode.is_default_ignorable(character)
-    if character.is_space() or not is_unseen { visible.push_char(character) }
-  }
-
-  unicode.name_key(unicode.words(visible).join(" "))
-}
+    names.are_distinct(it.map(kind => kind.name)),
+    "each type needs its own name, for the schedule to tell them apart"
 
 pub data Scenario { weather: WeatherDays, houses: HouseTypes, program: Program }
   where fits_in_memory(houses, program),
