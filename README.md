@@ -277,8 +277,8 @@ earlier. The chosen schedule is also run again and its load compared, though tha
 - The report's other figures: which release "All released at" uses, the numbers of houses asked, of
   opt-outs and of schedules, the longest control, each size's and each limit's own lowest peak, and
   the table of draws.
-- Which names count as the same, that an option's second value is refused, when a warning is given,
-  and that it changes nothing else.
+- Which names count as the same (src/names.stet), that an option's second value is refused, when a
+  warning is given, and that it changes nothing else.
 - Ties between limits, and that cutting every agreement to the same whole hours never gives a lower
   peak.
 - The search, including that its estimates never hide a best choice, and that the schedules it finds
@@ -288,5 +288,6 @@ earlier. The chosen schedule is also run again and its load compared, though tha
 - That replaying a plan's own orders gives its load and its opt-outs, that a shift of 0 prints the
   same as no shift, and the line and the reason in a refusal.
 
-One test reads the printed schedule back and simulates it. src/plain.tests has the slow versions
-that tests compare with.
+Each module's tests are beside it, and those in src/end_to_end/ run the whole command. One of them
+reads the printed schedule back and simulates it. src/plain.tests has the slow versions that tests
+compare with. `stet prove` checks the proofs, and `stet test --scripts` runs the tests.

@@ -148,65 +148,3 @@ test "a reader that goes away ends the tool with 141" with scenarios {
     expect process.wait_for_exit(1m) == 141
   })
 }
-
-test "two types of house can't share a name" with scenarios {
-  with_tool(() => {
-    expect run_command("", input: samples.street_json().replace("apartment", "1970s ranch"))
-      == CommandResult {
-        exit_code: 1,
-        stderr: "rebound: \"houses\": each type needs its own name, for the schedule to tell them apart\n",
-      }
-  })
-}
-
-test "two types of house can't have names that read the same" with scenarios {
-  var given = village()
-  given.houses[1].name = "renamed"
-  name = each(`apartment\t`, `apartment\u202c`, `1970s\tranch`, `\u2068apart\u0001ment\u2069\u202c`)
-  with_tool(() => {
-    expect run_command("--orders", input: json.encode(given).replace("renamed", name))
-      == CommandResult {
-        exit_code: 1,
-        stderr: "rebound: \"houses\": each type needs its own name, for the schedule to tell them apart\n",
-      }
-  })
-}
-
-test "a tab and an escape, which the report prints alike, can't tell two types apart"
-    with scenarios {
-  input = samples.street_json()
-    .replace("1970s ranch", `ranch\t2`)
-    .replace("new two-story", `ranch\u001b2`)
-  with_tool(() => {
-    result = run_command("", input: input)
-    expect result.exit_code == 1 and result.stdout == "" and result.stderr.contains("its own name")
-  })
-}
-
-test "a type whose name reads as nothing is refused" with scenarios {
-  name = each("", ` \u200b\t`, `\u0001\u202c`)
-  with_tool(() => {
-    expect run_command("", input: samples.street_json().replace("1970s ranch", name))
-      == CommandResult {
-        exit_code: 1,
-        stderr: "rebound: \"houses[0].name\": can't be blank, as the schedule says whom an order is for by name\n",
-      }
-  })
-}
-
-test "a row's name matches with any white space or marks of direction" with scenarios {
-  rows = "15:07,16:37,1,23,apartment\t\n"
-    + "14:10,16:37,11,40,\"two-story,\n\"\"new\"\"\"\n"
-    + "14:05,15:55,36,70,1970s\tranch\n"
-    + "15:20,17:20,1,17,\u{202a}1970s\u{2028}ranch\u{202c}\n"
-  stdout = """
-    raise,release,first,last,type
-    14:05,15:55,36,70,1970s ranch
-    15:07,16:37,1,23,apartment
-    14:10,16:37,11,40,"two-story, ""new""\"
-    15:20,17:20,1,17,1970s ranch
-
-    """
-  expect run_replay("--orders", village(), header_line + rows)
-    == CommandResult { exit_code: 0, stdout }
-}

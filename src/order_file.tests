@@ -23,7 +23,7 @@ test "a name is written as the scenario has it, and quoted only where CSV needs 
 }
 
 // The rows that a file is understood to have, as they'd be written.
-fn understood(file: [u8], given: Scenario, shift: Shift = 0) -> Text {
+pub fn understood(file: [u8], given: Scenario, shift: Shift = 0) -> Text {
   text(given, parse(file, given, shift)).trim_prefix(header_line)
 }
 
@@ -37,26 +37,6 @@ test "any name reads back as it's written" (name: names.TypeName) {
 test "a row may use all of the window, its type's houses and its agreement" {
   rows = "13:00,15:00,1,4,1970s ranch\n20:59,21:00,2,2,apartment\n"
   expect understood(header_line + rows, samples.street()) == rows
-}
-
-test "names match whatever their case, spacing and invisible characters" {
-  name = each("1970S RANCH", " 1970s \u{a0}ranch ", "1970s ran\u{200b}ch", `"1970s ranch"`)
-  expect understood("{header_line}13:00,14:00,1,2,{name}", samples.street())
-    == "13:00,14:00,1,2,1970s ranch\n"
-}
-
-test "a name's kind of spacing and marks of direction never change which type it names" (
-  seed: u32,
-) {
-  var rng = random.new(seed), given = samples.street()
-  spellings = ["big caf\u{e9}", "bigcafe\u{301}", "big ca f\u{e9}"]
-  for kind, name in spellings {
-    // The others are left plain, since the report could print two respelled names alike.
-    for other, plain_name in spellings { given.houses[other].name = plain_name }
-    given.houses[kind].name = samples.respelled(name, edit rng)
-    row = "13:00,14:00,1,2,\"{samples.respelled(name, edit rng)}\""
-    expect parse(header_line + row, given)[0].group.kind == kind
-  }
 }
 
 test "a byte-order mark, CR LF and blank lines are accepted" {

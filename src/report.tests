@@ -1,5 +1,3 @@
-import json
-import random
 import ./group
 import ./ranking { Candidate }
 import ./samples
@@ -12,7 +10,7 @@ fn curve(base: Int, minute: Int, peak: Int) -> Load {
 }
 
 // A plan with made-up loads, which holds the street's second and last groups.
-fn sample_plan(given: Scenario) -> Plan {
+pub fn sample_plan(given: Scenario) -> Plan {
   groups = group.divide(given.houses, 2)
   alone = groups.map(members => schedule.leave_alone(members))
   var held = copy alone
@@ -86,47 +84,6 @@ test "a day with no load has an empty schedule and an empty chart" {
   report = plan_text(given, plan)
   expect report.contains("That peak comes before earliest_raise")
   expect report.contains("Control no houses") and report.ends_with("23:30  0 W\n")
-}
-
-// Each has how it reads in a file of orders, how it looks in the report, and some names that do so.
-const look_alikes: List<(Text, Text, List<Text>)> = [
-  ("ranch", "ranch", ["ranch", "ranch ", "ranch\u{a0}", "ran\u{200b}ch", "\u{200e}ranch"]),
-  ("ranch 2", "ranch 2", ["ranch 2", "ranch\u{a0}2", "ranch \u{200b}2"]),
-  ("ranch 2", "ranch?2", ["ranch\t2", "ranch\n2"]),
-  ("ranch2", "ranch2", ["ranch2"]),
-  ("ranch2", "ranch?2", ["ranch\u{202e}2", "ranch\u{1b}2"]),
-  ("ranch?2", "ranch?2", ["ranch\u{fffd}2"]),
-  ("café", "café", ["caf\u{e9}", "cafe\u{301}"]),
-  ("cafe", "cafe", ["cafe"]),
-  ("", "", ["", " ", "\u{200b}"]),
-]
-
-test "a schedule is printed just when its reader could tell every type from the others" (
-  seed: u32,
-) {
-  var rng = random.new(seed), input = samples.street_json()
-  var readings = Set<Text>(), looks = Set<Text>()
-  for kind in samples.street().houses {
-    (reading, look, names) = look_alikes[rng.below(look_alikes.size)]
-    input = input.replace("\"{kind.name}\"", json.encode(names[rng.below(names.size)]))
-    readings.add(reading)
-    looks.add(look)
-  }
-
-  are_clear = readings.size == 3 and looks.size == 3 and not readings.has("")
-  given = scenario.parse(input) catch _ {
-    expect not are_clear
-    return
-  }
-
-  // The first houses of each type get the same order, so only the name tells their rows apart.
-  var plan = sample_plan(given)
-  plan.chosen.orders = group.divide(given.houses, 2)
-    .filter(members => members.first == 0)
-    .map(members => schedule.hold_until(members, given.program, 14 * 60))
-  rows = orders(given, plan).lines().filter(row => row.starts_with("13:00")).map(row => "{row}")
-  expect rows.size == 3 and Set.of(rows).size == 3
-  expect are_clear
 }
 
 test "the mean's change is of the rounded peaks, and the lowest seed wins a tie" {

@@ -1,5 +1,4 @@
 // Scenarios and files of orders that several modules' tests use.
-import random
 import ./day { Minute, Time }
 import ./scenario { AgreedMinutes, HouseCount, HouseType, Program, Scenario, StepMinutes }
 
@@ -100,39 +99,3 @@ pub const untidy_orders = "\u{feff}raise,release,first,last,type\r\n"
   + "15:20,17:20,1,17,1970s ranch\r\n"
   + "14:37,16:37,18,18,1970s ranch\r\n"
   + "14:37,16:37,19,30,1970s ranch\r\n\r\n"
-
-// These are from Unicode's own lists: White_Space, and then Bidi_Control and the other controls.
-const white_space = "\t\n\u{b}\u{c}\r \u{85}\u{a0}\u{1680}\u{2000}\u{2001}\u{2002}\u{2003}\u{2004}"
-  + "\u{2005}\u{2006}\u{2007}\u{2008}\u{2009}\u{200a}\u{2028}\u{2029}\u{202f}\u{205f}\u{3000}"
-
-const unseen = [
-  (0x61c, 0x61c),
-  (0x200e, 0x200f),
-  (0x202a, 0x202e),
-  (0x2066, 0x2069),
-  (0x00, 0x08),
-  (0x0e, 0x1f),
-  (0x7f, 0x84),
-  (0x86, 0x9f),
-]
-
-// The name with other white space for each space, and perhaps at its ends, and with marks of
-// direction and control characters strewn through it.
-pub fn respelled(name: Str, edit rng: random.Rng) -> Text {
-  spaces = white_space.char_list()
-  var out = ""
-  for character in "{" ".repeat(rng.below(2))}{name}{" ".repeat(rng.below(2))}".chars {
-    if character == ' ' {
-      for _ in 0..=rng.below(2) { out.push_char(spaces[rng.below(spaces.size)]) }
-    } else {
-      out.push_char(character)
-    }
-
-    if rng.below(4) == 0 {
-      (first, last) = unseen[rng.below(unseen.size)]
-      out.push_char(Char.of(u32(first + rng.below(last - first + 1))) else panic("it's a Char"))
-    }
-  }
-
-  out
-}

@@ -1,10 +1,7 @@
-import random
-import ./samples
-
 const austin: [u8] = embed "../examples/austin.json"
 
 // Returns why the example is refused once `from` has been changed to `to`.
-fn refusal(from: Str, to: Str) -> Text {
+pub fn refusal(from: Str, to: Str) -> Text {
   _ = parse(austin.replace(from, to)) catch e { return "{e}" }
   "accepted"
 }
@@ -35,17 +32,4 @@ test refusal {
 test "a scenario is refused if its load curves wouldn't fit in memory" {
   expect refusal(`"smallest_group": 250`, `"smallest_group": 13`) == "accepted"
   expect refusal(`"smallest_group": 250`, `"smallest_group": 12`).contains("over 100,000 pairs")
-}
-
-test "no spelling lets a type take another's name, or go without one" (seed: u32) {
-  var rng = random.new(seed)
-  for (name, reason) in [("1970s ranch", "its own name"), (" ", "can't be blank")] {
-    expect refusal(`"apartment"`, json.encode(samples.respelled(name, edit rng))).contains(reason)
-  }
-}
-
-test "names that read differently are refused if the report prints them alike" {
-  (spaced, other) = (each(`a\tb`, `a\u2029b`), each(`a\u0001b`, `a\u2068b`, `a\ufffdb`))
-  input = austin.replace("new two-story", spaced).replace("apartment", other)
-  expect parse(input) fails _
 }
