@@ -63,7 +63,8 @@ test "each branch counts what its houses do by themselves" (
     var states = starts.map(start => start.1)
     for minute in opening..minutes_per_day {
       for lane, edit state in states {
-        state = house.step(starts[lane].0, state, today[minute], hold.covers(minute))
+        is_asked = hold.raise_at <= minute < hold.release_at
+        state = house.step(starts[lane].0, state, today[minute], is_asked)
       }
 
       expect counted.at(branch, minute) == 2 * states.count(state => state.is_running)

@@ -66,8 +66,6 @@ pub data Hold { raise_at: Size, release_at: Size }
 
 pub const no_hold = Hold { raise_at: 0, release_at: 0 }
 
-pub fn Hold.covers(self, minute: Int) -> Bool { @raise_at <= minute < @release_at }
-
 inline fn may_control(house: House, state: State) -> Bool {
   (not state.has_opted_out) & (state.minutes_controlled < house.agreed_minutes)
 }

@@ -3,10 +3,7 @@
 import crc
 import json
 import server/scenarios { CommandResult, run_command, start_command, write_file }
-import ./samples {
-  apartments, header_line, minute_of, one_day, ranches, two_stories, untidy_orders, village,
-  village_orders,
-}
+import ./samples { header_line }
 import ./scenario { Scenario }
 
 // A machine whose file in.json has the street.
