@@ -54,7 +54,6 @@ inline fn Branches.plant(
   is_running = masks.bitmask_x16(k => houses.state(first + k).is_running)
   is_resting = masks.bitmask_x16(k => houses.state(first + k).rest_left > 0) & ~is_running
   is_warm = thermostats.read_own(now.air, is_running)
-  prove course.has_first_patience(patience)
   proof own_settings_are_read(
     course, no_hold, layout.opening, thermostats, now, is_running, is_warm, patience,
   )

@@ -100,6 +100,7 @@ pub fn Curves.new(members: Group, raises: [Int]) -> Curves {
   per_word = per_word_for(members.size)
   var starts = [u32(0); blocks + 1]
   for block in 0..blocks {
+    // Each block so far has at least one pack.
     invariant every later in 0..=block {
       every done in 0..later { starts[done] < starts[later] }
     }

@@ -242,6 +242,7 @@ pub simd fn Fan.add(edit self, houses: Batch, vector: Vector, today: weather.Day
   @branches.plant(houses, vector, thermostats, layout, proof_only(course))
   var front = Front { raised: layout.stem, released: 1 }, slot: Size = 0, now: Int = layout.opening
   while now < minutes_per_day {
+    // No raise or release has been missed.
     invariant layout.opening <= now <= minutes_per_day and front.has_reached(layout, now)
 
     // The branches are where the plain rule has them, and every minute before this is counted.

@@ -53,6 +53,7 @@ pub fn divide(kinds: [HouseType], size: HouseCount) -> List<Group> {
 
   var groups = List<Group>()
   for kind, house_type in kinds {
+    // Each group so far has real houses, and not too many.
     invariant every group in groups { group.belongs_to(kinds) and group.size <= size }
 
     var first: Size = 0

@@ -137,9 +137,6 @@ fn count_running(houses: Fleet, limit: Limit, members: Group) -> Counts {
   opening = holds[0].raise_at
   var fan = Fan(holds, opening, houses.scenario.houses[members.kind].rest_minutes)
   spec layout = fan.layout
-  prove every choice in 0..layout.holds.size {
-    layout.holds[choice] == possible_hold(min(members.agreed_minutes, limit), program, choice)
-  }
 
   var morning = List.filled(opening, 0), start: Size = 0
   while start < members.size {

@@ -25,7 +25,7 @@ proof fn adds_in_place(before: u32, after: u32, count: u32, place: Int, per_word
       }
     } by {
       cases place
-      cases i
+      cases i  // With both places known, every shift is a constant.
     }
   }
 }
